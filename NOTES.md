@@ -1,0 +1,33 @@
+# Notes
+
+## Open questions
+The brief leaves these open. Each says what the app does until the owner decides otherwise.
+
+- **Where does counting lessons start?** Someone the guide taught is one lesson from her. So guests at one, two and three may be suggested, and a guest at four may not.
+- **When has a guest left?** At 6 in the morning of their departure date, by the lodge's clock, since they won't see another dark sky there. At 1 that morning they can still teach.
+- **Does a lesson count if its teacher wasn't suggested?** Yes. The brief limits suggestions, and the drawing should show what really happened. A learner may name any guest who knows the sight, even one who is four lessons out or has since left.
+- **Does a second lesson from the guide bring a guest closer to her?** No. Each guest learns a sight once, so that nobody's line is redrawn.
+- **Is there a limit to how many people one guest is asked to teach?** No. Whoever leaves soonest gets them all, and can turn teaching off.
+- **Who may join?** Anyone with an email address, so a stranger could pose as a guest. To have the guide invite everyone, change share/joining.stet.
+
+## Who may see and do what
+- **A visitor** can join or sign in, and sees nothing else.
+- **A guest** sees the sights, and each sight's drawing: who taught whom, on which night, and who has left. They set their own stay and wishes, and confirm the lessons that other guests gave them.
+- **A guide** lists the sights, marks the guests she taught, corrects departure dates, sets the lodge's time zone, and invites or disables guests. She sees every stay, wish and suggestion. There may be several guides.
+- **An admin** is a guide who also gives out roles.
+
+## Rules that always hold
+1. Only the learner can confirm a lesson given by another guest. Not even a guide can do it for them.
+2. Only a guide can say that she taught someone, and only in her own name.
+3. Nobody more than three lessons from the guide is suggested as a teacher.
+4. A guest who has left is never suggested.
+5. A guest who has left stays in the drawing.
+6. Of the guests who could teach a wish, one who leaves soonest is suggested. If there's none, the wish goes to the guide.
+7. Every line leads back to a guide: nobody passes on a sight that they haven't learned, and a lesson that has been passed on can't be undone.
+8. A lesson is never rewritten. Only its learner can undo a guest's lesson, and only a guide can undo a guide's.
+9. Only a guide changes the sights or the lodge's time zone.
+10. Only a guest or a guide changes that guest's stay, and nobody makes a wish for someone else.
+11. Nobody is left waiting for a sight that they've already learned.
+12. A guest's departure date and where to find them are shown only to them, to guides, and to guests they're paired with tonight. A wish is shown only to its guest, to guides, and to its suggested teacher.
+
+## Other rules
