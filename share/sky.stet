@@ -1,0 +1,17 @@
+// What the server and the page both know about sights.
+
+pub table Kind  | label: Str {
+  star          | "Star"
+  constellation | "Constellation"
+  planet        | "Planet"
+  deep_sky      | "Deep sky"
+}
+
+// A form shows the message that follows each `where`.
+pub type SightName = Text
+  where not it.is_blank() and it.char_count() <= 60, "Enter a name of up to 60 characters."
+
+pub type Directions = Text where it.char_count() <= 600, "Keep the directions to 600 characters."
+
+// What a guide writes about a sight.
+pub data Details { name: SightName, kind: Kind = :star, directions: Directions = "" }
