@@ -3,7 +3,8 @@ import calls
 import unicode
 import server/backend { Staff, Tx, User }
 import ../share/sky { Details }
-import ./state { Sight, State }
+import ./rows { Sight }
+import ./state { State }
 
 pub data ListedSight { key id: Text, details: Details, is_in_season: Bool }
 

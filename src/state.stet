@@ -1,33 +1,45 @@
 // What the server saves, and the rules that it follows. Rows are held in memory, and each change is
 // synced to a log on disk before the reply is sent.
-import unicode
+import time { Date }
 import server/members
+import server/private_rows { Private }
 import server/saved_state
 import server/store
-import ../share/sky { Details }
-import ./access { is_guide }
+import ./calendar
 import ./roles { Role }
+import ./rows { Lesson, LessonIndexes, Sight, SightAndGuest, SightIndexes, Spot, Stay, StayIndexes }
+import ./rules
 
 // A form shows the message that follows each `where`.
 pub type UserName = Text
   where not it.is_blank() and it.char_count() <= 100, "Enter a name of up to 100 characters."
 
-pub data Sight { details: Details, is_in_season: Bool = true }
-pub data SightIndexes { name: store.Index<Text> }
-
-pub SightIndexes is store.Indexes<Text, Sight> {
-  fn add_keys(edit self, _id: Text, sight: Sight) {
-    @name.add_unique(unicode.name_key(sight.details.name))
-  }
-}
-
 pub type State {
-  // By user id. Show these to others, and not email addresses.
+  // An IANA name, such as Africa/Windhoek. It's none until a guide has chosen one.
+  pub time_zone: Text? = none,
+
+  // These three are by user id.
   pub names: store.Table<Text, UserName> = store.Table(),
+  pub stays: store.Table<Text, Stay, store.InMemory, StayIndexes> = store.Table(),
+  pub spots: store.Table<Text, Private<Spot>> = store.Table(),
+
   pub sights: store.Table<Text, Sight, store.InMemory, SightIndexes> = store.Table(),
+
+  // The guest in the key is the learner, so each guest learns a sight once.
+  pub lessons: store.Table<SightAndGuest, Lesson, store.InMemory, LessonIndexes> = store.Table(),
 }
 
 pub State is store.Tables
+
+pub fn State.tonight(self, now: Moment) -> Date { calendar.tonight(now, @time_zone else "UTC") }
+
+// A guest's last night is the one before their departure date.
+pub fn State.is_here(self, guest_id: Str, tonight: Date) -> Bool {
+  // The rules and the mutations both call this, so only this claim would notice a mistake in it.
+  claim result == (@stays.row(guest_id) is some(saved) and saved.leaves_on > tonight)
+
+  @stays.get(guest_id) is some(stay) and tonight < stay.leaves_on
+}
 
 pub const database = saved_state.Database<State>.new()
 
@@ -47,17 +59,65 @@ pub State is saved_state.Stored {
   keeps_jobs = true
   staff_role = Role.guide.rank()  // The lowest rank for an export that takes `Staff`.
 
-  // This runs after every change, whichever mutation, job or sign-up made it. If a rule is broken,
-  // nothing is saved. To add a rule, copy one of these, and test it in state.tests.
+  // These run after every change, and nothing is saved if one is broken. Each `proved require` also
+  // shows that no mutation can break its rule.
   fn rules(before: State, after: State, edit tx: saved_state.Tx) {
-    // A new table won't compile until it's listed here. Give it a rule, or write `name: _`.
-    State { names, sights } = after
+    // A new table won't compile until it's listed here, as a reminder to give it a rule.
+    State { time_zone: _, names: _, stays: _, spots: _, sights: _, lessons: _ } = after
 
-    only_own_name = names.all_changes(before.names, (member_id, _, _) => member_id == tx.user_id)
-    tx.guard_rule("only a guide can set someone else's name", only_own_name or is_guide(tx.role))
+    kept_lodge = tx.keeps_rule(
+      "only a guide changes the sights or the time zone",
+      rules.guides_run_the_lodge(before, after, tx),
+    )
+    proved require kept_lodge
 
-    same_sights = sights.all_changes(before.sights, (_, _, _) => false)
-    kept_sights = tx.keeps_rule("only a guide changes the sights", is_guide(tx.role) or same_sights)
+    kept_details = tx.keeps_rule(
+      "a guest can't change another's name, stay or spot",
+      rules.details_are_ones_own(before, after, tx),
+    )
+    proved require kept_details
+
+    kept_confirming = tx.keeps_rule(
+      "only the learner confirms or undoes a lesson from a guest",
+      rules.learners_confirm(before, after, tx),
+    )
+    proved require kept_confirming
+
+    kept_marking = tx.keeps_rule(
+      "only a guide marks or undoes a guide's lesson",
+      rules.guides_mark_their_own(before, after, tx),
+    )
+    proved require kept_marking
+
+    kept_history =
+      tx.keeps_rule("a lesson is never rewritten", rules.lessons_are_never_rewritten(before, after))
+    proved require kept_history
+
+    kept_leavers = tx.keeps_rule(
+      "a guest who has left stays in the drawing",
+      rules.leavers_stay_drawn(before, after, tx),
+    )
+    proved require kept_leavers
+  }
+
+  // A new release also tests these on the rows that it starts with.
+  fn invariants(before: State, after: State, edit checks: saved_state.Checks) {
+    kept_steps = checks.keeps_rule(
+      "a lesson from a guest is one step on from their own",
+      rules.teachers_learned_first(before, after),
+    )
+    proved require kept_steps
+
+    kept_lines = checks.keeps_rule(
+      "a lesson that has been passed on isn't undone",
+      rules.passed_on_lessons_stay(before, after),
+    )
+    proved require kept_lines
+
+    kept_sights = checks.keeps_rule(
+      "a sight that has been taught stays on the list",
+      rules.taught_sights_stay(before, after),
+    )
     proved require kept_sights
   }
 }

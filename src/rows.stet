@@ -1,0 +1,42 @@
+// The rows that the server saves, and their indexes. state.stet has the tables.
+import time { Date }
+import unicode
+import server/store
+import ../share/sky { Details }
+
+// A sight's id, and then a guest's.
+pub type SightAndGuest = (Text, Text)
+
+// A sight that's out of season keeps its drawing and its wishes, but nobody is paired for it.
+pub data Sight { details: Details, is_in_season: Bool = true }
+pub data SightIndexes { name: store.Index<Text> }
+
+pub SightIndexes is store.Indexes<Text, Sight> {
+  fn add_keys(edit self, _id: Text, sight: Sight) {
+    @name.add_unique(unicode.name_key(sight.details.name))
+  }
+}
+
+pub data Stay { leaves_on: Date, will_teach: Bool = true }
+pub data StayIndexes { departure: store.Index<Date> }
+
+pub StayIndexes is store.Indexes<Text, Stay> {
+  fn add_keys(edit self, _guest_id: Text, stay: Stay) { @departure.add(stay.leaves_on) }
+}
+
+// Where a guest can be found after dark.
+pub type Spot = Text where it.char_count() <= 120, "Keep this to 120 characters."
+
+// How one guest came to know one sight. `steps` counts the lessons between them and the guide,
+// including this one, so it's 1 if a guide taught them herself.
+pub data Lesson { teacher_id: Text, steps: Size, night: Date } where steps >= 1
+
+pub fn Lesson.is_from_guide(self) -> Bool { @steps == 1 }
+
+pub data LessonIndexes { guest_teacher: store.Index<SightAndGuest> }
+
+pub LessonIndexes is store.Indexes<SightAndGuest, Lesson> {
+  fn add_keys(edit self, key: SightAndGuest, lesson: Lesson) {
+    if not lesson.is_from_guide() { @guest_teacher.add((key.0, lesson.teacher_id)) }
+  }
+}

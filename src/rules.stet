@@ -1,0 +1,77 @@
+// The rules about saved data. Each compares the State before a change with the State after it, and
+// state.stet applies them to every change.
+import server/saved_state { Tx }
+import ./access { is_guide }
+import ./state { State }
+
+// ## Who may change what
+
+pub fn guides_run_the_lodge(before: State, after: State, tx: Tx) -> Bool {
+  same_sights = after.sights.all_changes(before.sights, (_, _, _) => false)
+  is_guide(tx.role) or (same_sights and after.time_zone == before.time_zone)
+}
+
+pub fn details_are_ones_own(before: State, after: State, tx: Tx) -> Bool {
+  own_name = after.names.all_changes(before.names, (id, _, _) => id == tx.user_id)
+  own_stay = after.stays.all_changes(before.stays, (id, _, _) => id == tx.user_id)
+  own_spot = after.spots.all_changes(before.spots, (id, _, spot) => {
+    id == tx.user_id and (spot is none or spot?.owner == id)
+  })
+
+  own_spot and (is_guide(tx.role) or (own_name and own_stay))
+}
+
+pub fn learners_confirm(before: State, after: State, tx: Tx) -> Bool {
+  after.lessons.all_changes(before.lessons, (key, old_lesson, new_lesson) => {
+    is_from_guest = (old_lesson?.steps else 0) > 1 or (new_lesson?.steps else 0) > 1
+    not is_from_guest or key.1 == tx.user_id
+  })
+}
+
+pub fn guides_mark_their_own(before: State, after: State, tx: Tx) -> Bool {
+  after.lessons.all_changes(before.lessons, (_, old_lesson, new_lesson) => {
+    if new_lesson is some(lesson) and lesson.steps == 1 {
+      is_guide(tx.role) and lesson.teacher_id == tx.user_id
+    } else {
+      is_guide(tx.role) or old_lesson?.steps != 1
+    }
+  })
+}
+
+// ## The drawing
+
+pub fn lessons_are_never_rewritten(before: State, after: State) -> Bool {
+  after.lessons.all_changes(before.lessons, (_, old_lesson, new_lesson) => {
+    old_lesson is none or new_lesson is none
+  })
+}
+
+pub fn leavers_stay_drawn(before: State, after: State, tx: Tx) -> Bool {
+  tonight = before.tonight(tx.now)
+  after.lessons.all_changes(before.lessons, (key, _, new_lesson) => {
+    new_lesson is not none or before.is_here(key.1, tonight)
+  })
+}
+
+// This and the next rule make every line lead back to a guide.
+pub fn teachers_learned_first(before: State, after: State) -> Bool {
+  after.lessons.all_changes(before.lessons, (key, _, new_lesson) => {
+    lesson = new_lesson else return true
+    lesson.steps == 1 or after.lessons.get((key.0, lesson.teacher_id))?.steps == lesson.steps - 1
+  })
+}
+
+pub fn passed_on_lessons_stay(before: State, after: State) -> Bool {
+  after.lessons.all_changes(before.lessons, (key, old_lesson, _) => {
+    old_lesson is none or after.lessons.count_by(it => it.guest_teacher, key) == 0
+  })
+}
+
+pub fn taught_sights_stay(before: State, after: State) -> Bool {
+  after.lessons.all_changes(before.lessons, (key, _, lesson) => {
+    lesson is none or after.sights.has(key.0)
+  })
+    and after.sights.all_changes(before.sights, (id, _, sight) => {
+      sight is not none or after.lessons.count_under(id) == 0
+    })
+}

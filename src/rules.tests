@@ -1,0 +1,80 @@
+// These tests break each rule on purpose. The mutations never do, so nothing else would notice if a
+// rule were weakened or removed.
+import time { Date }
+import server/private_rows { Private }
+import ../share/sky { Details }
+import ./roles { Role }
+import ./rows { Lesson, Sight, Stay }
+
+fn march(day: time.Day) -> Date { Date { year: 2027, month: 3, day } }
+
+fn teach(edit db: State, teacher_id: Str, learner_id: Str, steps: Size) {
+  db.lessons.put(("vega", learner_id), Lesson { teacher_id, steps, night: march(1) })
+}
+
+fn undo(edit db: State, learner_id: Str) { db.lessons.remove(("vega", learner_id)) }
+
+// Noor, the guide, has shown Vega to Ann, Cy and Di, and Ann has shown Bo. Only Di has left.
+fn sample() -> State {
+  var db = State {}
+  db.sights.put("vega", Sight { details: Details { name: "Vega" } })
+  for id in ["ann", "bo", "cy", "ed"] { db.stays.put(id, Stay { leaves_on: march(3) }) }
+  db.stays.put("di", Stay { leaves_on: march(2) })
+  for id in ["ann", "cy", "di"] { teach(edit db, "noor", id, 1) }
+  teach(edit db, "ann", "bo", 2)
+  db
+}
+
+// Returns whether the rules let this user make this edit, at noon on March 2.
+fn may(user_id: Str, make_edit: fn(edit State)) -> Bool {
+  role: Role = if user_id == "noor" { :guide } else { :guest }
+  before = sample()
+  var after = copy before
+  var tx = saved_state.fake_tx(user_id, march(2).start_of_day() + 12h, role.rank())
+  make_edit(edit after)
+  saved_state.run_rules(before, after, edit tx)
+  tx.broken_rule is none
+}
+
+test "only a guide changes the sights or the time zone" {
+  user = each("noor", "ann")
+  mars = Sight { details: Details { name: "Mars" } }
+  expect may(user, db => db.sights.put("mars", mars)) == (user == "noor")
+  expect may(user, db => { db.time_zone = "Asia/Amman" }) == (user == "noor")
+}
+
+test "a guest can't change another's name, stay or spot" {
+  user = each("noor", "ann", "bo")
+  expect may(user, db => db.names.put("ann", "Annie")) == (user != "bo")
+  expect may(user, db => db.stays.put("ann", Stay { leaves_on: march(9) })) == (user != "bo")
+  expect may(user, db => db.spots.put("ann", Private("ann", "Tent 4"))) == (user == "ann")
+  expect not may(user, db => db.spots.put("ann", Private("bo", "Tent 4")))
+}
+
+test "only the learner confirms or undoes a lesson from a guest" {
+  user = each("noor", "ann", "bo", "ed")
+  expect may(user, db => teach(edit db, "ann", "ed", 2)) == (user == "ed")
+  expect may(user, db => undo(edit db, "bo")) == (user == "bo")
+}
+
+test "only a guide marks or undoes a guide's lesson, and she marks only her own" {
+  user = each("noor", "cy", "ed")
+  expect may(user, db => teach(edit db, "noor", "ed", 1)) == (user == "noor")
+  expect may(user, db => undo(edit db, "cy")) == (user == "noor")
+  expect not may(user, db => teach(edit db, "cy", "ed", 1))
+}
+
+test "a lesson is never rewritten" { expect not may("bo", db => teach(edit db, "cy", "bo", 2)) }
+
+test "a guest who has left stays in the drawing" {
+  expect not may("noor", db => undo(edit db, "di"))
+  expect not may("noor", db => db.sights.remove("vega"))
+}
+
+test "every line leads back to a guide, one step at a time" {
+  expect may("ed", db => teach(edit db, "bo", "ed", 3))
+  expect not may("ed", db => teach(edit db, "bo", "ed", 2))
+  expect not may("ed", db => teach(edit db, "flo", "ed", 2))
+  expect not may("ed", db => teach(edit db, "ed", "ed", 2))
+  expect not may("noor", db => undo(edit db, "ann"))
+}
