@@ -2,24 +2,28 @@
 // import that file here.
 import calls { CallError }
 import site
-import ./layout { Layout }
+import ./layout { Doorway }
 import ./account_screen
 import ./people_screen
 import ./reset_screens
 import ./sights_screen
 import ./sign_in { SignInForm }
+import ./welcome { Welcome }
 
-// The page's settings, which an ordinary app leaves as they are.
-const config = site.Config {}
+const config = site.Config {
+  stylesheets: ["style.css", "red_light.css"],
+  stored_attributes: ["light"],
+}
 
 // This takes a screen's place if there's no such address, or if a query that the screen awaits is
 // refused.
-view ErrorPage(error: CallError) at else in Layout {
+view ErrorPage(error: CallError) at else in Doorway {
   // If a session has just ended, the layout is already offering a sign-in.
   if error.kind is :signed_out and not Server.session_ended {
+    <Welcome/>
     <SignInForm/>
   } else {
     <h1>{error.message}</h1>
-    <a href="/">"Go to the list"</a>
+    <a href="/">"Back to tonight"</a>
   }
 }

@@ -1,11 +1,10 @@
 // Everything that there is to find.
 import ../../src/sights
-import ./layout { Layout }
+import ./layout { Shell }
 
-view SightsScreen() at "/" in Layout {
+view SightsScreen() at "/" in Shell {
   live listed = await Server.sights.list()
 
   <h1>"Sights"</h1>
-  <button on.click={Server.sign_out("/")}>"Sign out"</button>
   for sight in @listed { <h2>{sight.details.name}</h2> }
 }
