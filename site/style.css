@@ -39,6 +39,17 @@ h3 { font-size: 1.15rem; font-weight: 500 }
   list-style: none;
 }
 
+.eyebrow {
+  display: flex;
+  gap: 0.4em;
+  align-items: center;
+  color: var(--muted-foreground);
+  font-size: 0.75rem;
+  letter-spacing: 0.08em;
+  text-transform: uppercase;
+}
+
+.directions { max-width: 44rem; color: var(--muted-foreground); white-space: pre-line }
 .short-form { max-width: 30rem }
 
 /* Signing in */

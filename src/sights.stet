@@ -1,5 +1,5 @@
 // The guide's list of things to find in the sky.
-import calls
+import calls { Edit, Seen }
 import unicode
 import server/backend { Staff, Tx, User }
 import ../share/sky { Details }
@@ -8,9 +8,16 @@ import ./state { State }
 
 pub data ListedSight { key id: Text, details: Details, is_in_season: Bool }
 
-fn ListedSight.new(id: Str, sight: Sight) -> ListedSight {
+pub fn ListedSight.new(id: Str, sight: Sight) -> ListedSight {
   ListedSight { id, details: sight.details, is_in_season: sight.is_in_season }
 }
+
+// Everyone who is signed in may see every sight.
+pub fn find(db: State, id: Str) -> Sight {
+  db.sights.get(id) else fail calls.not_found("That sight is no longer on the list.")
+}
+
+export query one(_: User, db: State, id: Text) -> ListedSight { ListedSight(id, find(db, id)) }
 
 // They're in the order that they were added.
 export query list(_: User, db: State) -> List<ListedSight> {
@@ -22,6 +29,29 @@ export mutation add(_: Staff, edit db: State, edit tx: Tx, details: Details) -> 
   check_name_is_free(db, id, details.name)
   db.sights.insert(id, Sight { details })
   id
+}
+
+export mutation update(_: Staff, edit db: State, id: Text, change: Edit<Details>) -> Details {
+  var sight = find(db, id)
+  sight.details = change.over(sight.details)
+  check_name_is_free(db, id, sight.details.name)
+  db.sights.put(id, sight)
+  sight.details
+}
+
+export mutation set_in_season(_: Staff, edit db: State, id: Text, is_in_season: Bool) {
+  sight = find(db, id)
+  db.sights.put(id, Sight { ..sight, is_in_season })
+}
+
+export mutation remove(_: Staff, edit db: State, seen: Seen<ListedSight>) {
+  id = seen.value.id
+  seen.check_unchanged(ListedSight(id, find(db, id)))
+  if db.lessons.count_under(id) > 0 {
+    fail calls.invalid("Guests have learned this, so it stays. Mark it as out of season instead.")
+  }
+
+  db.sights.remove(id)
 }
 
 // Two sights with one name would split its guests between two drawings.

@@ -6,8 +6,10 @@ import ./layout { Doorway }
 import ./account_screen
 import ./people_screen
 import ./reset_screens
+import ./sight_screen
 import ./sights_screen
 import ./sign_in { SignInForm }
+import ./tonight_screen
 import ./welcome { Welcome }
 
 const config = site.Config {

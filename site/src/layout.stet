@@ -42,6 +42,9 @@ pub view Shell(children: view()) in Layout {
       <a class="brand" href="/"><Icon name={icons.sparkles}/>"Pass the Sky Along"</a>
       <nav>
         <a href="/" aria-current={if is_at("") { "page" }}>
+          <Icon name={icons.moon_star}/>"Tonight"
+        </a>
+        <a href="/sights" aria-current={if is_at("sights") { "page" }}>
           <Icon name={icons.telescope}/>"Sights"
         </a>
       </nav>

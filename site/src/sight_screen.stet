@@ -1,0 +1,23 @@
+// One sight: how to find it, and the people through whom it has been passed down.
+import ../../src/account
+import ../../src/sights
+import ./layout { Shell }
+import ./sight_forms { SightMenu }
+import ./sight_parts { KindLine }
+
+view SightScreen(id: Text) at "/sights/{id}" in Shell {
+  live sight = await Server.sights.one(id)
+  live is_guide = await Server.account.is_guide()
+
+  <title>{@sight.details.name}</title>
+  <header>
+    <div>
+      <KindLine sight={@sight}/>
+      <h1>{@sight.details.name}</h1>
+    </div>
+    if @is_guide { <SightMenu sight={@sight}/> }
+  </header>
+  if not @sight.details.directions.is_blank() {
+    <p class="directions">{@sight.details.directions}</p>
+  }
+}
