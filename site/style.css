@@ -23,9 +23,10 @@ body {
   background: linear-gradient(transparent 55%, #2a1c3680) fixed, var(--background);
 }
 
-h1 { font-size: 2rem; font-weight: 500 }
-h2 { font-size: 1.3rem; font-weight: 500 }
-h3 { font-size: 1.15rem; font-weight: 500 }
+h1, h2, h3 { font-family: var(--font-heading); font-weight: 500; letter-spacing: 0 }
+h1 { font-size: 2.2rem }
+h2 { font-size: 1.5rem }
+h3 { font-size: 1.35rem }
 :is(h2, h3) > a { color: inherit; text-decoration: none }
 :is(h2, h3) > a:hover { color: var(--starlight) }
 .brand { font-family: var(--font-heading) }
@@ -53,7 +54,6 @@ h3 { font-size: 1.15rem; font-weight: 500 }
 .short-form { max-width: 30rem }
 
 /* Signing in */
-.doorway { padding-top: 8vh }
 .sign-in { width: 100%; max-width: 24rem; margin-inline: auto }
 .signed-out { visibility: hidden }
 .sign-in-again { width: 26rem; border: 0; background: none; box-shadow: none }

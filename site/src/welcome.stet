@@ -4,7 +4,7 @@
 const dipper = [(20, 62), (78, 26), (122, 34), (178, 46), (200, 92), (274, 84), (288, 26)]
 
 pub view Welcome() {
-  <div class="welcome">
+  <div class="intro">
     <svg viewBox="0 0 308 110" aria-hidden="true">
       <path d="M20 62 78 26 122 34 178 46 200 92 274 84 288 26 178 46"/>
       for i, point in dipper key i { <circle cx={point.0} cy={point.1} r="4"/> }
