@@ -31,3 +31,6 @@ The brief leaves these open. Each says what the app does until the owner decides
 12. A guest's departure date and where to find them are shown only to them, to guides, and to guests they're paired with tonight. A wish is shown only to its guest, to guides, and to its suggested teacher.
 
 ## Other rules
+- No two sights have the same name, however it's capitalized.
+- A sight that anyone has learned can't be removed. It can be marked as out of season.
+- A departure date is between today and 180 days ahead. Entering today's checks the guest out, and a guest who returns enters a new one and keeps their lessons.

@@ -1,0 +1,62 @@
+// How a guest enters their stay, and changes it.
+import editing { Draft }
+import widgets/dialog
+import ../../src/stays { StayDetails }
+import ./layout { Field }
+
+pub view ArrivalForm() {
+  var draft = Draft<StayDetails>.blank()
+
+  <form
+    class="card short-form"
+    edits={edit @draft}
+    key={1}
+    on.submit={await Server.stays.begin(form)}
+  >
+    <h2>"Welcome to the lodge"</h2>
+    <p class="muted">
+      "Here guests show each other the sky. Tell us when you leave, so that we can pair you up in time."
+    </p>
+    <StayFields draft={edit @draft}/>
+    <button class="primary">"Start stargazing"</button>
+  </form>
+}
+
+pub view StayEditor(stay: StayDetails, on.close) {
+  var draft = Draft.of(stay)
+
+  <dialog.Dialog aria-label="Your stay" on.close={on.close()}>
+    <form
+      edits={edit @draft}
+      key={1}
+      on.submit={
+        await Server.stays.update(form)
+        await on.close()
+      }
+    >
+      <h2>"Your stay"</h2>
+      <StayFields draft={edit @draft}/>
+      <footer>
+        <button type="button" on.click={on.close()}>"Cancel"</button>
+        <button class="primary">"Save"</button>
+      </footer>
+    </form>
+  </dialog.Dialog>
+}
+
+view StayFields(edit draft: Draft<StayDetails>) {
+  <Field label="Departure date" type="date" value={edit @draft.leaves_on} required/>
+  <div>
+    <label>
+      "Where to find you after dark"
+      <input value={edit @draft.spot} placeholder="By the fire pit, in a green scarf"/>
+      <small>
+        "Optional. Only guides and the guests you're paired with see this, or your date."
+      </small>
+    </label>
+  </div>
+  <label>
+    <input type="checkbox" role="switch" checked={edit @draft.will_teach}/>
+    "I'm happy to show others what I learn"
+  </label>
+}

@@ -1,0 +1,26 @@
+// What the scenes share. Each scene starts on the morning of Monday, March 1, 2027.
+import calls { Edit }
+import time { Date }
+import server/scenarios { TestClient }
+import ./account { joined, signed_in }
+import ./people
+import ./stays { StayDetails }
+
+pub data Guest { client: TestClient, id: Text }
+
+pub fn march(day: time.Day) -> Date { Date { year: 2027, month: 3, day } }
+
+// Has someone join, and say that they leave on this day of March.
+pub fn arrive(name: Str, leaves: time.Day) -> Guest {
+  client = joined(name)
+  client.send(Server.stays.begin(StayDetails { leaves_on: march(leaves), spot: "{name}'s tent" }))
+  everyone = signed_in("admin").send(Server.people.list())
+  Guest { client, id: (everyone.first_where(it => it.name == name) else panic("not listed")).id }
+}
+
+pub fn Guest.change_stay(self, change: fn(edit StayDetails)) {
+  saved = @client.send(Server.stays.mine()) else panic("they have no stay")
+  var changed = copy saved
+  change(edit changed)
+  _ = @client.send(Server.stays.update(Edit.of(saved, changed)))
+}

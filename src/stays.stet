@@ -1,0 +1,60 @@
+// A guest's own stay: when they leave, where to find them, and whether they'll teach.
+import calls { Edit }
+import time { Date }
+import server/backend { Now, Tx, User }
+import server/private_rows { Private }
+import ./access
+import ./rows { Spot, Stay }
+import ./state { State }
+
+// A mistyped year would have a guest suggested long after they had gone.
+const longest_stay_in_days = 180
+
+pub data StayDetails { leaves_on: Date, spot: Spot = "", will_teach: Bool = true }
+
+export query tonight(_: User, db: State, now: Now) -> Date { db.tonight(now) }
+
+// This is none until the guest has entered their departure date.
+export query mine(user: User, db: State) -> StayDetails? { own_details(db, user) }
+
+fn own_details(db: State, user: User) -> StayDetails? {
+  Stay { leaves_on, will_teach } = try db.stays.get(user.id)
+  StayDetails { leaves_on, will_teach, spot: access.spot(db, user, user.id) }
+}
+
+export mutation begin(user: User, edit db: State, edit tx: Tx, details: StayDetails) {
+  access.check_is_guest(user)
+  if db.stays.has(tx.user_id) { fail calls.invalid("You've already entered your stay.") }
+  check_departure(details.leaves_on, db.tonight(tx.now))
+  save(edit db, tx.user_id, details)
+}
+
+export mutation update(
+  user: User,
+  edit db: State,
+  edit tx: Tx,
+  change: Edit<StayDetails>,
+) -> StayDetails {
+  access.check_is_guest(user)
+  saved = own_details(db, user) else fail access.needs_stay()
+  details = change.over(saved)
+  if details.leaves_on != saved.leaves_on { check_departure(details.leaves_on, db.tonight(tx.now)) }
+  save(edit db, tx.user_id, details)
+  details
+}
+
+fn save(edit db: State, guest_id: Str, details: StayDetails) {
+  db.stays.put(guest_id, Stay { leaves_on: details.leaves_on, will_teach: details.will_teach })
+  db.spots.put(guest_id, Private(guest_id, details.spot))
+}
+
+// Today's date is allowed, and is how to say that a guest has left early.
+pub fn check_departure(leaves_on: Date, today: Date) {
+  if leaves_on < today {
+    fail calls.invalid("That date has already passed.", field: "leaves_on")
+  }
+
+  if time.days_between(today, leaves_on) > longest_stay_in_days {
+    fail calls.invalid("Choose a date within {longest_stay_in_days} days.", field: "leaves_on")
+  }
+}
