@@ -19,10 +19,10 @@ pub fn needs_stay() -> CallError {
 }
 
 // Returns where to find a guest, or "" if the user may not know.
-pub fn spot(db: State, user: User, guest_id: Str) -> Spot {
-  claim result == "" or guest_id == user.id or is_guide(user.role)
+pub fn spot(db: State, user_id: Str, rank: Int, guest_id: Str) -> Spot {
+  claim result == "" or guest_id == user_id or is_guide(rank)
 
-  if guest_id != user.id and not is_guide(user.role) { return "" }
+  if guest_id != user_id and not is_guide(rank) { return "" }
   stored = db.spots.get(guest_id) else return ""
   stored.read(private_rows.read_as(guest_id)) else ""
 }

@@ -51,6 +51,7 @@ fn set_up_users(name: Str) -> Customer {
     people: [user],
     staff: [copy admin, copy clerk],  // They may see every user's data.
     staff_only: [
+      "/_calls/lodge/*",
       "/_calls/people/*",
       "/_calls/sights/* except /_calls/sights/list /_calls/sights/one",
     ],

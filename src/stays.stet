@@ -19,7 +19,7 @@ export query mine(user: User, db: State) -> StayDetails? { own_details(db, user)
 
 fn own_details(db: State, user: User) -> StayDetails? {
   Stay { leaves_on, will_teach } = try db.stays.get(user.id)
-  StayDetails { leaves_on, will_teach, spot: access.spot(db, user, user.id) }
+  StayDetails { leaves_on, will_teach, spot: access.spot(db, user.id, user.role, user.id) }
 }
 
 export mutation begin(user: User, edit db: State, edit tx: Tx, details: StayDetails) {
@@ -57,4 +57,10 @@ pub fn check_departure(leaves_on: Date, today: Date) {
   if time.days_between(today, leaves_on) > longest_stay_in_days {
     fail calls.invalid("Choose a date within {longest_stay_in_days} days.", field: "leaves_on")
   }
+}
+
+// Checks out someone whose account is no longer a guest's, so that they aren't suggested again.
+pub fn end(edit db: State, guest_id: Str, now: Moment) {
+  today = db.tonight(now)
+  _ = db.stays.update(guest_id, stay => { stay.leaves_on = min(stay.leaves_on, today) })
 }

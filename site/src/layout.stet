@@ -47,6 +47,11 @@ pub view Shell(children: view()) in Layout {
         <a href="/sights" aria-current={if is_at("sights") { "page" }}>
           <Icon name={icons.telescope}/>"Sights"
         </a>
+        if @is_guide {
+          <a href="/guests" aria-current={if is_at("guests") { "page" }}>
+            <Icon name={icons.users}/>"Guests"
+          </a>
+        }
       </nav>
       <div class="row">
         <RedLightButton/>

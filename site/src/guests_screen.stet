@@ -1,0 +1,94 @@
+// The guide's table of guests. For anyone else the query is refused, and they get the error page.
+import editing { Draft }
+import fields
+import icons { Icon }
+import time { Date }
+import extra/data_table { DataTable }
+import widgets/dialog
+import ../../src/lodge { ListedGuest }
+import ../../src/stays
+import ./layout { Field, Shell }
+import ./nights { NightsLeft, short_date }
+import ./time_zone_form { TimeZoneForm }
+
+data GuestRow { id: Text, name: Text, leaves_on: Date, note: Text, knows: Text }
+
+GuestRow is fields.Fields
+
+fn GuestRow.new(guest: ListedGuest) -> GuestRow {
+  GuestRow {
+    id: guest.id,
+    name: guest.name,
+    leaves_on: guest.leaves_on,
+    note: if guest.will_teach { guest.spot } else { "Not teaching. {guest.spot}" },
+    knows: guest.knows.join(", "),
+  }
+}
+
+view GuestsScreen() at "/guests" in Shell {
+  live guests = await Server.lodge.guests()
+  live tonight = await Server.stays.tonight()
+  live time_zone = await Server.lodge.time_zone()
+  live columns = [
+    data_table.column("name", "Guest", cell_class: "wrap", also_shows: ["note"]),
+    data_table.column("leaves_on", "Departure"),
+    data_table.column("knows", "Can find", sortable: false, cell_class: "wrap"),
+    data_table.actions_column("Change"),
+  ]
+  live table = data_table.table(@guests.map(it => GuestRow(it)), row => row.id, @columns)
+  var edited_id: Text? = none
+
+  <title>"Guests"</title>
+  <header>
+    <hgroup><h1>"Guests"</h1><p>"Everyone who is here, or left in the past week."</p></hgroup>
+    <a class="button" href="/people"><Icon name={icons.user_plus}/>"Invite someone"</a>
+  </header>
+  <DataTable table={@table} label="Guests" empty="No guest has entered a stay yet.">
+    view cell(row, field) {
+      match field {
+        "name" => <div><strong>{row.name}</strong><p class="muted">{row.note}</p></div>
+        "leaves_on" => {
+          "{short_date(row.leaves_on)} "
+          <NightsLeft leaves_on={row.leaves_on} tonight={@tonight}/>
+        }
+        "actions" => {
+          <button
+            class="ghost icon"
+            aria-label="Change {row.name}'s departure"
+            on.click={@edited_id = row.id}
+          >
+            <Icon name={icons.calendar}/>
+          </button>
+        }
+        else => "{@table.cell_text(row, field)}"
+      }
+    }
+  </DataTable>
+  <TimeZoneForm saved={@time_zone}/>
+  if @guests.first_where(it => it.id == @edited_id) is some(guest) {
+    <DepartureEditor guest={guest} on.close={@edited_id = none}/>
+  }
+}
+
+view DepartureEditor(guest: ListedGuest, on.close) {
+  var draft = Draft.of(guest.leaves_on)
+
+  <dialog.Dialog aria-label="Change a departure" on.close={on.close()}>
+    <form
+      edits={edit @draft}
+      key={guest.id}
+      on.submit={
+        await Server.lodge.set_departure(guest.id, form)
+        await on.close()
+      }
+    >
+      <h2>"When does {guest.name} leave?"</h2>
+      <Field label="Departure date" type="date" value={edit @draft} required/>
+      <p class="muted">"If they've already gone, choose today."</p>
+      <footer>
+        <button type="button" on.click={on.close()}>"Cancel"</button>
+        <button class="primary">"Save"</button>
+      </footer>
+    </form>
+  </dialog.Dialog>
+}

@@ -1,0 +1,78 @@
+// The guide's list of guests, and the lodge's time zone.
+import calls { Edit }
+import time { Date }
+import tzdata
+import server/backend { Now, Staff, Tx }
+import ./access
+import ./account { name_of }
+import ./rows { Stay }
+import ./state { State }
+import ./stays
+
+// A guide may only get round to marking a lesson once its guest has gone.
+const days_listed_after_leaving = 7
+
+pub data ListedGuest {
+  key id: Text,
+  name: Text,
+  leaves_on: Date,
+  spot: Text,
+  will_teach: Bool,
+  knows: List<Text>,
+}
+
+// Those who are here come first, beginning with whoever leaves soonest.
+export query guests(guide: Staff, db: State, now: Now) -> List<ListedGuest> {
+  tonight = db.tonight(now)
+  since = tonight.plus_days(-days_listed_after_leaving) else tonight
+  recent = db.stays.all_by(it => it.departure).from(since).to_list()
+  recent
+    .map(((id, stay)) => listed(db, guide, id, stay))
+    .sorted_by(guest => (guest.leaves_on <= tonight, guest.leaves_on, guest.name[..]))
+}
+
+fn listed(db: State, guide: Staff, id: Str, stay: Stay) -> ListedGuest {
+  ListedGuest {
+    id,
+    name: name_of(db, id),
+    leaves_on: stay.leaves_on,
+    spot: access.spot(db, guide.id, guide.role, id),
+    will_teach: stay.will_teach,
+    knows: sight_names(db, sight_id => db.lessons.has((sight_id, id))),
+  }
+}
+
+fn sight_names(db: State, is_wanted: fn(Text) -> Bool) -> List<Text> {
+  db.sights.all().to_list().filter(row => is_wanted(row.0)).map(row => Text(row.1.details.name))
+}
+
+// For a guest who has changed their plans without telling the app.
+export mutation set_departure(
+  _: Staff,
+  edit db: State,
+  edit tx: Tx,
+  id: Text,
+  leaves_on: Edit<Date>,
+) -> Date {
+  var stay = db.stays.get(id) else fail calls.not_found("That guest hasn't entered a stay.")
+  if not (tx.members.get(id) is some(member)
+      and not member.disabled
+      and not access.is_guide(member.role)) {
+    fail calls.invalid("They no longer have a guest's account.")
+  }
+
+  stay.leaves_on = leaves_on.over(stay.leaves_on)
+  stays.check_departure(stay.leaves_on, db.tonight(tx.now))
+  db.stays.put(id, stay)
+  stay.leaves_on
+}
+
+export query time_zone(_: Staff, db: State) -> Text? { db.time_zone }
+
+export mutation set_time_zone(_: Staff, edit db: State, name: Text) {
+  if tzdata.load(name) is none {
+    fail calls.invalid("Enter a time zone such as America/Phoenix.", field: "name")
+  }
+
+  db.time_zone = name
+}

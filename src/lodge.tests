@@ -1,0 +1,62 @@
+import test_tabs { css }
+import server/scenarios { wait }
+import ./account { signed_in }
+import ./helpers { arrive, march }
+import ./main { play }
+import ./people
+
+with scenarios
+
+test "the guide sees who leaves soonest, and checks out someone who left early" with test_tabs {
+  play(() => {
+    _ = (arrive("Ann", 6), arrive("Bo", 2), arrive("Cy", 3))
+    tab = signed_in("admin").open_tab("/guests")
+    expect tab.texts(css("tbody strong")) == ["Bo", "Cy", "Ann"]
+    expect tab.texts(css("tbody .badge")) == ["Final night", "2 nights left", "5 nights left"]
+    expect tab.is_visible("Cy's tent")
+
+    tab.click("Change Cy's departure")
+    tab.type("Departure date", "2027-02-27")
+    tab.click("Save")
+    expect tab.is_visible("That date has already passed.")
+    tab.type("Departure date", "2027-03-01")
+    tab.click("Save")
+    expect tab.texts(css("tbody strong")) == ["Bo", "Ann", "Cy"]
+    expect tab.texts(css("tbody .badge")) == ["Final night", "5 nights left", "Has left"]
+  })
+}
+
+test "a guest is listed for a week after they leave" {
+  play(() => {
+    _ = (arrive("Ann", 1), arrive("Bo", 2))
+    wait(24h * 8)
+    expect signed_in("admin").send(Server.lodge.guests()).map(it => it.name) == ["Bo"]
+  })
+}
+
+test "the night follows the time zone that the guide sets" with test_tabs {
+  play(() => {
+    guide = signed_in("admin")
+    tab = guide.open_tab("/guests")
+    tab.type("Time zone", "The Desert")
+    tab.click("Set the time zone")
+    expect tab.is_visible("Enter a time zone such as America/Phoenix.")
+
+    // It's two in the morning there.
+    tab.type("Time zone", "America/Phoenix")
+    tab.click("Set the time zone")
+    expect "{guide.send(Server.stays.tonight())}" == "2027-02-28"
+  })
+}
+
+test "a guest who is disabled or made a guide is checked out, and can't be checked back in" {
+  play(() => {
+    (admin, ann) = (signed_in("admin"), arrive("Ann", 6))
+    admin.send(
+      each(Server.people.set_disabled(ann.id, true), Server.people.set_role(ann.id, :guide))
+    )
+    expect admin.send(Server.lodge.guests())[0].leaves_on == march(1)
+    expect admin.send(Server.lodge.set_departure(ann.id, Edit.of(march(1), march(6)))) fails e
+      and e.message == "They no longer have a guest's account."
+  })
+}
