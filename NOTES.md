@@ -37,3 +37,4 @@ The brief leaves these open. Each says what the app does until the owner decides
 - The lodge's clock is UTC until a guide sets its time zone.
 - A guide has no stay. A guest who is disabled or made a guide is checked out.
 - The guide's list of guests keeps each one for a week after they leave.
+- A lesson can be recorded after its learner or teacher has left, and is dated by the night on which it's recorded. It can be undone only while its learner is here.

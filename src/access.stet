@@ -1,17 +1,17 @@
 // Who may see and do what. An export that takes `Staff` is only for guides and admins, and every
 // other test of who is calling is here.
 import calls { CallError }
-import server/backend { User }
+import time { Date }
 import server/private_rows
 import ./roles { Role }
-import ./rows { Spot }
+import ./rows { Lesson, SightAndGuest, Spot }
 import ./state { State }
 
 // An admin can do all that a guide can.
 pub fn is_guide(rank: Int) -> Bool { rank >= Role.guide.rank() }
 
-pub fn check_is_guest(user: User) {
-  if is_guide(user.role) { fail calls.forbidden("That's only for guests.") }
+pub fn check_is_guest(rank: Int) {
+  if is_guide(rank) { fail calls.forbidden("That's only for guests.") }
 }
 
 pub fn needs_stay() -> CallError {
@@ -25,4 +25,28 @@ pub fn spot(db: State, user_id: Str, rank: Int, guest_id: Str) -> Spot {
   if guest_id != user_id and not is_guide(rank) { return "" }
   stored = db.spots.get(guest_id) else return ""
   stored.read(private_rows.read_as(guest_id)) else ""
+}
+
+// Returns why the user may not undo this lesson, or none if they may. The list of lessons asks this
+// too, so the page offers only what the server would allow.
+pub fn undo_refusal(
+  db: State,
+  user_id: Str,
+  rank: Int,
+  key: SightAndGuest,
+  lesson: Lesson,
+  tonight: Date,
+) -> Text? {
+  if lesson.is_from_guide() {
+    if not is_guide(rank) { return "Only a guide can undo a guide's lesson." }
+  } else if key.1 != user_id {
+    return "Only the learner can undo a lesson from another guest."
+  }
+
+  if not db.is_here(key.1, tonight) { return "A guest who has left stays in the drawing." }
+  if db.lessons.count_by(it => it.guest_teacher, key) > 0 {
+    return "That lesson has been passed on, so it can't be undone."
+  }
+
+  none
 }

@@ -1,26 +1,29 @@
 import server/access_test { Customer }
-import server/scenarios { anonymous }
+import server/scenarios { TestClient, anonymous }
 import server/two_worlds
+import ../share/sky { Details }
 import ./account { joined, signed_in }
+import ./helpers { arrive }
+import ./lessons
 import ./main { play }
 import ./people { invited }
+import ./sights
 
-// This fails if a user can see or change what's another's, or use what's only for staff. It finds
-// each export by itself, so keep it when you replace the example. If the app is meant to share
-// something, list that here.
+// This fails if a guest can see or change what's another's, or use what's only for guides. It finds
+// each export by itself. Whatever the app is meant to share is listed here.
 test "each route keeps users apart" with scenarios {
   set_time_limit(5m)
   access_test.run(play, set_up_users, [
     :shared("/_calls/account/join"),
     :shared("/_calls/reset/*"),
+    :shared("/_calls/lineage/of"),
     :shared("/_calls/sights/list"),
     :shared("/_calls/sights/one"),
   ])
 }
 
 // The test above lets a `:shared` route send anything. This one plays a scene twice, changing only
-// a secret, and fails if any route then sends an outsider something different. Copy it for each
-// thing that your app hides, such as a private title or a bid.
+// a secret, and fails if any route then sends an outsider something different.
 test "only staff can tell what a member's email address is" with scenarios {
   set_time_limit(5m)
   two_worlds.run(play, worlds => {
@@ -43,14 +46,17 @@ const only_for_admins = """
 // This is called for each of two users, on one server. If the test can't make an export work, it
 // prints a line to add here, and a release waits for that.
 fn set_up_users(name: Str) -> Customer {
-  (user, signed_out, admin) = (joined(name), joined("old-{name}"), signed_in("admin"))
+  (user, signed_out, admin) = (busy_guest(name), joined("old-{name}"), signed_in("admin"))
   expect signed_out.post("/_calls/sign_out", "").status() == 204
   ((clerk, _), (leaver, leaver_id)) =
     (invited("clerk-{name}", :guide), invited("left-{name}", :guide))
+  admin.send(Server.people.invite("Late", "late-{name}@example.com", :guest))
+  admin.send(Server.people.withdraw(people.id_of(admin, "late-{name}")))
   Customer {
     people: [user],
     staff: [copy admin, copy clerk],  // They may see every user's data.
     staff_only: [
+      "/_calls/lessons/mark_taught",
       "/_calls/lodge/*",
       "/_calls/people/*",
       "/_calls/sights/* except /_calls/sights/list /_calls/sights/one",
@@ -58,4 +64,20 @@ fn set_up_users(name: Str) -> Customer {
     refused: [(signed_out, "/_calls/account/my_name"), (clerk, only_for_admins)],
     leavers: [(leaver, admin.new_call(Server.people.set_disabled(leaver_id, true)))],
   }
+}
+
+// Returns a guest who has made each of the calls that only work with the right ids.
+fn busy_guest(name: Str) -> TestClient {
+  (admin, guest, teacher) = (signed_in("admin"), arrive(name, 5), arrive("teacher-{name}", 6))
+  [learned, undone] = ["Star", "Moon"].map(it => admin.send(Server.sights.add(Details {
+    name: "{it} {name.size}",
+  }))) else panic("there are two")
+
+  for sight_id in [learned, undone] {
+    helpers.pass_along(admin, sight_id, [teacher, guest])
+    guest.client.send(Server.lessons.undo(sight_id, guest.id, teacher.id))
+  }
+
+  guest.client.send(Server.lessons.confirm(learned, teacher.id))
+  guest.client
 }

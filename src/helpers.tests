@@ -2,8 +2,11 @@
 import calls { Edit }
 import time { Date }
 import server/scenarios { TestClient }
+import ../share/sky { Details }
 import ./account { joined, signed_in }
-import ./people
+import ./lessons
+import ./people { invited }
+import ./sights
 import ./stays { StayDetails }
 
 pub data Guest { client: TestClient, id: Text }
@@ -23,4 +26,19 @@ pub fn Guest.change_stay(self, change: fn(edit StayDetails)) {
   var changed = copy saved
   change(edit changed)
   _ = @client.send(Server.stays.update(Edit.of(saved, changed)))
+}
+
+// Returns a guide named Noor, and the id of Vega, which she has listed.
+pub fn open_lodge() -> (TestClient, Text) {
+  (guide, _) = invited("Noor", :guide)
+  vega = guide.send(Server.sights.add(Details { name: "Vega" }))
+  (guide, vega)
+}
+
+// The guide teaches the first of these guests, and each of them teaches the next.
+pub fn pass_along(guide: TestClient, sight_id: Str, line: [Guest]) {
+  guide.send(Server.lessons.mark_taught(sight_id, [line[0].id]))
+  for i in 1..line.size {
+    line[i].client.send(Server.lessons.confirm(sight_id, line[i - 1].id))
+  }
 }

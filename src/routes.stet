@@ -3,6 +3,8 @@ import server/backend
 import server/http
 import ./account
 import ./account_mail
+import ./lessons
+import ./lineage
 import ./lodge
 import ./people
 import ./reset
@@ -20,6 +22,8 @@ pub fn config() -> http.Config {
 // A file's add_routes serves its queries and mutations.
 pub fn add(edit router: backend.Router) {
   account.add_routes(edit router)
+  lessons.add_routes(edit router)
+  lineage.add_routes(edit router)
   lodge.add_routes(edit router)
   people.add_routes(edit router)
   reset.add_routes(edit router)

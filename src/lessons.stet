@@ -1,0 +1,66 @@
+// Recording who taught whom, and undoing a mistake.
+import calls
+import server/backend { Staff, Tx }
+import ./access
+import ./account { name_of }
+import ./rows { Lesson }
+import ./sights
+import ./state { State }
+
+// A guide says that she has shown these guests herself. If one can't be marked, none is.
+export mutation mark_taught(
+  _: Staff,
+  edit db: State,
+  edit tx: Tx,
+  sight_id: Text,
+  guest_ids: List<Text>,
+) {
+  _ = sights.find(db, sight_id)
+  if guest_ids.is_empty() { fail calls.invalid("Choose at least one guest.") }
+  lesson = Lesson { teacher_id: tx.user_id, steps: 1, night: db.tonight(tx.now) }
+  for guest_id in guest_ids {
+    if guest_id == tx.user_id or not db.stays.has(guest_id) {
+      fail calls.invalid("Only a guest who has entered their stay can be marked.")
+    }
+
+    if db.lessons.has((sight_id, guest_id)) {
+      fail calls.invalid("{name_of(db, guest_id)} has already learned this.")
+    }
+
+    db.lessons.insert((sight_id, guest_id), lesson)
+  }
+}
+
+// The learner is always the caller, so there's no way to confirm for someone else.
+export mutation confirm(edit db: State, edit tx: Tx, sight_id: Text, teacher_id: Text) {
+  access.check_is_guest(tx.role)
+  _ = sights.find(db, sight_id)
+  if not db.stays.has(tx.user_id) { fail access.needs_stay() }
+  if db.lessons.has((sight_id, tx.user_id)) { fail calls.invalid("You've already learned this.") }
+
+  theirs = db.lessons.get((sight_id, teacher_id))
+    else fail calls.invalid("That guest's own lesson has to be recorded before yours can be.")
+  lesson = Lesson { teacher_id, steps: theirs.steps + 1, night: db.tonight(tx.now) }
+  db.lessons.insert((sight_id, tx.user_id), lesson)
+}
+
+// `teacher_id` is the one that the screen showed, so that a lesson recorded since isn't undone.
+export mutation undo(
+  edit db: State,
+  edit tx: Tx,
+  sight_id: Text,
+  learner_id: Text,
+  teacher_id: Text,
+) {
+  key = (sight_id, learner_id)
+  lesson = db.lessons.get(key) else fail calls.not_found("That lesson has already been undone.")
+  if lesson.teacher_id != teacher_id {
+    fail calls.invalid("That lesson has changed since you saw it.")
+  }
+
+  if access.undo_refusal(db, tx.user_id, tx.role, key, lesson, db.tonight(tx.now)) is some(reason) {
+    fail calls.forbidden(reason)
+  }
+
+  db.lessons.remove(key)
+}

@@ -1,0 +1,111 @@
+import calls { Seen }
+import tasks
+import server/scenarios { TestClient, kill, start, wait }
+import ./account { joined }
+import ./helpers { arrive, open_lodge }
+import ./lineage
+import ./main { play }
+
+with scenarios
+
+fn lines(viewer: TestClient, sight_id: Str) -> List<Text> {
+  viewer.send(Server.lineage.of(sight_id)).map(it => "{it.teacher} > {it.learner} {it.steps}")
+}
+
+test "each lesson is one step further from the guide, even the fourth, and survives a restart" {
+  play(() => {
+    (guide, vega) = open_lodge()
+    helpers.pass_along(guide, vega, ["Ann", "Bo", "Cy", "Di", "Ed"].map(name => arrive(name, 5)))
+    kill()
+    start([])
+    expect lines(guide, vega)
+      == ["Noor > Ann 1", "Ann > Bo 2", "Bo > Cy 3", "Cy > Di 4", "Di > Ed 5"]
+  })
+}
+
+test "nobody can record a lesson that isn't theirs to record" {
+  play(() => {
+    ((guide, vega), ann, bo) = (open_lodge(), arrive("Ann", 5), arrive("Bo", 5))
+    helpers.pass_along(guide, vega, [ann])
+    guide_id = guide.send(Server.lineage.of(vega))[0].teacher_id
+    from_ann = Server.lessons.confirm(vega, ann.id)
+
+    expect ann.client.send(Server.lessons.mark_taught(vega, [bo.id])) fails e
+      and e.kind is :forbidden
+    expect guide.send(from_ann) fails e and e.message == "That's only for guests."
+    expect joined("Cy").send(from_ann) fails e and e.message.contains("departure date first")
+    expect ann.client.send(from_ann) fails e and e.message == "You've already learned this."
+    for teacher_id in [guide_id, bo.id] {
+      expect bo.client.send(Server.lessons.confirm(vega, teacher_id)) fails e
+        and e.message.contains("own lesson has to be recorded")
+    }
+
+    expect guide.send(Server.lessons.mark_taught(vega, [bo.id, ann.id])) fails e
+      and e.message == "Ann has already learned this."
+    expect guide.send(Server.lessons.mark_taught(vega, [guide_id])) fails e
+      and e.message.contains("Only a guest")
+    expect lines(guide, vega) == ["Noor > Ann 1"]
+  })
+}
+
+test "a lesson is undone only by whoever may record it, and not once it's passed on" {
+  play(() => {
+    ((guide, vega), ann, bo) = (open_lodge(), arrive("Ann", 5), arrive("Bo", 5))
+    helpers.pass_along(guide, vega, [ann, bo])
+    guide_id = guide.send(Server.lineage.of(vega))[0].teacher_id
+    undo_anns = Server.lessons.undo(vega, ann.id, guide_id)
+    undo_bos = Server.lessons.undo(vega, bo.id, ann.id)
+
+    expect guide.send(undo_anns) fails e and e.message.contains("has been passed on")
+    expect guide.send(undo_bos) fails e and e.message.contains("Only the learner")
+    expect ann.client.send(undo_bos) fails e and e.message.contains("Only the learner")
+    expect bo.client.send(Server.lessons.undo(vega, bo.id, guide_id)) fails e
+      and e.message.contains("has changed")
+    bo.client.send(undo_bos)
+    expect ann.client.send(undo_anns) fails e and e.message.contains("Only a guide")
+    guide.send(undo_anns)
+    expect lines(guide, vega).is_empty()
+  })
+}
+
+test "a guest who has left can't be taken out of the drawing" {
+  play(() => {
+    ((guide, vega), ann, bo) = (open_lodge(), arrive("Ann", 2), arrive("Bo", 2))
+    wait(24h)
+    helpers.pass_along(guide, vega, [ann, bo])
+    expect bo.client.send(Server.lessons.undo(vega, bo.id, ann.id)) fails e
+      and e.message == "A guest who has left stays in the drawing."
+    expect guide.send(Server.sights.remove(Seen.of(guide.send(Server.sights.one(vega))))) fails e
+      and e.message.contains("so it stays")
+    expect lines(guide, vega) == ["Noor > Ann 1", "Ann > Bo 2"]
+  })
+}
+
+test "if a lesson is undone just as it's passed on, only one of the two happens" {
+  play(() => {
+    ((guide, vega), ann, bo) = (open_lodge(), arrive("Ann", 5), arrive("Bo", 5))
+    helpers.pass_along(guide, vega, [ann])
+    guide_id = guide.send(Server.lineage.of(vega))[0].teacher_id
+    simulate(only: [], () => {
+      replies = tasks.map_index(2, i => if i == 0 {
+        guide.post_call(Server.lessons.undo(vega, ann.id, guide_id))
+      } else {
+        bo.client.post_call(Server.lessons.confirm(vega, ann.id))
+      })
+
+      expect replies.count(reply => reply.status() == 200) == 1
+      expect lines(guide, vega).size == if replies[0].status() == 200 { 0 } else { 2 }
+    })
+  })
+}
+
+test "a confirmation is saved once, even if the server crashes or its disk fails" {
+  play(() => {
+    ((guide, vega), ann, bo) = (open_lodge(), arrive("Ann", 5), arrive("Bo", 5))
+    helpers.pass_along(guide, vega, [ann])
+    same_call = bo.client.with_header("idempotency-key", "first-try")
+    _ = simulate(() => same_call.post_call(Server.lessons.confirm(vega, ann.id)))
+    same_call.send(Server.lessons.confirm(vega, ann.id))
+    expect lines(guide, vega) == ["Noor > Ann 1", "Ann > Bo 2"]
+  })
+}

@@ -1,0 +1,37 @@
+// The people through whom a sight has been passed down. Everyone who is signed in may see them.
+import time { Date }
+import server/backend { Now, User }
+import ./access
+import ./account { name_of }
+import ./sights
+import ./state { State }
+
+// One lesson, which joins a teacher to a learner. `is_here` is about the learner.
+pub data Link {
+  key learner_id: Text,
+  learner: Text,
+  teacher_id: Text,
+  teacher: Text,
+  steps: Size,
+  night: Date,
+  is_here: Bool,
+  may_undo: Bool,
+}
+
+// Those nearest the guide come first, and among those the newest.
+export query of(user: User, db: State, now: Now, sight_id: Text) -> List<Link> {
+  _ = sights.find(db, sight_id)
+  tonight = db.tonight(now)
+  links = db.lessons.all().under(sight_id).to_list().map(((key, lesson)) => Link {
+    learner_id: key.1,
+    learner: name_of(db, key.1),
+    teacher_id: lesson.teacher_id,
+    teacher: name_of(db, lesson.teacher_id),
+    steps: lesson.steps,
+    night: lesson.night,
+    is_here: db.is_here(key.1, tonight),
+    may_undo: access.undo_refusal(db, user.id, user.role, key, lesson, tonight) is none,
+  })
+
+  links.sorted_by(link => (link.steps, -link.night.day_number(), link.learner[..]))
+}
