@@ -15,3 +15,7 @@ pub type Directions = Text where it.char_count() <= 600, "Keep the directions to
 
 // What a guide writes about a sight.
 pub data Details { name: SightName, kind: Kind = :star, directions: Directions = "" }
+
+// A sight blurs a little with each telling. So nobody who is more lessons from the guide than this
+// is suggested as a teacher.
+pub const furthest_teacher = 3

@@ -6,7 +6,7 @@ import ./account { name_of }
 import ./sights
 import ./state { State }
 
-// One lesson, which joins a teacher to a learner. `is_here` is about the learner.
+// One lesson, which joins a teacher to a learner. `is_here` and `is_mine` are about the learner.
 pub data Link {
   key learner_id: Text,
   learner: Text,
@@ -15,6 +15,7 @@ pub data Link {
   steps: Size,
   night: Date,
   is_here: Bool,
+  is_mine: Bool,
   may_undo: Bool,
 }
 
@@ -30,6 +31,7 @@ export query of(user: User, db: State, now: Now, sight_id: Text) -> List<Link> {
     steps: lesson.steps,
     night: lesson.night,
     is_here: db.is_here(key.1, tonight),
+    is_mine: key.1 == user.id,
     may_undo: access.undo_refusal(db, user.id, user.role, key, lesson, tonight) is none,
   })
 

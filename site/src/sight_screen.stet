@@ -1,12 +1,15 @@
 // One sight: how to find it, and the people through whom it has been passed down.
 import ../../src/account
+import ../../src/lineage
 import ../../src/sights
+import ./drawing { Drawing }
 import ./layout { Shell }
 import ./sight_forms { SightMenu }
 import ./sight_parts { KindLine }
 
 view SightScreen(id: Text) at "/sights/{id}" in Shell {
   live sight = await Server.sights.one(id)
+  live links = await Server.lineage.of(id)
   live is_guide = await Server.account.is_guide()
 
   <title>{@sight.details.name}</title>
@@ -19,5 +22,10 @@ view SightScreen(id: Text) at "/sights/{id}" in Shell {
   </header>
   if not @sight.details.directions.is_blank() {
     <p class="directions">{@sight.details.directions}</p>
+  }
+  if @links.is_empty() {
+    <p class="empty">"Nobody has learned this yet. The first line starts with the guide."</p>
+  } else {
+    <Drawing sight_name={@sight.details.name} links={@links}/>
   }
 }

@@ -1,0 +1,48 @@
+import test_tabs { BrowserTab, css }
+import server/scenarios { wait }
+import ./helpers { arrive, open_lodge, pass_along }
+import ./lessons
+import ./main { play }
+
+with scenarios
+
+// Reads the drawing as a person would, by finding the star at each end of each line.
+fn drawn_lines(tab: BrowserTab) -> List<Text> {
+  var names = Map<(Text?, Text?), Text>()
+  for i, name in tab.texts(css(".star text")) {
+    core = css("g.star:nth-of-type({i + 1}) .core")
+    names[(tab.attribute(core, "cx"), tab.attribute(core, "cy"))] = name
+  }
+
+  // The first <line> is the dotted one.
+  List.filled_by(tab.count(css("line.lesson")), i => {
+    line = css("line.lesson:nth-of-type({i + 2})")
+    from = names.get((tab.attribute(line, "x1"), tab.attribute(line, "y1"))) else "nobody"
+    to = names.get((tab.attribute(line, "x2"), tab.attribute(line, "y2"))) else "nobody"
+    "{from} > {to}"
+  })
+}
+
+test "the drawing joins each learner to their teacher, and keeps those who leave" with test_tabs {
+  play(() => {
+    ((guide, vega), ann, cy) = (open_lodge(), arrive("Ann", 2), arrive("Cy", 5))
+    tab = cy.client.open_tab("/sights/{vega}")
+    expect tab.is_visible("Nobody has learned this yet. The first line starts with the guide.")
+
+    pass_along(guide, vega, [ann, arrive("Bo", 3), cy])
+    arrive("Di", 5).client.send(Server.lessons.confirm(vega, ann.id))
+    wait(3s)
+    expected: List<Text> = ["Noor > Ann", "Ann > Bo", "Ann > Di", "Bo > Cy"]
+    expect drawn_lines(tab) == expected and tab.count(css(".star.left")) == 0
+    expect tab.is_visible("Your line: Noor → Ann → Bo → Cy") and tab.count(css("line.own")) == 3
+
+    // Cy is three lessons out, so the dotted line is half a column past them.
+    expect tab.attribute(css(".star.own .core"), "cx") == "630"
+    expect tab.attribute(css(".horizon"), "x1") == "720"
+
+    tab.close()
+    wait(24h)
+    later = cy.client.open_tab("/sights/{vega}")
+    expect drawn_lines(later) == expected and later.texts(css(".star.left text")) == ["Ann"]
+  })
+}
