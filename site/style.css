@@ -51,6 +51,10 @@ h3 { font-size: 1.35rem }
 }
 
 .directions { max-width: 44rem; color: var(--muted-foreground); white-space: pre-line }
+.excerpt { display: -webkit-box; min-height: 2lh; overflow: hidden; -webkit-box-orient: vertical; -webkit-line-clamp: 2 }
+.tally { display: flex; gap: 1.75rem }
+.tally dt { color: var(--muted-foreground); font-size: 0.8rem }
+.tally dd { margin: 0; font-size: 1.25rem }
 .short-form { max-width: 30rem }
 
 /* Signing in */

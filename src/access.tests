@@ -8,6 +8,7 @@ import ./lessons
 import ./main { play }
 import ./people { invited }
 import ./sights
+import ./wishes
 
 // This fails if a guest can see or change what's another's, or use what's only for guides. It finds
 // each export by itself. Whatever the app is meant to share is listed here.
@@ -19,6 +20,10 @@ test "each route keeps users apart" with scenarios {
     :shared("/_calls/lineage/of"),
     :shared("/_calls/sights/list"),
     :shared("/_calls/sights/one"),
+    // The sights are everyone's, and a learner may name any guest as their teacher.
+    :shared_input("/_calls/wishes/*", "sight_id"),
+    :shared_input("/_calls/lessons/confirm", "sight_id"),
+    :shared_input("/_calls/lessons/confirm", "teacher_id"),
   ])
 }
 
@@ -79,5 +84,6 @@ fn busy_guest(name: Str) -> TestClient {
   }
 
   guest.client.send(Server.lessons.confirm(learned, teacher.id))
+  guest.client.send(Server.wishes.make(undone))
   guest.client
 }

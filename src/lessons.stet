@@ -28,6 +28,7 @@ export mutation mark_taught(
     }
 
     db.lessons.insert((sight_id, guest_id), lesson)
+    db.wishes.remove((sight_id, guest_id))
   }
 }
 
@@ -42,6 +43,7 @@ export mutation confirm(edit db: State, edit tx: Tx, sight_id: Text, teacher_id:
     else fail calls.invalid("That guest's own lesson has to be recorded before yours can be.")
   lesson = Lesson { teacher_id, steps: theirs.steps + 1, night: db.tonight(tx.now) }
   db.lessons.insert((sight_id, tx.user_id), lesson)
+  db.wishes.remove((sight_id, tx.user_id))
 }
 
 // `teacher_id` is the one that the screen showed, so that a lesson recorded since isn't undone.

@@ -75,8 +75,9 @@ test "a guest who has left can't be taken out of the drawing" {
     helpers.pass_along(guide, vega, [ann, bo])
     expect bo.client.send(Server.lessons.undo(vega, bo.id, ann.id)) fails e
       and e.message == "A guest who has left stays in the drawing."
-    expect guide.send(Server.sights.remove(Seen.of(guide.send(Server.sights.one(vega))))) fails e
-      and e.message.contains("so it stays")
+    expect guide.send(
+      Server.sights.remove(Seen.of(guide.send(Server.sights.one(vega)).sight))
+    ) fails e and e.message.contains("so it stays")
     expect lines(guide, vega) == ["Noor > Ann 1", "Ann > Bo 2"]
   })
 }

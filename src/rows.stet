@@ -40,3 +40,8 @@ pub LessonIndexes is store.Indexes<SightAndGuest, Lesson> {
     if not lesson.is_from_guide() { @guest_teacher.add((key.0, lesson.teacher_id)) }
   }
 }
+
+pub data Wish {
+  // This counts up for each sight, so that equally good teachers can take turns.
+  turn: Size,
+}

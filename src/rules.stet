@@ -38,6 +38,27 @@ pub fn guides_mark_their_own(before: State, after: State, tx: Tx) -> Bool {
   })
 }
 
+// ## Wishes
+
+pub fn wishes_are_ones_own(before: State, after: State, tx: Tx) -> Bool {
+  after.wishes.all_changes(before.wishes, (key, old_wish, new_wish) => {
+    if key.1 == tx.user_id { return true }
+
+    // A wish goes when a guide teaches it, or removes its sight.
+    old_wish is not none and new_wish is none and is_guide(tx.role)
+  })
+}
+
+pub fn lessons_end_wishes(before: State, after: State) -> Bool {
+  after.wishes.all_changes(
+    before.wishes,
+    (key, _, wish) => wish is none or not after.lessons.has(key),
+  )
+    and after.lessons.all_changes(before.lessons, (key, _, lesson) => {
+      lesson is none or not after.wishes.has(key)
+    })
+}
+
 // ## The drawing
 
 pub fn lessons_are_never_rewritten(before: State, after: State) -> Bool {

@@ -4,7 +4,7 @@ import time { Date }
 import server/private_rows { Private }
 import ../share/sky { Details }
 import ./roles { Role }
-import ./rows { Lesson, Sight, Stay }
+import ./rows { Lesson, Sight, Stay, Wish }
 
 fn march(day: time.Day) -> Date { Date { year: 2027, month: 3, day } }
 
@@ -14,7 +14,8 @@ fn teach(edit db: State, teacher_id: Str, learner_id: Str, steps: Size) {
 
 fn undo(edit db: State, learner_id: Str) { db.lessons.remove(("vega", learner_id)) }
 
-// Noor, the guide, has shown Vega to Ann, Cy and Di, and Ann has shown Bo. Only Di has left.
+// Noor, the guide, has shown Vega to Ann, Cy and Di, and Ann has shown Bo. Di has left, and
+// Gus would like to learn it.
 fn sample() -> State {
   var db = State {}
   db.sights.put("vega", Sight { details: Details { name: "Vega" } })
@@ -22,6 +23,7 @@ fn sample() -> State {
   db.stays.put("di", Stay { leaves_on: march(2) })
   for id in ["ann", "cy", "di"] { teach(edit db, "noor", id, 1) }
   teach(edit db, "ann", "bo", 2)
+  db.wishes.put(("vega", "gus"), Wish { turn: 1 })
   db
 }
 
@@ -77,4 +79,16 @@ test "every line leads back to a guide, one step at a time" {
   expect not may("ed", db => teach(edit db, "flo", "ed", 2))
   expect not may("ed", db => teach(edit db, "ed", "ed", 2))
   expect not may("noor", db => undo(edit db, "ann"))
+}
+
+test "nobody makes a wish for someone else, and a guest can't drop or change another's" {
+  user = each("noor", "ed", "gus")
+  expect may(user, db => db.wishes.put(("vega", "ed"), Wish { turn: 2 })) == (user == "ed")
+  expect may(user, db => db.wishes.put(("vega", "gus"), Wish { turn: 2 })) == (user == "gus")
+  expect may(user, db => db.wishes.remove(("vega", "gus"))) == (user != "ed")
+}
+
+test "nobody waits for a sight that they've learned" {
+  expect not may("bo", db => db.wishes.put(("vega", "bo"), Wish { turn: 2 }))
+  expect not may("gus", db => teach(edit db, "ann", "gus", 2))
 }

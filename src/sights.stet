@@ -1,7 +1,8 @@
 // The guide's list of things to find in the sky.
 import calls { Edit, Seen }
+import time { Date }
 import unicode
-import server/backend { Staff, Tx, User }
+import server/backend { Now, Staff, Tx, User }
 import ../share/sky { Details }
 import ./rows { Sight }
 import ./state { State }
@@ -17,11 +18,44 @@ pub fn find(db: State, id: Str) -> Sight {
   db.sights.get(id) else fail calls.not_found("That sight is no longer on the list.")
 }
 
-export query one(_: User, db: State, id: Text) -> ListedSight { ListedSight(id, find(db, id)) }
+// Where the user stands with a sight.
+pub type Progress = unlearned | wished | learned
 
-// They're in the order that they were added.
-export query list(_: User, db: State) -> List<ListedSight> {
-  db.sights.all().map(row => ListedSight(row.key(), row.value()))
+// A sight, with what can change harmlessly. `knowing` and `waiting` count the guests who are here.
+pub data Summary {
+  sight: ListedSight,
+  progress: Progress,
+  knowing: Int,
+  waiting: Int,
+  lessons: Int,
+}
+
+fn summarize(db: State, user: User, id: Str, tonight: Date) -> Summary {
+  here = db.guests_here(tonight)
+  Summary {
+    sight: ListedSight(id, find(db, id)),
+    progress: progress(db.lessons.has((id, user.id)), db.wishes.has((id, user.id))),
+    knowing: here.count(guest_id => db.lessons.has((id, guest_id))),
+    waiting: here.count(guest_id => db.wishes.has((id, guest_id))),
+    lessons: db.lessons.count_under(id),
+  }
+}
+
+table progress(has_lesson: Bool, has_wish: Bool) -> Progress {
+  true  | _     => :learned
+  false | true  => :wished
+  false | false => :unlearned
+}
+
+export query one(user: User, db: State, now: Now, id: Text) -> Summary {
+  summarize(db, user, id, db.tonight(now))
+}
+
+// Those in season come first, in the order that they were added.
+export query list(user: User, db: State, now: Now) -> List<Summary> {
+  tonight = db.tonight(now)
+  summaries = db.sights.all().keys().map(id => summarize(db, user, id, tonight))
+  summaries.sorted_by(it => not it.sight.is_in_season)
 }
 
 export mutation add(_: Staff, edit db: State, edit tx: Tx, details: Details) -> Text {
@@ -51,6 +85,7 @@ export mutation remove(_: Staff, edit db: State, seen: Seen<ListedSight>) {
     fail calls.invalid("Guests have learned this, so it stays. Mark it as out of season instead.")
   }
 
+  for key in db.wishes.all().under(id).keys() { db.wishes.remove(key) }
   db.sights.remove(id)
 }
 

@@ -61,7 +61,7 @@ test "a screen that's behind can't overwrite or remove an edited sight" {
   play(() => {
     (guide, vega) = (signed_in("admin"), Details { name: "Vega" })
     id = guide.send(Server.sights.add(vega))
-    seen = Seen.of(guide.send(Server.sights.one(id)))
+    seen = Seen.of(guide.send(Server.sights.one(id)).sight)
     _ = guide.send(Server.sights.update(id, Edit.of(vega, Details { name: "Deneb" })))
     late_edit = Server.sights.update(id, Edit.of(vega, Details { name: "Altair" }))
     expect guide.send(late_edit) fails e and e.code == "changed_elsewhere"

@@ -7,7 +7,9 @@ import server/saved_state
 import server/store
 import ./calendar
 import ./roles { Role }
-import ./rows { Lesson, LessonIndexes, Sight, SightAndGuest, SightIndexes, Spot, Stay, StayIndexes }
+import ./rows {
+  Lesson, LessonIndexes, Sight, SightAndGuest, SightIndexes, Spot, Stay, StayIndexes, Wish,
+}
 import ./rules
 
 // A form shows the message that follows each `where`.
@@ -27,6 +29,7 @@ pub type State {
 
   // The guest in the key is the learner, so each guest learns a sight once.
   pub lessons: store.Table<SightAndGuest, Lesson, store.InMemory, LessonIndexes> = store.Table(),
+  pub wishes: store.Table<SightAndGuest, Wish> = store.Table(),
 }
 
 pub State is store.Tables
@@ -39,6 +42,13 @@ pub fn State.is_here(self, guest_id: Str, tonight: Date) -> Bool {
   claim result == (@stays.row(guest_id) is some(saved) and saved.leaves_on > tonight)
 
   @stays.get(guest_id) is some(stay) and tonight < stay.leaves_on
+}
+
+// Returns their ids, beginning with whoever leaves soonest.
+pub fn State.guests_here(self, tonight: Date) -> List<Text> {
+  claim every id: Text { result.has(id) == @is_here(id, tonight) }
+
+  @stays.all_by(it => it.departure).after(tonight).keys()
 }
 
 pub const database = saved_state.Database<State>.new()
@@ -63,7 +73,7 @@ pub State is saved_state.Stored {
   // shows that no mutation can break its rule.
   fn rules(before: State, after: State, edit tx: saved_state.Tx) {
     // A new table won't compile until it's listed here, as a reminder to give it a rule.
-    State { time_zone: _, names: _, stays: _, spots: _, sights: _, lessons: _ } = after
+    State { time_zone: _, names: _, stays: _, spots: _, sights: _, lessons: _, wishes: _ } = after
 
     kept_lodge = tx.keeps_rule(
       "only a guide changes the sights or the time zone",
@@ -98,6 +108,12 @@ pub State is saved_state.Stored {
       rules.leavers_stay_drawn(before, after, tx),
     )
     proved require kept_leavers
+
+    kept_wishes = tx.keeps_rule(
+      "nobody makes a wish for someone else",
+      rules.wishes_are_ones_own(before, after, tx),
+    )
+    proved require kept_wishes
   }
 
   // A new release also tests these on the rows that it starts with.
@@ -119,5 +135,11 @@ pub State is saved_state.Stored {
       rules.taught_sights_stay(before, after),
     )
     proved require kept_sights
+
+    kept_granted = checks.keeps_rule(
+      "nobody waits for a sight that they've learned",
+      rules.lessons_end_wishes(before, after),
+    )
+    proved require kept_granted
   }
 }

@@ -5,10 +5,11 @@ import ../../src/sights
 import ./drawing { Drawing }
 import ./layout { Shell }
 import ./sight_forms { SightMenu }
-import ./sight_parts { KindLine }
+import ./sight_parts { KindLine, WishButton }
 
 view SightScreen(id: Text) at "/sights/{id}" in Shell {
-  live sight = await Server.sights.one(id)
+  live summary = await Server.sights.one(id)
+  live sight = @summary.sight
   live links = await Server.lineage.of(id)
   live is_guide = await Server.account.is_guide()
 
@@ -18,7 +19,7 @@ view SightScreen(id: Text) at "/sights/{id}" in Shell {
       <KindLine sight={@sight}/>
       <h1>{@sight.details.name}</h1>
     </div>
-    if @is_guide { <SightMenu sight={@sight}/> }
+    if @is_guide { <SightMenu sight={@sight}/> } else { <WishButton summary={@summary}/> }
   </header>
   if not @sight.details.directions.is_blank() {
     <p class="directions">{@sight.details.directions}</p>

@@ -1,10 +1,10 @@
 // Everything that there is to find.
 import icons { Icon }
 import ../../src/account
-import ../../src/sights { ListedSight }
+import ../../src/sights { Summary }
 import ./layout { Shell }
 import ./sight_forms { NewSightDialog }
-import ./sight_parts { KindLine }
+import ./sight_parts { KindLine, WishButton }
 
 view SightsScreen() at "/sights" in Shell {
   live listed = await Server.sights.list()
@@ -25,21 +25,33 @@ view SightsScreen() at "/sights" in Shell {
   </header>
   if @listed.is_empty() { <p class="empty">"Nothing has been listed yet."</p> }
   <ul class="cards">
-    for sight in @listed { <SightCard sight={sight}/> }
+    for summary in @listed key summary.sight.id {
+      <SightCard summary={summary} is_guide={@is_guide}/>
+    }
   </ul>
   if @is_adding {
     <NewSightDialog
-      listed_names={@listed.map(it => Text(it.details.name))}
+      listed_names={@listed.map(it => Text(it.sight.details.name))}
       on.close={@is_adding = false}
     />
   }
 }
 
-view SightCard(sight: ListedSight) {
+view SightCard(summary: Summary, is_guide: Bool) {
   <li class="card stack">
     <div>
-      <KindLine sight={sight}/>
-      <h2><a href="/sights/{sight.id}">{sight.details.name}</a></h2>
+      <KindLine sight={summary.sight}/>
+      <h2><a href="/sights/{summary.sight.id}">{summary.sight.details.name}</a></h2>
+    </div>
+    <p class="directions excerpt">{summary.sight.details.directions}</p>
+    <dl class="tally">
+      <div><dt>"Know it here"</dt><dd>{summary.knowing}</dd></div>
+      <div><dt>"Waiting"</dt><dd>{summary.waiting}</dd></div>
+      <div><dt>"Lessons"</dt><dd>{summary.lessons}</dd></div>
+    </dl>
+    <div class="row">
+      if not is_guide { <WishButton summary={summary}/> }
+      <a class="end" href="/sights/{summary.sight.id}">"See its line"</a>
     </div>
   </li>
 }

@@ -1,0 +1,24 @@
+// What each guest would like to learn.
+import calls
+import server/backend { Tx }
+import ./access
+import ./rows { Wish }
+import ./sights
+import ./state { State }
+
+export mutation make(edit db: State, edit tx: Tx, sight_id: Text) {
+  access.check_is_guest(tx.role)
+  sight = sights.find(db, sight_id)
+  if not sight.is_in_season { fail calls.invalid("{sight.details.name} is out of season.") }
+  if not db.is_here(tx.user_id, db.tonight(tx.now)) { fail access.needs_stay() }
+
+  key = (sight_id, tx.user_id)
+  if db.lessons.has(key) { fail calls.invalid("You've already learned this.") }
+  if db.wishes.has(key) { return }
+  last_turn = db.wishes.all().under(sight_id).map(row => row.value().turn).max() else 0
+  db.wishes.insert(key, Wish { turn: last_turn + 1 })
+}
+
+export mutation drop(edit db: State, edit tx: Tx, sight_id: Text) {
+  db.wishes.remove((sight_id, tx.user_id))
+}
