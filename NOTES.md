@@ -38,3 +38,6 @@ The brief leaves these open. Each says what the app does until the owner decides
 - A guide has no stay. A guest who is disabled or made a guide is checked out.
 - The guide's list of guests keeps each one for a week after they leave.
 - A lesson can be recorded after its learner or teacher has left, and is dated by the night on which it's recorded. It can be undone only while its learner is here.
+- Of teachers who leave on the same day, those nearest the guide are suggested, and they take turns.
+- A guest who has turned teaching off isn't suggested.
+- Nobody is paired for a sight that's out of season, or for the wish of a guest who has left. Those wishes are kept.

@@ -44,4 +44,5 @@ pub LessonIndexes is store.Indexes<SightAndGuest, Lesson> {
 pub data Wish {
   // This counts up for each sight, so that equally good teachers can take turns.
   turn: Size,
+  passed_over: List<Text> = [],  // The teachers whom this guest would rather not be offered again.
 }

@@ -1,0 +1,86 @@
+// Chooses a teacher for each wish. Suggestions are never saved, but worked out whenever they're
+// asked for, so none can outlast a guest's stay.
+import time { Date }
+import ../share/sky { furthest_teacher }
+import ./rows { Wish }
+import ./state { State }
+
+// A wish that could be granted tonight. If it has no teacher, it's for the guide.
+pub data Pair { sight_id: Text, learner_id: Text, teacher_id: Text? }
+
+// Returns a pair for each wish of a guest who is here, beginning with the guests who leave soonest.
+pub fn pairs(db: State, tonight: Date) -> List<Pair> {
+  // These are the brief's own two rules.
+  claim every pair in result {
+    if pair.teacher_id is some(id) {
+      db.lessons.row((pair.sight_id, id)) is some(lesson) and lesson.steps <= 3
+    }
+  }
+
+  claim every pair in result {
+    if pair.teacher_id is some(id) { db.stays.row(id) is some(stay) and tonight < stay.leaves_on }
+  }
+
+  in_season = db.sights.all().keys().filter(id => db.sights.get(id)?.is_in_season == true)
+  var found = List<Pair>()
+  for learner_id in db.guests_here(tonight) {
+    for sight_id in in_season {
+      wish = db.wishes.get((sight_id, learner_id)) else continue
+      found.push(Pair { sight_id, learner_id, teacher_id: suggest(db, tonight, sight_id, wish) })
+    }
+  }
+
+  found
+}
+
+// Returns the id of the guest who should teach this wish, or none if no guest can.
+pub fn suggest(db: State, tonight: Date, sight_id: Str, wish: Wish) -> Text? {
+  claim if result is some(chosen) {
+    could_teach(db, tonight, sight_id, chosen) and not wish.passed_over.has(chosen)
+  }
+
+  // Nobody who could teach is overlooked, or leaves before the one who is chosen.
+  claim every id: Text {
+    if could_teach(db, tonight, sight_id, id) and not wish.passed_over.has(id) {
+      result is some(chosen)
+        and db.stays.row(chosen) is some(first)
+        and db.stays.row(id) is some(other)
+        and first.leaves_on <= other.leaves_on
+    }
+  }
+
+  offered = teachers(db, tonight, sight_id).filter(it => not wish.passed_over.has(it.id))
+  choose(offered, wish.turn)?.id
+}
+
+spec fn could_teach(db: State, tonight: Date, sight_id: Str, id: Str) -> Bool {
+  db.lessons.row((sight_id, id)) is some(lesson)
+    and lesson.steps <= 3
+    and db.stays.row(id) is some(stay)
+    and tonight < stay.leaves_on
+    and stay.will_teach
+}
+
+pub data Teacher { id: Text, leaves_on: Date, steps: Size }
+
+// Returns the guests who may be suggested for a sight.
+pub fn teachers(db: State, tonight: Date, sight_id: Str) -> List<Teacher> {
+  db.guests_here(tonight).filter_map(id => as_teacher(db, sight_id, id))
+}
+
+fn as_teacher(db: State, sight_id: Str, id: Str) -> Teacher? {
+  lesson = try db.lessons.get((sight_id, id))
+  stay = try db.stays.get(id)
+  if lesson.steps > furthest_teacher or not stay.will_teach { return none }
+  Teacher { id, leaves_on: stay.leaves_on, steps: lesson.steps }
+}
+
+// Of those who leave soonest, the ones nearest the guide take turns. Going by a wish's own turn,
+// and not by who is busiest, keeps one guest's lesson from changing another's teacher.
+fn choose(offered: [Teacher], turn: Size) -> Teacher? {
+  first_day = try offered.map(it => it.leaves_on).min()
+  soonest = offered.filter(it => it.leaves_on == first_day)
+  fewest_steps = try soonest.map(it => it.steps).min()
+  nearest = soonest.filter(it => it.steps == fewest_steps)
+  nearest[turn % nearest.size]
+}

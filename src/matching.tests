@@ -1,0 +1,58 @@
+import ../share/sky { Details }
+import ./helpers { march }
+import ./rows { Lesson, Sight, Stay }
+
+// Each guest is a name, the day that they leave, and their lessons from the guide. Those at 0 would
+// like to learn.
+fn lodge(guests: List<(Text, time.Day, Size)>) -> State {
+  var db = State {}
+  db.sights.put("vega", Sight { details: Details { name: "Vega" } })
+  for (id, leaves, steps) in guests {
+    db.stays.put(id, Stay { leaves_on: march(leaves) })
+    if steps == 0 {
+      db.wishes.put(("vega", id), Wish { turn: db.wishes.size() })
+    } else {
+      db.lessons.put(("vega", id), Lesson { teacher_id: "someone", steps, night: march(1) })
+    }
+  }
+
+  db
+}
+
+fn paired(db: State, night: time.Day) -> Text {
+  pairs(db, march(night)).map(it => "{it.teacher_id else "guide"} > {it.learner_id}").join(", ")
+}
+
+test "as teachers leave, a wish goes to the next soonest, and at last to the guide" {
+  db = lodge([("ann", 4, 1), ("bo", 2, 3), ("cy", 3, 2), ("zed", 5, 0)])
+  expect paired(db, 1) == "bo > zed" and paired(db, 2) == "cy > zed"
+  expect paired(db, 3) == "ann > zed" and paired(db, 4) == "guide > zed"
+  expect paired(db, 5) == ""
+}
+
+test "someone four lessons from the guide isn't suggested, even if there's nobody else" {
+  expect paired(lodge([("ann", 2, 4), ("bo", 9, 3), ("zed", 5, 0)]), 1) == "bo > zed"
+  expect paired(lodge([("ann", 2, 4), ("zed", 5, 0)]), 1) == "guide > zed"
+}
+
+test "of teachers who leave together, those nearest the guide take turns, and keep their learners" {
+  var db = lodge([("ann", 2, 2), ("bo", 2, 1), ("cy", 2, 1), ("x", 7, 0), ("y", 6, 0), ("z", 5, 0)])
+  expect paired(db, 1) == "bo > z, cy > y, bo > x"
+  db.wishes.remove(("vega", "z"))
+  expect paired(db, 1) == "cy > y, bo > x"
+}
+
+test "a teacher who would rather not, or whom the learner has passed over, is skipped" {
+  var db = lodge([("ann", 2, 1), ("bo", 3, 1), ("cy", 4, 1), ("y", 5, 0), ("z", 5, 0)])
+  db.stays.put("ann", Stay { leaves_on: march(2), will_teach: false })
+  db.wishes.put(("vega", "z"), Wish { turn: 0, passed_over: ["bo"] })
+  expect paired(db, 1) == "bo > y, cy > z"
+}
+
+test "knowing one sight doesn't make a teacher of another, and one out of season isn't paired" {
+  var db = lodge([("ann", 2, 1), ("zed", 5, 0)])
+  db.sights.put("vega", Sight { details: Details { name: "Vega" }, is_in_season: false })
+  db.sights.put("mars", Sight { details: Details { name: "Mars" } })
+  db.wishes.put(("mars", "zed"), Wish { turn: 0 })
+  expect paired(db, 1) == "guide > zed"
+}
