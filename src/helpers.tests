@@ -37,7 +37,7 @@ pub fn open_lodge() -> (TestClient, Text) {
 
 // The guide teaches the first of these guests, and each of them teaches the next.
 pub fn pass_along(guide: TestClient, sight_id: Str, line: [Guest]) {
-  guide.send(Server.lessons.mark_taught(sight_id, [line[0].id]))
+  guide.send(Server.lessons.mark_taught(sight_id, line[0].id))
   for i in 1..line.size {
     line[i].client.send(Server.lessons.confirm(sight_id, line[i - 1].id))
   }

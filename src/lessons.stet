@@ -7,29 +7,20 @@ import ./rows { Lesson }
 import ./sights
 import ./state { State }
 
-// A guide says that she has shown these guests herself. If one can't be marked, none is.
-export mutation mark_taught(
-  _: Staff,
-  edit db: State,
-  edit tx: Tx,
-  sight_id: Text,
-  guest_ids: List<Text>,
-) {
+// A guide says that she has shown this guest herself.
+export mutation mark_taught(_: Staff, edit db: State, edit tx: Tx, sight_id: Text, guest_id: Text) {
   _ = sights.find(db, sight_id)
-  if guest_ids.is_empty() { fail calls.invalid("Choose at least one guest.") }
-  lesson = Lesson { teacher_id: tx.user_id, steps: 1, night: db.tonight(tx.now) }
-  for guest_id in guest_ids {
-    if guest_id == tx.user_id or not db.stays.has(guest_id) {
-      fail calls.invalid("Only a guest who has entered their stay can be marked.")
-    }
-
-    if db.lessons.has((sight_id, guest_id)) {
-      fail calls.invalid("{name_of(db, guest_id)} has already learned this.")
-    }
-
-    db.lessons.insert((sight_id, guest_id), lesson)
-    db.wishes.remove((sight_id, guest_id))
+  if guest_id == tx.user_id or not db.stays.has(guest_id) {
+    fail calls.invalid("Only a guest who has entered their stay can be marked.")
   }
+
+  key = (sight_id, guest_id)
+  if db.lessons.has(key) {
+    fail calls.invalid("{name_of(db, guest_id)} has already learned this.")
+  }
+
+  db.lessons.insert(key, Lesson { teacher_id: tx.user_id, steps: 1, night: db.tonight(tx.now) })
+  db.wishes.remove(key)
 }
 
 // The learner is always the caller, so there's no way to confirm for someone else.

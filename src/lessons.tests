@@ -1,5 +1,6 @@
 import calls { Seen }
 import tasks
+import test_tabs { css }
 import server/scenarios { TestClient, kill, start, wait }
 import ./account { joined }
 import ./helpers { arrive, open_lodge }
@@ -30,8 +31,7 @@ test "nobody can record a lesson that isn't theirs to record" {
     guide_id = guide.send(Server.lineage.of(vega))[0].teacher_id
     from_ann = Server.lessons.confirm(vega, ann.id)
 
-    expect ann.client.send(Server.lessons.mark_taught(vega, [bo.id])) fails e
-      and e.kind is :forbidden
+    expect ann.client.send(Server.lessons.mark_taught(vega, bo.id)) fails e and e.kind is :forbidden
     expect guide.send(from_ann) fails e and e.message == "That's only for guests."
     expect joined("Cy").send(from_ann) fails e and e.message.contains("departure date first")
     expect ann.client.send(from_ann) fails e and e.message == "You've already learned this."
@@ -40,9 +40,9 @@ test "nobody can record a lesson that isn't theirs to record" {
         and e.message.contains("own lesson has to be recorded")
     }
 
-    expect guide.send(Server.lessons.mark_taught(vega, [bo.id, ann.id])) fails e
+    expect guide.send(Server.lessons.mark_taught(vega, ann.id)) fails e
       and e.message == "Ann has already learned this."
-    expect guide.send(Server.lessons.mark_taught(vega, [guide_id])) fails e
+    expect guide.send(Server.lessons.mark_taught(vega, guide_id)) fails e
       and e.message.contains("Only a guest")
     expect lines(guide, vega) == ["Noor > Ann 1"]
   })
@@ -108,5 +108,31 @@ test "a confirmation is saved once, even if the server crashes or its disk fails
     _ = simulate(() => same_call.post_call(Server.lessons.confirm(vega, ann.id)))
     same_call.send(Server.lessons.confirm(vega, ann.id))
     expect lines(guide, vega) == ["Noor > Ann 1", "Ann > Bo 2"]
+  })
+}
+
+// ## Through the page
+
+test "the guide marks a guest, who teaches another, who confirms it and undoes it" with test_tabs {
+  play(() => {
+    ((guide, vega), _, bo) = (open_lodge(), arrive("Ann", 5), arrive("Bo", 5))
+    desk = guide.open_tab("/sights/{vega}")
+    desk.type("Guest", "an")
+    desk.click("Ann (until Fri, Mar 5)")
+    desk.click("Mark as taught by me")
+    expect desk.is_visible("Undo Ann's lesson")
+
+    phone = bo.client.open_tab("/sights/{vega}")
+    phone.type("Who showed you", "Ann (from Noor)")
+    phone.set_network(each(:ok, :lost_reply(1)))
+    phone.click("Confirm my lesson")
+    wait(45s)
+    expect phone.texts(css("tbody td")).filter(it => it != "")
+      == ["Ann", "Noor", "Mar 1, 2027", "1", "Bo", "Ann", "Mar 1, 2027", "2"]
+    expect not phone.is_visible("Confirm my lesson") and desk.count(css("tbody button")) == 0
+
+    phone.click("Undo Bo's lesson")
+    phone.click("Undo it")
+    expect lines(guide, vega) == ["Noor > Ann 1"]
   })
 }

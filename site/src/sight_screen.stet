@@ -4,6 +4,8 @@ import ../../src/lineage
 import ../../src/sights
 import ./drawing { Drawing }
 import ./layout { Shell }
+import ./lesson_forms { ConfirmForm, MarkForm }
+import ./lesson_table { LessonTable }
 import ./sight_forms { SightMenu }
 import ./sight_parts { KindLine, WishButton }
 
@@ -28,5 +30,16 @@ view SightScreen(id: Text) at "/sights/{id}" in Shell {
     <p class="empty">"Nobody has learned this yet. The first line starts with the guide."</p>
   } else {
     <Drawing sight_name={@sight.details.name} links={@links}/>
+  }
+  if @is_guide {
+    <MarkForm sight_id={id} links={@links}/>
+  } else if @summary.progress is not :learned and not @links.is_empty() {
+    <ConfirmForm sight_id={id} links={@links}/>
+  }
+  if not @links.is_empty() {
+    <section>
+      <h2>"Every lesson"</h2>
+      <LessonTable sight_id={id} links={@links}/>
+    </section>
   }
 }
