@@ -41,3 +41,5 @@ The brief leaves these open. Each says what the app does until the owner decides
 - Of teachers who leave on the same day, those nearest the guide are suggested, and they take turns.
 - A guest who has turned teaching off isn't suggested.
 - Nobody is paired for a sight that's out of season, or for the wish of a guest who has left. Those wishes are kept.
+- A learner can ask for another teacher. The one they pass over isn't told, and isn't offered for that wish until they start over.
+- Every guest sees how many people are waiting for each sight, but not who.

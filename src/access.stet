@@ -3,6 +3,7 @@
 import calls { CallError }
 import time { Date }
 import server/private_rows
+import ./matching { Pair }
 import ./roles { Role }
 import ./rows { Lesson, SightAndGuest, Spot }
 import ./state { State }
@@ -18,11 +19,26 @@ pub fn needs_stay() -> CallError {
   calls.invalid("Enter your departure date first, under Tonight.")
 }
 
-// Returns where to find a guest, or "" if the user may not know.
-pub fn spot(db: State, user_id: Str, rank: Int, guest_id: Str) -> Spot {
-  claim result == "" or guest_id == user_id or is_guide(rank)
+// A guide sees all of tonight's pairs, and a guest only those that they're in.
+pub fn pairs(db: State, user_id: Str, rank: Int, tonight: Date) -> List<Pair> {
+  matching.pairs(db, tonight).filter(pair => is_guide(rank) or pair.includes(user_id))
+}
 
-  if guest_id != user_id and not is_guide(rank) { return "" }
+// Returns where to find a guest, or "" if the user may not know.
+pub fn spot(
+  db: State,
+  user_id: Str,
+  rank: Int,
+  guest_id: Str,
+  tonights_pairs: [Pair] = [],
+) -> Spot {
+  claim result == ""
+    or guest_id == user_id
+    or is_guide(rank)
+    or any pair in tonights_pairs { pair.includes(user_id) and pair.includes(guest_id) }
+
+  are_paired = tonights_pairs.any(pair => pair.includes(user_id) and pair.includes(guest_id))
+  if not (guest_id == user_id or is_guide(rank) or are_paired) { return "" }
   stored = db.spots.get(guest_id) else return ""
   stored.read(private_rows.read_as(guest_id)) else ""
 }

@@ -1,3 +1,4 @@
+import calls { Edit }
 import server/access_test { Customer }
 import server/scenarios { TestClient, anonymous }
 import server/two_worlds
@@ -8,6 +9,7 @@ import ./lessons
 import ./main { play }
 import ./people { invited }
 import ./sights
+import ./stays { StayDetails }
 import ./wishes
 
 // This fails if a guest can see or change what's another's, or use what's only for guides. It finds
@@ -22,6 +24,7 @@ test "each route keeps users apart" with scenarios {
     :shared("/_calls/sights/one"),
     // The sights are everyone's, and a learner may name any guest as their teacher.
     :shared_input("/_calls/wishes/*", "sight_id"),
+    :shared_input("/_calls/wishes/pass_over", "teacher_id"),
     :shared_input("/_calls/lessons/confirm", "sight_id"),
     :shared_input("/_calls/lessons/confirm", "teacher_id"),
   ])
@@ -38,6 +41,25 @@ test "only staff can tell what a member's email address is" with scenarios {
       outsiders: [bo, anonymous()],
       () => admin.post_call(Server.people.invite("Ann", "ann@example.com", :guest)),
       () => admin.post_call(Server.people.invite("Ann", "amy@example.com", :guest)),
+    )
+  })
+}
+
+test "a guest's date and spot are hidden from guests who aren't paired with them" with scenarios {
+  set_time_limit(5m)
+  two_worlds.run(play, worlds => {
+    ((guide, vega), ann, bo, cy) =
+      (helpers.open_lodge(), arrive("Ann", 5), arrive("Bo", 5), arrive("Cy", 5))
+    helpers.pass_along(guide, vega, [ann])
+    for guest in [bo, cy] { guest.client.send(Server.wishes.make(vega)) }
+    saved = bo.client.send(Server.stays.mine()) else panic("Bo has a stay")
+    one = StayDetails { leaves_on: helpers.march(3), spot: "Casita 7" }
+    other = StayDetails { leaves_on: helpers.march(8), spot: "The roof" }
+    _ = worlds.secretly_either(
+      owner: bo.client,
+      outsiders: [cy.client, anonymous()],
+      () => bo.client.post_call(Server.stays.update(Edit.of(saved, one))),
+      () => bo.client.post_call(Server.stays.update(Edit.of(saved, other))),
     )
   })
 }
@@ -85,5 +107,6 @@ fn busy_guest(name: Str) -> TestClient {
 
   guest.client.send(Server.lessons.confirm(learned, teacher.id))
   guest.client.send(Server.wishes.make(undone))
+  guest.client.send(Server.wishes.pass_over(undone, teacher.id))
   guest.client
 }

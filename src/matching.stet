@@ -8,6 +8,10 @@ import ./state { State }
 // A wish that could be granted tonight. If it has no teacher, it's for the guide.
 pub data Pair { sight_id: Text, learner_id: Text, teacher_id: Text? }
 
+pub fn Pair.includes(self, guest_id: Str) -> Bool {
+  @learner_id == guest_id or @teacher_id == guest_id
+}
+
 // Returns a pair for each wish of a guest who is here, beginning with the guests who leave soonest.
 pub fn pairs(db: State, tonight: Date) -> List<Pair> {
   // These are the brief's own two rules.

@@ -7,6 +7,7 @@ import ./lessons
 import ./lineage
 import ./lodge
 import ./people
+import ./plans
 import ./reset
 import ./sights
 import ./state { database }
@@ -27,6 +28,7 @@ pub fn add(edit router: backend.Router) {
   lineage.add_routes(edit router)
   lodge.add_routes(edit router)
   people.add_routes(edit router)
+  plans.add_routes(edit router)
   reset.add_routes(edit router)
   sights.add_routes(edit router)
   stays.add_routes(edit router)

@@ -22,3 +22,20 @@ export mutation make(edit db: State, edit tx: Tx, sight_id: Text) {
 export mutation drop(edit db: State, edit tx: Tx, sight_id: Text) {
   db.wishes.remove((sight_id, tx.user_id))
 }
+
+// For a learner who can't find their suggested teacher, or would rather ask another.
+export mutation pass_over(edit db: State, edit tx: Tx, sight_id: Text, teacher_id: Text) {
+  var wish = find(db, sight_id, tx.user_id)
+  if wish.passed_over.has(teacher_id) or not db.lessons.has((sight_id, teacher_id)) { return }
+  wish.passed_over.push(teacher_id)
+  db.wishes.put((sight_id, tx.user_id), wish)
+}
+
+export mutation start_over(edit db: State, edit tx: Tx, sight_id: Text) {
+  wish = find(db, sight_id, tx.user_id)
+  db.wishes.put((sight_id, tx.user_id), Wish { ..wish, passed_over: [] })
+}
+
+fn find(db: State, sight_id: Text, guest_id: Text) -> Wish {
+  db.wishes.get((sight_id, guest_id)) else fail calls.not_found("That's no longer on your list.")
+}

@@ -2,7 +2,10 @@
 import icons { Icon }
 import locale
 import ../../src/account
+import ../../src/plans
+import ../../src/sights
 import ../../src/stays
+import ./guest_plan { GuestNight, Keepsakes }
 import ./layout { Shell }
 import ./nights { NightsLeft }
 import ./stay_forms { ArrivalForm, StayEditor }
@@ -11,6 +14,8 @@ view TonightScreen() at "/" in Shell {
   live is_guide = await Server.account.is_guide()
   live tonight = await Server.stays.tonight()
   live stay = await Server.stays.mine()
+  live plan = await Server.plans.for_guest()
+  live summaries = await Server.sights.list()
   var is_editing = false
 
   <title>"Tonight"</title>
@@ -29,5 +34,17 @@ view TonightScreen() at "/" in Shell {
     <StayEditor stay={stay} on.close={@is_editing = false}/>
   }
 
-  if not @is_guide and @stay is none { <ArrivalForm/> }
+  if @is_guide { return }
+  if @stay is some(stay) {
+    if @tonight < stay.leaves_on {
+      <GuestNight plan={@plan} tonight={@tonight}/>
+    } else {
+      <p class="empty">
+        "Your stay is over, but your name stays in the drawings. You can still confirm a lesson, under Sights. Clear skies!"
+      </p>
+    }
+    <Keepsakes summaries={@summaries}/>
+  } else {
+    <ArrivalForm/>
+  }
 }
