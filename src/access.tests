@@ -86,6 +86,7 @@ fn set_up_users(name: Str) -> Customer {
       "/_calls/lessons/mark_taught",
       "/_calls/lodge/*",
       "/_calls/people/*",
+      "/_calls/plans/for_guide",
       "/_calls/sights/* except /_calls/sights/list /_calls/sights/one",
     ],
     refused: [(signed_out, "/_calls/account/my_name"), (clerk, only_for_admins)],

@@ -40,3 +40,31 @@ export query for_guest(user: User, db: State, now: Now) -> GuestPlan {
     teaching: all.filter(it => it.teacher?.id == user.id),
   }
 }
+
+pub data GuidePlan {
+  waiting: List<Meeting>,
+  paired: List<Meeting>,
+  fading: List<Text>,  // The names of the sights whose teachers all leave in the morning.
+  guests_here: Int,
+  has_time_zone: Bool,
+}
+
+export query for_guide(guide: Staff, db: State, now: Now) -> GuidePlan {
+  tonight = db.tonight(now)
+  all = meetings(db, guide.id, guide.role, tonight)
+  fading = db.sights.all()
+    .to_list()
+    .filter(((id, sight)) => sight.is_in_season and is_fading(db, id, tonight))
+  GuidePlan {
+    waiting: all.filter(it => it.teacher is none),
+    paired: all.filter(it => it.teacher is not none),
+    fading: fading.map(((_, sight)) => Text(sight.details.name)),
+    guests_here: db.guests_here(tonight).size,
+    has_time_zone: db.time_zone is not none,
+  }
+}
+
+fn is_fading(db: State, sight_id: Str, tonight: Date) -> Bool {
+  last_departure = matching.teachers(db, tonight, sight_id).map(it => it.leaves_on).max()
+  last_departure is some(day) and time.days_between(tonight, day) == 1
+}

@@ -1,5 +1,6 @@
 import test_tabs { css }
 import server/scenarios { wait }
+import ../share/sky { Details }
 import ./helpers { arrive, march, open_lodge, pass_along }
 import ./lineage
 import ./main { play }
@@ -57,5 +58,24 @@ test "a lesson goes to the teacher who was named, even if they leave meanwhile" 
     wait(3s)
     tab.click("Yes, I can find it")
     expect cy.client.send(Server.lineage.of(vega)).first_where(it => it.is_mine)?.teacher == "Ann"
+  })
+}
+
+test "the guide sees who needs her, and her one lesson gives the rest a teacher" with test_tabs {
+  play(() => {
+    ((guide, vega), bo, cy) = (open_lodge(), arrive("Bo", 6), arrive("Cy", 3))
+    mars = guide.send(Server.sights.add(Details { name: "Mars" }))
+    pass_along(guide, vega, [arrive("Di", 1), arrive("Ann", 2)])
+    bo.client.send(Server.wishes.make(vega))
+    for guest in [bo, cy] { guest.client.send(Server.wishes.make(mars)) }
+
+    tab = guide.open_tab("/")
+    expect tab.texts(css(".stats dd")) == ["3", "2", "1"]
+    expect tab.texts(css(".waiting strong")) == ["Cy: Mars", "Bo: Mars"]
+    tab.click("Mark taught: Cy, Mars")
+    expect tab.texts(css(".stats dd")) == ["3", "0", "2"]
+    expect tab.texts(css(".paired strong")) == ["Ann → Bo", "Cy → Bo"]
+    expect tab.texts(css(".paired .badge")) == ["Final night", "2 nights left"]
+    expect tab.texts(css(".fading")) == ["After tonight, no guest here can teach Vega."]
   })
 }

@@ -6,6 +6,7 @@ import ../../src/plans
 import ../../src/sights
 import ../../src/stays
 import ./guest_plan { GuestNight, Keepsakes }
+import ./guide_plan { GuideNight }
 import ./layout { Shell }
 import ./nights { NightsLeft }
 import ./stay_forms { ArrivalForm, StayEditor }
@@ -34,8 +35,9 @@ view TonightScreen() at "/" in Shell {
     <StayEditor stay={stay} on.close={@is_editing = false}/>
   }
 
-  if @is_guide { return }
-  if @stay is some(stay) {
+  if @is_guide {
+    <GuideNight tonight={@tonight}/>
+  } else if @stay is some(stay) {
     if @tonight < stay.leaves_on {
       <GuestNight plan={@plan} tonight={@tonight}/>
     } else {

@@ -1,0 +1,95 @@
+// The guide's night: who needs her, and who is teaching whom.
+import locale
+import time { Date }
+import widgets/toasts
+import ../../src/lessons
+import ../../src/plans { Meeting }
+import ./nights { NightsLeft, nights_left }
+
+pub view GuideNight(tonight: Date) {
+  live loaded = Server.plans.for_guide()
+
+  plan = @loaded else return
+
+  if not plan.has_time_zone {
+    <p class="alert warning">
+      <span>
+        <a href="/guests">"Set the lodge's time zone"</a>
+        ", so that guests are checked out at the right hour."
+      </span>
+    </p>
+  }
+  <dl class="stats">
+    <div><dt>"Guests here"</dt><dd>{plan.guests_here}</dd></div>
+    <div><dt>"Waiting for you"</dt><dd>{plan.waiting.size}</dd></div>
+    <div><dt>"Paired with a guest"</dt><dd>{plan.paired.size}</dd></div>
+  </dl>
+  if not plan.fading.is_empty() {
+    <p class="alert fading">
+      "After tonight, no guest here can teach {locale.list(plan.fading, :disjunction)}."
+    </p>
+  }
+  <div class="columns">
+    <section class="waiting">
+      <h2>"Only you can show these"</h2>
+      if plan.waiting.is_empty() {
+        <p class="empty">
+          <span>
+            "Nobody is waiting. Start a new line from "<a href="/sights">"the list of sights"</a>"."
+          </span>
+        </p>
+      }
+      <ul class="list">
+        for meeting in plan.waiting key key_of(meeting) {
+          <WaitingRow meeting={meeting} tonight={tonight}/>
+        }
+      </ul>
+    </section>
+    <section class="paired">
+      <h2>"Guests teaching guests"</h2>
+      if plan.paired.is_empty() { <p class="empty">"No guests are paired just now."</p> }
+      <ul class="list">
+        for meeting in plan.paired key key_of(meeting) {
+          <PairedRow meeting={meeting} tonight={tonight}/>
+        }
+      </ul>
+    </section>
+  </div>
+}
+
+fn key_of(meeting: Meeting) -> Text { "{meeting.sight.id} {meeting.learner.id}" }
+
+view WaitingRow(meeting: Meeting, tonight: Date) {
+  live learner = meeting.learner
+  live sight_name = meeting.sight.details.name
+
+  <li>
+    <div>
+      <strong>"{@learner.name}: {@sight_name}"</strong>
+      <small>"{nights_left(@learner.leaves_on, tonight)}. {@learner.spot}"</small>
+    </div>
+    <button
+      aria-label="Mark taught: {@learner.name}, {@sight_name}"
+      on.click={
+        news = "{@learner.name} can now find {@sight_name}."
+        await Server.lessons.mark_taught(meeting.sight.id, @learner.id)
+        toasts.show(news, kind: :success)
+      }
+    >
+      "Mark taught"
+    </button>
+  </li>
+}
+
+// The badge shows how long the two have left together.
+view PairedRow(meeting: Meeting, tonight: Date) {
+  teacher = meeting.teacher else return
+
+  <li>
+    <div>
+      <strong>"{teacher.name} → {meeting.learner.name}"</strong>
+      <small>{meeting.sight.details.name}</small>
+    </div>
+    <NightsLeft leaves_on={min(teacher.leaves_on, meeting.learner.leaves_on)} tonight={tonight}/>
+  </li>
+}
