@@ -25,7 +25,7 @@ pub data ListedGuest {
 export query guests(guide: Staff, db: State, now: Now) -> List<ListedGuest> {
   tonight = db.tonight(now)
   since = tonight.plus_days(-days_listed_after_leaving) else tonight
-  recent = db.stays.all_by(it => it.departure).from(since).to_list()
+  recent = db.stays.all_by(it => it.departure).from(since.day_number()).to_list()
   recent
     .map(((id, stay)) => listed(db, guide, id, stay))
     .sorted_by(guest => (guest.leaves_on <= tonight, guest.leaves_on, guest.name[..]))

@@ -69,6 +69,17 @@ pub data Teacher { id: Text, leaves_on: Date, steps: Size }
 
 // Returns the guests who may be suggested for a sight.
 pub fn teachers(db: State, tonight: Date, sight_id: Str) -> List<Teacher> {
+  claim every teacher in result {
+    could_teach(db, tonight, sight_id, teacher.id)
+      and db.stays.row(teacher.id)?.leaves_on == teacher.leaves_on
+  }
+
+  claim every id: Text {
+    if could_teach(db, tonight, sight_id, id) {
+      any teacher in result { teacher.id == id }
+    }
+  }
+
   db.guests_here(tonight).filter_map(id => as_teacher(db, sight_id, id))
 }
 
@@ -82,6 +93,11 @@ fn as_teacher(db: State, sight_id: Str, id: Str) -> Teacher? {
 // Of those who leave soonest, the ones nearest the guide take turns. Going by a wish's own turn,
 // and not by who is busiest, keeps one guest's lesson from changing another's teacher.
 fn choose(offered: [Teacher], turn: Size) -> Teacher? {
+  claim (result is none) == offered.is_empty()
+  claim if result is some(chosen) {
+    offered.has(chosen) and every other in offered { chosen.leaves_on <= other.leaves_on }
+  }
+
   first_day = try offered.map(it => it.leaves_on).min()
   soonest = offered.filter(it => it.leaves_on == first_day)
   fewest_steps = try soonest.map(it => it.steps).min()

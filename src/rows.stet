@@ -18,10 +18,12 @@ pub SightIndexes is store.Indexes<Text, Sight> {
 }
 
 pub data Stay { leaves_on: Date, will_teach: Bool = true }
-pub data StayIndexes { departure: store.Index<Date> }
+pub data StayIndexes { departure: store.Index<Int> }
 
 pub StayIndexes is store.Indexes<Text, Stay> {
-  fn add_keys(edit self, _guest_id: Text, stay: Stay) { @departure.add(stay.leaves_on) }
+  fn add_keys(edit self, _guest_id: Text, stay: Stay) {
+    @departure.add(stay.leaves_on.day_number())
+  }
 }
 
 // Where a guest can be found after dark.

@@ -50,10 +50,9 @@ pub fn wishes_are_ones_own(before: State, after: State, tx: Tx) -> Bool {
 }
 
 pub fn lessons_end_wishes(before: State, after: State) -> Bool {
-  after.wishes.all_changes(
-    before.wishes,
-    (key, _, wish) => wish is none or not after.lessons.has(key),
-  )
+  after.wishes.all_changes(before.wishes, (key, old_wish, _) => {
+    old_wish is not none or not after.lessons.has(key)
+  })
     and after.lessons.all_changes(before.lessons, (key, _, lesson) => {
       lesson is none or not after.wishes.has(key)
     })

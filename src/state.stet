@@ -48,7 +48,7 @@ pub fn State.is_here(self, guest_id: Str, tonight: Date) -> Bool {
 pub fn State.guests_here(self, tonight: Date) -> List<Text> {
   claim every id: Text { result.has(id) == @is_here(id, tonight) }
 
-  @stays.all_by(it => it.departure).after(tonight).keys()
+  @stays.all_by(it => it.departure).from(tonight.day_number() + 1).keys()
 }
 
 pub const database = saved_state.Database<State>.new()

@@ -15,6 +15,7 @@ pub view MarkForm(sight_id: Text, links: List<Link>) {
       label: "{guest.name} (until {short_date(guest.leaves_on)})",
     })
 
+  // allow(unchecked-edit): it adds a lesson, and replaces nothing.
   <form
     class="card short-form"
     on.submit={
@@ -33,6 +34,7 @@ pub view ConfirmForm(sight_id: Text, links: List<Link>) {
     .sorted_by(link => (not link.is_here, -link.night.day_number()))
     .map(link => Option { value: link.learner_id, label: "{link.learner} (from {link.teacher})" })
 
+  // allow(unchecked-edit): it adds a lesson, and replaces nothing.
   <form class="card short-form" on.submit={await Server.lessons.confirm(sight_id, form)}>
     <h2>"Has another guest shown you?"</h2>
     <p class="muted">"Only you can confirm that. If it was the guide, she marks it herself."</p>

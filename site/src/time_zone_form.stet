@@ -5,6 +5,7 @@ import ../../src/lodge
 import ./layout { Field }
 
 pub view TimeZoneForm(saved: Text?) {
+  // allow(unchecked-edit): the one field is all that's saved, and the saved zone is shown above it.
   <form
     class="card short-form"
     on.submit={
