@@ -1,21 +1,21 @@
 @import "stet/look";
 
-/* The app is used outdoors at night, so it's always dark: starlight on a desert sky. */
+/* The app is used outdoors at night, so it is dark everywhere but on paper. */
 @palette { color: #f3c06b; gray: cool }
 
 :root {
   --font-heading: "Iowan Old Style", "Palatino Linotype", Palatino, Georgia, serif;
   --font-size: 15px;
   --radius: 10px;
-  --starlight: #f3c06b;
-  --background: #0d1124;
-  --sidebar: #090c1b;
-  --card: #141a33;
-  --popover: #191f3b;
-  --muted: #1c2340;
-  --secondary: #222a4b;
-  --accent: #2a3256;
-  --border: #272f52;
+  --starlight: light-dark(#8a5a00, #f3c06b);
+  --background: light-dark(#fff, #0d1124);
+  --sidebar: light-dark(#fff, #090c1b);
+  --card: light-dark(#fff, #141a33);
+  --popover: light-dark(#fff, #191f3b);
+  --muted: light-dark(#fff, #1c2340);
+  --secondary: light-dark(#fff, #222a4b);
+  --accent: light-dark(#fff, #262d4f);
+  --border: light-dark(#ddd, #272f52);
 }
 
 body {
@@ -30,7 +30,7 @@ h3 { font-size: 1.35rem }
 :is(h2, h3) > a { color: inherit; text-decoration: none }
 :is(h2, h3) > a:hover { color: var(--starlight) }
 .brand { font-family: var(--font-heading) }
-.brand svg { color: var(--starlight) }
+main section { border-top: 1px solid var(--border) }
 
 .cards {
   display: grid;
@@ -40,7 +40,10 @@ h3 { font-size: 1.35rem }
   list-style: none;
 }
 
+.eyebrow + * { margin: 0.2rem 0 0 }
+
 .eyebrow {
+  margin: 0;
   display: flex;
   gap: 0.4em;
   align-items: center;

@@ -18,7 +18,7 @@ pub SightIndexes is store.Indexes<Text, Sight> {
 }
 
 pub data Stay { leaves_on: Date, will_teach: Bool = true }
-pub data StayIndexes { departure: store.Index<Int> }
+pub data StayIndexes { departure: store.Index<Int> }  // By day number.
 
 pub StayIndexes is store.Indexes<Text, Stay> {
   fn add_keys(edit self, _guest_id: Text, stay: Stay) {

@@ -1,12 +1,13 @@
 figure {
-  margin: 0;
+  margin: 0 0 1rem;
   overflow: hidden;
   border: 1px solid var(--border);
   border-radius: var(--radius);
   background: radial-gradient(ellipse at 10% 50%, var(--muted), var(--sidebar) 70%);
 }
 
-svg { display: block; width: 100% }
+/* The padding keeps the buttons for zooming clear of the last row. */
+svg { display: block; box-sizing: content-box; width: 100%; padding-bottom: 2.5rem }
 
 text {
   fill: var(--foreground);

@@ -48,8 +48,10 @@ view GuestsScreen() at "/guests" in Shell {
       match field {
         "name" => <div><strong>{row.name}</strong><p class="muted">{row.note}</p></div>
         "leaves_on" => {
-          "{short_date(row.leaves_on)} "
-          <NightsLeft leaves_on={row.leaves_on} tonight={@tonight}/>
+          <div class="row">
+            <span>{short_date(row.leaves_on)}</span>
+            <NightsLeft leaves_on={row.leaves_on} tonight={@tonight}/>
+          </div>
         }
         "actions" => {
           <button

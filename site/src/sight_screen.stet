@@ -17,10 +17,10 @@ view SightScreen(id: Text) at "/sights/{id}" in Shell {
 
   <title>{@sight.details.name}</title>
   <header>
-    <div>
+    <hgroup>
       <KindLine sight={@sight}/>
       <h1>{@sight.details.name}</h1>
-    </div>
+    </hgroup>
     if @is_guide { <SightMenu sight={@sight}/> } else { <WishButton summary={@summary}/> }
   </header>
   if not @sight.details.directions.is_blank() {
