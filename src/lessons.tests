@@ -114,6 +114,7 @@ test "a confirmation is saved once, even if the server crashes or its disk fails
 // ## Through the page
 
 test "the guide marks a guest, who teaches another, who confirms it and undoes it" with test_tabs {
+  set_time_limit(120s)  // Picking from the list needs a real browser.
   play(() => {
     ((guide, vega), _, bo) = (open_lodge(), arrive("Ann", 5), arrive("Bo", 5))
     desk = guide.open_tab("/sights/{vega}")
