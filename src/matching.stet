@@ -25,16 +25,72 @@ pub fn pairs(db: State, tonight: Date) -> List<Pair> {
     if pair.teacher_id is some(id) { db.stays.row(id) is some(stay) and tonight < stay.leaves_on }
   }
 
+  claim every pair in result {
+    is_suggestion(db, tonight, pair.sight_id, pair.learner_id, pair.teacher_id)
+  }
+
+  // No wish is left out.
+  claim every sight_id: Text, learner_id: Text {
+    if is_waiting(db, tonight, sight_id, learner_id) { has_pair(result, sight_id, learner_id) }
+  }
+
   in_season = db.sights.all().keys().filter(id => db.sights.get(id)?.is_in_season == true)
   var found = List<Pair>()
-  for learner_id in db.guests_here(tonight) {
-    for sight_id in in_season {
+  here = db.guests_here(tonight)
+  for done, learner_id in here {
+    invariant every id in here[..done], sight_id in in_season {
+      if db.wishes.row((sight_id, id)) is not none { has_pair(found, sight_id, id) }
+    }
+
+    spec earlier = found
+    for at, sight_id in in_season {
+      invariant every pair in earlier { found.has(pair) }
+      invariant every id in in_season[..at] {
+        if db.wishes.row((id, learner_id)) is not none { has_pair(found, id, learner_id) }
+      }
+
       wish = db.wishes.get((sight_id, learner_id)) else continue
       found.push(Pair { sight_id, learner_id, teacher_id: suggest(db, tonight, sight_id, wish) })
     }
   }
 
   found
+}
+
+spec fn has_pair(found: [Pair], sight_id: Str, learner_id: Str) -> Bool {
+  any pair in found { pair.sight_id == sight_id and pair.learner_id == learner_id }
+}
+
+// A guest is waiting if they're here, and have a wish for a sight that's in season.
+pub spec fn is_waiting(db: State, tonight: Date, sight_id: Str, learner_id: Str) -> Bool {
+  db.wishes.row((sight_id, learner_id)) is not none
+    and db.sights.row(sight_id)?.is_in_season == true
+    and db.stays.row(learner_id) is some(stay)
+    and tonight < stay.leaves_on
+}
+
+// What makes a suggestion right: its learner is waiting, its teacher could teach them, and nobody
+// else who could leaves sooner. It has no teacher only if nobody could.
+pub spec fn is_suggestion(
+  db: State,
+  tonight: Date,
+  sight_id: Str,
+  learner_id: Str,
+  teacher_id: Text?,
+) -> Bool {
+  wish = db.wishes.row((sight_id, learner_id)) else return false
+  is_waiting(db, tonight, sight_id, learner_id)
+    and (if teacher_id is some(chosen) {
+      could_teach(db, tonight, sight_id, chosen) and not wish.passed_over.has(chosen)
+    })
+    and every id: Text {
+      if could_teach(db, tonight, sight_id, id) and not wish.passed_over.has(id) {
+        teacher_id is some(chosen)
+          and db.stays.row(chosen) is some(first)
+          and db.stays.row(id) is some(other)
+          and first.leaves_on <= other.leaves_on
+      }
+    }
 }
 
 // Returns the id of the guest who should teach this wish, or none if no guest can.
