@@ -9,7 +9,12 @@ import ./rows { Lesson, SightAndGuest, Spot }
 import ./state { State }
 
 // An admin can do all that a guide can.
-pub fn is_guide(rank: Int) -> Bool { rank >= Role.guide.rank() }
+pub fn is_guide(rank: Int) -> Bool {
+  // The rules and the claims call this too, so only this claim would notice a mistake in it.
+  claim result == (roles.with_rank(rank) is :guide | :admin)
+
+  rank >= Role.guide.rank()
+}
 
 pub fn check_is_guest(rank: Int) {
   if is_guide(rank) { fail calls.forbidden("That's only for guests.") }
@@ -21,6 +26,18 @@ pub fn needs_stay() -> CallError {
 
 // A guide sees all of tonight's pairs, and a guest only those that they're in.
 pub fn pairs(db: State, user_id: Str, rank: Int, tonight: Date) -> List<Pair> {
+  claim every pair in result {
+    matching.is_suggestion(db, tonight, pair.sight_id, pair.learner_id, pair.teacher_id)
+      and (is_guide(rank) or pair.learner_id == user_id or pair.teacher_id == user_id)
+  }
+
+  claim every sight_id: Text, learner_id: Text {
+    if matching.is_waiting(db, tonight, sight_id, learner_id)
+        and (is_guide(rank) or learner_id == user_id) {
+      matching.has_pair(result, sight_id, learner_id)
+    }
+  }
+
   matching.pairs(db, tonight).filter(pair => is_guide(rank) or pair.includes(user_id))
 }
 
@@ -32,10 +49,10 @@ pub fn spot(
   guest_id: Str,
   tonights_pairs: [Pair] = [],
 ) -> Spot {
-  claim result == ""
-    or guest_id == user_id
-    or is_guide(rank)
-    or any pair in tonights_pairs { pair.includes(user_id) and pair.includes(guest_id) }
+  claim result == "" or guest_id == user_id or is_guide(rank) or any pair in tonights_pairs {
+    (pair.learner_id == user_id and pair.teacher_id == guest_id)
+      or (pair.learner_id == guest_id and pair.teacher_id == user_id)
+  }
 
   are_paired = tonights_pairs.any(pair => pair.includes(user_id) and pair.includes(guest_id))
   if not (guest_id == user_id or is_guide(rank) or are_paired) { return "" }

@@ -57,7 +57,7 @@ pub fn pairs(db: State, tonight: Date) -> List<Pair> {
   found
 }
 
-spec fn has_pair(found: [Pair], sight_id: Str, learner_id: Str) -> Bool {
+pub spec fn has_pair(found: [Pair], sight_id: Str, learner_id: Str) -> Bool {
   any pair in found { pair.sight_id == sight_id and pair.learner_id == learner_id }
 }
 

@@ -3,7 +3,7 @@ import time { Date }
 import server/backend { Now, Staff, User }
 import ./access
 import ./account { name_of }
-import ./matching { Pair }
+import ./matching { Pair, is_suggestion, is_waiting }
 import ./sights { ListedSight }
 import ./state { State }
 
@@ -12,17 +12,59 @@ pub data Partner { key id: Text, name: Text, leaves_on: Date, spot: Text }
 // If there's no teacher, it's for the guide. `has_passed_over` is only told to the learner.
 pub data Meeting { sight: ListedSight, learner: Partner, teacher: Partner?, has_passed_over: Bool }
 
+// The meeting is a right suggestion, and shows each guest under their own name and date.
+spec fn is_right(db: State, tonight: Date, meeting: Meeting) -> Bool {
+  is_suggestion(db, tonight, meeting.sight.id, meeting.learner.id, meeting.teacher?.id)
+    and is_as_saved(db, meeting.learner)
+    and if meeting.teacher is some(teacher) { is_as_saved(db, teacher) }
+}
+
+spec fn is_as_saved(db: State, shown: Partner) -> Bool {
+  db.stays.row(shown.id)?.leaves_on == shown.leaves_on
+    and if db.names.row(shown.id) is some(name) { shown.name == name }
+}
+
+spec fn is_for(meeting: Meeting, pair: Pair) -> Bool {
+  meeting.sight.id == pair.sight_id
+    and meeting.learner.id == pair.learner_id
+    and meeting.teacher?.id == pair.teacher_id
+}
+
+spec fn has_meeting(listed: [Meeting], sight_id: Str, learner_id: Str) -> Bool {
+  any meeting in listed {
+    meeting.sight.id == sight_id and meeting.learner.id == learner_id
+  }
+}
+
 // Returns the meetings that the user may see, beginning with the learners who leave soonest.
 fn meetings(db: State, user_id: Str, rank: Int, tonight: Date) -> List<Meeting> {
+  claim every meeting in result { is_right(db, tonight, meeting) }
+  claim every sight_id: Text, learner_id: Text {
+    if is_waiting(db, tonight, sight_id, learner_id)
+        and (access.is_guide(rank) or learner_id == user_id) {
+      has_meeting(result, sight_id, learner_id)
+    }
+  }
+
+  claim every pair in matching.pairs(db, tonight) {
+    if pair.teacher_id == user_id {
+      any meeting in result { is_for(meeting, pair) }
+    }
+  }
+
   pairs = access.pairs(db, user_id, rank, tonight)
   pairs.map(pair => Meeting {
-    sight: ListedSight(pair.sight_id, sights.find(db, pair.sight_id)),
+    sight: listed_sight(db, pair.sight_id),
     learner: partner(db, user_id, rank, pair.learner_id, pairs),
     teacher: pair.teacher_id.map(id => partner(db, user_id, rank, id, pairs)),
     has_passed_over: pair.learner_id == user_id
       and db.wishes.get((pair.sight_id, user_id)) is some(wish)
       and not wish.passed_over.is_empty(),
   })
+}
+
+fn listed_sight(db: State, id: Str) -> ListedSight {
+  ListedSight(id, db.sights.get(id) else panic("only sights on the list are paired"))
 }
 
 fn partner(db: State, user_id: Str, rank: Int, id: Str, pairs: [Pair]) -> Partner {
@@ -34,6 +76,27 @@ fn partner(db: State, user_id: Str, rank: Int, id: Str, pairs: [Pair]) -> Partne
 pub data GuestPlan { learning: List<Meeting>, teaching: List<Meeting> }
 
 export query for_guest(user: User, db: State, now: Now) -> GuestPlan {
+  claim succeeds and every meeting in result.learning {
+    is_right(db, db.tonight(now), meeting) and meeting.learner.id == user.id
+  }
+
+  claim succeeds and every meeting in result.teaching {
+    is_right(db, db.tonight(now), meeting) and meeting.teacher?.id == user.id
+  }
+
+  claim succeeds and every sight_id: Text {
+    if is_waiting(db, db.tonight(now), sight_id, user.id) {
+      has_meeting(result.learning, sight_id, user.id)
+    }
+  }
+
+  // A teacher is told of everyone who has been sent to them.
+  claim succeeds and every pair in matching.pairs(db, db.tonight(now)) {
+    if pair.teacher_id == user.id {
+      any meeting in result.teaching { is_for(meeting, pair) }
+    }
+  }
+
   all = meetings(db, user.id, user.role, db.tonight(now))
   GuestPlan {
     learning: all.filter(it => it.learner.id == user.id),
@@ -50,6 +113,21 @@ pub data GuidePlan {
 }
 
 export query for_guide(guide: Staff, db: State, now: Now) -> GuidePlan {
+  claim succeeds and every meeting in result.waiting {
+    is_right(db, db.tonight(now), meeting) and meeting.teacher is none
+  }
+
+  claim succeeds and every meeting in result.paired {
+    is_right(db, db.tonight(now), meeting) and meeting.teacher is not none
+  }
+
+  claim succeeds and every sight_id: Text, learner_id: Text {
+    if access.is_guide(guide.role) and is_waiting(db, db.tonight(now), sight_id, learner_id) {
+      has_meeting(result.waiting, sight_id, learner_id)
+        or has_meeting(result.paired, sight_id, learner_id)
+    }
+  }
+
   tonight = db.tonight(now)
   all = meetings(db, guide.id, guide.role, tonight)
   fading = db.sights.all()
