@@ -6,6 +6,7 @@ import ./account { joined }
 import ./helpers { arrive, open_lodge }
 import ./lineage
 import ./main { play }
+import ./people
 
 with scenarios
 
@@ -78,6 +79,11 @@ test "a guest who has left can't be taken out of the drawing" {
     expect guide.send(
       Server.sights.remove(Seen.of(guide.send(Server.sights.one(vega)).sight))
     ) fails e and e.message.contains("so it stays")
+    expect guide.send(Server.people.withdraw(bo.id)) fails e
+      and e.message.contains("can't be withdrawn")
+    expect guide.send(Server.people.invite("Nobody", "Bo@example.com", :guest)) fails e
+      and e.message.contains("already has an account")
+    guide.send(Server.people.set_disabled(ann.id, true))
     expect lines(guide, vega) == ["Noor > Ann 1", "Ann > Bo 2"]
   })
 }

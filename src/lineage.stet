@@ -21,6 +21,22 @@ pub data Link {
 
 // Those nearest the guide come first, and among those the newest.
 export query of(user: User, db: State, now: Now, sight_id: Text) -> List<Link> {
+  claim succeeds == (db.sights.row(sight_id) is not none)
+
+  // Every lesson is drawn, whether or not its guests are still here.
+  claim every learner_id: Text {
+    if succeeds and db.lessons.row((sight_id, learner_id)) is not none {
+      any link in result { link.learner_id == learner_id }
+    }
+  }
+
+  claim if succeeds {
+    every link in result {
+      is_as_saved(db, sight_id, link)
+        and link.is_here == db.is_here(link.learner_id, db.tonight(now))
+    }
+  }
+
   _ = sights.find(db, sight_id)
   tonight = db.tonight(now)
   links = db.lessons.all().under(sight_id).to_list().map(((key, lesson)) => Link {
@@ -36,4 +52,13 @@ export query of(user: User, db: State, now: Now, sight_id: Text) -> List<Link> {
   })
 
   links.sorted_by(link => (link.steps, -link.night.day_number(), link.learner[..]))
+}
+
+spec fn is_as_saved(db: State, sight_id: Str, link: Link) -> Bool {
+  lesson = db.lessons.row((sight_id, link.learner_id)) else return false
+  link.teacher_id == lesson.teacher_id
+    and link.steps == lesson.steps
+    and link.night == lesson.night
+    and (if db.names.row(link.learner_id) is some(name) { link.learner == name })
+    and (if db.names.row(link.teacher_id) is some(name) { link.teacher == name })
 }

@@ -4,6 +4,7 @@
 //
 // Nothing here sets a password or an address, since whoever can do that can sign in as anyone, and
 // read what's private to them. People choose their own passwords, by a link that's mailed to them.
+import calls
 import server/backend { After, Staff, Tx }
 import server/members
 import server/password_reset
@@ -65,6 +66,7 @@ Invitation is backend.Change {
     if @role is not :guest { roles.check_at_least(staff.role, :admin) }
     member = password_reset.invite(edit tx, @email, members.as_staff(staff), database)
     members.set_role(edit tx, member.id, @role.rank(), members.as_staff(staff), database)
+    check_is_not_drawn(db, member.id)
     db.names.put(member.id, @name)
   }
 }
@@ -72,7 +74,16 @@ Invitation is backend.Change {
 // Removes someone who hasn't accepted, which ends their link and frees their address.
 export mutation withdraw(staff: Staff, edit db: State, edit tx: Tx, id: Text) {
   members.withdraw_invitation(edit tx, id, members.as_staff(staff), database)
+  check_is_not_drawn(db, id)
   db.names.remove(id)
+}
+
+// Someone who hasn't accepted their invitation can't have had a lesson. But only the library knows
+// who has accepted, so the proof that a drawing keeps its names rests on this test.
+fn check_is_not_drawn(db: State, id: Str) {
+  if db.is_drawn(id) {
+    fail calls.invalid("They're in a drawing, so their name stays.")
+  }
 }
 
 export mutation set_role(staff: Staff, edit db: State, edit tx: Tx, id: Text, role: Role) {

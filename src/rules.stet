@@ -73,6 +73,15 @@ pub fn leavers_stay_drawn(before: State, after: State, tx: Tx) -> Bool {
   })
 }
 
+// A name that was removed during a stay would still be missing after it, so that's refused too.
+pub fn leavers_keep_their_names(before: State, after: State, tx: Tx) -> Bool {
+  tonight = before.tonight(tx.now)
+  after.names.all_changes(before.names, (id, old_name, new_name) => {
+    if old_name is none or not after.is_drawn(id) { return true }
+    new_name is not none and before.is_here(id, tonight)
+  })
+}
+
 // This and the next rule make every line lead back to a guide.
 pub fn teachers_learned_first(before: State, after: State) -> Bool {
   after.lessons.all_changes(before.lessons, (key, _, new_lesson) => {

@@ -21,6 +21,7 @@ fn sample() -> State {
   db.sights.put("vega", Sight { details: Details { name: "Vega" } })
   for id in ["ann", "bo", "cy", "ed"] { db.stays.put(id, Stay { leaves_on: march(3) }) }
   db.stays.put("di", Stay { leaves_on: march(2) })
+  for id in ["ann", "di", "flo"] { db.names.put(id, "Guest") }
   for id in ["ann", "cy", "di"] { teach(edit db, "noor", id, 1) }
   teach(edit db, "ann", "bo", 2)
   db.wishes.put(("vega", "gus"), Wish { turn: 1 })
@@ -71,6 +72,15 @@ test "a lesson is never rewritten" { expect not may("bo", db => teach(edit db, "
 test "a guest who has left stays in the drawing" {
   expect not may("noor", db => undo(edit db, "di"))
   expect not may("noor", db => db.sights.remove("vega"))
+}
+
+test "a guest in a drawing never loses their name, and it's fixed once they've left" {
+  expect not may(each("noor", "di"), db => db.names.put("di", "Someone"))
+  expect not may(each("noor", "di"), db => db.names.remove("di"))
+  expect not may(each("noor", "ann"), db => db.names.remove("ann"))
+  expect may("noor", db => db.names.put("ann", "Annie"))
+  expect may("noor", db => db.names.put("flo", "Florence"))
+  expect may("noor", db => db.names.remove("flo"))
 }
 
 test "every line leads back to a guide, one step at a time" {

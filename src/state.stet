@@ -51,6 +51,15 @@ pub fn State.guests_here(self, tonight: Date) -> List<Text> {
   @stays.all_by(it => it.departure).from(tonight.day_number() + 1).keys()
 }
 
+// A guest is in the drawing of each sight that they've learned.
+pub fn State.is_drawn(self, guest_id: Str) -> Bool {
+  claim result == any sight_id: Text {
+    @sights.row(sight_id) is not none and @lessons.row((sight_id, guest_id)) is not none
+  }
+
+  @sights.all().keys().any(sight_id => @lessons.has((sight_id, guest_id)))
+}
+
 pub const database = saved_state.Database<State>.new()
 
 // Users sign in with an email address that they've shown is theirs. Their session is in a cookie.
@@ -108,6 +117,12 @@ pub State is saved_state.Stored {
       rules.leavers_stay_drawn(before, after, tx),
     )
     proved require kept_leavers
+
+    kept_names = tx.keeps_rule(
+      "a guest who has left keeps their name in the drawing",
+      rules.leavers_keep_their_names(before, after, tx),
+    )
+    proved require kept_names
 
     kept_wishes = tx.keeps_rule(
       "nobody makes a wish for someone else",
