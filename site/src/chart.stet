@@ -10,6 +10,9 @@ pub data Chart { stars: List<Star>, rows: Int }
 // Each star gets a band of rows that it shares out among its learners, and sits in the middle of
 // it.
 pub fn Chart.new(links: [Link]) -> Chart {
+  // Nobody is left out, whether or not they're still here.
+  claim every link in links { has_star(result.stars, link) }
+
   var stars = connect(links), rows = 0
   heights = band_heights(stars)
   var next_free = List.filled(stars.size, 0)
@@ -28,7 +31,13 @@ pub fn Chart.new(links: [Link]) -> Chart {
   Chart { stars, rows }
 }
 
+spec fn has_star(stars: [Star], link: Link) -> Bool {
+  any star in stars { star.link == link and star.name == link.learner }
+}
+
 fn connect(links: [Link]) -> List<Star> {
+  claim every link in links { has_star(result, link) }
+
   // The steps are in the key because a guest who becomes a guide can be drawn as both.
   var stars = List<Star>(), positions = Map<(Text, Int), Int>()
   for link in links.sorted_by(it => it.steps) {
