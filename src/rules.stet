@@ -104,3 +104,35 @@ pub fn taught_sights_stay(before: State, after: State) -> Bool {
       sight is not none or after.lessons.count_under(id) == 0
     })
 }
+
+// ## What's true of all the rows
+
+// Each lesson was given by a guide, or by a guest who is one step nearer to her. So no line has a
+// gap or a loop, and `steps` is its true length.
+pub spec fn lines_lead_to_a_guide(db: State) -> Bool {
+  every sight_id: Text, guest_id: Text {
+    if db.lessons.row((sight_id, guest_id)) is some(lesson) {
+      lesson.steps == 1 or db.lessons.row((sight_id, lesson.teacher_id))?.steps == lesson.steps - 1
+    }
+  }
+}
+
+pub spec fn taught_sights_are_listed(db: State) -> Bool {
+  every sight_id: Text, guest_id: Text {
+    if db.lessons.row((sight_id, guest_id)) is not none { db.sights.row(sight_id) is not none }
+  }
+}
+
+pub spec fn learners_have_no_wish(db: State) -> Bool {
+  every sight_id: Text, guest_id: Text {
+    if db.lessons.row((sight_id, guest_id)) is not none {
+      db.wishes.row((sight_id, guest_id)) is none
+    }
+  }
+}
+
+pub proof fn all_hold_in_a_new_lodge() {
+  claim lines_lead_to_a_guide(State {})
+  claim taught_sights_are_listed(State {})
+  claim learners_have_no_wish(State {})
+}

@@ -156,5 +156,18 @@ pub State is saved_state.Stored {
       rules.lessons_end_wishes(before, after),
     )
     proved require kept_granted
+
+    // Those four only look at the rows that changed. These show that they leave no gap.
+    proved require if checks.have_passed() and rules.lines_lead_to_a_guide(before) {
+      rules.lines_lead_to_a_guide(after)
+    }
+
+    proved require if checks.have_passed() and rules.taught_sights_are_listed(before) {
+      rules.taught_sights_are_listed(after)
+    }
+
+    proved require if checks.have_passed() and rules.learners_have_no_wish(before) {
+      rules.learners_have_no_wish(after)
+    }
   }
 }
