@@ -7,8 +7,18 @@ import ./rows { Lesson }
 import ./sights
 import ./state { State }
 
+spec fn could_learn(db: State, sight_id: Str, guest_id: Str) -> Bool {
+  db.sights.row(sight_id) is not none
+    and db.stays.row(guest_id) is not none
+    and db.lessons.row((sight_id, guest_id)) is none
+}
+
 // A guide says that she has shown this guest herself.
 export mutation mark_taught(_: Staff, edit db: State, edit tx: Tx, sight_id: Text, guest_id: Text) {
+  // The rules would all hold if this refused everyone, so these mutations say when they succeed.
+  claim succeeds == (could_learn(old db, sight_id, guest_id) and guest_id != tx.user_id)
+  claim if succeeds { db.lessons.row((sight_id, guest_id))?.steps == 1 }
+
   _ = sights.find(db, sight_id)
   if guest_id == tx.user_id or not db.stays.has(guest_id) {
     fail calls.invalid("Only a guest who has entered their stay can be marked.")
@@ -25,6 +35,14 @@ export mutation mark_taught(_: Staff, edit db: State, edit tx: Tx, sight_id: Tex
 
 // The learner is always the caller, so there's no way to confirm for someone else.
 export mutation confirm(edit db: State, edit tx: Tx, sight_id: Text, teacher_id: Text) {
+  claim succeeds
+    == (could_learn(old db, sight_id, tx.user_id)
+      and not access.is_guide(tx.role)
+      and (old db).lessons.row((sight_id, teacher_id)) is not none)
+  claim if succeeds {
+    db.lessons.row((sight_id, tx.user_id))?.teacher_id == teacher_id
+  }
+
   access.check_is_guest(tx.role)
   _ = sights.find(db, sight_id)
   if not db.stays.has(tx.user_id) { fail access.needs_stay() }
@@ -45,6 +63,14 @@ export mutation undo(
   learner_id: Text,
   teacher_id: Text,
 ) {
+  claim succeeds
+    == ((old db).lessons.row((sight_id, learner_id)) is some(saved)
+      and saved.teacher_id == teacher_id
+      and (if saved.steps == 1 { access.is_guide(tx.role) } else { learner_id == tx.user_id })
+      and db.is_here(learner_id, db.tonight(tx.now))
+      and (old db).lessons.count_by(it => it.guest_teacher, (sight_id, learner_id)) == 0)
+  claim if succeeds { db.lessons.row((sight_id, learner_id)) is none }
+
   key = (sight_id, learner_id)
   lesson = db.lessons.get(key) else fail calls.not_found("That lesson has already been undone.")
   if lesson.teacher_id != teacher_id {

@@ -50,6 +50,8 @@ fn save(edit db: State, guest_id: Str, details: StayDetails) {
 
 // Today's date is allowed, and is how to say that a guest has left early.
 pub fn check_departure(leaves_on: Date, today: Date) {
+  claim succeeds == (0 <= leaves_on.day_number() - today.day_number() <= 180)
+
   if leaves_on < today {
     fail calls.invalid("That date has already passed.", field: "leaves_on")
   }
@@ -61,6 +63,8 @@ pub fn check_departure(leaves_on: Date, today: Date) {
 
 // Checks out someone whose account is no longer a guest's, so that they aren't suggested again.
 pub fn end(edit db: State, guest_id: Str, now: Moment) {
+  claim not db.is_here(guest_id, db.tonight(now))
+
   today = db.tonight(now)
   _ = db.stays.update(guest_id, stay => { stay.leaves_on = min(stay.leaves_on, today) })
 }
