@@ -2,6 +2,7 @@
 // other test of who is calling is here.
 import calls { CallError }
 import time { Date }
+import server/backend { Tx }
 import server/private_rows
 import ./matching { Pair }
 import ./roles { Role }
@@ -17,8 +18,19 @@ pub fn is_guide(rank: Int) -> Bool {
 }
 
 pub fn check_is_guest(rank: Int) {
-  if is_guide(rank) { fail calls.forbidden("That's only for guests.") }
+  if is_guide(rank) { fail only_for_guests() }
 }
+
+// This reads the account as it is now. A caller's role is as it was when their request arrived.
+pub fn has_guest_account(tx: Tx, id: Str) -> Bool {
+  tx.members.get(id) is some(member) and not member.disabled and not is_guide(member.role)
+}
+
+pub fn check_may_stay(tx: Tx) {
+  if not has_guest_account(tx, tx.user_id) { fail only_for_guests() }
+}
+
+fn only_for_guests() -> CallError { calls.forbidden("That's only for guests.") }
 
 pub fn needs_stay() -> CallError {
   calls.invalid("Enter your departure date first, under Tonight.")

@@ -55,9 +55,7 @@ export mutation set_departure(
   leaves_on: Edit<Date>,
 ) -> Date {
   var stay = db.stays.get(id) else fail calls.not_found("That guest hasn't entered a stay.")
-  if not (tx.members.get(id) is some(member)
-      and not member.disabled
-      and not access.is_guide(member.role)) {
+  if not access.has_guest_account(tx, id) {
     fail calls.invalid("They no longer have a guest's account.")
   }
 
@@ -69,10 +67,15 @@ export mutation set_departure(
 
 export query time_zone(_: Staff, db: State) -> Text? { db.time_zone }
 
-export mutation set_time_zone(_: Staff, edit db: State, name: Text) {
+export mutation set_time_zone(_: Staff, edit db: State, edit tx: Tx, name: Text) {
   if tzdata.load(name) is none {
     fail calls.invalid("Enter a time zone such as America/Phoenix.", field: "name")
   }
 
   db.time_zone = name
+
+  // It may now be a night earlier, which mustn't bring back someone who is no longer a guest.
+  for id in db.guests_here(db.tonight(tx.now)) {
+    if not access.has_guest_account(tx, id) { stays.end(edit db, id, tx.now) }
+  }
 }

@@ -1,9 +1,13 @@
+import tasks
 import test_tabs { css }
 import server/scenarios { wait }
 import ./account { signed_in }
-import ./helpers { arrive, march }
+import ./helpers { arrive, march, open_lodge, pass_along }
 import ./main { play }
 import ./people
+import ./plans
+import ./stays { StayDetails }
+import ./wishes
 
 with scenarios
 
@@ -58,5 +62,44 @@ test "a guest who is disabled or made a guide is checked out, and can't be check
     expect admin.send(Server.lodge.guests())[0].leaves_on == march(1)
     expect admin.send(Server.lodge.set_departure(ann.id, Edit.of(march(1), march(6)))) fails e
       and e.message == "They no longer have a guest's account."
+  })
+}
+
+// In Phoenix it's still the night of February 28, which is before the day they were checked out on.
+test "turning the clock back doesn't bring back a guest who was disabled or made a guide" {
+  play(() => {
+    ((guide, vega), admin) = (open_lodge(), signed_in("admin"))
+    (ann, bo, cy) = (arrive("Ann", 2), arrive("Bo", 6), arrive("Cy", 6))
+    pass_along(guide, vega, [ann, bo])
+    cy.client.send(Server.wishes.make(vega))
+    admin.send(
+      each(Server.people.set_disabled(ann.id, true), Server.people.set_role(ann.id, :guide))
+    )
+    guide.send(Server.lodge.set_time_zone("America/Phoenix"))
+    expect cy.client.send(Server.plans.for_guest()).learning[0].teacher?.name == "Bo"
+    expect guide.send(Server.plans.for_guide()).guests_here == 2
+  })
+}
+
+test "a guest who is disabled or made a guide just as they enter their stay isn't left here" {
+  play(() => {
+    (admin, (ann, ann_id)) = (signed_in("admin"), people.invited("Ann"))
+    removal = each(Server.people.set_disabled(ann_id, true), Server.people.set_role(ann_id, :guide))
+    (past, coming) = (StayDetails { leaves_on: march(1) }, StayDetails { leaves_on: march(6) })
+    is_returning = each(false, true)
+    if is_returning { ann.send(Server.stays.begin(past)) }
+    simulate(only: [], () => {
+      replies = tasks.map_index(2, i => if i == 0 {
+        admin.post_call(removal)
+      } else if is_returning {
+        ann.post_call(Server.stays.update(Edit.of(past, coming)))
+      } else {
+        ann.post_call(Server.stays.begin(coming))
+      })
+
+      expect replies[0].status() == 200
+    })
+
+    expect admin.send(Server.plans.for_guide()).guests_here == 0
   })
 }

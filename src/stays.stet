@@ -22,8 +22,8 @@ fn own_details(db: State, user: User) -> StayDetails? {
   StayDetails { leaves_on, will_teach, spot: access.spot(db, user.id, user.role, user.id) }
 }
 
-export mutation begin(user: User, edit db: State, edit tx: Tx, details: StayDetails) {
-  access.check_is_guest(user.role)
+export mutation begin(edit db: State, edit tx: Tx, details: StayDetails) {
+  access.check_may_stay(tx)
   if db.stays.has(tx.user_id) { fail calls.invalid("You've already entered your stay.") }
   check_departure(details.leaves_on, db.tonight(tx.now))
   save(edit db, tx.user_id, details)
@@ -35,7 +35,7 @@ export mutation update(
   edit tx: Tx,
   change: Edit<StayDetails>,
 ) -> StayDetails {
-  access.check_is_guest(user.role)
+  access.check_may_stay(tx)
   saved = own_details(db, user) else fail access.needs_stay()
   details = change.over(saved)
   if details.leaves_on != saved.leaves_on { check_departure(details.leaves_on, db.tonight(tx.now)) }
