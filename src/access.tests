@@ -1,16 +1,18 @@
 import calls { Edit }
+import test_tabs
 import server/access_test { Customer }
-import server/scenarios { TestClient, anonymous }
+import server/scenarios { TestClient, anonymous, checkpoint, wait }
 import server/two_worlds
 import ../share/sky { Details }
 import ./account { joined, signed_in }
-import ./helpers { arrive }
+import ./helpers { Guest, arrive }
 import ./lessons
 import ./main { play }
 import ./people { invited }
 import ./sights
 import ./stays { StayDetails }
 import ./wishes
+import ./reset
 
 // This fails if a guest can see or change what's another's, or use what's only for guides. It finds
 // each export by itself. Whatever the app is meant to share is listed here.
@@ -19,10 +21,12 @@ test "each route keeps users apart" with scenarios {
   access_test.run(play, set_up_users, [
     :shared("/_calls/account/join"),
     :shared("/_calls/reset/*"),
-    :shared("/_calls/lineage/of"),
-    :shared("/_calls/sights/list"),
-    :shared("/_calls/sights/one"),
+    :shared_reply("/_calls/lineage/of"),
+    :shared_reply("/_calls/sights/list"),
+    :shared_reply("/_calls/sights/one"),
     // The sights are everyone's, and a learner may name any guest as their teacher.
+    :shared_input("/_calls/lineage/of", "sight_id"),
+    :shared_input("/_calls/sights/one", "id"),
     :shared_input("/_calls/wishes/*", "sight_id"),
     :shared_input("/_calls/wishes/pass_over", "teacher_id"),
     :shared_input("/_calls/lessons/confirm", "sight_id"),
@@ -35,13 +39,26 @@ test "each route keeps users apart" with scenarios {
 test "only staff can tell what a member's email address is" with scenarios {
   set_time_limit(5m)
   two_worlds.run(play, worlds => {
-    (admin, (bo, _)) = (signed_in("admin"), invited("bo"))
+    (admin, (bo, _), cy) = (signed_in("admin"), invited("bo"), arrive("Cy", 5))
+    bo.send(Server.stays.begin(StayDetails { leaves_on: helpers.march(5) }))
+    vega = admin.send(Server.sights.add(Details { name: "Vega" }))
+    helpers.pass_along(admin, vega, [cy])
     _ = worlds.secretly_either(
       owner: admin,
       outsiders: [bo, anonymous()],
       () => admin.post_call(Server.people.invite("Ann", "ann@example.com", :guest)),
       () => admin.post_call(Server.people.invite("Ann", "amy@example.com", :guest)),
     )
+
+    // These two name a person, so a refusal could give their address.
+    ann_id = admin.send(Server.people.list()).first_where(it => it.name == "Ann")?.id
+      else panic("she was invited")
+    for outsider in [bo, anonymous()] {
+      for id in [ann_id, cy.id] {
+        _ = outsider.post_call(Server.lessons.mark_taught(vega, id))
+        _ = outsider.post_call(Server.lessons.confirm(vega, id))
+      }
+    }
   })
 }
 
@@ -64,19 +81,107 @@ test "a guest's date and spot are hidden from guests who aren't paired with them
   })
 }
 
+// Ann and Di can teach Vega. Ann leaves first, so Cy, who would like to learn it, is sent to her.
+data Night { vega: Text, ann: Guest, bo: Guest, cy: Guest, di: Guest }
+
+fn busy_night() -> Night {
+  (guide, vega) = helpers.open_lodge()
+  (ann, bo, cy, di) = (arrive("Ann", 3), arrive("Bo", 9), arrive("Cy", 9), arrive("Di", 5))
+  helpers.pass_along(guide, vega, [ann, di])
+  cy.client.send(Server.wishes.make(vega))
+  Night { vega, ann, bo, cy, di }
+}
+
+// Everyone may know how many are waiting, so in the other world the wish is Ed's.
+test "only a guest's suggested teacher can tell that a wish is theirs" with scenarios {
+  set_time_limit(5m)
+  two_worlds.run(play, worlds => {
+    (Night { vega, bo, cy, di, .. }, ed) = (busy_night(), arrive("Ed", 9))
+    _ = worlds.secretly_either(
+      owner: bo.client,
+      outsiders: [cy.client, di.client, anonymous()],
+      () => bo.client.post_call(Server.wishes.make(vega)),
+      () => ed.client.post_call(Server.wishes.make(vega)),
+    )
+  })
+}
+
+// A guide sees every suggestion, so she could work it out.
+test "no guest is told whom a learner has passed over, even their teacher" with scenarios {
+  set_time_limit(5m)
+  two_worlds.run(play, worlds => {
+    Night { vega, ann, bo, cy, di } = busy_night()
+    _ = worlds.secretly(
+      owner: cy.client,
+      outsiders: [ann.client, di.client, bo.client, anonymous()],
+      () => cy.client.post_call(Server.wishes.pass_over(vega, di.id)),
+    )
+  })
+}
+
+test "a teacher's date and spot are hidden from learners who are sent to another" with scenarios {
+  set_time_limit(5m)
+  two_worlds.run(play, worlds => {
+    Night { ann, bo, cy, di, .. } = busy_night()
+    saved = di.client.send(Server.stays.mine()) else panic("Di has a stay")
+    one = StayDetails { leaves_on: helpers.march(4), spot: "Casita 7" }
+    other = StayDetails { leaves_on: helpers.march(12), spot: "The roof" }
+    _ = worlds.secretly_either(
+      owner: di.client,
+      outsiders: [cy.client, ann.client, bo.client, anonymous()],
+      () => di.client.post_call(Server.stays.update(Edit.of(saved, one))),
+      () => di.client.post_call(Server.stays.update(Edit.of(saved, other))),
+    )
+  })
+}
+
+test "someone who is disabled hears no more, by an open page or a link that they were mailed"
+    with scenarios, test_tabs {
+  play(() => {
+    (Night { ann, cy, .. }, admin) = (busy_night(), signed_in("admin"))
+    phone = ann.client.open_tab("/", browser: "phone")
+    desk = signed_in("Noor").open_tab("/guests", browser: "desk")
+    expect phone.is_visible("Cy's tent") and desk.is_visible("Cy's tent")
+    since = checkpoint()
+    anonymous().send(Server.reset.send_link("noor@example.com"))
+    code = account.mailed_code("Noor", since)
+
+    for id in [ann.id, people.id_of(admin, "Noor")] {
+      admin.send(Server.people.set_disabled(id, true))
+    }
+
+    cy.change_stay(stay => { stay.spot = "The roof" })
+    wait(90s)
+    expect not phone.screen().contains("The roof") and not desk.screen().contains("The roof")
+    expect since.places_reached("The roof").is_empty()
+    expect ann.client.send(Server.stays.begin(StayDetails { leaves_on: helpers.march(9) })) fails e
+      and e.kind is :signed_out
+    expect anonymous().send(Server.reset.set_password(code, "another-password")) fails e
+      and e.kind is :invalid
+    expect anonymous().send(Server.account.sign_in("noor@example.com", "a-password")) fails e
+      and e.message == "That account has been disabled."
+  })
+}
+
 // List what a lower role may use after `except`, so that a route that's added later is refused too.
 const only_for_admins = """
   /_calls/people/* except /_calls/people/list /_calls/people/invite /_calls/people/withdraw
   /_calls/people/set_disabled
   """
 
+// Entering a stay only works once, so a scene above tries that.
+const needs_an_account = """
+  /_calls/* except /_calls/account/join /_calls/account/sign_in /_calls/reset/* /_calls/sign_out
+  /_calls/stays/begin
+  """
+
 // This is called for each of two users, on one server. If the test can't make an export work, it
 // prints a line to add here, and a release waits for that.
 fn set_up_users(name: Str) -> Customer {
+  (disabled_guide, disabled_guest) = disabled_people(name)
   (user, signed_out, admin) = (busy_guest(name), joined("old-{name}"), signed_in("admin"))
   expect signed_out.post("/_calls/sign_out", "").status() == 204
-  ((clerk, _), (leaver, leaver_id)) =
-    (invited("clerk-{name}", :guide), invited("left-{name}", :guide))
+  (clerk, _) = invited("clerk-{name}", :guide)
   admin.send(Server.people.invite("Late", "late-{name}@example.com", :guest))
   admin.send(Server.people.withdraw(people.id_of(admin, "late-{name}")))
   Customer {
@@ -89,8 +194,13 @@ fn set_up_users(name: Str) -> Customer {
       "/_calls/plans/for_guide",
       "/_calls/sights/* except /_calls/sights/list /_calls/sights/one",
     ],
-    refused: [(signed_out, "/_calls/account/my_name"), (clerk, only_for_admins)],
-    leavers: [(leaver, admin.new_call(Server.people.set_disabled(leaver_id, true)))],
+    refused: [
+      (signed_out, "/_calls/account/my_name"),
+      (clerk, only_for_admins),
+      // These two aren't `leavers`, who may go on using what's shared, as every id here is.
+      (disabled_guide, needs_an_account),
+      (disabled_guest, needs_an_account),
+    ],
   }
 }
 
@@ -110,4 +220,18 @@ fn busy_guest(name: Str) -> TestClient {
   guest.client.send(Server.wishes.make(undone))
   guest.client.send(Server.wishes.pass_over(undone, teacher.id))
   guest.client
+}
+
+// Returns a guide and a guest who were disabled once they had a sight, a lesson and a wish.
+fn disabled_people(name: Str) -> (TestClient, TestClient) {
+  (guest, (guide, guide_id)) = (arrive("gone-{name}", 5), invited("left-{name}", :guide))
+  comet = guide.send(Server.sights.add(Details { name: "Comet {name.size}" }))
+  cloud = guide.send(Server.sights.add(Details { name: "Cloud {name.size}" }))
+  helpers.pass_along(guide, comet, [guest])
+  guest.client.send(Server.wishes.make(cloud))
+  for id in [guide_id, guest.id] {
+    signed_in("admin").send(Server.people.set_disabled(id, true))
+  }
+
+  (guide, guest.client)
 }
