@@ -37,7 +37,7 @@ spec fn has_meeting(listed: [Meeting], sight_id: Str, learner_id: Str) -> Bool {
 }
 
 // Returns the meetings that the user may see, beginning with the learners who leave soonest.
-fn meetings(db: State, user_id: Str, rank: Int, tonight: Date) -> List<Meeting> {
+pub fn meetings(db: State, user_id: Str, rank: Int, tonight: Date) -> List<Meeting> {
   claim every meeting in result { is_right(db, tonight, meeting) }
   claim every sight_id: Text, learner_id: Text {
     if is_waiting(db, tonight, sight_id, learner_id)
@@ -88,6 +88,10 @@ export query for_guest(user: User, db: State, now: Now) -> GuestPlan {
     if is_waiting(db, db.tonight(now), sight_id, user.id) {
       has_meeting(result.learning, sight_id, user.id)
     }
+  }
+
+  claim succeeds and every meeting in result.teaching {
+    if meeting.has_passed_over { meeting.learner.id == user.id }
   }
 
   // A teacher is told of everyone who has been sent to them.
