@@ -2,11 +2,14 @@ import calls { Seen }
 import tasks
 import test_tabs { css }
 import server/scenarios { TestClient, kill, start, wait }
-import ./account { joined }
-import ./helpers { arrive, open_lodge }
+import ../share/sky { Details }
+import ./account { joined, signed_in }
+import ./helpers { arrive, march, open_lodge }
 import ./lineage
+import ./lodge
 import ./main { play }
 import ./people
+import ./stays { StayDetails }
 
 with scenarios
 
@@ -90,19 +93,32 @@ test "a guest who has left can't be taken out of the drawing" {
 
 test "if a lesson is undone just as it's passed on, only one of the two happens" {
   play(() => {
-    ((guide, vega), ann, bo) = (open_lodge(), arrive("Ann", 5), arrive("Bo", 5))
-    helpers.pass_along(guide, vega, [ann])
-    guide_id = guide.send(Server.lineage.of(vega))[0].teacher_id
-    simulate(only: [], () => {
-      replies = tasks.map_index(2, i => if i == 0 {
-        guide.post_call(Server.lessons.undo(vega, ann.id, guide_id))
-      } else {
-        bo.client.post_call(Server.lessons.confirm(vega, ann.id))
-      })
+    // Each order repeats the set-up, so this has fewer sign-ins than the helpers would make.
+    (guide, ann, bo) = (signed_in("admin"), joined("Ann"), joined("Bo"))
+    vega = guide.send(Server.sights.add(Details { name: "Vega" }))
+    for guest in [ann, bo] {
+      guest.send(Server.stays.begin(StayDetails { leaves_on: march(5) }))
+    }
 
-      expect replies.count(reply => reply.status() == 200) == 1
-      expect lines(guide, vega).size == if replies[0].status() == 200 { 0 } else { 2 }
-    })
+    ann_id = copy guide.send(Server.lodge.guests())[0].id
+    guide.send(Server.lessons.mark_taught(vega, ann_id))
+    guide_id = guide.send(Server.lineage.of(vega))[0].teacher_id
+    (late, delay) = (each(0, 1), each(0ms, 1ms, 2ms))
+    replies = simulate(only: [], () => tasks.map_index(2, i => {
+      if i == late { _ = tasks.sleep(delay) }
+      if i == 0 {
+        guide.post_call(Server.lessons.undo(vega, ann_id, guide_id))
+      } else {
+        bo.post_call(Server.lessons.confirm(vega, ann_id))
+      }
+    }))
+
+    if replies[0].status() == 200 {
+      expect replies[1].status() == 400 and lines(guide, vega).is_empty()
+    } else {
+      expect replies[0].status() == 403 and replies[1].status() == 200
+      expect lines(guide, vega) == ["Admin > Ann 1", "Ann > Bo 2"]
+    }
   })
 }
 
