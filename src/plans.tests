@@ -1,9 +1,13 @@
+import calls { Edit }
 import test_tabs { css }
-import server/scenarios { wait }
+import server/scenarios { TestClient, kill, move_clock, start, wait }
 import ../share/sky { Details }
-import ./helpers { arrive, march, open_lodge, pass_along }
+import ./helpers { Guest, arrive, march, open_lodge, pass_along }
+import ./lessons
 import ./lineage
+import ./lodge
 import ./main { play }
+import ./stays
 import ./wishes
 
 with scenarios
@@ -77,5 +81,156 @@ test "the guide sees who needs her, and her one lesson gives the rest a teacher"
     expect tab.texts(css(".paired strong")) == ["Ann → Bo", "Cy → Bo"]
     expect tab.texts(css(".paired .badge")) == ["Final night", "2 nights left"]
     expect tab.texts(css(".fading")) == ["After tonight, no guest here can teach Vega."]
+  })
+}
+
+// ## Against a plain model
+
+type Who = Int where 0 <= it < 5
+type Day = Int where 1 <= it <= 5
+
+type Action =
+  | mark(Who)
+  | confirm(Who, teacher: Who)
+  | wish(Who)
+  | drop(Who)
+  | pass_over(Who, teacher: Who)
+  | start_over(Who)
+  | set_teaching(Who, Bool)
+  | move_own_date(Who, Day)
+  | guide_moves_date(Who, Day)
+  | next_night
+  | crash
+
+type Actions = List<Action> where it.size <= 16
+
+// `steps` is 0 until they've learned the sight.
+data Modeled {
+  leaves: Int,
+  steps: Int = 0,
+  will_teach: Bool = true,
+  has_wish: Bool = false,
+  passed_over: List<Int> = [],
+}
+
+data Model { guests: List<Modeled>, night: Int = 1 }
+
+// Returns whether the server should accept the action.
+fn Model.apply(edit self, action: Action) -> Bool {
+  match action {
+    :mark(who) => return @learn(who, 1)
+    :confirm(who, teacher) => {
+      steps = @guests[teacher].steps
+      return steps > 0 and @learn(who, steps + 1)
+    }
+    :wish(who) => {
+      if @guests[who].steps > 0 or @guests[who].leaves <= @night { return false }
+      @guests[who].has_wish = true
+    }
+    :drop(who) => @guests[who] = Modeled { ..@guests[who], has_wish: false, passed_over: [] }
+    :pass_over(who, teacher) => {
+      if not @guests[who].has_wish { return false }
+      if @guests[teacher].steps > 0 { @guests[who].passed_over.push(teacher) }
+    }
+    :start_over(who) => {
+      @guests[who].passed_over.clear()
+      return @guests[who].has_wish
+    }
+    :set_teaching(who, will_teach) => @guests[who].will_teach = will_teach
+    :move_own_date(who, day) if day == @guests[who].leaves => {}
+    :move_own_date(who, day) | :guide_moves_date(who, day) => {
+      if day < @night { return false }
+      @guests[who].leaves = day
+    }
+    :next_night => @night += 1
+    :crash => {}
+  }
+
+  true
+}
+
+fn Model.learn(edit self, who: Int, steps: Int) -> Bool {
+  if @guests[who].steps > 0 { return false }
+  @guests[who] = Modeled { ..@guests[who], steps, has_wish: false, passed_over: [] }
+  true
+}
+
+// Returns those who are equally good teachers for this guest.
+fn Model.best_teachers(self, learner: Modeled) -> List<Int> {
+  var able = List<(Int, (Int, Int))>()
+  for who, guest in @guests {
+    if 1 <= guest.steps <= 3
+        and guest.leaves > @night
+        and guest.will_teach
+        and not learner.passed_over.has(who) {
+      able.push((who, (guest.leaves, guest.steps)))
+    }
+  }
+
+  able.filter(it => able.all(other => it.1 <= other.1)).map(it => it.0)
+}
+
+fn perform(action: Action, guide: TestClient, vega: Text, guests: [Guest]) {
+  match action {
+    :mark(who) => guide.send(Server.lessons.mark_taught(vega, guests[who].id))
+    :confirm(who, teacher) =>
+      guests[who].client.send(Server.lessons.confirm(vega, guests[teacher].id))
+    :wish(who) => guests[who].client.send(Server.wishes.make(vega))
+    :drop(who) => guests[who].client.send(Server.wishes.drop(vega))
+    :pass_over(who, teacher) =>
+      guests[who].client.send(Server.wishes.pass_over(vega, guests[teacher].id))
+    :start_over(who) => guests[who].client.send(Server.wishes.start_over(vega))
+    :set_teaching(who, will_teach) =>
+      guests[who].change_stay(stay => { stay.will_teach = will_teach })
+    :move_own_date(who, day) => guests[who].change_stay(stay => { stay.leaves_on = march(day) })
+    :guide_moves_date(who, day) => {
+      saved = guests[who].client.send(Server.stays.mine()) else panic("they have a stay")
+      _ = guide.send(
+        Server.lodge.set_departure(guests[who].id, Edit.of(saved.leaves_on, march(day)))
+      )
+    }
+    :next_night => move_clock(24h)
+    :crash => {
+      kill()
+      start([])
+    }
+  }
+}
+
+// Three guests begin in a line, and the other two with a wish, so that most actions change a pair.
+test "each guest's plan agrees with a plain model" (actions: Actions) {
+  set_time_limit(120s)
+  play(() => {
+    (guide, vega) = open_lodge()
+    guests = [("Ann", 4), ("Bo", 3), ("Cy", 3), ("Di", 5), ("Ed", 5)].map(it => arrive(it.0, it.1))
+    var model = Model { guests: [4, 3, 3, 5, 5].map(leaves => Modeled { leaves }) }
+    opening: List<Action> = [:mark(0), :confirm(1, 0), :confirm(2, 1), :wish(3), :wish(4)]
+    for action in opening + actions {
+      if model.apply(action) {
+        perform(action, guide, vega, guests)
+      } else {
+        expect perform(action, guide, vega, guests) fails e and e.kind is :invalid | :not_found
+      }
+
+      plans = guests.map(it => it.client.send(Server.plans.for_guest()))
+      for who, guest in model.guests {
+        GuestPlan { learning, teaching } = plans[who]
+        expect learning.size == if guest.has_wish and guest.leaves > model.night { 1 } else { 0 }
+        for meeting in learning {
+          best = model.best_teachers(guest).map(it => guests[it].id)
+          expect if meeting.teacher is some(teacher) {
+            best.has(teacher.id)
+          } else {
+            best.is_empty()
+          }
+
+          expect meeting.has_passed_over != guest.passed_over.is_empty()
+        }
+
+        sent_here = plans.flat_map(it => it.learning).filter(it => it.teacher?.id == guests[who].id)
+        expect teaching.map(it => it.learner.id).sorted()
+          == sent_here.map(it => it.learner.id).sorted()
+      }
+    }
   })
 }
