@@ -11,22 +11,43 @@ Sign in as that admin. Under Guests, set the lodge's time zone, and invite the g
 NOTES.md has the rules, and the questions that the brief leaves open. In the code, start with src/matching.stet, which suggests teachers, src/rules.stet, which every change has to pass, and src/access.stet, which says who sees what. The page starts in site/src/app.stet.
 
 ## What's proved
-For every mutation, including any that's added later:
+The proofs take the store's word for how its tables work, and say nothing of a call that panics. Each takes the night's date as given, and the caller and their role as the sign-in code reports them.
+
+For every mutation, including any that's added later (src/rules.stet):
 - Only the learner confirms or undoes a lesson from another guest. Only a guide marks or undoes a guide's lesson, and she marks only in her own name.
-- A lesson from a guest is one step further from the guide than that guest's own.
-- No lesson is rewritten, and none is removed once it has been passed on or its learner has left.
-- Only a guide changes the sights or the time zone, and a guest can't change another's stay or wishes.
+- Every line leads back to a guide's lesson, one step at a time, with no gap or loop.
+- No lesson is rewritten. None is removed once it has been passed on or its learner has left, and nor is its sight.
+- A guest who is in a drawing never loses their name, and it can't be changed once they've left. Inviting and withdrawing keep this by checking on every call.
+- Only a guide changes the sights or the time zone. A guest can't change another's stay or wishes, and nobody makes a wish for someone else.
 - Nobody has a wish for a sight that they've learned.
 
-For the matcher, given the night's date:
-- No suggested teacher has left, or is more than three lessons from the guide.
-- Asked about a wish, it names a teacher whenever a guest could teach it, and nobody who could leaves sooner. That leaves out guests who have turned teaching off, or whom the learner has passed over.
+A guest whose departure date is moved ahead has come back, and no longer counts as having left. Rows that another release saved aren't covered: a start checks their lines, sights and wishes.
+
+For what tonight's screens are sent (src/plans.stet and src/matching.stet):
+- No suggested teacher has left, is more than three lessons from the guide, has turned teaching off, or has been passed over for that wish.
+- Of the guests who could teach a wish, none leaves sooner than the one suggested. It goes to the guide only if none could.
+- Every wish of a guest who is here, for a sight in season, is in their plan and the guide's, and in its teacher's.
+- A guest's plan has only meetings that they're in, each with the saved names and dates. It doesn't mark another learner as having passed someone over.
+
+For a drawing (src/lineage.stet and site/src/chart.stet):
+- The server sends every lesson of the sight, and no other, with its saved teacher, names and night, and whether its learner has left.
+- The page's chart has a named star for each lesson that it's given.
+
+For secrets (src/privacy.stet):
+- Where to find a guest makes no difference to another guest's plan unless they're paired, or to anyone else's drawings, list of sights or own stay. Only one function can read it.
+- A wish makes no difference to a drawing.
+
+Marking, confirming, undoing and wishing succeed whenever they should, and leave the lesson or the wish as was asked. A departure date passes its check just when it's from today to 180 days ahead.
 
 ## What's only tested
 - Working out the night's date from the clock and the time zone.
-- That every wish reaches the matcher, how it breaks ties, and that the calls which should succeed do.
-- Who sees a departure date, a wish or where to find a guest. For the last, it's proved that only one function can read it, but what that function is told about the caller is only tested.
-- Everything on the page, including the drawing.
+- How the matcher breaks ties, the order of each list, and that nothing is listed twice.
+- That the other mutations do what they're asked. Generated nights compare changing a stay, dropping a wish and passing a teacher over with a plain model.
+- That a guest who is disabled or made a guide stays checked out, and that a disabled account is refused.
+- That no count, order or refusal gives away a departure date, a wish, whom a learner passed over or an email address, and that no mutation gives away a spot. Each is tried in one scene against every route. NOTES.md says what a guest can still work out.
+- Signing in, and which routes are only for guides or admins.
+- Races and crashes.
+- The rest of the page, including the drawing's lines and where its stars go.
 
 ## Parts
 The page uses Stet's look, data_table, zoomable, combobox, dialog, menus, toasts, tooltips, avatar and icons. The drawing is its own SVG and not extra/tree_view, which is an outline whose branches fold, where this should show everyone at once. widgets/tabs isn't used, since each screen has its own address.
