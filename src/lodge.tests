@@ -81,6 +81,27 @@ test "turning the clock back doesn't bring back a guest who was disabled or made
   })
 }
 
+// The app takes Ann and Bo to have left, but by the lodge's real clock Bo's last night isn't over.
+test "turning the clock back doesn't bring back a guest who checked out early" {
+  play(() => {
+    ((guide, vega), ann, bo, cy) =
+      (open_lodge(), arrive("Ann", 6), arrive("Bo", 2), arrive("Cy", 6))
+    pass_along(guide, vega, [ann, bo])
+    cy.client.send(Server.wishes.make(vega))
+    wait(24h)
+    if each("by herself", "by the guide") == "by herself" {
+      ann.change_stay(stay => { stay.leaves_on = march(2) })
+    } else {
+      _ = guide.send(Server.lodge.set_departure(ann.id, Edit.of(march(6), march(2))))
+    }
+
+    ann.change_stay(stay => { stay.spot = "Gone home" })
+    guide.send(Server.lodge.set_time_zone("America/Phoenix"))
+    expect cy.client.send(Server.plans.for_guest()).learning[0].teacher?.name == "Bo"
+    expect guide.send(Server.plans.for_guide()).guests_here == 2
+  })
+}
+
 test "a guest who is disabled or made a guide just as they enter their stay isn't left here" {
   play(() => {
     (admin, (ann, ann_id)) = (signed_in("admin"), people.invited("Ann"))
