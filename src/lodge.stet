@@ -59,8 +59,9 @@ export mutation set_departure(
     fail calls.invalid("They no longer have a guest's account.")
   }
 
-  stay.leaves_on = leaves_on.over(stay.leaves_on)
-  stays.check_departure(stay.leaves_on, db.tonight(tx.now))
+  tonight = db.tonight(tx.now)
+  stay.move_departure(leaves_on.over(stay.leaves_on), tonight)
+  stays.check_departure(stay.leaves_on, tonight)
   db.stays.put(id, stay)
   stay.leaves_on
 }

@@ -17,7 +17,20 @@ pub SightIndexes is store.Indexes<Text, Sight> {
   }
 }
 
-pub data Stay { leaves_on: Date, will_teach: Bool = true }
+pub data Stay {
+  leaves_on: Date,
+  will_teach: Bool = true,
+
+  // Someone said that they had gone. Any other guest has left only if the lodge's clock is right.
+  is_checked_out: Bool = false,
+}
+
+pub fn Stay.move_departure(edit self, leaves_on: Date, tonight: Date) {
+  if leaves_on == @leaves_on { return }
+  @leaves_on = leaves_on
+  @is_checked_out = leaves_on <= tonight
+}
+
 pub data StayIndexes { departure: store.Index<Int> }  // By day number.
 
 pub StayIndexes is store.Indexes<Text, Stay> {

@@ -38,6 +38,26 @@ pub fn guides_mark_their_own(before: State, after: State, tx: Tx) -> Bool {
   })
 }
 
+// ## Leaving
+
+// This and the next rule keep a guest who has checked out away, until they're given a later date.
+pub fn check_outs_are_recorded(before: State, after: State, tx: Tx) -> Bool {
+  tonight = after.tonight(tx.now)
+  after.stays.all_changes(before.stays, (_, old_stay, new_stay) => {
+    stay = new_stay else return true
+    if old_stay is some(earlier) and earlier.leaves_on == stay.leaves_on {
+      stay.is_checked_out == earlier.is_checked_out
+    } else {
+      stay.is_checked_out == (stay.leaves_on <= tonight)
+    }
+  })
+}
+
+pub fn check_outs_outlast_the_clock(before: State, after: State, tx: Tx) -> Bool {
+  if after.time_zone == before.time_zone { return true }
+  after.guests_here(after.tonight(tx.now)).all(id => not after.is_checked_out(id))
+}
+
 // ## Wishes
 
 pub fn wishes_are_ones_own(before: State, after: State, tx: Tx) -> Bool {

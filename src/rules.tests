@@ -14,13 +14,14 @@ fn teach(edit db: State, teacher_id: Str, learner_id: Str, steps: Size) {
 
 fn undo(edit db: State, learner_id: Str) { db.lessons.remove(("vega", learner_id)) }
 
-// Noor, the guide, has shown Vega to Ann, Cy and Di, and Ann has shown Bo. Di has left, and
-// Gus would like to learn it.
+// Noor, the guide, has shown Vega to Ann, Cy and Di, and Ann has shown Bo. Di has left, Hal has
+// checked out early, and Gus would like to learn it.
 fn sample() -> State {
   var db = State {}
   db.sights.put("vega", Sight { details: Details { name: "Vega" } })
   for id in ["ann", "bo", "cy", "ed"] { db.stays.put(id, Stay { leaves_on: march(3) }) }
   db.stays.put("di", Stay { leaves_on: march(2) })
+  db.stays.put("hal", Stay { leaves_on: march(2), is_checked_out: true })
   for id in ["ann", "di", "flo"] { db.names.put(id, "Guest") }
   for id in ["ann", "cy", "di"] { teach(edit db, "noor", id, 1) }
   teach(edit db, "ann", "bo", 2)
@@ -52,6 +53,26 @@ test "a guest can't change another's name, stay or spot" {
   expect may(user, db => db.stays.put("ann", Stay { leaves_on: march(9) })) == (user != "bo")
   expect may(user, db => db.spots.put("ann", Private("ann", "Tent 4"))) == (user == "ann")
   expect not may(user, db => db.spots.put("ann", Private("bo", "Tent 4")))
+}
+
+test "a guest is checked out just when they're given a date that has come" {
+  (id, is_checked_out) = (each("ann", "newcomer"), each(false, true))
+  expect may(id, db => db.stays.put(id, Stay { leaves_on: march(2), is_checked_out }))
+    == is_checked_out
+  expect may(id, db => db.stays.put(id, Stay { leaves_on: march(9), is_checked_out }))
+    != is_checked_out
+  same_date = Stay { leaves_on: march(2), will_teach: false, is_checked_out }
+  expect may("hal", db => db.stays.put("hal", same_date)) == is_checked_out
+  expect may("di", db => db.stays.put("di", same_date)) != is_checked_out
+}
+
+// In Honolulu it's still the night of March 1.
+test "a new time zone doesn't bring back a guest who has checked out" {
+  expect not may("noor", db => { db.time_zone = "Pacific/Honolulu" })
+  expect may("noor", db => {
+    db.time_zone = "Pacific/Honolulu"
+    db.stays.put("hal", Stay { leaves_on: march(1), is_checked_out: true })
+  })
 }
 
 test "only the learner confirms or undoes a lesson from a guest" {

@@ -44,6 +44,12 @@ pub fn State.is_here(self, guest_id: Str, tonight: Date) -> Bool {
   @stays.get(guest_id) is some(stay) and tonight < stay.leaves_on
 }
 
+pub fn State.is_checked_out(self, guest_id: Str) -> Bool {
+  claim result == (@stays.row(guest_id) is some(saved) and saved.is_checked_out)
+
+  @stays.get(guest_id)?.is_checked_out == true
+}
+
 // Returns their ids, beginning with whoever leaves soonest.
 pub fn State.guests_here(self, tonight: Date) -> List<Text> {
   claim every id: Text { result.has(id) == @is_here(id, tonight) }
@@ -95,6 +101,18 @@ pub State is saved_state.Stored {
       rules.details_are_ones_own(before, after, tx),
     )
     proved require kept_details
+
+    kept_check_outs = tx.keeps_rule(
+      "a guest is checked out just when they're given a date that has come",
+      rules.check_outs_are_recorded(before, after, tx),
+    )
+    proved require kept_check_outs
+
+    kept_away = tx.keeps_rule(
+      "a new time zone doesn't bring back a guest who has checked out",
+      rules.check_outs_outlast_the_clock(before, after, tx),
+    )
+    proved require kept_away
 
     kept_confirming = tx.keeps_rule(
       "only the learner confirms or undoes a lesson from a guest",

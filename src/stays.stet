@@ -18,7 +18,7 @@ export query tonight(_: User, db: State, now: Now) -> Date { db.tonight(now) }
 export query mine(user: User, db: State) -> StayDetails? { own_details(db, user) }
 
 fn own_details(db: State, user: User) -> StayDetails? {
-  Stay { leaves_on, will_teach } = try db.stays.get(user.id)
+  Stay { leaves_on, will_teach, .. } = try db.stays.get(user.id)
   StayDetails { leaves_on, will_teach, spot: access.spot(db, user.id, user.role, user.id) }
 }
 
@@ -26,7 +26,7 @@ export mutation begin(edit db: State, edit tx: Tx, details: StayDetails) {
   access.check_may_stay(tx)
   if db.stays.has(tx.user_id) { fail calls.invalid("You've already entered your stay.") }
   check_departure(details.leaves_on, db.tonight(tx.now))
-  save(edit db, tx.user_id, details)
+  save(edit db, tx.user_id, details, tx.now)
 }
 
 export mutation update(
@@ -39,13 +39,17 @@ export mutation update(
   saved = own_details(db, user) else fail access.needs_stay()
   details = change.over(saved)
   if details.leaves_on != saved.leaves_on { check_departure(details.leaves_on, db.tonight(tx.now)) }
-  save(edit db, tx.user_id, details)
+  save(edit db, tx.user_id, details, tx.now)
   details
 }
 
-fn save(edit db: State, guest_id: Str, details: StayDetails) {
-  db.stays.put(guest_id, Stay { leaves_on: details.leaves_on, will_teach: details.will_teach })
-  db.spots.put(guest_id, Private(guest_id, details.spot))
+fn save(edit db: State, guest_id: Str, details: StayDetails, now: Moment) {
+  (StayDetails { leaves_on, spot, will_teach }, today) = (details, db.tonight(now))
+  var stay = db.stays.get(guest_id) else Stay { leaves_on, is_checked_out: leaves_on <= today }
+  stay.move_departure(leaves_on, today)
+  stay.will_teach = will_teach
+  db.stays.put(guest_id, stay)
+  db.spots.put(guest_id, Private(guest_id, spot))
 }
 
 // Today's date is allowed, and is how to say that a guest has left early.
@@ -66,5 +70,5 @@ pub fn end(edit db: State, guest_id: Str, now: Moment) {
   claim not db.is_here(guest_id, db.tonight(now))
 
   today = db.tonight(now)
-  _ = db.stays.update(guest_id, stay => { stay.leaves_on = min(stay.leaves_on, today) })
+  _ = db.stays.update(guest_id, stay => stay.move_departure(min(stay.leaves_on, today), today))
 }
