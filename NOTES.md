@@ -9,7 +9,7 @@ The brief leaves these open. Each says what the app does until the owner decides
 - **Does a second lesson from the guide bring a guest closer to her?** No. Each guest learns a sight once, so that nobody's line is redrawn.
 - **Is there a limit to how many people one guest is asked to teach?** No. Whoever leaves soonest gets them all, and can turn teaching off.
 - **How much may a guest work out?** Rule 12 limits what's shown. But a learner who keeps asking for another teacher is paired with each in turn, and so sees each one's date and spot. Being sent to one teacher says that the rest leave no sooner. And in a small lodge, a count of those waiting can give away whose wish it is. The app allows all three.
-- **What if a new time zone makes it a night earlier?** Guests whose departure date is then still ahead are here again until dawn, even one who checked out early. Those who were disabled or made a guide stay checked out.
+- **What if a new time zone makes it a night earlier?** Guests whom the old clock had sent away too soon are here again until dawn. Those who checked out, or were disabled or made a guide, stay away, and their departure date moves back to match.
 - **Who may join?** Anyone with an email address, so a stranger could pose as a guest. To have the guide invite everyone, change share/joining.stet.
 
 ## Who may see and do what
@@ -22,7 +22,7 @@ The brief leaves these open. Each says what the app does until the owner decides
 1. Only the learner can confirm a lesson given by another guest. Not even a guide can do it for them.
 2. Only a guide can say that she taught someone, and only in her own name.
 3. Nobody more than three lessons from the guide is suggested as a teacher.
-4. A guest who has left is never suggested.
+4. A guest who has left is never suggested. Once they've checked out, only a new departure date brings them back.
 5. A guest who has left stays in the drawing, under the name that they had.
 6. Of the guests who could teach a wish, one who leaves soonest is suggested. If there's none, the wish goes to the guide.
 7. Every line leads back to a guide: nobody passes on a sight that they haven't learned, and a lesson that has been passed on can't be undone.

@@ -18,6 +18,7 @@ For every mutation, including any that's added later (src/rules.stet):
 - Every line leads back to a guide's lesson, one step at a time, with no gap or loop.
 - No lesson is rewritten. None is removed once it has been passed on or its learner has left, and nor is its sight.
 - A guest who is in a drawing never loses their name, and it can't be changed once they've left. Inviting and withdrawing keep this by checking on every call.
+- A guest who is given a departure date that has already come is checked out, and no change of time zone brings them back.
 - Only a guide changes the sights or the time zone. A guest can't change another's stay or wishes, and nobody makes a wish for someone else.
 - Nobody has a wish for a sight that they've learned.
 

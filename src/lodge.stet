@@ -75,8 +75,26 @@ export mutation set_time_zone(_: Staff, edit db: State, edit tx: Tx, name: Text)
 
   db.time_zone = name
 
-  // It may now be a night earlier, which mustn't bring back someone who is no longer a guest.
-  for id in db.guests_here(db.tonight(tx.now)) {
-    if not access.has_guest_account(tx, id) { stays.end(edit db, id, tx.now) }
+  // It may now be a night earlier, which mustn't bring back someone who has checked out, or who is
+  // no longer a guest.
+  tonight = db.tonight(tx.now)
+  here = db.guests_here(tonight)
+  spec saved = db.stays
+  for done, id in here {
+    invariant db.tonight(tx.now) == tonight
+    invariant every other in here[..done] {
+      not (db.is_here(other, tonight) and db.is_checked_out(other))
+    }
+
+    invariant every other: Text {
+      identical(db.stays.row(other), saved.row(other))
+        or (saved.row(other) is some(stay)
+          and tonight < stay.leaves_on
+          and db.stays.row(other) == Stay { ..stay, leaves_on: tonight, is_checked_out: true })
+    }
+
+    if db.is_checked_out(id) or not access.has_guest_account(tx, id) {
+      stays.end(edit db, id, tx.now)
+    }
   }
 }

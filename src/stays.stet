@@ -65,7 +65,7 @@ pub fn check_departure(leaves_on: Date, today: Date) {
   }
 }
 
-// Checks out someone whose account is no longer a guest's, so that they aren't suggested again.
+// Checks out someone who is here, so that they aren't suggested again.
 pub fn end(edit db: State, guest_id: Str, now: Moment) {
   claim not db.is_here(guest_id, db.tonight(now))
 
