@@ -1,4 +1,4 @@
-import calls { Seen }
+import calls { Edit, Seen }
 import tasks
 import test_tabs { css }
 import server/scenarios { TestClient, kill, start, wait }
@@ -88,6 +88,30 @@ test "a guest who has left can't be taken out of the drawing" {
       and e.message.contains("already has an account")
     guide.send(Server.people.set_disabled(ann.id, true))
     expect lines(guide, vega) == ["Noor > Ann 1", "Ann > Bo 2"]
+  })
+}
+
+test "a new departure date doesn't let a lesson from an earlier stay be undone" {
+  play(() => {
+    ((guide, vega), ann, bo, cy) =
+      (open_lodge(), arrive("Ann", 9), arrive("Bo", 2), arrive("Cy", 2))
+    helpers.pass_along(guide, vega, [ann, bo])
+    helpers.pass_along(guide, vega, [cy])
+    guide_id = guide.send(Server.lineage.of(vega))[0].teacher_id
+    wait(48h)
+    bo.change_stay(stay => { stay.leaves_on = march(4) })
+    _ = guide.send(Server.lodge.set_departure(cy.id, Edit.of(march(2), march(4))))
+
+    expect bo.client.send(Server.lessons.undo(vega, bo.id, ann.id)) fails e
+      and e.message == "A lesson from an earlier stay can't be undone."
+    expect guide.send(Server.lessons.undo(vega, cy.id, guide_id)) fails e
+      and e.message == "A lesson from an earlier stay can't be undone."
+    expect bo.client.send(Server.lineage.of(vega)).all(link => not link.may_undo)
+
+    // A mistake in the new stay can still be undone.
+    mars = guide.send(Server.sights.add(Details { name: "Mars" }))
+    guide.send(Server.lessons.mark_taught(mars, cy.id))
+    guide.send(Server.lessons.undo(mars, cy.id, guide_id))
   })
 }
 
