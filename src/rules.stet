@@ -58,6 +58,17 @@ pub fn check_outs_outlast_the_clock(before: State, after: State, tx: Tx) -> Bool
   after.guests_here(after.tonight(tx.now)).all(id => not after.is_checked_out(id))
 }
 
+// Without this, the drawing's rule below could forget that a guest had once left.
+pub fn returns_are_recorded(before: State, after: State, tx: Tx) -> Bool {
+  tonight = after.tonight(tx.now)
+  after.stays.all_changes(before.stays, (_, old_stay, new_stay) => {
+    earlier = old_stay else return true
+    stay = new_stay else return false
+    has_returned = earlier.leaves_on <= tonight < stay.leaves_on
+    stay.returned_on == if has_returned { some(tonight) } else { earlier.returned_on }
+  })
+}
+
 // ## Wishes
 
 pub fn wishes_are_ones_own(before: State, after: State, tx: Tx) -> Bool {
@@ -86,10 +97,12 @@ pub fn lessons_are_never_rewritten(before: State, after: State) -> Bool {
   })
 }
 
+// Anyone can say that they've come back, so that doesn't free the lessons that they left with.
 pub fn leavers_stay_drawn(before: State, after: State, tx: Tx) -> Bool {
   tonight = before.tonight(tx.now)
-  after.lessons.all_changes(before.lessons, (key, _, new_lesson) => {
-    new_lesson is not none or before.is_here(key.1, tonight)
+  after.lessons.all_changes(before.lessons, (key, old_lesson, new_lesson) => {
+    (some(removed), none) = (old_lesson, new_lesson) else return true
+    before.is_here(key.1, tonight) and not before.has_returned_since(key.1, removed.night)
   })
 }
 

@@ -14,16 +14,17 @@ fn teach(edit db: State, teacher_id: Str, learner_id: Str, steps: Size) {
 
 fn undo(edit db: State, learner_id: Str) { db.lessons.remove(("vega", learner_id)) }
 
-// Noor, the guide, has shown Vega to Ann, Cy and Di, and Ann has shown Bo. Di has left, Hal has
-// checked out early, and Gus would like to learn it.
+// Noor, the guide, has shown Vega to Ann, Cy, Di and Ivy, and Ann has shown Bo. Di has left, Ivy
+// has left and come back, Hal has checked out early, and Gus would like to learn it.
 fn sample() -> State {
   var db = State {}
   db.sights.put("vega", Sight { details: Details { name: "Vega" } })
   for id in ["ann", "bo", "cy", "ed"] { db.stays.put(id, Stay { leaves_on: march(3) }) }
   db.stays.put("di", Stay { leaves_on: march(2) })
   db.stays.put("hal", Stay { leaves_on: march(2), is_checked_out: true })
+  db.stays.put("ivy", Stay { leaves_on: march(3), returned_on: march(2) })
   for id in ["ann", "di", "flo"] { db.names.put(id, "Guest") }
-  for id in ["ann", "cy", "di"] { teach(edit db, "noor", id, 1) }
+  for id in ["ann", "cy", "di", "ivy"] { teach(edit db, "noor", id, 1) }
   teach(edit db, "ann", "bo", 2)
   db.wishes.put(("vega", "gus"), Wish { turn: 1 })
   db
@@ -75,6 +76,14 @@ test "a new time zone doesn't bring back a guest who has checked out" {
   })
 }
 
+test "a guest's return is recorded, and isn't forgotten" {
+  returned_on = each(none, some(march(1)), some(march(2)))
+  id = each("di", "ivy", "ann")
+  expect may(id, db => db.stays.put(id, Stay { leaves_on: march(9), returned_on }))
+    == (returned_on == if id == "ann" { none } else { some(march(2)) })
+  expect not may(id, db => db.stays.remove(id))
+}
+
 test "only the learner confirms or undoes a lesson from a guest" {
   user = each("noor", "ann", "bo", "ed")
   expect may(user, db => teach(edit db, "ann", "ed", 2)) == (user == "ed")
@@ -91,7 +100,7 @@ test "only a guide marks or undoes a guide's lesson, and she marks only her own"
 test "a lesson is never rewritten" { expect not may("bo", db => teach(edit db, "cy", "bo", 2)) }
 
 test "a guest who has left stays in the drawing" {
-  expect not may("noor", db => undo(edit db, "di"))
+  expect not may("noor", db => undo(edit db, each("di", "ivy")))
   expect not may("noor", db => db.sights.remove("vega"))
 }
 

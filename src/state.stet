@@ -50,6 +50,13 @@ pub fn State.is_checked_out(self, guest_id: Str) -> Bool {
   @stays.get(guest_id)?.is_checked_out == true
 }
 
+pub fn State.has_returned_since(self, guest_id: Str, night: Date) -> Bool {
+  claim result
+    == (@stays.row(guest_id) is some(saved) and saved.returned_on is some(day) and day > night)
+
+  @stays.get(guest_id) is some(stay) and stay.returned_on is some(day) and night < day
+}
+
 // Returns their ids, beginning with whoever leaves soonest.
 pub fn State.guests_here(self, tonight: Date) -> List<Text> {
   claim every id: Text { result.has(id) == @is_here(id, tonight) }
@@ -113,6 +120,12 @@ pub State is saved_state.Stored {
       rules.check_outs_outlast_the_clock(before, after, tx),
     )
     proved require kept_away
+
+    kept_returns = tx.keeps_rule(
+      "a guest's return is recorded, and isn't forgotten",
+      rules.returns_are_recorded(before, after, tx),
+    )
+    proved require kept_returns
 
     kept_confirming = tx.keeps_rule(
       "only the learner confirms or undoes a lesson from a guest",
