@@ -23,7 +23,7 @@ The brief leaves these open. Each says what the app does until the owner decides
 2. Only a guide can say that she taught someone, and only in her own name.
 3. Nobody more than three lessons from the guide is suggested as a teacher.
 4. A guest who has left is never suggested. Once they've checked out, only a new departure date brings them back.
-5. A guest who has left stays in the drawing, under the name that they had.
+5. A guest who has left stays in the drawing, under the name that they had. If they come back, their lessons from earlier nights stay too.
 6. Of the guests who could teach a wish, one who leaves soonest is suggested. If there's none, the wish goes to the guide.
 7. Every line leads back to a guide: nobody passes on a sight that they haven't learned, and a lesson that has been passed on can't be undone.
 8. A lesson is never rewritten. Only its learner can undo a guest's lesson, and only a guide can undo a guide's.
@@ -39,7 +39,7 @@ The brief leaves these open. Each says what the app does until the owner decides
 - The lodge's clock is UTC until a guide sets its time zone.
 - A guide has no stay. A guest who is disabled or made a guide is checked out.
 - The guide's list of guests keeps each one for a week after they leave.
-- A lesson can be recorded after its learner or teacher has left, and is dated by the night on which it's recorded. It can be undone only while its learner is here.
+- A lesson can be recorded after its learner or teacher has left, and is dated by the night on which it's recorded. It can be undone only while its learner is here, and not if they've left and come back on a later night.
 - Of teachers who leave on the same day, those nearest the guide are suggested, and they take turns.
 - A guest who has turned teaching off isn't suggested.
 - Nobody is paired for a sight that's out of season, or for the wish of a guest who has left. Those wishes are kept.

@@ -16,13 +16,13 @@ The proofs take the store's word for how its tables work, and say nothing of a c
 For every mutation, including any that's added later (src/rules.stet):
 - Only the learner confirms or undoes a lesson from another guest. Only a guide marks or undoes a guide's lesson, and she marks only in her own name.
 - Every line leads back to a guide's lesson, one step at a time, with no gap or loop.
-- No lesson is rewritten. None is removed once it has been passed on or its learner has left, and nor is its sight.
-- A guest who is in a drawing never loses their name, and it can't be changed once they've left. Inviting and withdrawing keep this by checking on every call.
+- No lesson is rewritten. None is removed once it has been passed on, while its learner is away, or after they've come back on a later night than its own. Nor is its sight.
+- A guest who is in a drawing never loses their name, and it can't be changed while they're away. Inviting and withdrawing keep this by checking on every call.
 - A guest who is given a departure date that has already come is checked out, and no change of time zone brings them back.
 - Only a guide changes the sights or the time zone. A guest can't change another's stay or wishes, and nobody makes a wish for someone else.
 - Nobody has a wish for a sight that they've learned.
 
-A guest whose departure date is moved ahead has come back, and no longer counts as having left. Rows that another release saved aren't covered: a start checks their lines, sights and wishes.
+A guest whose departure date is moved ahead has come back, and can be suggested again. Rows that another release saved aren't covered: a start checks their lines, sights and wishes.
 
 For what tonight's screens are sent (src/plans.stet and src/matching.stet):
 - No suggested teacher has left, is more than three lessons from the guide, has turned teaching off, or has been passed over for that wish.

@@ -89,6 +89,10 @@ pub fn undo_refusal(
   }
 
   if not db.is_here(key.1, tonight) { return "A guest who has left stays in the drawing." }
+  if db.has_returned_since(key.1, lesson.night) {
+    return "A lesson from an earlier stay can't be undone."
+  }
+
   if db.lessons.count_by(it => it.guest_teacher, key) > 0 {
     return "That lesson has been passed on, so it can't be undone."
   }

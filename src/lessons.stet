@@ -68,6 +68,7 @@ export mutation undo(
       and saved.teacher_id == teacher_id
       and (if saved.steps == 1 { access.is_guide(tx.role) } else { learner_id == tx.user_id })
       and db.is_here(learner_id, db.tonight(tx.now))
+      and not db.has_returned_since(learner_id, saved.night)
       and (old db).lessons.count_by(it => it.guest_teacher, (sight_id, learner_id)) == 0)
   claim if succeeds { db.lessons.row((sight_id, learner_id)) is none }
 
