@@ -1,5 +1,5 @@
 import tasks
-import test_tabs { css }
+import test_tabs { BrowserTab, css }
 import server/scenarios { wait }
 import ./account { signed_in }
 import ./helpers { arrive, march, open_lodge, pass_along }
@@ -122,5 +122,26 @@ test "a guest who is disabled or made a guide just as they enter their stay isn'
     })
 
     expect admin.send(Server.plans.for_guide()).guests_here == 0
+  })
+}
+
+// Enters the date that the open dialog names for a guest who has gone, or else today's.
+fn check_out_as_advised(tab: BrowserTab, today: Date) {
+  advice = tab.texts(css("dialog .muted")).join(" ")
+  named = [march(1), march(2)].first_where(day => advice.contains("Mar {day.day}."))
+  tab.type("Departure date", "{named else today}")
+  tab.click("Save")
+}
+
+test "a guest whom the guide checks out after midnight isn't suggested" with test_tabs {
+  play(() => {
+    ((guide, vega), ann, cy) = (open_lodge(), arrive("Ann", 6), arrive("Cy", 6))
+    pass_along(guide, vega, [ann])
+    cy.client.send(Server.wishes.make(vega))
+    wait(16h)
+    tab = guide.open_tab("/guests")
+    tab.click("Change Ann's departure")
+    check_out_as_advised(tab, march(2))
+    expect cy.client.send(Server.plans.for_guest()).learning[0].teacher is none
   })
 }
