@@ -133,15 +133,19 @@ fn check_out_as_advised(tab: BrowserTab, today: Date) {
   tab.click("Save")
 }
 
-test "a guest whom the guide checks out after midnight isn't suggested" with test_tabs {
+// The scene starts at 9, so these are noon, and each side of midnight and of dawn.
+test "at any hour, a guest who is checked out as a dialog advises isn't suggested" with test_tabs {
   play(() => {
     ((guide, vega), ann, cy) = (open_lodge(), arrive("Ann", 6), arrive("Cy", 6))
     pass_along(guide, vega, [ann])
     cy.client.send(Server.wishes.make(vega))
-    wait(16h)
-    tab = guide.open_tab("/guests")
-    tab.click("Change Ann's departure")
-    check_out_as_advised(tab, march(2))
+    elapsed = each(3h, 14h + 50m, 15h, 16h, 20h + 50m, 21h)
+    wait(elapsed)
+    (client, address, button) =
+      each((guide, "/guests", "Change Ann's departure"), (ann.client, "/", "Change my stay"))
+    tab = client.open_tab(address)
+    tab.click(button)
+    check_out_as_advised(tab, march(if elapsed < 15h { 1 } else { 2 }))
     expect cy.client.send(Server.plans.for_guest()).learning[0].teacher is none
   })
 }
