@@ -35,7 +35,7 @@ The brief leaves these open. Each says what the app does until the owner decides
 ## Other rules
 - No two sights have the same name, however it's capitalized.
 - A sight that anyone has learned can't be removed. It can be marked as out of season.
-- A departure date is between today and 180 days ahead. Entering today's checks the guest out, and a guest who returns enters a new one and keeps their lessons.
+- A departure date is between tonight's date and 180 days ahead. Entering tonight's checks the guest out. From midnight until 6 that's yesterday's date, so the dialogs name it. A guest who returns enters a new one and keeps their lessons.
 - The lodge's clock is UTC until a guide sets its time zone.
 - A guide has no stay. A guest who is disabled or made a guide is checked out.
 - The guide's list of guests keeps each one for a week after they leave.

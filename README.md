@@ -38,7 +38,7 @@ For secrets (src/privacy.stet):
 - Where to find a guest makes no difference to another guest's plan unless they're paired, or to anyone else's drawings, list of sights or own stay. Only one function can read it.
 - A wish makes no difference to a drawing.
 
-Marking, confirming, undoing and wishing succeed whenever they should, and leave the lesson or the wish as was asked. A departure date passes its check just when it's from today to 180 days ahead.
+Marking, confirming, undoing and wishing succeed whenever they should, and leave the lesson or the wish as was asked. A departure date passes its check just when it's from tonight's date to 180 days ahead.
 
 ## What's only tested
 - Working out the night's date from the clock and the time zone.

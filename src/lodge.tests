@@ -1,5 +1,5 @@
 import tasks
-import test_tabs { BrowserTab, css }
+import test_tabs { css }
 import server/scenarios { wait }
 import ./account { signed_in }
 import ./helpers { arrive, march, open_lodge, pass_along }
@@ -125,27 +125,21 @@ test "a guest who is disabled or made a guide just as they enter their stay isn'
   })
 }
 
-// Enters the date that the open dialog names for a guest who has gone, or else today's.
-fn check_out_as_advised(tab: BrowserTab, today: Date) {
-  advice = tab.texts(css("dialog .muted")).join(" ")
-  named = [march(1), march(2)].first_where(day => advice.contains("Mar {day.day}."))
-  tab.type("Departure date", "{named else today}")
-  tab.click("Save")
-}
-
 // The scene starts at 9, so these are noon, and each side of midnight and of dawn.
 test "at any hour, a guest who is checked out as a dialog advises isn't suggested" with test_tabs {
   play(() => {
     ((guide, vega), ann, cy) = (open_lodge(), arrive("Ann", 6), arrive("Cy", 6))
     pass_along(guide, vega, [ann])
     cy.client.send(Server.wishes.make(vega))
-    elapsed = each(3h, 14h + 50m, 15h, 16h, 20h + 50m, 21h)
-    wait(elapsed)
+    wait(each(3h, 14h + 50m, 15h, 16h, 20h + 50m, 21h))
     (client, address, button) =
       each((guide, "/guests", "Change Ann's departure"), (ann.client, "/", "Change my stay"))
     tab = client.open_tab(address)
     tab.click(button)
-    check_out_as_advised(tab, march(if elapsed < 15h { 1 } else { 2 }))
+    advice = tab.texts(css("dialog .muted")).join(" ")
+    named = [march(1), march(2)].first_where(day => advice.ends_with("Mar {day.day}."))
+    tab.type("Departure date", "{named else panic("the dialog names no date")}")
+    tab.click("Save")
     expect cy.client.send(Server.plans.for_guest()).learning[0].teacher is none
   })
 }

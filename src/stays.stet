@@ -52,7 +52,7 @@ fn save(edit db: State, guest_id: Str, details: StayDetails, now: Moment) {
   db.spots.put(guest_id, Private(guest_id, spot))
 }
 
-// Today's date is allowed, and is how to say that a guest has left early.
+// Tonight's date is allowed, and is how to say that a guest has left early.
 pub fn check_departure(leaves_on: Date, today: Date) {
   claim succeeds == (0 <= leaves_on.day_number() - today.day_number() <= 180)
 

@@ -8,7 +8,7 @@ import widgets/dialog
 import ../../src/lodge { ListedGuest }
 import ../../src/stays
 import ./layout { Field, Shell }
-import ./nights { NightsLeft, short_date }
+import ./nights { CheckOutHint, NightsLeft, short_date }
 import ./time_zone_form { TimeZoneForm }
 
 data GuestRow { id: Text, name: Text, leaves_on: Date, note: Text, knows: Text }
@@ -68,11 +68,11 @@ view GuestsScreen() at "/guests" in Shell {
   </DataTable>
   <TimeZoneForm saved={@time_zone}/>
   if @guests.first_where(it => it.id == @edited_id) is some(guest) {
-    <DepartureEditor guest={guest} on.close={@edited_id = none}/>
+    <DepartureEditor guest={guest} tonight={@tonight} on.close={@edited_id = none}/>
   }
 }
 
-view DepartureEditor(guest: ListedGuest, on.close) {
+view DepartureEditor(guest: ListedGuest, tonight: Date, on.close) {
   var draft = Draft.of(guest.leaves_on)
 
   <dialog.Dialog aria-label="Change a departure" on.close={on.close()}>
@@ -86,7 +86,7 @@ view DepartureEditor(guest: ListedGuest, on.close) {
     >
       <h2>"When does {guest.name} leave?"</h2>
       <Field label="Departure date" type="date" value={edit @draft} required/>
-      <p class="muted">"If they've already gone, choose today."</p>
+      <CheckOutHint condition="If they've already gone" tonight={tonight}/>
       <footer>
         <button type="button" on.click={on.close()}>"Cancel"</button>
         <button class="primary">"Save"</button>

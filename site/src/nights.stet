@@ -17,6 +17,11 @@ pub fn short_date(day: Date) -> Text {
   "{locale.date(day, :short_weekday)}, {locale.date(day, :month_and_day)}"
 }
 
+// This names the date, since after midnight today's would make it the guest's final night.
+pub view CheckOutHint(condition: Str, tonight: Date) {
+  <p class="muted">"{condition}, choose {short_date(tonight)}."</p>
+}
+
 pub view NightsLeft(leaves_on: Date, tonight: Date) {
   <span
     class="badge"

@@ -1,8 +1,10 @@
 // How a guest enters their stay, and changes it.
 import editing { Draft }
+import time { Date }
 import widgets/dialog
 import ../../src/stays { StayDetails }
 import ./layout { Field }
+import ./nights { CheckOutHint }
 
 pub view ArrivalForm() {
   var draft = Draft<StayDetails>.blank()
@@ -22,7 +24,7 @@ pub view ArrivalForm() {
   </form>
 }
 
-pub view StayEditor(stay: StayDetails, on.close) {
+pub view StayEditor(stay: StayDetails, tonight: Date, on.close) {
   var draft = Draft.of(stay)
 
   <dialog.Dialog aria-label="Your stay" on.close={on.close()}>
@@ -35,6 +37,9 @@ pub view StayEditor(stay: StayDetails, on.close) {
       }
     >
       <h2>"Your stay"</h2>
+      if tonight < stay.leaves_on {
+        <CheckOutHint condition="If you're leaving now" tonight={tonight}/>
+      }
       <StayFields draft={edit @draft}/>
       <footer>
         <button type="button" on.click={on.close()}>"Cancel"</button>

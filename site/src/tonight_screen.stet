@@ -32,7 +32,7 @@ view TonightScreen() at "/" in Shell {
     }
   </header>
   if @is_editing and @stay is some(stay) {
-    <StayEditor stay={stay} on.close={@is_editing = false}/>
+    <StayEditor stay={stay} tonight={@tonight} on.close={@is_editing = false}/>
   }
 
   if @is_guide {
