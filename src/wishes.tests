@@ -3,7 +3,9 @@ import test_tabs { css }
 import server/scenarios
 import ./account { joined }
 import ./helpers { arrive, open_lodge, pass_along }
+import ./lessons
 import ./main { play }
+import ./plans
 
 with scenarios
 
@@ -45,5 +47,22 @@ test "a wish needs a guest who is here, and a sight that's listed and in season"
     expect ann.client.send(wishing) fails e and e.message == "Vega is out of season."
     guide.send(Server.sights.remove(Seen.of(guide.send(Server.sights.one(vega)).sight)))
     expect ann.client.send(wishing) fails e and e.message == "That sight is no longer on the list."
+  })
+}
+
+test "equally good teachers take turns, even if each wish is granted before the next" {
+  play(() => {
+    (guide, vega) = open_lodge()
+    for name in ["Ann", "Bo"] { pass_along(guide, vega, [arrive(name, 3)]) }
+    var asked = List<Text>()
+    for name in ["Cy", "Di", "Ed", "Flo"] {
+      learner = arrive(name, 9).client
+      learner.send(Server.wishes.make(vega))
+      teacher = learner.send(Server.plans.for_guest()).learning[0].teacher else panic("two can")
+      learner.send(Server.lessons.confirm(vega, teacher.id))
+      asked.push(teacher.name)
+    }
+
+    expect asked == ["Bo", "Ann", "Bo", "Ann"]
   })
 }
