@@ -1,11 +1,15 @@
 import calls { Seen }
 import test_tabs { css }
+import server/saved_state
 import server/scenarios
 import ./account { joined }
-import ./helpers { arrive, open_lodge, pass_along }
+import ../share/sky { Details }
+import ./helpers { arrive, march, open_lodge, pass_along }
 import ./lessons
 import ./main { play }
+import ./matching { Pair }
 import ./plans
+import ./rows { Lesson, Sight, Stay }
 
 with scenarios
 
@@ -14,7 +18,7 @@ test "a guest makes and drops a wish, and each card counts only those who are he
     ((guide, vega), ann, bo) = (open_lodge(), arrive("Ann", 5), arrive("Bo", 5))
     pass_along(guide, vega, [arrive("Cy", 1), arrive("Di", 5)])
     bo.client.send(Server.wishes.make(vega))
-    bo.change_stay(stay => { stay.leaves_on = helpers.march(1) })
+    bo.change_stay(stay => { stay.leaves_on = march(1) })
 
     tab = ann.client.open_tab("/sights")
     expect tab.texts(css("dt")) == ["Know it here", "Waiting", "Lessons"]
@@ -65,4 +69,51 @@ test "equally good teachers take turns, even if each wish is granted before the 
 
     expect asked == ["Bo", "Ann", "Bo", "Ann"]
   })
+}
+
+// Each event is about one of the wishes that are open, or makes a wish for either of two sights.
+type Event = wish(is_for_vega: Bool) | grant(u8) | give_up(u8)
+type TeacherCount = Int where 2 <= it <= 4
+
+test "no equally good teacher is sent two more learners than another" (
+  teacher_count: TeacherCount,
+  events: List<Event>,
+) {
+  var db = State {}, sent = Map<(Text, Text), Int>()
+  (tonight, sight_ids) = (march(1), ["mars", "vega"])
+  now = tonight.start_of_day() + 12h
+  teacher_ids = List.filled_by(teacher_count, i => "teacher {i}")
+  for id in sight_ids {
+    db.sights.put(id, Sight { details: Details { name: id } })
+    for teacher_id in teacher_ids {
+      db.stays.put(teacher_id, Stay { leaves_on: march(3) })
+      db.lessons.put((id, teacher_id), Lesson { teacher_id: "noor", steps: 1, night: tonight })
+    }
+  }
+
+  for i, event in events {
+    open = matching.pairs(db, tonight)
+    match event {
+      :wish(is_for_vega) => {
+        (sight_id, learner_id) = (if is_for_vega { "vega" } else { "mars" }, "learner {i}")
+        db.stays.put(learner_id, Stay { leaves_on: march(9) })
+        var tx = saved_state.fake_tx(learner_id, now)
+        make(edit db, edit tx, sight_id)
+        pair = matching.pairs(db, tonight).first_where(it => it.learner_id == learner_id)
+        sent.get_or_insert((sight_id, pair?.teacher_id else panic("there are teachers")), 0) += 1
+        counts = teacher_ids.map(id => sent.get((sight_id, id)) else 0)
+        expect counts.all(a => counts.all(b => a - b <= 1))
+      }
+      :grant(at) | :give_up(at) => {
+        if open.is_empty() { continue }
+        Pair { sight_id, learner_id, teacher_id } = open[at % open.size]
+        var tx = saved_state.fake_tx(learner_id, now)
+        if event is :grant(_) {
+          lessons.confirm(edit db, edit tx, sight_id, teacher_id else panic("there are teachers"))
+        } else {
+          drop(edit db, edit tx, sight_id)
+        }
+      }
+    }
+  }
 }
