@@ -86,6 +86,7 @@ export mutation remove(_: Staff, edit db: State, seen: Seen<ListedSight>) {
   }
 
   for key in db.wishes.all().under(id).keys() { db.wishes.remove(key) }
+  db.last_turns.remove(id)
   db.sights.remove(id)
 }
 

@@ -30,6 +30,9 @@ pub type State {
   // The guest in the key is the learner, so each guest learns a sight once.
   pub lessons: store.Table<SightAndGuest, Lesson, store.InMemory, LessonIndexes> = store.Table(),
   pub wishes: store.Table<SightAndGuest, Wish> = store.Table(),
+
+  // The turn of each sight's latest wish, which has to outlast that wish.
+  pub last_turns: store.Table<Text, Size> = store.Table(),
 }
 
 pub State is store.Tables
@@ -95,7 +98,16 @@ pub State is saved_state.Stored {
   // shows that no mutation can break its rule.
   fn rules(before: State, after: State, edit tx: saved_state.Tx) {
     // A new table won't compile until it's listed here, as a reminder to give it a rule.
-    State { time_zone: _, names: _, stays: _, spots: _, sights: _, lessons: _, wishes: _ } = after
+    State {
+      time_zone: _,
+      names: _,
+      stays: _,
+      spots: _,
+      sights: _,
+      lessons: _,
+      wishes: _,
+      last_turns: _,
+    } = after
 
     kept_lodge = tx.keeps_rule(
       "only a guide changes the sights or the time zone",

@@ -22,8 +22,9 @@ export mutation make(edit db: State, edit tx: Tx, sight_id: Text) {
   key = (sight_id, tx.user_id)
   if db.lessons.has(key) { fail calls.invalid("You've already learned this.") }
   if db.wishes.has(key) { return }
-  last_turn = db.wishes.all().under(sight_id).map(row => row.value().turn).max() else 0
-  db.wishes.insert(key, Wish { turn: last_turn + 1 })
+  turn = (db.last_turns.get(sight_id) else 0) + 1
+  db.last_turns.put(sight_id, turn)
+  db.wishes.insert(key, Wish { turn })
 }
 
 export mutation drop(edit db: State, edit tx: Tx, sight_id: Text) {
