@@ -1,3 +1,4 @@
+import sim
 import ../share/sky { Details }
 import ./helpers { march }
 import ./rows { Lesson, Sight, Stay }
@@ -55,4 +56,17 @@ test "knowing one sight doesn't make a teacher of another, and one out of season
   db.sights.put("mars", Sight { details: Details { name: "Mars" } })
   db.wishes.put(("mars", "zed"), Wish { turn: 0 })
   expect paired(db, 1) == "guide > zed"
+}
+
+// Half of the guests can teach, and the other half would like to learn.
+fn crowded_lodge(guests: Int) -> State {
+  lodge(List.filled_by(guests, i => ("guest {i}", time.Day(2 + i % 5), Size(i % 2))))
+}
+
+// A test can't time the work, so this goes by the memory that it asks for.
+test "pairing twice as many guests takes about twice the work" {
+  (small, large) = (crowded_lodge(100), crowded_lodge(200))
+  small_cost = sim.bytes_allocated(() => { _ = pairs(small, march(1)) })
+  large_cost = sim.bytes_allocated(() => { _ = pairs(large, march(1)) })
+  expect large_cost < small_cost * 5 / 2
 }
