@@ -1,6 +1,8 @@
 import sim
 import ../share/sky { Details }
 import ./helpers { march }
+import ./plans { meetings }
+import ./roles { Role }
 import ./rows { Lesson, Sight, Stay }
 
 // Each guest is a name, the day that they leave, and their lessons from the guide. Those at 0 would
@@ -63,10 +65,13 @@ fn crowded_lodge(guests: Int) -> State {
   lodge(List.filled_by(guests, i => ("guest {i}", time.Day(2 + i % 5), Size(i % 2))))
 }
 
-// A test can't time the work, so this goes by the memory that it asks for.
-test "pairing twice as many guests takes about twice the work" {
-  (small, large) = (crowded_lodge(100), crowded_lodge(200))
-  small_cost = sim.bytes_allocated(() => { _ = pairs(small, march(1)) })
-  large_cost = sim.bytes_allocated(() => { _ = pairs(large, march(1)) })
+// A test can't time the work, so this goes by the memory that it asks for. The viewers are a
+// learner, a teacher who leaves first, and a guide.
+test "anyone's plan for twice as many guests takes about twice the work" {
+  (viewer, role) = each(("guest 0", Role.guest), ("guest 5", Role.guest), ("noor", Role.guide))
+  guests = each(50, 200)
+  (small, large) = (crowded_lodge(guests), crowded_lodge(guests * 2))
+  small_cost = sim.bytes_allocated(() => { _ = meetings(small, viewer, role.rank(), march(1)) })
+  large_cost = sim.bytes_allocated(() => { _ = meetings(large, viewer, role.rank(), march(1)) })
   expect large_cost < small_cost * 5 / 2
 }
