@@ -53,20 +53,16 @@ pub fn pairs(db: State, user_id: Str, rank: Int, tonight: Date) -> List<Pair> {
   matching.pairs(db, tonight).filter(pair => is_guide(rank) or pair.includes(user_id))
 }
 
-// Returns where to find a guest, or "" if the user may not know.
-pub fn spot(
-  db: State,
-  user_id: Str,
-  rank: Int,
-  guest_id: Str,
-  tonights_pairs: [Pair] = [],
-) -> Spot {
-  claim result == "" or guest_id == user_id or is_guide(rank) or any pair in tonights_pairs {
-    (pair.learner_id == user_id and pair.teacher_id == guest_id)
-      or (pair.learner_id == guest_id and pair.teacher_id == user_id)
-  }
+// Returns where to find a guest, or "" if the user may not know. `pair` is one of tonight's.
+pub fn spot(db: State, user_id: Str, rank: Int, guest_id: Str, pair: Pair? = none) -> Spot {
+  claim result == ""
+    or guest_id == user_id
+    or is_guide(rank)
+    or (pair is some(both)
+      and ((both.learner_id == user_id and both.teacher_id == guest_id)
+        or (both.learner_id == guest_id and both.teacher_id == user_id)))
 
-  are_paired = tonights_pairs.any(pair => pair.includes(user_id) and pair.includes(guest_id))
+  are_paired = pair is some(both) and both.includes(user_id) and both.includes(guest_id)
   if not (guest_id == user_id or is_guide(rank) or are_paired) { return "" }
   stored = db.spots.get(guest_id) else return ""
   stored.read(private_rows.read_as(guest_id)) else ""

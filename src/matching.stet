@@ -35,6 +35,7 @@ pub fn pairs(db: State, tonight: Date) -> List<Pair> {
   }
 
   in_season = db.sights.all().keys().filter(id => db.sights.get(id)?.is_in_season == true)
+  rotas = in_season.map(id => Rota(teachers(db, tonight, id)))
   var found = List<Pair>()
   here = db.guests_here(tonight)
   for done, learner_id in here {
@@ -50,7 +51,7 @@ pub fn pairs(db: State, tonight: Date) -> List<Pair> {
       }
 
       wish = db.wishes.get((sight_id, learner_id)) else continue
-      found.push(Pair { sight_id, learner_id, teacher_id: suggest(db, tonight, sight_id, wish) })
+      found.push(Pair { sight_id, learner_id, teacher_id: rotas[at].suggest(wish)?.id })
     }
   }
 
@@ -93,26 +94,6 @@ pub spec fn is_suggestion(
     }
 }
 
-// Returns the id of the guest who should teach this wish, or none if no guest can.
-pub fn suggest(db: State, tonight: Date, sight_id: Str, wish: Wish) -> Text? {
-  claim if result is some(chosen) {
-    could_teach(db, tonight, sight_id, chosen) and not wish.passed_over.has(chosen)
-  }
-
-  // Nobody who could teach is overlooked, or leaves before the one who is chosen.
-  claim every id: Text {
-    if could_teach(db, tonight, sight_id, id) and not wish.passed_over.has(id) {
-      result is some(chosen)
-        and db.stays.row(chosen) is some(first)
-        and db.stays.row(id) is some(other)
-        and first.leaves_on <= other.leaves_on
-    }
-  }
-
-  offered = teachers(db, tonight, sight_id).filter(it => not wish.passed_over.has(it.id))
-  choose(offered, wish.turn)?.id
-}
-
 spec fn could_teach(db: State, tonight: Date, sight_id: Str, id: Str) -> Bool {
   db.lessons.row((sight_id, id)) is some(lesson)
     and lesson.steps <= 3
@@ -146,17 +127,51 @@ fn as_teacher(db: State, sight_id: Str, id: Str) -> Teacher? {
   Teacher { id, leaves_on: stay.leaves_on, steps: lesson.steps }
 }
 
-// Of those who leave soonest, the ones nearest the guide take turns. Going by a wish's own turn,
-// and not by who is busiest, keeps one guest's lesson from changing another's teacher.
-fn choose(offered: [Teacher], turn: Size) -> Teacher? {
-  claim (result is none) == offered.is_empty()
+// A sight's teachers. Most wishes go to the same few, so those are found once.
+type Rota { everyone: List<Teacher>, first_choices: List<Teacher> }
+  claim are_soonest(@first_choices, @everyone)
+
+// They're among those offered, and nobody leaves before them. There's one if anyone is offered.
+spec fn are_soonest(chosen: [Teacher], offered: [Teacher]) -> Bool {
+  chosen.is_empty() == offered.is_empty() and every teacher in chosen {
+    offered.has(teacher) and every other in offered { teacher.leaves_on <= other.leaves_on }
+  }
+}
+
+fn Rota.new(take everyone: List<Teacher>) -> Rota {
+  Rota { first_choices: best_of(everyone), everyone }
+}
+
+// Returns the guest who should teach this wish, or none if no guest can.
+fn Rota.suggest(self, wish: Wish) -> Teacher? {
   claim if result is some(chosen) {
-    offered.has(chosen) and every other in offered { chosen.leaves_on <= other.leaves_on }
+    @everyone.has(chosen) and not wish.passed_over.has(chosen.id)
   }
 
-  first_day = try offered.map(it => it.leaves_on).min()
+  // Nobody who could teach is overlooked, or leaves before the one who is chosen.
+  claim every other in @everyone {
+    if not wish.passed_over.has(other.id) {
+      result is some(chosen) and chosen.leaves_on <= other.leaves_on
+    }
+  }
+
+  if wish.passed_over.is_empty() { return take_turn(@first_choices, wish.turn) }
+  take_turn(best_of(@everyone.filter(it => not wish.passed_over.has(it.id))), wish.turn)
+}
+
+// Of those who leave soonest, returns the ones who are nearest the guide.
+fn best_of(offered: [Teacher]) -> List<Teacher> {
+  claim are_soonest(result, offered)
+
+  first_day = offered.map(it => it.leaves_on).min() else return []
   soonest = offered.filter(it => it.leaves_on == first_day)
-  fewest_steps = try soonest.map(it => it.steps).min()
-  nearest = soonest.filter(it => it.steps == fewest_steps)
-  nearest[turn % nearest.size]
+  fewest_steps = soonest.map(it => it.steps).min()
+  soonest.filter(it => it.steps == fewest_steps)
+}
+
+// Going by a wish's own turn, and not by who is busiest, keeps one guest's lesson from changing
+// another's teacher.
+fn take_turn(equals: [Teacher], turn: Size) -> Teacher? {
+  if equals.is_empty() { return none }
+  equals[turn % equals.size]
 }

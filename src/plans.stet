@@ -55,8 +55,8 @@ pub fn meetings(db: State, user_id: Str, rank: Int, tonight: Date) -> List<Meeti
   pairs = access.pairs(db, user_id, rank, tonight)
   pairs.map(pair => Meeting {
     sight: listed_sight(db, pair.sight_id),
-    learner: partner(db, user_id, rank, pair.learner_id, pairs),
-    teacher: pair.teacher_id.map(id => partner(db, user_id, rank, id, pairs)),
+    learner: partner(db, user_id, rank, pair.learner_id, pair),
+    teacher: pair.teacher_id.map(id => partner(db, user_id, rank, id, pair)),
     has_passed_over: pair.learner_id == user_id
       and db.wishes.get((pair.sight_id, user_id)) is some(wish)
       and not wish.passed_over.is_empty(),
@@ -67,9 +67,9 @@ fn listed_sight(db: State, id: Str) -> ListedSight {
   ListedSight(id, db.sights.get(id) else panic("only sights on the list are paired"))
 }
 
-fn partner(db: State, user_id: Str, rank: Int, id: Str, pairs: [Pair]) -> Partner {
+fn partner(db: State, user_id: Str, rank: Int, id: Str, pair: Pair) -> Partner {
   stay = db.stays.get(id) else panic("only guests who are here are paired")
-  spot = access.spot(db, user_id, rank, id, tonights_pairs: pairs)
+  spot = access.spot(db, user_id, rank, id, pair: pair)
   Partner { id, name: name_of(db, id), leaves_on: stay.leaves_on, spot }
 }
 
