@@ -92,6 +92,7 @@ type Day = Int where 1 <= it <= 5
 type Action =
   | mark(Who)
   | confirm(Who, teacher: Who)
+  | undo(Who)
   | wish(Who)
   | drop(Who)
   | pass_over(Who, teacher: Who)
@@ -100,6 +101,7 @@ type Action =
   | move_own_date(Who, Day)
   | guide_moves_date(Who, Day)
   | next_night
+  | set_zone(is_behind: Bool)
   | crash
 
 type Actions = List<Action> where it.size <= 16
@@ -107,21 +109,32 @@ type Actions = List<Action> where it.size <= 16
 // `steps` is 0 until they've learned the sight.
 data Modeled {
   leaves: Int,
+  has_checked_out: Bool = false,
   steps: Int = 0,
+  teacher: Int? = none,
+  learned_on: Int = 0,
+  came_back_on: Int? = none,
   will_teach: Bool = true,
   has_wish: Bool = false,
   passed_over: List<Int> = [],
 }
 
-data Model { guests: List<Modeled>, night: Int = 1 }
+// A scene's clock says 9 in the morning in UTC, when Phoenix is still a night behind.
+data Model { guests: List<Modeled>, night: Int = 1, is_behind: Bool = false }
 
 // Returns whether the server should accept the action.
 fn Model.apply(edit self, action: Action) -> Bool {
   match action {
-    :mark(who) => return @learn(who, 1)
+    :mark(who) => return @learn(who, 1, none)
     :confirm(who, teacher) => {
       steps = @guests[teacher].steps
-      return steps > 0 and @learn(who, steps + 1)
+      return steps > 0 and @learn(who, steps + 1, teacher)
+    }
+    :undo(who) => {
+      Modeled { steps, leaves, learned_on, came_back_on, .. } = @guests[who]
+      if steps == 0 or leaves <= @night or @guests.any(it => it.teacher == who) { return false }
+      if came_back_on is some(day) and learned_on < day { return false }
+      @guests[who] = Modeled { ..@guests[who], steps: 0, teacher: none }
     }
     :wish(who) => {
       if @guests[who].steps > 0 or @guests[who].leaves <= @night { return false }
@@ -140,18 +153,39 @@ fn Model.apply(edit self, action: Action) -> Bool {
     :move_own_date(who, day) if day == @guests[who].leaves => {}
     :move_own_date(who, day) | :guide_moves_date(who, day) => {
       if day < @night { return false }
-      @guests[who].leaves = day
+      edit guest = @guests[who]
+      if guest.leaves <= @night and day > @night { guest.came_back_on = @night }
+      if day != guest.leaves { guest.has_checked_out = day == @night }
+      guest.leaves = day
     }
     :next_night => @night += 1
+    :set_zone(is_behind) => {
+      if is_behind != @is_behind {
+        @night += if is_behind { -1 } else { 1 }
+      }
+
+      @is_behind = is_behind
+      for edit guest in @guests {
+        if guest.has_checked_out { guest.leaves = min(guest.leaves, @night) }
+      }
+    }
     :crash => {}
   }
 
   true
 }
 
-fn Model.learn(edit self, who: Int, steps: Int) -> Bool {
+fn Model.learn(edit self, who: Int, steps: Int, teacher: Int?) -> Bool {
   if @guests[who].steps > 0 { return false }
-  @guests[who] = Modeled { ..@guests[who], steps, has_wish: false, passed_over: [] }
+  @guests[who] = Modeled {
+    ..@guests[who],
+    steps,
+    teacher,
+    learned_on: @night,
+    has_wish: false,
+    passed_over: [],
+  }
+
   true
 }
 
@@ -175,6 +209,11 @@ fn perform(action: Action, guide: TestClient, vega: Text, guests: [Guest]) {
     :mark(who) => guide.send(Server.lessons.mark_taught(vega, guests[who].id))
     :confirm(who, teacher) =>
       guests[who].client.send(Server.lessons.confirm(vega, guests[teacher].id))
+    :undo(who) => {
+      link = guide.send(Server.lineage.of(vega)).first_where(it => it.learner_id == guests[who].id)
+      client = if link?.steps == 1 { guide } else { guests[who].client }
+      client.send(Server.lessons.undo(vega, guests[who].id, link?.teacher_id else ""))
+    }
     :wish(who) => guests[who].client.send(Server.wishes.make(vega))
     :drop(who) => guests[who].client.send(Server.wishes.drop(vega))
     :pass_over(who, teacher) =>
@@ -190,6 +229,8 @@ fn perform(action: Action, guide: TestClient, vega: Text, guests: [Guest]) {
       )
     }
     :next_night => move_clock(24h)
+    :set_zone(is_behind) =>
+      guide.send(Server.lodge.set_time_zone(if is_behind { "America/Phoenix" } else { "UTC" }))
     :crash => {
       kill()
       start([])
@@ -198,7 +239,7 @@ fn perform(action: Action, guide: TestClient, vega: Text, guests: [Guest]) {
 }
 
 // Three guests begin in a line, and the other two with a wish, so that most actions change a pair.
-test "each guest's plan agrees with a plain model" (actions: Actions) {
+test "each guest's plan and the drawing agree with a plain model" (actions: Actions) {
   set_time_limit(120s)
   play(() => {
     (guide, vega) = open_lodge()
@@ -208,12 +249,20 @@ test "each guest's plan agrees with a plain model" (actions: Actions) {
     for action in opening + actions {
       if model.apply(action) {
         perform(action, guide, vega, guests)
+      } else if action is :undo(who) {
+        expect perform(action, guide, vega, guests) fails e
+          and e.kind == if model.guests[who].steps == 0 { :not_found } else { :forbidden }
       } else {
         expect perform(action, guide, vega, guests) fails e and e.kind is :invalid | :not_found
       }
 
       plans = guests.map(it => it.client.send(Server.plans.for_guest()))
+      drawing = guide.send(Server.lineage.of(vega))
       for who, guest in model.guests {
+        link = drawing.first_where(it => it.learner_id == guests[who].id)
+        expect (link?.steps else 0) == guest.steps
+        if link is some(drawn) { expect drawn.is_here == (guest.leaves > model.night) }
+
         GuestPlan { learning, teaching } = plans[who]
         expect learning.size == if guest.has_wish and guest.leaves > model.night { 1 } else { 0 }
         for meeting in learning {
