@@ -115,6 +115,23 @@ test "a new departure date doesn't let a lesson from an earlier stay be undone" 
   })
 }
 
+// In Phoenix it's still the night of the lesson.
+test "coming back again once the clock is turned back doesn't free an earlier lesson" {
+  play(() => {
+    ((guide, vega), ann, bo) = (open_lodge(), arrive("Ann", 9), arrive("Bo", 2))
+    helpers.pass_along(guide, vega, [ann, bo])
+    wait(24h)
+    bo.change_stay(stay => { stay.leaves_on = march(4) })
+    guide.send(Server.lodge.set_time_zone("America/Phoenix"))
+    for day in [march(1), march(4)] {
+      bo.change_stay(stay => { stay.leaves_on = day })
+    }
+
+    expect bo.client.send(Server.lessons.undo(vega, bo.id, ann.id)) fails e
+      and e.message == "A lesson from an earlier stay can't be undone."
+  })
+}
+
 test "if a lesson is undone just as it's passed on, only one of the two happens" {
   play(() => {
     // Each order repeats the set-up, so this has fewer sign-ins than the helpers would make.
