@@ -113,7 +113,7 @@ data Modeled {
   steps: Int = 0,
   teacher: Int? = none,
   learned_on: Int = 0,
-  came_back_on: Int? = none,
+  returns: List<Int> = [],
   will_teach: Bool = true,
   has_wish: Bool = false,
   passed_over: List<Int> = [],
@@ -131,9 +131,9 @@ fn Model.apply(edit self, action: Action) -> Bool {
       return steps > 0 and @learn(who, steps + 1, teacher)
     }
     :undo(who) => {
-      Modeled { steps, leaves, learned_on, came_back_on, .. } = @guests[who]
+      Modeled { steps, leaves, learned_on, returns, .. } = @guests[who]
       if steps == 0 or leaves <= @night or @guests.any(it => it.teacher == who) { return false }
-      if came_back_on is some(day) and learned_on < day { return false }
+      if returns.any(night => learned_on < night) { return false }
       @guests[who] = Modeled { ..@guests[who], steps: 0, teacher: none }
     }
     :wish(who) => {
@@ -154,7 +154,7 @@ fn Model.apply(edit self, action: Action) -> Bool {
     :move_own_date(who, day) | :guide_moves_date(who, day) => {
       if day < @night { return false }
       edit guest = @guests[who]
-      if guest.leaves <= @night and day > @night { guest.came_back_on = @night }
+      if guest.leaves <= @night and day > @night { guest.returns.push(@night) }
       if day != guest.leaves { guest.has_checked_out = day == @night }
       guest.leaves = day
     }

@@ -65,7 +65,8 @@ pub fn returns_are_recorded(before: State, after: State, tx: Tx) -> Bool {
     earlier = old_stay else return true
     stay = new_stay else return false
     has_returned = earlier.leaves_on <= tonight < stay.leaves_on
-    stay.returned_on == if has_returned { some(tonight) } else { earlier.returned_on }
+    is_latest = not (earlier.returned_on is some(night) and night > tonight)
+    stay.returned_on == if has_returned and is_latest { some(tonight) } else { earlier.returned_on }
   })
 }
 
