@@ -24,13 +24,13 @@ pub data Stay {
   // Someone said that they had gone. Any other guest has left only if the lodge's clock is right.
   is_checked_out: Bool = false,
 
-  // The night on which they last came back, if they had left before.
+  // The latest night on which they came back after leaving. A new time zone can't lower it.
   returned_on: Date? = none,
 }
 
 pub fn Stay.move_departure(edit self, leaves_on: Date, tonight: Date) {
   if leaves_on == @leaves_on { return }
-  if @leaves_on <= tonight < leaves_on { @returned_on = tonight }
+  if @leaves_on <= tonight < leaves_on { @returned_on = max(@returned_on else tonight, tonight) }
   @leaves_on = leaves_on
   @is_checked_out = leaves_on <= tonight
 }
