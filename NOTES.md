@@ -3,14 +3,20 @@
 ## Open questions
 The brief leaves these open. Each says what the app does until the owner decides otherwise.
 
+- **Who may join?** Settle this before the app goes online. Anyone with an email address may, so a stranger can pose as a guest. By asking for one teacher after another, they see where to find each after dark. By confirming a lesson that never happened and leaving soonest, they're sent every learner, and see where to find those too. To have the guide invite everyone, change share/joining.stet.
+- **May a guide remove a false lesson?** No, since the brief gives a guest's lesson to its learner. She can disable the account, but the lesson and its name stay in the drawing for good, and the teacher's own lesson can no longer be undone. The alternative is to let her strike one out.
+- **When has a guest arrived?** As soon as they enter a departure date, since the brief asks for no other. Someone who enters next month's from home is paired tonight, and suggested as a teacher if they learned a sight on an earlier stay. The alternative is to ask for an arrival date.
 - **Where does counting lessons start?** Someone the guide taught is one lesson from her. So guests at one, two and three may be suggested, and a guest at four may not.
 - **When has a guest left?** At 6 in the morning of their departure date, by the lodge's clock, since they won't see another dark sky there. At 1 that morning they can still teach.
 - **Does a lesson count if its teacher wasn't suggested?** Yes. The brief limits suggestions, and the drawing should show what really happened. A learner may name any guest who knows the sight, even one who is four lessons out or has since left.
 - **Does a second lesson from the guide bring a guest closer to her?** No. Each guest learns a sight once, so that nobody's line is redrawn.
 - **Is there a limit to how many people one guest is asked to teach?** No. Whoever leaves soonest gets them all, and can turn teaching off.
 - **How much may a guest work out?** Rule 12 limits what's shown. But a learner who keeps asking for another teacher is paired with each in turn, and so sees each one's date and spot. Being sent to one teacher says that the rest leave no sooner. And in a small lodge, a count of those waiting can give away whose wish it is. The app allows all three.
+- **May a guest who has come back undo an old lesson?** No. The app can't tell a real return from a date that's entered at home, so a lesson from before the night of the return is fixed. That includes a guest who extends their stay after dawn on their departure date, or who was checked out by mistake.
+- **May two people have the same name?** Yes, even a guest and a guide, and nobody can change theirs. Two Anns who leave on the same day look alike in the guide's picker.
+- **Does undoing a lesson bring back the wish?** No. If the guide marks the wrong guest and undoes it, that guest has to wish again, and isn't told.
+- **May a sight be renamed once it has been taught?** Yes, so that a slip can be mended. Its drawing then shows the same lessons under the new name.
 - **What if a new time zone makes it a night earlier?** Guests whom the old clock had sent away too soon are here again until dawn. Those who checked out, or were disabled or made a guide, stay away, and their departure date moves back to match.
-- **Who may join?** Anyone with an email address, so a stranger could pose as a guest. To have the guide invite everyone, change share/joining.stet.
 
 ## Who may see and do what
 - **A visitor** can join or sign in, and sees nothing else.

@@ -17,8 +17,8 @@ For every mutation, including any that's added later (src/rules.stet):
 - Only the learner confirms or undoes a lesson from another guest. Only a guide marks or undoes a guide's lesson, and she marks only in her own name.
 - Every line leads back to a guide's lesson, one step at a time, with no gap or loop.
 - No lesson is rewritten. None is removed once it has been passed on, while its learner is away, or after they've come back on a later night than its own. Nor is its sight.
-- A guest who is in a drawing never loses their name, and it can't be changed while they're away. Inviting and withdrawing keep this by checking on every call.
-- A guest who is given a departure date that has already come is checked out, and no change of time zone brings them back.
+- A guest who is in a drawing never loses their name, and it can't be changed while they're away. Inviting and withdrawing keep this by checking on every call. No rule protects a guide's name.
+- A guest whose departure date is moved to one that has already come is checked out, and no change of time zone brings them back.
 - Only a guide changes the sights or the time zone. A guest can't change another's stay or wishes, and nobody makes a wish for someone else.
 - Nobody has a wish for a sight that they've learned.
 
@@ -42,8 +42,9 @@ Marking, confirming, undoing and wishing succeed whenever they should, and leave
 
 ## What's only tested
 - Working out the night's date from the clock and the time zone.
-- How the matcher breaks ties, the order of each list, and that nothing is listed twice.
-- That the other mutations do what they're asked. Generated nights compare changing a stay, dropping a wish and passing a teacher over with a plain model.
+- How the matcher breaks ties, that equal teachers take turns, the order of each list, and that nothing is listed twice.
+- That the other mutations do what they're asked. Generated nights compare changing a stay or the time zone, dropping a wish and passing a teacher over with a plain model.
+- That a plan's work grows in step with the number of guests. The test goes by memory, and no wish in it has passed anyone over.
 - That a guest who is disabled or made a guide stays checked out, and that a disabled account is refused.
 - That no count, order or refusal gives away a departure date, a wish, whom a learner passed over or an email address, and that no mutation gives away a spot. Each is tried in one scene against every route. NOTES.md says what a guest can still work out.
 - Signing in, and which routes are only for guides or admins.
