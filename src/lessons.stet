@@ -82,5 +82,12 @@ export mutation undo(
     fail calls.forbidden(reason)
   }
 
+  // Nobody learned this from them, so no line is left with a gap.
+  prove every other_id: Text {
+    if db.lessons.row((sight_id, other_id)) is some(other) {
+      other.steps == 1 or other.teacher_id != learner_id
+    }
+  }
+
   db.lessons.remove(key)
 }
