@@ -4,19 +4,9 @@
 The brief leaves these open. Each says what the app does until the owner decides otherwise.
 
 - **Who may join?** Settle this before the app goes online. Anyone with an email address may, so a stranger can pose as a guest. By asking for one teacher after another, they see where to find each after dark. By confirming a lesson that never happened and leaving soonest, they're sent every learner, and see where to find those too. To have the guide invite everyone, change share/joining.stet.
-- **May a guide remove a false lesson?** No, since the brief gives a guest's lesson to its learner. She can disable the account, but the lesson and its name stay in the drawing for good, and the teacher's own lesson can no longer be undone. The alternative is to let her strike one out.
 - **When has a guest arrived?** As soon as they enter a departure date, since the brief asks for no other. Someone who enters next month's from home is paired tonight, and suggested as a teacher if they learned a sight on an earlier stay. The alternative is to ask for an arrival date.
-- **Where does counting lessons start?** Someone the guide taught is one lesson from her. So guests at one, two and three may be suggested, and a guest at four may not.
-- **When has a guest left?** At 6 in the morning of their departure date, by the lodge's clock, since they won't see another dark sky there. At 1 that morning they can still teach.
-- **Does a lesson count if its teacher wasn't suggested?** Yes. The brief limits suggestions, and the drawing should show what really happened. A learner may name any guest who knows the sight, even one who is four lessons out or has since left.
-- **Does a second lesson from the guide bring a guest closer to her?** No. Each guest learns a sight once, so that nobody's line is redrawn.
 - **Is there a limit to how many people one guest is asked to teach?** No. Whoever leaves soonest gets them all, and can turn teaching off.
-- **How much may a guest work out?** Rule 12 limits what's shown. But a learner who keeps asking for another teacher is paired with each in turn, and so sees each one's date and spot. Being sent to one teacher says that the rest leave no sooner. And in a small lodge, a count of those waiting can give away whose wish it is. The app allows all three.
-- **May a guest who has come back undo an old lesson?** No. The app can't tell a real return from a date that's entered at home, so a lesson from before the night of the return is fixed. That includes a guest who extends their stay after dawn on their departure date, or who was checked out by mistake.
-- **May two people have the same name?** Yes, even a guest and a guide, and nobody can change theirs. Two Anns who leave on the same day look alike in the guide's picker.
 - **Does undoing a lesson bring back the wish?** No. If the guide marks the wrong guest and undoes it, that guest has to wish again, and isn't told.
-- **May a sight be renamed once it has been taught?** Yes, so that a slip can be mended. Its drawing then shows the same lessons under the new name.
-- **What if a new time zone makes it a night earlier?** Guests whom the old clock had sent away too soon are here again until dawn. Those who checked out, or were disabled or made a guide, stay away, and their departure date moves back to match.
 
 ## Who may see and do what
 - **A visitor** can join or sign in, and sees nothing else.
@@ -27,27 +17,33 @@ The brief leaves these open. Each says what the app does until the owner decides
 ## Rules that always hold
 1. Only the learner can confirm a lesson given by another guest. Not even a guide can do it for them.
 2. Only a guide can say that she taught someone, and only in her own name.
-3. Nobody more than three lessons from the guide is suggested as a teacher.
+3. Nobody more than three lessons from the guide is suggested as a teacher. Someone she taught is one lesson from her.
 4. A guest who has left is never suggested. Once they've checked out, only a new departure date brings them back.
 5. A guest who has left stays in the drawing, under the name that they had. If they come back, their lessons from earlier nights stay too.
 6. Of the guests who could teach a wish, one who leaves soonest is suggested. If there's none, the wish goes to the guide.
 7. Every line leads back to a guide: nobody passes on a sight that they haven't learned, and a lesson that has been passed on can't be undone.
-8. A lesson is never rewritten. Only its learner can undo a guest's lesson, and only a guide can undo a guide's.
+8. A lesson is never rewritten. Only its learner can undo a guest's lesson, and only a guide can undo a guide's. So a guide can't remove a guest's lesson, even a false one whose account she has disabled.
 9. Only a guide changes the sights or the lodge's time zone.
 10. Only a guest or a guide changes that guest's stay, and nobody makes a wish for someone else.
 11. Nobody is left waiting for a sight that they've already learned.
 12. A guest's departure date and where to find them are shown only to them, to guides, and to guests they're paired with tonight. A wish is shown only to its guest, to guides, and to its suggested teacher.
 
 ## Other rules
-- No two sights have the same name, however it's capitalized.
+- No two sights have the same name, however it's capitalized. One that has been taught may be renamed, and keeps its drawing.
+- Two people may have the same name, even a guest and a guide. Nobody can change theirs.
 - A sight that anyone has learned can't be removed. It can be marked as out of season.
 - A departure date is between tonight's date and 180 days ahead. Entering tonight's checks the guest out. From midnight until 6 that's yesterday's date, so the dialogs name it. A guest who returns enters a new one and keeps their lessons.
-- The lodge's clock is UTC until a guide sets its time zone.
+- A guest has left at 6 in the morning of their departure date, by the lodge's clock. That's UTC until a guide sets its time zone.
+- If a new time zone makes it a night earlier, guests whom the old clock had sent away too soon are here again until dawn. Those who checked out, or were disabled or made a guide, stay away, and their departure date moves back to match.
 - A guide has no stay. A guest who is disabled or made a guide is checked out.
 - The guide's list of guests keeps each one for a week after they leave.
-- A lesson can be recorded after its learner or teacher has left, and is dated by the night on which it's recorded. It can be undone only while its learner is here, and not if they've left and come back on a later night.
+- A lesson counts even if its teacher wasn't suggested. A learner may name any guest who knows the sight, even one who is four lessons out.
+- Each guest learns a sight once, so a second lesson from the guide doesn't bring them closer to her.
+- A lesson can be recorded after its learner or teacher has left, and is dated by the night on which it's recorded.
+- A lesson can be undone only while its learner is here, and not if they've left and come back on a later night. That includes a guest who extends their stay after dawn on their departure date, or who was checked out by mistake.
 - Of teachers who leave on the same day, those nearest the guide are suggested, and they take turns.
 - A guest who has turned teaching off isn't suggested.
 - Nobody is paired for a sight that's out of season, or for the wish of a guest who has left. Those wishes are kept.
 - A learner can ask for another teacher. The one they pass over isn't told, and isn't offered for that wish until they start over.
 - Every guest sees how many people are waiting for each sight, but not who.
+- Rule 12 limits what's shown, and not what a guest may work out. A learner who keeps asking for another teacher sees each one's date and spot in turn. Being sent to one teacher says that the rest leave no sooner. In a small lodge, a count of those waiting can give away whose wish it is.

@@ -72,6 +72,27 @@ test "a lesson is undone only by whoever may record it, and not once it's passed
   })
 }
 
+test "a guide can't remove a guest's lesson, even once she has disabled them" {
+  play(() => {
+    ((guide, vega), ann, bo) = (open_lodge(), arrive("Ann", 5), arrive("Bo", 5))
+    helpers.pass_along(guide, vega, [ann, bo])
+    guide.send(Server.people.set_disabled(bo.id, true))
+    expect guide.send(Server.lessons.undo(vega, bo.id, ann.id)) fails e
+      and e.message.contains("Only the learner")
+    expect lines(guide, vega) == ["Noor > Ann 1", "Ann > Bo 2"]
+  })
+}
+
+test "a sight that has been taught can be renamed, and keeps its lessons" {
+  play(() => {
+    (guide, vega) = open_lodge()
+    helpers.pass_along(guide, vega, [arrive("Ann", 5)])
+    renaming = Edit.of(Details { name: "Vega" }, Details { name: "Deneb" })
+    expect guide.send(Server.sights.update(vega, renaming)).name == "Deneb"
+    expect lines(guide, vega) == ["Noor > Ann 1"]
+  })
+}
+
 test "a guest who has left can't be taken out of the drawing" {
   play(() => {
     ((guide, vega), ann, bo) = (open_lodge(), arrive("Ann", 2), arrive("Bo", 2))
