@@ -6,20 +6,25 @@ import ../share/sky { Details }
 import ./account { joined, signed_in }
 import ./lessons
 import ./people { invited }
+import ./plans
 import ./sights
 import ./stays { StayDetails }
+import ./wishes
 
 pub data Guest { client: TestClient, id: Text }
 
 pub fn march(day: time.Day) -> Date { Date { year: 2027, month: 3, day } }
 
-// Has someone join, and say that they leave on this day of March.
-pub fn arrive(name: Str, leaves: time.Day) -> Guest {
+// Has someone join, and say that they leave on this day of March. No guide has seen them yet.
+pub fn book(name: Str, leaves: time.Day) -> Guest {
   client = joined(name)
   client.send(Server.stays.begin(StayDetails { leaves_on: march(leaves), spot: "{name}'s tent" }))
   everyone = signed_in("admin").send(Server.people.list())
   Guest { client, id: (everyone.first_where(it => it.name == name) else panic("not listed")).id }
 }
+
+// Returns a guest who has come to the lodge, and leaves on this day of March.
+pub fn arrive(name: Str, leaves: time.Day) -> Guest { book(name, leaves) }
 
 pub fn Guest.change_stay(self, change: fn(edit StayDetails)) {
   saved = @client.send(Server.stays.mine()) else panic("they have no stay")
@@ -41,4 +46,20 @@ pub fn pass_along(guide: TestClient, sight_id: Str, line: [Guest]) {
   for i in 1..line.size {
     line[i].client.send(Server.lessons.confirm(sight_id, line[i - 1].id))
   }
+}
+
+// Returns the name of whoever is suggested for their first wish, or none if no guest is.
+pub fn Guest.teacher(self) -> Text? {
+  @client.send(Server.plans.for_guest()).learning.first()?.teacher?.name
+}
+
+pub data Evening { noor: TestClient, vega: Text, ann: Guest, ben: Guest, di: Guest }
+
+// Noor has shown Vega to Ann and Ben. Di would like to learn it, and is sent to Ann.
+pub fn usual_evening() -> Evening {
+  (noor, vega) = open_lodge()
+  (ann, ben, di) = (arrive("Ann", 3), arrive("Ben", 4), arrive("Di", 6))
+  for teacher in [ann, ben] { pass_along(noor, vega, [teacher]) }
+  di.client.send(Server.wishes.make(vega))
+  Evening { noor, vega, ann, ben, di }
 }
