@@ -3,6 +3,7 @@
 import calls { CallError }
 import time { Date }
 import server/backend { Tx }
+import server/members { Member }
 import server/private_rows
 import ./matching { Pair }
 import ./roles { Role }
@@ -21,9 +22,13 @@ pub fn check_is_guest(rank: Int) {
   if is_guide(rank) { fail only_for_guests() }
 }
 
+pub fn is_guest_account(member: Member) -> Bool {
+  not member.disabled and not is_guide(member.role)
+}
+
 // This reads the account as it is now. A caller's role is as it was when their request arrived.
 pub fn has_guest_account(tx: Tx, id: Str) -> Bool {
-  tx.members.get(id) is some(member) and not member.disabled and not is_guide(member.role)
+  tx.members.get(id) is some(member) and is_guest_account(member)
 }
 
 pub fn check_may_stay(tx: Tx) {

@@ -5,6 +5,7 @@ import server/scenarios { TestClient, anonymous, checkpoint, wait }
 import server/two_worlds
 import ../share/sky { Details }
 import ./account { joined, signed_in }
+import ./check_ins
 import ./helpers { Guest, arrive }
 import ./lessons
 import ./main { play }
@@ -39,8 +40,9 @@ test "each route keeps users apart" with scenarios {
 test "only staff can tell what a member's email address is" with scenarios {
   set_time_limit(5m)
   two_worlds.run(play, worlds => {
-    (admin, (bo, _), cy) = (signed_in("admin"), invited("bo"), arrive("Cy", 5))
+    (admin, (bo, bo_id), cy) = (signed_in("admin"), invited("bo"), arrive("Cy", 5))
     bo.send(Server.stays.begin(StayDetails { leaves_on: helpers.march(5) }))
+    admin.send(Server.check_ins.check_in(bo_id))
     vega = admin.send(Server.sights.add(Details { name: "Vega" }))
     helpers.pass_along(admin, vega, [cy])
     _ = worlds.secretly_either(
@@ -50,11 +52,12 @@ test "only staff can tell what a member's email address is" with scenarios {
       () => admin.post_call(Server.people.invite("Ann", "amy@example.com", :guest)),
     )
 
-    // These two name a person, so a refusal could give their address.
+    // These name a person, so a refusal could give their address.
     ann_id = admin.send(Server.people.list()).first_where(it => it.name == "Ann")?.id
       else panic("she was invited")
     for outsider in [bo, anonymous()] {
       for id in [ann_id, cy.id] {
+        _ = outsider.post_call(Server.check_ins.check_in(id))
         _ = outsider.post_call(Server.lessons.mark_taught(vega, id))
         _ = outsider.post_call(Server.lessons.confirm(vega, id))
       }
@@ -188,6 +191,7 @@ fn set_up_users(name: Str) -> Customer {
     people: [user],
     staff: [copy admin, copy clerk],  // They may see every user's data.
     staff_only: [
+      "/_calls/check_ins/*",
       "/_calls/lessons/mark_taught",
       "/_calls/lodge/*",
       "/_calls/people/*",

@@ -1,17 +1,27 @@
-import server/scenarios { move_clock }
-import ./helpers { Evening, book, march, usual_evening }
+import calls { Edit }
+import server/scenarios { TestClient, move_clock }
+import ./account { signed_in }
+import ./helpers { Evening, arrive, book, march, open_lodge, usual_evening }
 import ./lessons
 import ./lineage
+import ./lodge
 import ./main { play }
+import ./people
 import ./plans
 import ./sights
+import ./stays { StayDetails }
 import ./wishes
 
 with scenarios
 
+fn expected_names(guide: TestClient) -> List<Text> {
+  guide.send(Server.check_ins.expected()).map(it => it.name)
+}
+
 test "someone who has only joined isn't paired or counted, and has no part in a drawing" {
   play(() => {
-    (Evening { noor, vega, ann, .. }, sam) = (usual_evening(), book("Sam", 2))
+    Evening { noor, vega, ann, .. } = usual_evening()
+    sam = book("Sam", 2, noor)
     sam.client.send(Server.wishes.make(vega))
     expect sam.client.send(Server.plans.for_guest()).learning.is_empty()
     expect sam.client.send(Server.lineage.of(vega)).is_empty()
@@ -33,5 +43,72 @@ test "a guest who has left isn't paired just because they enter a new date" {
     move_clock(24h)
     ann.change_stay(stay => { stay.leaves_on = march(3) })
     expect di.teacher() == "Ben"
+  })
+}
+
+test "whether they joined or were invited, a guest is expected until a guide checks them in" {
+  play(() => {
+    ((noor, _), ann, (ivy, ivy_id)) = (open_lodge(), arrive("Ann", 3), people.invited("Ivy"))
+    expect noor.send(Server.check_ins.check_in(ivy_id)) fails e and e.kind is :not_found
+    ivy.send(Server.stays.begin(StayDetails { leaves_on: march(9) }))
+    sam = book("Sam", 2, noor)
+    expect noor.send(Server.check_ins.expected()) == [
+      ExpectedGuest { id: sam.id, name: "Sam", email: "Sam@example.com", leaves_on: march(2) },
+      ExpectedGuest { id: ivy_id, name: "Ivy", email: "ivy@example.com", leaves_on: march(9) },
+    ]
+
+    checking_in = Server.check_ins.check_in(sam.id)
+    for guest in [sam, ann] {
+      expect guest.client.send(checking_in) fails e and e.kind is :forbidden
+    }
+
+    noor.send(checking_in)
+    expect expected_names(noor) == ["Ivy"]
+    expect noor.send(checking_in) fails e and e.message == "They've already been checked in."
+  })
+}
+
+test "someone who is disabled or made a guide isn't expected, and can't be checked in" {
+  play(() => {
+    admin = signed_in("admin")
+    sam = book("Sam", 2, admin)
+    admin.send(
+      each(Server.people.set_disabled(sam.id, true), Server.people.set_role(sam.id, :guide))
+    )
+    expect expected_names(admin).is_empty()
+    expect admin.send(Server.check_ins.check_in(sam.id)) fails e
+      and e.message == "They no longer have a guest's account."
+  })
+}
+
+test "nor can someone whose date has come" {
+  play(() => {
+    admin = signed_in("admin")
+    sam = book("Sam", 2, admin)
+    move_clock(20h + 50m)
+    expect expected_names(admin) == ["Sam"]
+    move_clock(10m)
+    expect expected_names(admin).is_empty()
+    expect admin.send(Server.check_ins.check_in(sam.id)) fails e
+      and e.message == "Their departure date has come."
+  })
+}
+
+test "a check-in lasts however the date is moved, and a new date after leaving needs another" {
+  play(() => {
+    Evening { noor, vega, ann, ben, di } = usual_evening()
+    ann.change_stay(stay => { stay.leaves_on = march(5) })
+    _ = noor.send(Server.lodge.set_departure(di.id, Edit.of(march(6), march(2))))
+    expect expected_names(noor).is_empty() and di.teacher() == "Ben"
+    di.client.send(Server.wishes.pass_over(vega, ben.id))
+    expect di.teacher() == "Ann"
+
+    move_clock(24h)
+    _ = noor.send(Server.lodge.set_departure(di.id, Edit.of(march(2), march(6))))
+    for day in [2, 4] {
+      ben.change_stay(stay => { stay.leaves_on = march(day) })
+    }
+
+    expect expected_names(noor) == ["Ben", "Di"]
   })
 }

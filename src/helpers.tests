@@ -4,6 +4,7 @@ import time { Date }
 import server/scenarios { TestClient }
 import ../share/sky { Details }
 import ./account { joined, signed_in }
+import ./check_ins
 import ./lessons
 import ./people { invited }
 import ./plans
@@ -16,15 +17,24 @@ pub data Guest { client: TestClient, id: Text }
 pub fn march(day: time.Day) -> Date { Date { year: 2027, month: 3, day } }
 
 // Has someone join, and say that they leave on this day of March. No guide has seen them yet.
-pub fn book(name: Str, leaves: time.Day) -> Guest {
+pub fn book(name: Str, leaves: time.Day, staff: TestClient) -> Guest {
   client = joined(name)
   client.send(Server.stays.begin(StayDetails { leaves_on: march(leaves), spot: "{name}'s tent" }))
-  everyone = signed_in("admin").send(Server.people.list())
+  everyone = staff.send(Server.people.list())
   Guest { client, id: (everyone.first_where(it => it.name == name) else panic("not listed")).id }
 }
 
-// Returns a guest who has come to the lodge, and leaves on this day of March.
-pub fn arrive(name: Str, leaves: time.Day) -> Guest { book(name, leaves) }
+// Returns a guest who has been checked in. If they leave on March 1, they've checked out again.
+pub fn arrive(name: Str, leaves: time.Day) -> Guest {
+  admin = signed_in("admin")
+  guest = book(name, max(leaves, 2), admin)
+  admin.send(Server.check_ins.check_in(guest.id))
+  if leaves == 1 {
+    guest.change_stay(stay => { stay.leaves_on = march(1) })
+  }
+
+  guest
+}
 
 pub fn Guest.change_stay(self, change: fn(edit StayDetails)) {
   saved = @client.send(Server.stays.mine()) else panic("they have no stay")

@@ -4,6 +4,7 @@ import test_tabs { css }
 import server/scenarios { TestClient, kill, start, wait }
 import ../share/sky { Details }
 import ./account { joined, signed_in }
+import ./check_ins
 import ./helpers { arrive, march, open_lodge }
 import ./lineage
 import ./lodge
@@ -162,7 +163,9 @@ test "if a lesson is undone just as it's passed on, only one of the two happens"
       guest.send(Server.stays.begin(StayDetails { leaves_on: march(5) }))
     }
 
-    ann_id = copy guide.send(Server.lodge.guests())[0].id
+    ids = guide.send(Server.check_ins.expected()).map(it => it.id)
+    for id in ids { guide.send(Server.check_ins.check_in(id)) }
+    ann_id = ids[0]
     guide.send(Server.lessons.mark_taught(vega, ann_id))
     guide_id = guide.send(Server.lineage.of(vega))[0].teacher_id
     (late, delay) = (each(0, 1), each(0ms, 1ms, 2ms))

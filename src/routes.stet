@@ -3,6 +3,7 @@ import server/backend
 import server/http
 import ./account
 import ./account_mail
+import ./check_ins
 import ./lessons
 import ./lineage
 import ./lodge
@@ -24,6 +25,7 @@ pub fn config() -> http.Config {
 // A file's add_routes serves its queries and mutations.
 pub fn add(edit router: backend.Router) {
   account.add_routes(edit router)
+  check_ins.add_routes(edit router)
   lessons.add_routes(edit router)
   lineage.add_routes(edit router)
   lodge.add_routes(edit router)

@@ -17,6 +17,10 @@ pub SightIndexes is store.Indexes<Text, Sight> {
   }
 }
 
+// Anyone can enter a date from anywhere, so a guest is only expected until a guide checks them in.
+// One who is expected again was checked in for an earlier stay.
+pub type Arrival = first_expected | expected_again | checked_in
+
 pub data Stay {
   leaves_on: Date,
   will_teach: Bool = true,
@@ -26,11 +30,15 @@ pub data Stay {
 
   // The latest night on which they came back after leaving. A new time zone can't lower it.
   returned_on: Date? = none,
+
+  // The default is for the stays that were saved before guests were checked in.
+  arrival: Arrival = :checked_in,
 }
 
 pub fn Stay.move_departure(edit self, leaves_on: Date, tonight: Date) {
   if leaves_on == @leaves_on { return }
   if @leaves_on <= tonight < leaves_on { @returned_on = max(@returned_on else tonight, tonight) }
+  if @leaves_on <= tonight and @arrival is :checked_in { @arrival = :expected_again }
   @leaves_on = leaves_on
   @is_checked_out = leaves_on <= tonight
 }

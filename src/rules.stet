@@ -38,6 +38,26 @@ pub fn guides_mark_their_own(before: State, after: State, tx: Tx) -> Bool {
   })
 }
 
+// ## Arriving
+
+// Only a guide's check-in moves a guest forward. All that moves one back is a new date once they've
+// left, and that always does.
+pub fn guides_check_guests_in(before: State, after: State, tx: Tx) -> Bool {
+  tonight = after.tonight(tx.now)
+  after.stays.all_changes(before.stays, (_, old_stay, new_stay) => {
+    stay = new_stay else return true
+    earlier = old_stay else return stay.arrival is :first_expected
+    if earlier.arrival is :checked_in {
+      is_new_stay = earlier.leaves_on <= tonight and stay.leaves_on != earlier.leaves_on
+      stay.arrival == if is_new_stay { :expected_again } else { :checked_in }
+    } else if stay.arrival is :checked_in {
+      is_guide(tx.role) and stay.leaves_on == earlier.leaves_on and tonight < stay.leaves_on
+    } else {
+      stay.arrival == earlier.arrival
+    }
+  })
+}
+
 // ## Leaving
 
 // This and the next rule keep a guest who has checked out away, until they're given a later date.

@@ -4,7 +4,7 @@ import time { Date }
 import server/private_rows { Private }
 import ../share/sky { Details }
 import ./roles { Role }
-import ./rows { Lesson, Sight, Stay, Wish }
+import ./rows { Arrival, Lesson, Sight, Stay, Wish }
 
 fn march(day: time.Day) -> Date { Date { year: 2027, month: 3, day } }
 
@@ -15,7 +15,8 @@ fn teach(edit db: State, teacher_id: Str, learner_id: Str, steps: Size) {
 fn undo(edit db: State, learner_id: Str) { db.lessons.remove(("vega", learner_id)) }
 
 // Noor, the guide, has shown Vega to Ann, Cy, Di and Ivy, and Ann has shown Bo. Di has left, Ivy
-// has left and come back, Hal has checked out early, and Gus would like to learn it.
+// has left and come back, Hal has checked out early, and Gus would like to learn it. Sam is
+// expected, Jo is expected again, and Max never came.
 fn sample() -> State {
   var db = State {}
   db.sights.put("vega", Sight { details: Details { name: "Vega" } })
@@ -23,6 +24,9 @@ fn sample() -> State {
   db.stays.put("di", Stay { leaves_on: march(2) })
   db.stays.put("hal", Stay { leaves_on: march(2), is_checked_out: true })
   db.stays.put("ivy", Stay { leaves_on: march(3), returned_on: march(2) })
+  db.stays.put("sam", Stay { leaves_on: march(3), arrival: :first_expected })
+  db.stays.put("jo", Stay { leaves_on: march(3), arrival: :expected_again })
+  db.stays.put("max", Stay { leaves_on: march(2), arrival: :first_expected })
   for id in ["ann", "di", "flo"] { db.names.put(id, "Guest") }
   for id in ["ann", "cy", "di", "ivy"] { teach(edit db, "noor", id, 1) }
   teach(edit db, "ann", "bo", 2)
@@ -56,11 +60,30 @@ test "a guest can't change another's name, stay or spot" {
   expect not may(user, db => db.spots.put("ann", Private("bo", "Tent 4")))
 }
 
+test "only a guide checks a guest in, and only before their date has come" {
+  user = each("noor", "sam")
+  expect may(user, db => db.stays.put("sam", Stay { leaves_on: march(3) })) == (user == "noor")
+  expect not may("noor", db => db.stays.put("max", Stay { leaves_on: march(2) }))
+}
+
+test "a date checks nobody in, and a check-in lasts until its guest has left" {
+  (id, right) = each(
+    ("newcomer", Arrival.first_expected),
+    ("sam", Arrival.first_expected),
+    ("jo", Arrival.expected_again),
+    ("ann", Arrival.checked_in),
+  )
+  (user, arrival) = (each("noor", id), each(Arrival.all))
+  expect may(user, db => db.stays.put(id, Stay { leaves_on: march(9), arrival }))
+    == (arrival == right)
+}
+
 test "a guest is checked out just when they're given a date that has come" {
-  (id, is_checked_out) = (each("ann", "newcomer"), each(false, true))
-  expect may(id, db => db.stays.put(id, Stay { leaves_on: march(2), is_checked_out }))
+  (id, arrival) = each(("ann", Arrival.checked_in), ("newcomer", Arrival.first_expected))
+  is_checked_out = each(false, true)
+  expect may(id, db => db.stays.put(id, Stay { leaves_on: march(2), is_checked_out, arrival }))
     == is_checked_out
-  expect may(id, db => db.stays.put(id, Stay { leaves_on: march(9), is_checked_out }))
+  expect may(id, db => db.stays.put(id, Stay { leaves_on: march(9), is_checked_out, arrival }))
     != is_checked_out
   same_date = Stay { leaves_on: march(2), will_teach: false, is_checked_out }
   expect may("hal", db => db.stays.put("hal", same_date)) == is_checked_out
@@ -79,7 +102,8 @@ test "a new time zone doesn't bring back a guest who has checked out" {
 test "a guest's return is recorded, and isn't forgotten" {
   returned_on = each(none, some(march(1)), some(march(2)))
   id = each("di", "ivy", "ann")
-  expect may(id, db => db.stays.put(id, Stay { leaves_on: march(9), returned_on }))
+  arrival: Arrival = if id == "di" { :expected_again } else { :checked_in }
+  expect may(id, db => db.stays.put(id, Stay { leaves_on: march(9), returned_on, arrival }))
     == (returned_on == if id == "ann" { none } else { some(march(2)) })
   expect not may(id, db => db.stays.remove(id))
 }

@@ -121,6 +121,12 @@ pub State is saved_state.Stored {
     )
     proved require kept_details
 
+    kept_check_ins = tx.keeps_rule(
+      "only a guide checks a guest in, and that lasts for just one stay",
+      rules.guides_check_guests_in(before, after, tx),
+    )
+    proved require kept_check_ins
+
     kept_check_outs = tx.keeps_rule(
       "a guest is checked out just when they're given a date that has come",
       rules.check_outs_are_recorded(before, after, tx),

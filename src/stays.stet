@@ -45,7 +45,8 @@ export mutation update(
 
 fn save(edit db: State, guest_id: Str, details: StayDetails, now: Moment) {
   (StayDetails { leaves_on, spot, will_teach }, today) = (details, db.tonight(now))
-  var stay = db.stays.get(guest_id) else Stay { leaves_on, is_checked_out: leaves_on <= today }
+  var stay = db.stays.get(guest_id)
+    else Stay { leaves_on, is_checked_out: leaves_on <= today, arrival: :first_expected }
   stay.move_departure(leaves_on, today)
   stay.will_teach = will_teach
   db.stays.put(guest_id, stay)
