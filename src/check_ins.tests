@@ -1,5 +1,6 @@
 import calls { Edit }
-import server/scenarios { TestClient, move_clock }
+import test_tabs { css }
+import server/scenarios { TestClient, move_clock, wait }
 import ./account { signed_in }
 import ./helpers { Evening, arrive, book, march, open_lodge, usual_evening }
 import ./lessons
@@ -110,5 +111,25 @@ test "a check-in lasts however the date is moved, and a new date after leaving n
     }
 
     expect expected_names(noor) == ["Ben", "Di"]
+  })
+}
+
+// ## Through the page
+
+test "the guide sees who is expected, and checks one of them in" with test_tabs {
+  play(() => {
+    Evening { noor, .. } = usual_evening()
+    tab = noor.open_tab("/")
+    expect tab.is_visible("Nobody is expected.")
+    _ = (book("Flo", 20, noor), book("Sam", 2, noor))
+    wait(3s)
+    expect tab.texts(css(".expected tbody td")) == [
+      "Sam", "Sam@example.com", "Tue, Mar 2", "Check in",
+      "Flo", "Flo@example.com", "Sat, Mar 20", "Check in",
+    ]
+
+    tab.click("Check in Sam, Sam@example.com")
+    expect tab.texts(css(".expected tbody strong")) == ["Flo"]
+    expect tab.is_visible("Sam is checked in.")
   })
 }

@@ -1,9 +1,10 @@
-// The guide's night: who needs her, and who is teaching whom.
+// The guide's night: who needs her, who is teaching whom, and who is expected.
 import locale
 import time { Date }
 import widgets/toasts
 import ../../src/lessons
 import ../../src/plans { Meeting }
+import ./expected_table { ExpectedTable }
 import ./nights { NightsLeft, nights_left }
 
 pub view GuideNight(tonight: Date) {
@@ -55,6 +56,7 @@ pub view GuideNight(tonight: Date) {
       </ul>
     </section>
   </div>
+  <section class="expected"><h2>"Expected guests"</h2><ExpectedTable/></section>
 }
 
 fn key_of(meeting: Meeting) -> Text { "{meeting.sight.id} {meeting.learner.id}" }
