@@ -138,6 +138,61 @@ test "a teacher's date and spot are hidden from learners who are sent to another
   })
 }
 
+// Sam has only joined, and Max's date has come and gone. Each has a wish that Ann could grant.
+fn strangers(vega: Text) -> List<TestClient> {
+  admin = signed_in("admin")
+  (sam, max) = (helpers.book("Sam", 2, admin), helpers.book("Max", 9, admin))
+  for stranger in [sam, max] { stranger.client.send(Server.wishes.make(vega)) }
+  for day in [1, 9] {
+    max.change_stay(stay => { stay.leaves_on = helpers.march(day) })
+  }
+
+  [sam.client, max.client, joined("Flo")]
+}
+
+test "someone who has never been checked in can't tell a guest's date or spot" with scenarios {
+  set_time_limit(5m)
+  two_worlds.run(play, worlds => {
+    Night { vega, ann, .. } = busy_night()
+    outsiders = strangers(vega)
+    saved = ann.client.send(Server.stays.mine()) else panic("Ann has a stay")
+    one = StayDetails { leaves_on: helpers.march(2), spot: "Casita 7" }
+    other = StayDetails { leaves_on: helpers.march(12), spot: "The roof" }
+    _ = worlds.secretly_either(
+      owner: ann.client,
+      outsiders: outsiders,
+      () => ann.client.post_call(Server.stays.update(Edit.of(saved, one))),
+      () => ann.client.post_call(Server.stays.update(Edit.of(saved, other))),
+    )
+
+    for outsider in outsiders { _ = outsider.post_call(Server.lessons.confirm(vega, ann.id)) }
+  })
+}
+
+test "someone who has never been checked in can't tell a guest's name" with scenarios {
+  set_time_limit(5m)
+  two_worlds.run(play, worlds => {
+    ((guide, vega), since) = (helpers.open_lodge(), checkpoint())
+    outsiders = strangers(vega)
+    _ = worlds.secretly_either(
+      owner: guide,
+      outsiders: outsiders,
+      () => guide.post_call(Server.people.invite("Ann", "guest@example.com", :guest)),
+      () => guide.post_call(Server.people.invite("Amy", "guest@example.com", :guest)),
+    )
+
+    anonymous().send(Server.reset.set_password(account.mailed_code("guest", since), "a-password"))
+    signed_in("guest").send(Server.stays.begin(StayDetails { leaves_on: helpers.march(3) }))
+    id = people.id_of(guide, "guest")
+    guide.send(Server.check_ins.check_in(id))
+    guide.send(Server.lessons.mark_taught(vega, id))
+    for outsider in outsiders {
+      _ = outsider.post_call(Server.lessons.confirm(vega, id))
+      _ = outsider.post_call(Server.lessons.undo(vega, id, id))
+    }
+  })
+}
+
 test "someone who is disabled hears no more, by an open page or a link that they were mailed"
     with scenarios, test_tabs {
   play(() => {

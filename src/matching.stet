@@ -25,6 +25,12 @@ pub fn pairs(db: State, tonight: Date) -> List<Pair> {
     if pair.teacher_id is some(id) { db.stays.row(id) is some(stay) and tonight < stay.leaves_on }
   }
 
+  // Nobody is paired unless a guide has checked them in for this stay.
+  claim every pair in result {
+    db.stays.row(pair.learner_id)?.arrival == :checked_in
+      and if pair.teacher_id is some(id) { db.stays.row(id)?.arrival == :checked_in }
+  }
+
   claim every pair in result {
     is_suggestion(db, tonight, pair.sight_id, pair.learner_id, pair.teacher_id)
   }

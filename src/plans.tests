@@ -2,11 +2,13 @@ import calls { Edit }
 import test_tabs { css }
 import server/scenarios { TestClient, kill, move_clock, start, wait }
 import ../share/sky { Details }
+import ./check_ins
 import ./helpers { Guest, arrive, march, open_lodge, pass_along }
 import ./lessons
 import ./lineage
 import ./lodge
 import ./main { play }
+import ./sights
 import ./stays
 import ./wishes
 
@@ -86,7 +88,7 @@ test "the guide sees who needs her, and her one lesson gives the rest a teacher"
 
 // ## Against a plain model
 
-type Who = Int where 0 <= it < 5
+type Who = Int where 0 <= it < 6
 type Day = Int where 1 <= it <= 5
 
 type Action =
@@ -100,6 +102,7 @@ type Action =
   | set_teaching(Who, Bool)
   | move_own_date(Who, Day)
   | guide_moves_date(Who, Day)
+  | check_in(Who)
   | next_night
   | set_zone(is_behind: Bool)
   | crash
@@ -109,6 +112,8 @@ type Actions = List<Action> where it.size <= 16
 // `steps` is 0 until they've learned the sight.
 data Modeled {
   leaves: Int,
+  needs_check_in: Bool = false,
+  is_stranger: Bool = false,
   has_checked_out: Bool = false,
   steps: Int = 0,
   teacher: Int? = none,
@@ -122,6 +127,14 @@ data Modeled {
 // A scene's clock says 9 in the morning in UTC, when Phoenix is still a night behind.
 data Model { guests: List<Modeled>, night: Int = 1, is_behind: Bool = false }
 
+fn Model.is_here(self, guest: Modeled) -> Bool {
+  guest.leaves > @night and not guest.needs_check_in
+}
+
+fn Model.is_expected(self, guest: Modeled) -> Bool {
+  guest.leaves > @night and guest.needs_check_in
+}
+
 // Returns whether the server should accept the action.
 fn Model.apply(edit self, action: Action) -> Bool {
   match action {
@@ -131,8 +144,9 @@ fn Model.apply(edit self, action: Action) -> Bool {
       return steps > 0 and @learn(who, steps + 1, teacher)
     }
     :undo(who) => {
-      Modeled { steps, leaves, learned_on, returns, .. } = @guests[who]
-      if steps == 0 or leaves <= @night or @guests.any(it => it.teacher == who) { return false }
+      Modeled { steps, learned_on, returns, .. } = @guests[who]
+      if steps == 0 or not @is_here(@guests[who]) { return false }
+      if @guests.any(it => it.teacher == who) { return false }
       if returns.any(night => learned_on < night) { return false }
       @guests[who] = Modeled { ..@guests[who], steps: 0, teacher: none }
     }
@@ -154,9 +168,15 @@ fn Model.apply(edit self, action: Action) -> Bool {
     :move_own_date(who, day) | :guide_moves_date(who, day) => {
       if day < @night { return false }
       edit guest = @guests[who]
-      if guest.leaves <= @night and day > @night { guest.returns.push(@night) }
+      if guest.leaves <= @night and day != guest.leaves { guest.needs_check_in = true }
       if day != guest.leaves { guest.has_checked_out = day == @night }
       guest.leaves = day
+    }
+    :check_in(who) => {
+      if not @is_expected(@guests[who]) { return false }
+      edit guest = @guests[who]
+      if not guest.is_stranger { guest.returns.push(@night) }
+      guest = Modeled { ..guest, needs_check_in: false, is_stranger: false }
     }
     :next_night => @night += 1
     :set_zone(is_behind) => {
@@ -176,7 +196,7 @@ fn Model.apply(edit self, action: Action) -> Bool {
 }
 
 fn Model.learn(edit self, who: Int, steps: Int, teacher: Int?) -> Bool {
-  if @guests[who].steps > 0 { return false }
+  if @guests[who].steps > 0 or @guests[who].is_stranger { return false }
   @guests[who] = Modeled {
     ..@guests[who],
     steps,
@@ -194,7 +214,7 @@ fn Model.best_teachers(self, learner: Modeled) -> List<Int> {
   var able = List<(Int, (Int, Int))>()
   for who, guest in @guests {
     if 1 <= guest.steps <= 3
-        and guest.leaves > @night
+        and @is_here(guest)
         and guest.will_teach
         and not learner.passed_over.has(who) {
       able.push((who, (guest.leaves, guest.steps)))
@@ -228,6 +248,7 @@ fn perform(action: Action, guide: TestClient, vega: Text, guests: [Guest]) {
         Server.lodge.set_departure(guests[who].id, Edit.of(saved.leaves_on, march(day)))
       )
     }
+    :check_in(who) => guide.send(Server.check_ins.check_in(guests[who].id))
     :next_night => move_clock(24h)
     :set_zone(is_behind) =>
       guide.send(Server.lodge.set_time_zone(if is_behind { "America/Phoenix" } else { "UTC" }))
@@ -238,14 +259,18 @@ fn perform(action: Action, guide: TestClient, vega: Text, guests: [Guest]) {
   }
 }
 
-// Three guests begin in a line, and the other two with a wish, so that most actions change a pair.
+// Three guests begin in a line, and the rest with a wish, so that most actions change a pair. The
+// last of them hasn't been checked in.
 test "each guest's plan and the drawing agree with a plain model" (actions: Actions) {
   set_time_limit(120s)
   play(() => {
     (guide, vega) = open_lodge()
-    guests = [("Ann", 4), ("Bo", 3), ("Cy", 3), ("Di", 5), ("Ed", 5)].map(it => arrive(it.0, it.1))
+    var guests =
+      [("Ann", 4), ("Bo", 3), ("Cy", 3), ("Di", 5), ("Ed", 5)].map(it => arrive(it.0, it.1))
     var model = Model { guests: [4, 3, 3, 5, 5].map(leaves => Modeled { leaves }) }
-    opening: List<Action> = [:mark(0), :confirm(1, 0), :confirm(2, 1), :wish(3), :wish(4)]
+    guests.push(helpers.book("Sam", 3, guide))
+    model.guests.push(Modeled { leaves: 3, needs_check_in: true, is_stranger: true })
+    opening: List<Action> = [:mark(0), :confirm(1, 0), :confirm(2, 1), :wish(3), :wish(4), :wish(5)]
     for action in opening + actions {
       if model.apply(action) {
         perform(action, guide, vega, guests)
@@ -258,13 +283,22 @@ test "each guest's plan and the drawing agree with a plain model" (actions: Acti
 
       plans = guests.map(it => it.client.send(Server.plans.for_guest()))
       drawing = guide.send(Server.lineage.of(vega))
+      expected = guide.send(Server.check_ins.expected()).map(it => it.id)
+      counts = guide.send(Server.sights.one(vega))
+      here = model.guests.filter(it => model.is_here(it))
+      expect guide.send(Server.plans.for_guide()).guests_here == here.size
+      expect counts.knowing == here.count(it => it.steps > 0)
+      expect counts.waiting == here.count(it => it.has_wish)
       for who, guest in model.guests {
+        expect expected.has(guests[who].id) == model.is_expected(guest)
+        expect guests[who].client.send(Server.lineage.of(vega)).size
+          == if guest.is_stranger { 0 } else { drawing.size }
         link = drawing.first_where(it => it.learner_id == guests[who].id)
         expect (link?.steps else 0) == guest.steps
-        if link is some(drawn) { expect drawn.is_here == (guest.leaves > model.night) }
+        if link is some(drawn) { expect drawn.is_here == model.is_here(guest) }
 
         GuestPlan { learning, teaching } = plans[who]
-        expect learning.size == if guest.has_wish and guest.leaves > model.night { 1 } else { 0 }
+        expect learning.size == if guest.has_wish and model.is_here(guest) { 1 } else { 0 }
         for meeting in learning {
           best = model.best_teachers(guest).map(it => guests[it].id)
           expect if meeting.teacher is some(teacher) {

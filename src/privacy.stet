@@ -17,6 +17,25 @@ fn outcome<T, E>(f: fn() -> T fails E) -> Outcome<T, E> {
   :replied(f() catch failure { return :refused(failure) })
 }
 
+// Someone who has never been checked in is sent no meeting and no link, which are what show another
+// guest's name, date or spot.
+pub fn strangers_are_shown_nobody(
+  db: State,
+  user: User,
+  now: Now,
+  sight_id: Text,
+) -> ProofOnly<Bool> fails nothing {
+  claim result
+
+  if access.is_guide(user.role) or db.has_been_checked_in(user.id) { return proof_only(true) }
+  plan = outcome(() => plans.for_guest(user, db, now))
+  drawing = outcome(() => lineage.of(user, db, now, sight_id))
+  proof_only(
+    (plan is :replied(sent) and sent.learning.is_empty() and sent.teaching.is_empty())
+      and not (drawing is :replied(links) and not links.is_empty())
+  )
+}
+
 // A spot makes no difference to the plan of a guest who isn't paired with its owner.
 pub fn plan_hides_unpaired_spots(
   edit db: State,

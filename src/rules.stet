@@ -58,6 +58,12 @@ pub fn guides_check_guests_in(before: State, after: State, tx: Tx) -> Bool {
   })
 }
 
+pub fn learners_were_checked_in(before: State, after: State) -> Bool {
+  after.lessons.all_changes(before.lessons, (key, _, lesson) => {
+    lesson is none or after.has_been_checked_in(key.1)
+  })
+}
+
 // ## Leaving
 
 // This and the next rule keep a guest who has checked out away, until they're given a later date.
@@ -84,7 +90,7 @@ pub fn returns_are_recorded(before: State, after: State, tx: Tx) -> Bool {
   after.stays.all_changes(before.stays, (_, old_stay, new_stay) => {
     earlier = old_stay else return true
     stay = new_stay else return false
-    has_returned = earlier.leaves_on <= tonight < stay.leaves_on
+    has_returned = earlier.arrival is :expected_again and stay.arrival is :checked_in
     is_latest = not (earlier.returned_on is some(night) and night > tonight)
     stay.returned_on == if has_returned and is_latest { some(tonight) } else { earlier.returned_on }
   })

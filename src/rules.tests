@@ -70,12 +70,21 @@ test "a date checks nobody in, and a check-in lasts until its guest has left" {
   (id, right) = each(
     ("newcomer", Arrival.first_expected),
     ("sam", Arrival.first_expected),
+    ("max", Arrival.first_expected),
+    ("di", Arrival.expected_again),
     ("jo", Arrival.expected_again),
     ("ann", Arrival.checked_in),
   )
   (user, arrival) = (each("noor", id), each(Arrival.all))
   expect may(user, db => db.stays.put(id, Stay { leaves_on: march(9), arrival }))
     == (arrival == right)
+}
+
+test "nobody is drawn who has never been checked in" {
+  id = each("ed", "jo", "hal", "sam", "max", "newcomer")
+  has_been_here = ["ed", "jo", "hal"].has(id)
+  expect may("noor", db => teach(edit db, "noor", id, 1)) == has_been_here
+  expect may(id, db => teach(edit db, "ann", id, 2)) == has_been_here
 }
 
 test "a guest is checked out just when they're given a date that has come" {
@@ -99,12 +108,17 @@ test "a new time zone doesn't bring back a guest who has checked out" {
   })
 }
 
-test "a guest's return is recorded, and isn't forgotten" {
+test "a guest's return is recorded when they're checked in, and isn't forgotten" {
   returned_on = each(none, some(march(1)), some(march(2)))
-  id = each("di", "ivy", "ann")
-  arrival: Arrival = if id == "di" { :expected_again } else { :checked_in }
-  expect may(id, db => db.stays.put(id, Stay { leaves_on: march(9), returned_on, arrival }))
-    == (returned_on == if id == "ann" { none } else { some(march(2)) })
+  (id, arrival, has_returned) = each(
+    ("jo", Arrival.checked_in, true),
+    ("ivy", Arrival.checked_in, true),
+    ("ann", Arrival.checked_in, false),
+    ("sam", Arrival.checked_in, false),
+    ("di", Arrival.expected_again, false),
+  )
+  expect may("noor", db => db.stays.put(id, Stay { leaves_on: march(3), returned_on, arrival }))
+    == (returned_on == if has_returned { some(march(2)) } else { none })
   expect not may(id, db => db.stays.remove(id))
 }
 

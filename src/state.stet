@@ -47,6 +47,14 @@ pub fn State.is_here(self, guest_id: Str, tonight: Date) -> Bool {
   @stays.get(guest_id) is some(stay) and tonight < stay.leaves_on
 }
 
+// That may have been for an earlier stay.
+pub fn State.has_been_checked_in(self, guest_id: Str) -> Bool {
+  claim result
+    == (@stays.row(guest_id) is some(saved) and saved.arrival is :checked_in | :expected_again)
+
+  @stays.get(guest_id) is some(stay) and stay.arrival is not :first_expected
+}
+
 pub fn State.is_checked_out(self, guest_id: Str) -> Bool {
   claim result == (@stays.row(guest_id) is some(saved) and saved.is_checked_out)
 
@@ -126,6 +134,12 @@ pub State is saved_state.Stored {
       rules.guides_check_guests_in(before, after, tx),
     )
     proved require kept_check_ins
+
+    kept_strangers = tx.keeps_rule(
+      "nobody is drawn who has never been checked in",
+      rules.learners_were_checked_in(before, after),
+    )
+    proved require kept_strangers
 
     kept_check_outs = tx.keeps_rule(
       "a guest is checked out just when they're given a date that has come",
