@@ -3,22 +3,21 @@
 ## Open questions
 The brief leaves these open. Each says what the app does until the owner decides otherwise.
 
-- **Who may join?** Settle this before the app goes online. Anyone with an email address may, so a stranger can pose as a guest. By asking for one teacher after another, they see where to find each after dark. By confirming a lesson that never happened and leaving soonest, they're sent every learner, and see where to find those too. To have the guide invite everyone, change share/joining.stet.
-- **When has a guest arrived?** As soon as they enter a departure date, since the brief asks for no other. Someone who enters next month's from home is paired tonight, and suggested as a teacher if they learned a sight on an earlier stay. The alternative is to ask for an arrival date.
 - **Is there a limit to how many people one guest is asked to teach?** No. Whoever leaves soonest gets them all, and can turn teaching off.
 - **Does undoing a lesson bring back the wish?** No. If the guide marks the wrong guest and undoes it, that guest has to wish again, and isn't told.
 
 ## Who may see and do what
 - **A visitor** can join or sign in, and sees nothing else.
-- **A guest** sees the sights, and each sight's drawing: who taught whom, on which night, and who has left. They set their own stay and wishes, and confirm the lessons that other guests gave them.
-- **A guide** lists the sights, marks the guests she taught, corrects departure dates, sets the lodge's time zone, and invites or disables guests. She sees every stay, wish and suggestion. There may be several guides.
+- **Anyone who has joined or was invited** sees the sights and their directions, and sets their own stay and wishes.
+- **A guest who has ever been checked in** also sees each sight's drawing: who taught whom, on which night, and who has left. They confirm the lessons that other guests gave them.
+- **A guide** checks guests in, lists the sights, marks the guests she taught, corrects departure dates, sets the lodge's time zone, and invites or disables guests. She sees every stay, wish and suggestion. There may be several guides.
 - **An admin** is a guide who also gives out roles.
 
 ## Rules that always hold
 1. Only the learner can confirm a lesson given by another guest. Not even a guide can do it for them.
 2. Only a guide can say that she taught someone, and only in her own name.
 3. Nobody more than three lessons from the guide is suggested as a teacher. Someone she taught is one lesson from her.
-4. A guest who has left is never suggested. Once they've checked out, only a new departure date brings them back.
+4. A guest who has left is never suggested. Once they've checked out, only a new departure date and a new check-in bring them back.
 5. A guest who has left stays in the drawing, under the name that they had. If they come back, their lessons from earlier nights stay too.
 6. Of the guests who could teach a wish, one who leaves soonest is suggested. If there's none, the wish goes to the guide.
 7. Every line leads back to a guide: nobody passes on a sight that they haven't learned, and a lesson that has been passed on can't be undone.
@@ -27,8 +26,15 @@ The brief leaves these open. Each says what the app does until the owner decides
 10. Only a guest or a guide changes that guest's stay, and nobody makes a wish for someone else.
 11. Nobody is left waiting for a sight that they've already learned.
 12. A guest's departure date and where to find them are shown only to them, to guides, and to guests they're paired with tonight. A wish is shown only to its guest, to guides, and to its suggested teacher.
+13. Nobody is paired unless a guide has checked them in for this stay.
+14. Someone who has never been checked in is never shown another guest's name, date or whereabouts. They can't confirm a lesson, or be marked as taught.
 
 ## Other rules
+- A guest who enters a stay is only expected until a guide checks them in. Until then they're in no count of guests who are here or waiting. Their wishes are kept, and are paired from check-in.
+- The guide's Tonight screen lists the expected guests, beginning with whoever leaves soonest. Anyone who is disabled, or whose date has come, is off that list and can't be checked in.
+- A check-in lasts until the guest leaves, however their date is moved before then. It can't be undone, though a guide can check them out or disable them.
+- A guest who has left and is given a new date, by anyone, is expected again. Until check-in they still count as having left, though they can make wishes. They come back on the night of that check-in.
+- A stay that was saved before there were check-ins counts as checked in.
 - No two sights have the same name, however it's capitalized. One that has been taught may be renamed, and keeps its drawing.
 - Two people may have the same name, even a guest and a guide. Nobody can change theirs.
 - A sight that anyone has learned can't be removed. It can be marked as out of season.
@@ -46,4 +52,4 @@ The brief leaves these open. Each says what the app does until the owner decides
 - Nobody is paired for a sight that's out of season, or for the wish of a guest who has left. Those wishes are kept.
 - A learner can ask for another teacher. The one they pass over isn't told, and isn't offered for that wish until they start over.
 - Every guest sees how many people are waiting for each sight, but not who.
-- Rule 12 limits what's shown, and not what a guest may work out. A learner who keeps asking for another teacher sees each one's date and spot in turn. Being sent to one teacher says that the rest leave no sooner. In a small lodge, a count of those waiting can give away whose wish it is.
+- Rule 12 limits what's shown, and not what a checked-in guest may work out. A learner who keeps asking for another teacher sees each one's date and spot in turn. Being sent to one teacher says that the rest leave no sooner. In a small lodge, a count of those waiting can give away whose wish it is.

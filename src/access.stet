@@ -41,6 +41,11 @@ pub fn needs_stay() -> CallError {
   calls.invalid("Enter your departure date first, under Tonight.")
 }
 
+// A drawing names guests and says who is here, so it isn't for someone who has only joined.
+pub fn may_see_drawings(db: State, user_id: Str, rank: Int) -> Bool {
+  is_guide(rank) or db.has_been_checked_in(user_id)
+}
+
 // A guide sees all of tonight's pairs, and a guest only those that they're in.
 pub fn pairs(db: State, user_id: Str, rank: Int, tonight: Date) -> List<Pair> {
   claim every pair in result {

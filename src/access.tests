@@ -241,7 +241,11 @@ fn set_up_users(name: Str) -> Customer {
   expect signed_out.post("/_calls/sign_out", "").status() == 204
   (clerk, _) = invited("clerk-{name}", :guide)
   admin.send(Server.people.invite("Late", "late-{name}@example.com", :guest))
+  (last, _) = (helpers.book("last-{name}", 5, admin), helpers.book("due-{name}", 5, admin))
+
+  // These only work once, so they come after everyone who has to try them.
   admin.send(Server.people.withdraw(people.id_of(admin, "late-{name}")))
+  admin.send(Server.check_ins.check_in(last.id))
   Customer {
     people: [user],
     staff: [copy admin, copy clerk],  // They may see every user's data.

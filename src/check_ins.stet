@@ -12,9 +12,8 @@ pub data ExpectedGuest { key id: Text, name: Text, email: Text, leaves_on: Date 
 // Whoever leaves soonest comes first.
 export query expected(_: Staff, now: Now) -> List<ExpectedGuest> {
   db = database.state()
-  booked = db.stays.all_by(it => it.departure).from(db.tonight(now).day_number() + 1).to_list()
-  listed = booked.filter_map(((id, stay)) => {
-    member = try database.members().get(id)
+  listed = db.guests_booked(db.tonight(now)).filter_map(id => {
+    (stay, member) = (try db.stays.get(id), try database.members().get(id))
     if stay.arrival is :checked_in or not access.is_guest_account(member) { return none }
     ExpectedGuest { id, name: name_of(db, id), email: member.name, leaves_on: stay.leaves_on }
   })
@@ -38,6 +37,6 @@ export mutation check_in(_: Staff, edit db: State, edit tx: Tx, id: Text) {
   tonight = db.tonight(tx.now)
   if stay.leaves_on <= tonight { fail calls.invalid("Their departure date has come.") }
   if stay.arrival is :checked_in { fail calls.invalid("They've already been checked in.") }
-  stay.arrival = :checked_in
+  stay.check_in(tonight)
   db.stays.put(id, stay)
 }

@@ -1,6 +1,7 @@
 import calls { Edit }
+import tasks
 import test_tabs { css }
-import server/scenarios { TestClient, move_clock, wait }
+import server/scenarios { TestClient, kill, move_clock, start, wait }
 import ./account { signed_in }
 import ./helpers { Evening, arrive, book, march, open_lodge, usual_evening }
 import ./lessons
@@ -37,13 +38,57 @@ test "someone who has only joined isn't paired or counted, and has no part in a 
   })
 }
 
-test "a guest who has left isn't paired just because they enter a new date" {
+test "from check-in a wish is paired and counted, and the drawing is shown, even after a restart" {
   play(() => {
-    Evening { ann, di, .. } = usual_evening()
+    Evening { noor, vega, .. } = usual_evening()
+    sam = book("Sam", 2, noor)
+    sam.client.send(Server.wishes.make(vega))
+    noor.send(Server.check_ins.check_in(sam.id))
+    if each(false, true) {
+      kill()
+      start([])
+    }
+
+    teacher = sam.client.send(Server.plans.for_guest()).learning[0].teacher else panic("Ann can")
+    expect teacher.name == "Ann" and teacher.spot == "Ann's tent"
+    expect sam.client.send(Server.lineage.of(vega)).map(it => it.learner) == ["Ann", "Ben"]
+    expect sam.client.send(Server.sights.one(vega)).waiting == 2
+    expect noor.send(Server.plans.for_guide()).guests_here == 4 and expected_names(noor).is_empty()
+  })
+}
+
+test "a guest who has left and enters a new date counts as having left until they're checked in" {
+  play(() => {
+    Evening { noor, vega, ann, di, .. } = usual_evening()
     ann.change_stay(stay => { stay.leaves_on = march(1) })
     move_clock(24h)
     ann.change_stay(stay => { stay.leaves_on = march(3) })
-    expect di.teacher() == "Ben"
+    expect di.teacher() == "Ben" and expected_names(noor) == ["Ann"]
+    drawing = ann.client.send(Server.lineage.of(vega))
+    expect drawing.map(it => "{it.learner} {it.is_here}") == ["Ann false", "Ben true"]
+
+    noor.send(Server.check_ins.check_in(ann.id))
+    expect di.teacher() == "Ann"
+    expect noor.send(Server.lessons.undo(vega, ann.id, drawing[0].teacher_id)) fails e
+      and e.message == "A lesson from an earlier stay can't be undone."
+  })
+}
+
+test "a guest who is expected again can confirm a lesson, and comes back on the night of check-in" {
+  play(() => {
+    Evening { noor, vega, ben, di, .. } = usual_evening()
+    for day in [1, 6] {
+      di.change_stay(stay => { stay.leaves_on = march(day) })
+    }
+
+    di.client.send(Server.lessons.confirm(vega, ben.id))
+    undoing = Server.lessons.undo(vega, di.id, ben.id)
+    expect di.client.send(undoing) fails e and e.message.contains("who has left")
+
+    is_next_night = each(false, true)
+    if is_next_night { move_clock(24h) }
+    noor.send(Server.check_ins.check_in(di.id))
+    expect di.client.post_call(undoing).status() == if is_next_night { 403 } else { 200 }
   })
 }
 
@@ -111,6 +156,36 @@ test "a check-in lasts however the date is moved, and a new date after leaving n
     }
 
     expect expected_names(noor) == ["Ben", "Di"]
+  })
+}
+
+// In Phoenix it's still the night of February 28.
+test "turning the clock back doesn't put someone who has called off their stay back on the list" {
+  play(() => {
+    admin = signed_in("admin")
+    sam = book("Sam", 5, admin)
+    sam.change_stay(stay => { stay.leaves_on = march(1) })
+    admin.send(Server.lodge.set_time_zone("America/Phoenix"))
+    expect expected_names(admin).is_empty()
+    expect admin.send(Server.check_ins.check_in(sam.id)) fails e
+      and e.message == "Their departure date has come."
+  })
+}
+
+test "someone who is checked in twice just as they're disabled isn't left here" {
+  play(() => {
+    admin = signed_in("admin")
+    sam = book("Sam", 5, admin)
+    replies = simulate(only: [], () => tasks.map_index(3, i => if i == 0 {
+      admin.post_call(Server.people.set_disabled(sam.id, true))
+    } else {
+      admin.post_call(Server.check_ins.check_in(sam.id))
+    }))
+
+    statuses = replies[1..].map(it => it.status()).sorted()
+    expect replies[0].status() == 200 and (statuses == [200, 400] or statuses == [400, 400])
+    expect admin.send(Server.plans.for_guide()).guests_here == 0
+    expect expected_names(admin).is_empty()
   })
 }
 

@@ -9,7 +9,7 @@ import ./state { State }
 
 spec fn could_learn(db: State, sight_id: Str, guest_id: Str) -> Bool {
   db.sights.row(sight_id) is not none
-    and db.stays.row(guest_id) is not none
+    and db.has_been_checked_in(guest_id)
     and db.lessons.row((sight_id, guest_id)) is none
 }
 
@@ -20,8 +20,8 @@ export mutation mark_taught(_: Staff, edit db: State, edit tx: Tx, sight_id: Tex
   claim if succeeds { db.lessons.row((sight_id, guest_id))?.steps == 1 }
 
   _ = sights.find(db, sight_id)
-  if guest_id == tx.user_id or not db.stays.has(guest_id) {
-    fail calls.invalid("Only a guest who has entered their stay can be marked.")
+  if guest_id == tx.user_id or not db.has_been_checked_in(guest_id) {
+    fail calls.invalid("Only a guest who has been checked in can be marked.")
   }
 
   key = (sight_id, guest_id)
@@ -46,6 +46,10 @@ export mutation confirm(edit db: State, edit tx: Tx, sight_id: Text, teacher_id:
   access.check_is_guest(tx.role)
   _ = sights.find(db, sight_id)
   if not db.stays.has(tx.user_id) { fail access.needs_stay() }
+  if not db.has_been_checked_in(tx.user_id) {
+    fail calls.invalid("Ask the guide to check you in first.")
+  }
+
   if db.lessons.has((sight_id, tx.user_id)) { fail calls.invalid("You've already learned this.") }
 
   theirs = db.lessons.get((sight_id, teacher_id))

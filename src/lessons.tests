@@ -123,7 +123,10 @@ test "a new departure date doesn't let a lesson from an earlier stay be undone" 
     wait(48h)
     bo.change_stay(stay => { stay.leaves_on = march(4) })
     _ = guide.send(Server.lodge.set_departure(cy.id, Edit.of(march(2), march(4))))
+    expect bo.client.send(Server.lessons.undo(vega, bo.id, ann.id)) fails e
+      and e.message == "A guest who has left stays in the drawing."
 
+    for guest in [bo, cy] { guide.send(Server.check_ins.check_in(guest.id)) }
     expect bo.client.send(Server.lessons.undo(vega, bo.id, ann.id)) fails e
       and e.message == "A lesson from an earlier stay can't be undone."
     expect guide.send(Server.lessons.undo(vega, cy.id, guide_id)) fails e
@@ -144,11 +147,13 @@ test "coming back again once the clock is turned back doesn't free an earlier le
     helpers.pass_along(guide, vega, [ann, bo])
     wait(24h)
     bo.change_stay(stay => { stay.leaves_on = march(4) })
+    guide.send(Server.check_ins.check_in(bo.id))
     guide.send(Server.lodge.set_time_zone("America/Phoenix"))
     for day in [march(1), march(4)] {
       bo.change_stay(stay => { stay.leaves_on = day })
     }
 
+    guide.send(Server.check_ins.check_in(bo.id))
     expect bo.client.send(Server.lessons.undo(vega, bo.id, ann.id)) fails e
       and e.message == "A lesson from an earlier stay can't be undone."
   })

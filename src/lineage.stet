@@ -1,4 +1,4 @@
-// The people through whom a sight has been passed down. Everyone who is signed in may see them.
+// The people through whom a sight has been passed down.
 import time { Date }
 import server/backend { Now, User }
 import ./access
@@ -19,13 +19,16 @@ pub data Link {
   may_undo: Bool,
 }
 
-// Those nearest the guide come first, and among those the newest.
+// Those nearest the guide come first, and among those the newest. There are none for a user who may
+// not see drawings.
 export query of(user: User, db: State, now: Now, sight_id: Text) -> List<Link> {
   claim succeeds == (db.sights.row(sight_id) is not none)
 
   // Every lesson is drawn, whether or not its guests are still here.
   claim every learner_id: Text {
-    if succeeds and db.lessons.row((sight_id, learner_id)) is not none {
+    if succeeds
+        and (access.is_guide(user.role) or db.has_been_checked_in(user.id))
+        and db.lessons.row((sight_id, learner_id)) is not none {
       any link in result { link.learner_id == learner_id }
     }
   }
@@ -38,6 +41,7 @@ export query of(user: User, db: State, now: Now, sight_id: Text) -> List<Link> {
   }
 
   _ = sights.find(db, sight_id)
+  if not access.may_see_drawings(db, user.id, user.role) { return [] }
   tonight = db.tonight(now)
   links = db.lessons.all().under(sight_id).to_list().map(((key, lesson)) => Link {
     learner_id: key.1,

@@ -78,12 +78,12 @@ export mutation set_time_zone(_: Staff, edit db: State, edit tx: Tx, name: Text)
   // It may now be a night earlier, which mustn't bring back someone who has checked out, or who is
   // no longer a guest.
   tonight = db.tonight(tx.now)
-  here = db.guests_here(tonight)
+  booked = db.guests_booked(tonight)
   spec saved = db.stays
-  for done, id in here {
+  for done, id in booked {
     invariant db.tonight(tx.now) == tonight
-    invariant every other in here[..done] {
-      not (db.is_here(other, tonight) and db.is_checked_out(other))
+    invariant every other in booked[..done] {
+      not (db.is_booked(other, tonight) and db.is_checked_out(other))
     }
 
     invariant every other: Text {

@@ -102,7 +102,7 @@ test "turning the clock back doesn't bring back a guest who checked out early" {
   })
 }
 
-test "a guest who is disabled or made a guide just as they enter their stay isn't left here" {
+test "a guest who is disabled or made a guide just as they enter their stay is checked out" {
   play(() => {
     (admin, (ann, ann_id)) = (signed_in("admin"), people.invited("Ann"))
     removal = each(Server.people.set_disabled(ann_id, true), Server.people.set_role(ann_id, :guide))
@@ -122,6 +122,7 @@ test "a guest who is disabled or made a guide just as they enter their stay isn'
     })
 
     expect admin.send(Server.plans.for_guide()).guests_here == 0
+    expect admin.send(Server.lodge.guests()).all(it => it.leaves_on == march(1))
   })
 }
 

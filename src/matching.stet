@@ -73,6 +73,7 @@ pub spec fn is_waiting(db: State, tonight: Date, sight_id: Str, learner_id: Str)
   db.wishes.row((sight_id, learner_id)) is not none
     and db.sights.row(sight_id)?.is_in_season == true
     and db.stays.row(learner_id) is some(stay)
+    and stay.arrival is :checked_in
     and tonight < stay.leaves_on
 }
 
@@ -104,6 +105,7 @@ spec fn could_teach(db: State, tonight: Date, sight_id: Str, id: Str) -> Bool {
   db.lessons.row((sight_id, id)) is some(lesson)
     and lesson.steps <= 3
     and db.stays.row(id) is some(stay)
+    and stay.arrival is :checked_in
     and tonight < stay.leaves_on
     and stay.will_teach
 }

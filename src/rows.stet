@@ -28,7 +28,7 @@ pub data Stay {
   // Someone said that they had gone. Any other guest has left only if the lodge's clock is right.
   is_checked_out: Bool = false,
 
-  // The latest night on which they came back after leaving. A new time zone can't lower it.
+  // The latest night on which they were checked in again. A new time zone can't lower it.
   returned_on: Date? = none,
 
   // The default is for the stays that were saved before guests were checked in.
@@ -37,17 +37,23 @@ pub data Stay {
 
 pub fn Stay.move_departure(edit self, leaves_on: Date, tonight: Date) {
   if leaves_on == @leaves_on { return }
-  if @leaves_on <= tonight < leaves_on { @returned_on = max(@returned_on else tonight, tonight) }
   if @leaves_on <= tonight and @arrival is :checked_in { @arrival = :expected_again }
   @leaves_on = leaves_on
   @is_checked_out = leaves_on <= tonight
 }
 
-pub data StayIndexes { departure: store.Index<Int> }  // By day number.
+pub fn Stay.check_in(edit self, tonight: Date) {
+  if @arrival is :expected_again { @returned_on = max(@returned_on else tonight, tonight) }
+  @arrival = :checked_in
+}
+
+// Both are by day number.
+pub data StayIndexes { departure: store.Index<Int>, checked_in_departure: store.Index<Int> }
 
 pub StayIndexes is store.Indexes<Text, Stay> {
   fn add_keys(edit self, _guest_id: Text, stay: Stay) {
     @departure.add(stay.leaves_on.day_number())
+    if stay.arrival is :checked_in { @checked_in_departure.add(stay.leaves_on.day_number()) }
   }
 }
 

@@ -81,7 +81,7 @@ pub fn check_outs_are_recorded(before: State, after: State, tx: Tx) -> Bool {
 
 pub fn check_outs_outlast_the_clock(before: State, after: State, tx: Tx) -> Bool {
   if after.time_zone == before.time_zone { return true }
-  after.guests_here(after.tonight(tx.now)).all(id => not after.is_checked_out(id))
+  after.guests_booked(after.tonight(tx.now)).all(id => not after.is_checked_out(id))
 }
 
 // Without this, the drawing's rule below could forget that a guest had once left.
@@ -124,7 +124,7 @@ pub fn lessons_are_never_rewritten(before: State, after: State) -> Bool {
   })
 }
 
-// Anyone can say that they've come back, so that doesn't free the lessons that they left with.
+// Coming back doesn't free the lessons that a guest left with.
 pub fn leavers_stay_drawn(before: State, after: State, tx: Tx) -> Bool {
   tonight = before.tonight(tx.now)
   after.lessons.all_changes(before.lessons, (key, old_lesson, new_lesson) => {

@@ -39,12 +39,22 @@ pub State is store.Tables
 
 pub fn State.tonight(self, now: Moment) -> Date { calendar.tonight(now, @time_zone else "UTC") }
 
-// A guest's last night is the one before their departure date.
-pub fn State.is_here(self, guest_id: Str, tonight: Date) -> Bool {
-  // The rules and the mutations both call this, so only this claim would notice a mistake in it.
+// Whether they're either here or expected. A guest's last night is the one before their departure
+// date.
+pub fn State.is_booked(self, guest_id: Str, tonight: Date) -> Bool {
   claim result == (@stays.row(guest_id) is some(saved) and saved.leaves_on > tonight)
 
   @stays.get(guest_id) is some(stay) and tonight < stay.leaves_on
+}
+
+pub fn State.is_here(self, guest_id: Str, tonight: Date) -> Bool {
+  // The rules and the mutations both call this, so only this claim would notice a mistake in it.
+  claim result
+    == (@stays.row(guest_id) is some(saved)
+      and saved.leaves_on > tonight
+      and saved.arrival is :checked_in)
+
+  @stays.get(guest_id) is some(stay) and stay.arrival is :checked_in and tonight < stay.leaves_on
 }
 
 // That may have been for an earlier stay.
@@ -68,11 +78,17 @@ pub fn State.has_returned_since(self, guest_id: Str, night: Date) -> Bool {
   @stays.get(guest_id) is some(stay) and stay.returned_on is some(day) and night < day
 }
 
-// Returns their ids, beginning with whoever leaves soonest.
+// This and the next return ids, beginning with whoever leaves soonest.
+pub fn State.guests_booked(self, tonight: Date) -> List<Text> {
+  claim every id: Text { result.has(id) == @is_booked(id, tonight) }
+
+  @stays.all_by(it => it.departure).from(tonight.day_number() + 1).keys()
+}
+
 pub fn State.guests_here(self, tonight: Date) -> List<Text> {
   claim every id: Text { result.has(id) == @is_here(id, tonight) }
 
-  @stays.all_by(it => it.departure).from(tonight.day_number() + 1).keys()
+  @stays.all_by(it => it.checked_in_departure).from(tonight.day_number() + 1).keys()
 }
 
 // A guest is in the drawing of each sight that they've learned.

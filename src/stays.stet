@@ -66,9 +66,9 @@ pub fn check_departure(leaves_on: Date, today: Date) {
   }
 }
 
-// Checks out someone who is here, so that they aren't suggested again.
+// Checks out someone who is here or expected, so that they're neither any more.
 pub fn end(edit db: State, guest_id: Str, now: Moment) {
-  claim not db.is_here(guest_id, db.tonight(now))
+  claim not db.is_booked(guest_id, db.tonight(now))
 
   today = db.tonight(now)
   _ = db.stays.update(guest_id, stay => stay.move_departure(min(stay.leaves_on, today), today))

@@ -10,14 +10,14 @@ export mutation make(edit db: State, edit tx: Tx, sight_id: Text) {
   claim succeeds
     == (not access.is_guide(tx.role)
       and db.sights.row(sight_id)?.is_in_season == true
-      and db.is_here(tx.user_id, db.tonight(tx.now))
+      and db.is_booked(tx.user_id, db.tonight(tx.now))
       and db.lessons.row((sight_id, tx.user_id)) is none)
   claim if succeeds { db.wishes.row((sight_id, tx.user_id)) is not none }
 
   access.check_is_guest(tx.role)
   sight = sights.find(db, sight_id)
   if not sight.is_in_season { fail calls.invalid("{sight.details.name} is out of season.") }
-  if not db.is_here(tx.user_id, db.tonight(tx.now)) { fail access.needs_stay() }
+  if not db.is_booked(tx.user_id, db.tonight(tx.now)) { fail access.needs_stay() }
 
   key = (sight_id, tx.user_id)
   if db.lessons.has(key) { fail calls.invalid("You've already learned this.") }
