@@ -42,7 +42,7 @@ The brief leaves these open. Each says what the app does until the owner decides
 - A guest has left at 6 in the morning of their departure date, by the lodge's clock. That's UTC until a guide sets its time zone.
 - If a new time zone makes it a night earlier, guests whom the old clock had sent away too soon are here again until dawn. Those who checked out, or were disabled or made a guide, stay away, and their departure date moves back to match.
 - A guide has no stay. A guest who is disabled or made a guide is checked out.
-- The guide's list of guests keeps each one for a week after they leave.
+- The guide's list of guests has those who are expected too, after those who are here. It keeps each one for a week after their departure date.
 - A lesson counts even if its teacher wasn't suggested. A learner may name any guest who knows the sight, even one who is four lessons out.
 - Each guest learns a sight once, so a second lesson from the guide doesn't bring them closer to her.
 - A lesson can be recorded after its learner or teacher has left, and is dated by the night on which it's recorded.

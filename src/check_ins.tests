@@ -2,6 +2,7 @@ import calls { Edit }
 import tasks
 import test_tabs { css }
 import server/scenarios { TestClient, kill, move_clock, start, wait }
+import ../share/sky { Details }
 import ./account { signed_in }
 import ./helpers { Evening, arrive, book, march, open_lodge, usual_evening }
 import ./lessons
@@ -205,6 +206,59 @@ test "the guide sees who is expected, and checks one of them in" with test_tabs 
 
     tab.click("Check in Sam, Sam@example.com")
     expect tab.texts(css(".expected tbody strong")) == ["Flo"]
-    expect tab.is_visible("Sam is checked in.")
+    expect tab.is_visible("Sam is checked in.") and tab.texts(css(".stats dd")) == ["4", "0", "1"]
+  })
+}
+
+test "an expected guest is told to ask the guide, and is sent no name until she has checked them in"
+    with test_tabs {
+  play(() => {
+    Evening { noor, vega, .. } = usual_evening()
+    directed = Details { name: "Vega", directions: "Look straight up." }
+    _ = noor.send(Server.sights.update(vega, Edit.of(Details { name: "Vega" }, directed)))
+    sam = book("Sam", 2, noor)
+    sight = sam.client.open_tab("/sights/{vega}")
+    sight.click("I'd like to learn Vega")
+    expect sight.is_visible("Look straight up.") and sight.count(css("figure, form, table")) == 0
+    expect sight.is_visible("You'll see who has passed this on once the guide has checked you in.")
+
+    tonight = sam.client.open_tab("/")
+    expect tonight.is_visible("Ask the guide to check you in when you reach the lodge.")
+    expect tonight.texts(css(".learning h3")) == ["Vega"]
+    expect ["Noor", "Ann", "Ben"].all(name => not tonight.received_text().contains("\"{name}"))
+
+    noor.send(Server.check_ins.check_in(sam.id))
+    wait(3s)
+    expect tonight.is_visible("Ask Ann") and tonight.is_visible("Ann's tent")
+    expect sight.texts(css(".star text")) == ["Noor", "Ann", "Ben"]
+  })
+}
+
+test "someone who never came isn't told that they're in the drawings" with test_tabs {
+  play(() => {
+    tab = book("Max", 1, signed_in("admin")).client.open_tab("/")
+    expect tab.is_visible("Never checked in")
+    expect tab.texts(css("p.empty")) == [
+      "Your departure date has come. To stay, enter a later one, and ask the guide to check you in.",
+    ]
+  })
+}
+
+test "the guide's list says who is expected, and she's offered only those she can mark"
+    with test_tabs {
+  set_time_limit(120s)  // The list of choices needs a real browser.
+  play(() => {
+    (noor, vega) = open_lodge()
+    _ = (book("Max", 1, noor), arrive("Cy", 1), book("Sam", 2, noor), arrive("Ann", 5))
+    arrive("Jo", 1).change_stay(stay => { stay.leaves_on = march(3) })
+    tab = noor.open_tab("/guests")
+    expect tab.texts(css("tbody strong")) == ["Ann", "Sam", "Jo", "Cy", "Max"]
+    expect tab.texts(css("tbody .badge"))
+      == ["4 nights left", "Expected", "Expected", "Has left", "Never checked in"]
+
+    tab.visit("/sights/{vega}")
+    tab.type("Guest", "until")
+    expect tab.texts(css("[role=option]"))
+      == ["Ann (until Fri, Mar 5)", "Jo (until Wed, Mar 3)", "Cy (until Mon, Mar 1)"]
   })
 }

@@ -19,6 +19,10 @@ pub data Link {
   may_undo: Bool,
 }
 
+export query may_see(user: User, db: State) -> Bool {
+  access.may_see_drawings(db, user.id, user.role)
+}
+
 // Those nearest the guide come first, and among those the newest. There are none for a user who may
 // not see drawings.
 export query of(user: User, db: State, now: Now, sight_id: Text) -> List<Link> {

@@ -7,7 +7,7 @@ import ./access
 import ./account { name_of }
 import ./rows { Stay }
 import ./state { State }
-import ./stays
+import ./stays { Standing }
 
 // A guide may only get round to marking a lesson once its guest has gone.
 const days_listed_after_leaving = 7
@@ -16,6 +16,8 @@ pub data ListedGuest {
   key id: Text,
   name: Text,
   leaves_on: Date,
+  standing: Standing,
+  may_be_marked: Bool,
   spot: Text,
   will_teach: Bool,
   knows: List<Text>,
@@ -27,15 +29,17 @@ export query guests(guide: Staff, db: State, now: Now) -> List<ListedGuest> {
   since = tonight.plus_days(-days_listed_after_leaving) else tonight
   recent = db.stays.all_by(it => it.departure).from(since.day_number()).to_list()
   recent
-    .map(((id, stay)) => listed(db, guide, id, stay))
-    .sorted_by(guest => (guest.leaves_on <= tonight, guest.leaves_on, guest.name[..]))
+    .map(((id, stay)) => listed(db, guide, id, stay, tonight))
+    .sorted_by(guest => (Int(guest.standing), guest.leaves_on, guest.name[..]))
 }
 
-fn listed(db: State, guide: Staff, id: Str, stay: Stay) -> ListedGuest {
+fn listed(db: State, guide: Staff, id: Str, stay: Stay, tonight: Date) -> ListedGuest {
   ListedGuest {
     id,
     name: name_of(db, id),
     leaves_on: stay.leaves_on,
+    standing: Standing(stay, tonight),
+    may_be_marked: db.has_been_checked_in(id),
     spot: access.spot(db, guide.id, guide.role, id),
     will_teach: stay.will_teach,
     knows: sight_names(db, sight_id => db.lessons.has((sight_id, id))),

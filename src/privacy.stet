@@ -76,16 +76,20 @@ pub fn other_queries_hide_spots(
   if user.id == guest_id { return proof_only(true) }
   before = (
     outcome(() => lineage.of(user, db, now, sight_id)),
+    outcome(() => lineage.may_see(user, db)),
     outcome(() => sights.list(user, db, now)),
     outcome(() => sights.one(user, db, now, sight_id)),
     outcome(() => stays.mine(user, db)),
+    outcome(() => stays.standing(user, db, now)),
   )
   db.spots.put(guest_id, Private(guest_id, spot))
   after = (
     outcome(() => lineage.of(user, db, now, sight_id)),
+    outcome(() => lineage.may_see(user, db)),
     outcome(() => sights.list(user, db, now)),
     outcome(() => sights.one(user, db, now, sight_id)),
     outcome(() => stays.mine(user, db)),
+    outcome(() => stays.standing(user, db, now)),
   )
   proof_only(identical(before, after))
 }

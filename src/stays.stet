@@ -12,9 +12,24 @@ const longest_stay_in_days = 180
 
 pub data StayDetails { leaves_on: Date, spot: Spot = "", will_teach: Bool = true }
 
+// Where a guest stands tonight, in the order that the guide's list has them.
+pub type Standing = here | expected | left | never_came
+
+pub fn Standing.new(stay: Stay, tonight: Date) -> Standing {
+  if tonight < stay.leaves_on {
+    if stay.arrival is :checked_in { :here } else { :expected }
+  } else {
+    if stay.arrival is :first_expected { :never_came } else { :left }
+  }
+}
+
 export query tonight(_: User, db: State, now: Now) -> Date { db.tonight(now) }
 
-// This is none until the guest has entered their departure date.
+// These two are none until the guest has entered their departure date.
+export query standing(user: User, db: State, now: Now) -> Standing? {
+  Standing(try db.stays.get(user.id), db.tonight(now))
+}
+
 export query mine(user: User, db: State) -> StayDetails? { own_details(db, user) }
 
 fn own_details(db: State, user: User) -> StayDetails? {

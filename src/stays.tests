@@ -1,6 +1,7 @@
 import test_tabs
 import server/scenarios { wait }
 import ./account { joined, signed_in }
+import ./check_ins
 import ./helpers { arrive, march }
 import ./main { play }
 
@@ -18,6 +19,10 @@ test "a guest enters their stay, is told of a wrong date, and changes it later" 
     expect tab.is_visible("Choose a date within 180 days.")
     tab.type("Departure date", "2027-03-04")
     tab.click("Start stargazing")
+    expect tab.is_visible("Expected")
+    guide = signed_in("admin")
+    guide.send(Server.check_ins.check_in(guide.send(Server.check_ins.expected())[0].id))
+    wait(3s)
     expect tab.is_visible("3 nights left")
     expect ann.send(Server.stays.mine())?.will_teach == true
 
@@ -39,6 +44,9 @@ test "a guest has left at dawn on their departure date, and can come back" with 
     expect ann.change_stay(stay => { stay.leaves_on = march(1) }) fails e
       and e.message == "That date has already passed."
     ann.change_stay(stay => { stay.leaves_on = march(9) })
+    wait(3s)
+    expect tab.is_visible("Expected")
+    signed_in("admin").send(Server.check_ins.check_in(ann.id))
     wait(3s)
     expect tab.is_visible("7 nights left")
   })

@@ -40,6 +40,21 @@ pub view GuestNight(plan: GuestPlan, tonight: Date) {
   </section>
 }
 
+pub view NotCheckedIn(summaries: List<Summary>) {
+  live wished = summaries.filter(it => it.progress is :wished).map(it => it.sight)
+
+  <p class="alert">"Ask the guide to check you in when you reach the lodge."</p>
+  <section class="learning">
+    <header><h2>"Yours to learn"</h2><a class="button" href="/sights">"Choose sights"</a></header>
+    <p class="muted">
+      "Your wishes are kept, and we'll suggest whom to ask once you're checked in."
+    </p>
+    <ul class="cards">
+      for sight in @wished { <li class="card"><Heading sight={sight}/></li> }
+    </ul>
+  </section>
+}
+
 // The suggestion may change while the question is open, so this keeps the teacher that it names.
 action confirm_lesson(sight: ListedSight, teacher: Partner) {
   skip if running

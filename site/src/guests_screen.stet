@@ -6,12 +6,12 @@ import time { Date }
 import extra/data_table { DataTable }
 import widgets/dialog
 import ../../src/lodge { ListedGuest }
-import ../../src/stays
+import ../../src/stays { Standing }
 import ./layout { Field, Shell }
-import ./nights { CheckOutHint, NightsLeft, short_date }
+import ./nights { CheckOutHint, StayBadge, short_date }
 import ./time_zone_form { TimeZoneForm }
 
-data GuestRow { id: Text, name: Text, leaves_on: Date, note: Text, knows: Text }
+data GuestRow { id: Text, name: Text, leaves_on: Date, standing: Standing, note: Text, knows: Text }
 
 GuestRow is fields.Fields
 
@@ -20,6 +20,7 @@ fn GuestRow.new(guest: ListedGuest) -> GuestRow {
     id: guest.id,
     name: guest.name,
     leaves_on: guest.leaves_on,
+    standing: guest.standing,
     note: if guest.will_teach { guest.spot } else { "Not teaching. {guest.spot}" },
     knows: guest.knows.join(", "),
   }
@@ -40,7 +41,9 @@ view GuestsScreen() at "/guests" in Shell {
 
   <title>"Guests"</title>
   <header>
-    <hgroup><h1>"Guests"</h1><p>"Everyone who is here, or left in the past week."</p></hgroup>
+    <hgroup>
+      <h1>"Guests"</h1><p>"Everyone who is here or expected, or left in the past week."</p>
+    </hgroup>
     <a class="button" href="/people"><Icon name={icons.user_plus}/>"Invite someone"</a>
   </header>
   <DataTable table={@table} label="Guests" empty="No guest has entered a stay yet.">
@@ -50,7 +53,7 @@ view GuestsScreen() at "/guests" in Shell {
         "leaves_on" => {
           <div class="row">
             <span>{short_date(row.leaves_on)}</span>
-            <NightsLeft leaves_on={row.leaves_on} tonight={@tonight}/>
+            <StayBadge standing={row.standing} leaves_on={row.leaves_on} tonight={@tonight}/>
           </div>
         }
         "actions" => {

@@ -9,7 +9,7 @@ import ./nights { short_date }
 pub view MarkForm(sight_id: Text, links: List<Link>) {
   live guests = Server.lodge.guests()
   live options = (@guests else [])
-    .filter(guest => not links.any(link => link.learner_id == guest.id))
+    .filter(guest => guest.may_be_marked and not links.any(link => link.learner_id == guest.id))
     .map(guest => Option {
       value: guest.id,
       label: "{guest.name} (until {short_date(guest.leaves_on)})",

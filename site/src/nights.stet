@@ -1,6 +1,7 @@
 // Departure dates in words. Each is counted from the lodge's night, and not the device's date.
 import locale
 import time { Date }
+import ../../src/stays { Standing }
 
 pub fn nights_left(leaves_on: Date, tonight: Date) -> Text {
   nights = time.days_between(tonight, leaves_on)
@@ -30,4 +31,12 @@ pub view NightsLeft(leaves_on: Date, tonight: Date) {
   >
     {nights_left(leaves_on, tonight)}
   </span>
+}
+
+pub view StayBadge(standing: Standing, leaves_on: Date, tonight: Date) {
+  match standing {
+    :here | :left => <NightsLeft leaves_on={leaves_on} tonight={tonight}/>
+    :expected => <span class="badge" data-tip="Departure: {short_date(leaves_on)}">"Expected"</span>
+    :never_came => <span class="badge">"Never checked in"</span>
+  }
 }

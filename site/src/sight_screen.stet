@@ -13,6 +13,7 @@ view SightScreen(id: Text) at "/sights/{id}" in Shell {
   live summary = await Server.sights.one(id)
   live sight = @summary.sight
   live links = await Server.lineage.of(id)
+  live may_see_links = await Server.lineage.may_see()
   live is_guide = await Server.account.is_guide()
 
   <title>{@sight.details.name}</title>
@@ -26,7 +27,9 @@ view SightScreen(id: Text) at "/sights/{id}" in Shell {
   if not @sight.details.directions.is_blank() {
     <p class="directions">{@sight.details.directions}</p>
   }
-  if @links.is_empty() {
+  if not @may_see_links {
+    <p class="empty">"You'll see who has passed this on once the guide has checked you in."</p>
+  } else if @links.is_empty() {
     <p class="empty">"Nobody has learned this yet. The first line starts with the guide."</p>
   } else {
     <Drawing sight_name={@sight.details.name} links={@links}/>

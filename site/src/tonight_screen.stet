@@ -5,16 +5,17 @@ import ../../src/account
 import ../../src/plans
 import ../../src/sights
 import ../../src/stays
-import ./guest_plan { GuestNight, Keepsakes }
+import ./guest_plan { GuestNight, Keepsakes, NotCheckedIn }
 import ./guide_plan { GuideNight }
 import ./layout { Shell }
-import ./nights { NightsLeft }
+import ./nights { StayBadge }
 import ./stay_forms { ArrivalForm, StayEditor }
 
 view TonightScreen() at "/" in Shell {
   live is_guide = await Server.account.is_guide()
   live tonight = await Server.stays.tonight()
   live stay = await Server.stays.mine()
+  live standing = await Server.stays.standing()
   live plan = await Server.plans.for_guest()
   live summaries = await Server.sights.list()
   var is_editing = false
@@ -22,9 +23,9 @@ view TonightScreen() at "/" in Shell {
   <title>"Tonight"</title>
   <header>
     <hgroup><h1>"Tonight"</h1><p>{locale.date(@tonight, :full)}</p></hgroup>
-    if not @is_guide and @stay is some(stay) {
+    if not @is_guide and @stay is some(stay) and @standing is some(standing) {
       <div class="row">
-        <NightsLeft leaves_on={stay.leaves_on} tonight={@tonight}/>
+        <StayBadge standing={standing} leaves_on={stay.leaves_on} tonight={@tonight}/>
         <button class="ghost" on.click={@is_editing = true}>
           <Icon name={icons.calendar}/>"Change my stay"
         </button>
@@ -37,13 +38,20 @@ view TonightScreen() at "/" in Shell {
 
   if @is_guide {
     <GuideNight tonight={@tonight}/>
-  } else if @stay is some(stay) {
-    if @tonight < stay.leaves_on {
-      <GuestNight plan={@plan} tonight={@tonight}/>
-    } else {
-      <p class="empty">
-        "Your stay is over, but your name stays in the drawings. You can still confirm a lesson, under Sights. Clear skies!"
-      </p>
+  } else if @standing is some(standing) {
+    match standing {
+      :here => <GuestNight plan={@plan} tonight={@tonight}/>
+      :expected => <NotCheckedIn summaries={@summaries}/>
+      :left => {
+        <p class="empty">
+          "Your stay is over, but your name stays in the drawings. You can still confirm a lesson, under Sights. Clear skies!"
+        </p>
+      }
+      :never_came => {
+        <p class="empty">
+          "Your departure date has come. To stay, enter a later one, and ask the guide to check you in."
+        </p>
+      }
     }
     <Keepsakes summaries={@summaries}/>
   } else {
