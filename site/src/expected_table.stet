@@ -20,7 +20,7 @@ pub view ExpectedTable() {
     data_table.column("name", "Guest", cell_class: "wrap"),
     data_table.column("email", "Email", cell_class: "wrap"),
     data_table.column("leaves_on", "Departure"),
-    data_table.actions_column("Check in"),
+    data_table.actions_column("Check in", width: 104),
   ]
   live rows = @guests.map(all => all.map(it => ExpectedRow(it)))
   live table = data_table.table(@rows, row => row.id, @columns)
