@@ -1,11 +1,12 @@
 import calls { Seen }
 import test_tabs { css }
 import server/saved_state
-import server/scenarios
+import server/scenarios { kill, start }
 import ./account { joined }
 import ../share/sky { Details }
-import ./helpers { arrive, march, open_lodge, pass_along }
+import ./helpers { Evening, arrive, march, open_lodge, pass_along, usual_evening }
 import ./lessons
+import ./lineage
 import ./main { play }
 import ./matching { Pair }
 import ./plans
@@ -51,6 +52,43 @@ test "a wish needs a guest who is here, and a sight that's listed and in season"
     expect ann.client.send(wishing) fails e and e.message == "Vega is out of season."
     guide.send(Server.sights.remove(Seen.of(guide.send(Server.sights.one(vega)).sight)))
     expect ann.client.send(wishing) fails e and e.message == "That sight is no longer on the list."
+  })
+}
+
+test "undoing a lesson brings back the wish that it ended, with the same teachers passed over" {
+  play(() => {
+    Evening { noor, vega, ann, ben, di } = usual_evening()
+    noor_id = noor.send(Server.lineage.of(vega))[0].teacher_id
+    di.client.send(Server.wishes.pass_over(vega, ann.id))
+    expect di.teacher() == "Ben"
+    (client, recording, teacher_id) = each(
+      (noor, Server.lessons.mark_taught(vega, di.id), noor_id),
+      (di.client, Server.lessons.confirm(vega, ben.id), ben.id),
+    )
+    client.send(recording)
+    expect di.teacher() is none
+    kill()
+    start([])
+
+    client.send(Server.lessons.undo(vega, di.id, teacher_id))
+    expect di.client.send(Server.sights.one(vega)).progress is :wished
+    expect di.teacher() == "Ben"
+  })
+}
+
+test "undoing a lesson that ended no wish makes none" {
+  play(() => {
+    Evening { noor, ben, .. } = usual_evening()
+    mars = noor.send(Server.sights.add(Details { name: "Mars" }))
+    if each("never wished", "dropped it") == "dropped it" {
+      ben.client.send(Server.wishes.make(mars))
+      ben.client.send(Server.wishes.drop(mars))
+    }
+
+    noor.send(Server.lessons.mark_taught(mars, ben.id))
+    noor.send(Server.lessons.undo(mars, ben.id, noor.send(Server.lineage.of(mars))[0].teacher_id))
+    summary = ben.client.send(Server.sights.one(mars))
+    expect summary.progress is :unlearned and summary.waiting == 0
   })
 }
 
