@@ -14,6 +14,7 @@ import ./sights
 import ./stays { StayDetails }
 import ./wishes
 import ./reset
+import ./plans
 
 // This fails if a guest can see or change what's another's, or use what's only for guides. It finds
 // each export by itself. Whatever the app is meant to share is listed here.
@@ -106,6 +107,28 @@ test "only a guest's suggested teacher can tell that a wish is theirs" with scen
       () => bo.client.post_call(Server.wishes.make(vega)),
       () => ed.client.post_call(Server.wishes.make(vega)),
     )
+  })
+}
+
+test "no guest can tell whether another's lesson ended a wish" with scenarios {
+  set_time_limit(5m)
+  two_worlds.run(play, worlds => {
+    Night { vega, ann, bo, cy, di } = busy_night()
+    confirming = Server.lessons.confirm(vega, di.id)
+    _ = worlds.secretly_either(
+      owner: bo.client,
+      outsiders: [ann.client, di.client, cy.client, anonymous()],
+      () => {
+        bo.client.send(Server.wishes.make(vega))
+        bo.client.post_call(confirming)
+      },
+      () => bo.client.post_call(confirming),
+    )
+
+    // Bo can only tell by undoing it.
+    bo.client.send(Server.lessons.undo(vega, bo.id, di.id))
+    _ = bo.client.send(Server.plans.for_guest())
+    bo.client.send(confirming)
   })
 }
 

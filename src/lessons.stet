@@ -3,7 +3,7 @@ import calls
 import server/backend { Staff, Tx }
 import ./access
 import ./account { name_of }
-import ./rows { Lesson }
+import ./rows { Lesson, SightAndGuest }
 import ./sights
 import ./state { State }
 
@@ -29,8 +29,7 @@ export mutation mark_taught(_: Staff, edit db: State, edit tx: Tx, sight_id: Tex
     fail calls.invalid("{name_of(db, guest_id)} has already learned this.")
   }
 
-  db.lessons.insert(key, Lesson { teacher_id: tx.user_id, steps: 1, night: db.tonight(tx.now) })
-  db.wishes.remove(key)
+  record(edit db, key, tx.user_id, 1, tx.now)
 }
 
 // The learner is always the caller, so there's no way to confirm for someone else.
@@ -54,9 +53,13 @@ export mutation confirm(edit db: State, edit tx: Tx, sight_id: Text, teacher_id:
 
   theirs = db.lessons.get((sight_id, teacher_id))
     else fail calls.invalid("That guest's own lesson has to be recorded before yours can be.")
-  lesson = Lesson { teacher_id, steps: theirs.steps + 1, night: db.tonight(tx.now) }
-  db.lessons.insert((sight_id, tx.user_id), lesson)
-  db.wishes.remove((sight_id, tx.user_id))
+  record(edit db, (sight_id, tx.user_id), teacher_id, theirs.steps + 1, tx.now)
+}
+
+fn record(edit db: State, key: SightAndGuest, teacher_id: Str, steps: Size, now: Moment) {
+  lesson = Lesson { teacher_id, steps, night: db.tonight(now), ended_wish: db.wishes.get(key) }
+  db.lessons.insert(key, lesson)
+  db.wishes.remove(key)
 }
 
 // `teacher_id` is the one that the screen showed, so that a lesson recorded since isn't undone.

@@ -122,6 +122,8 @@ data Modeled {
   will_teach: Bool = true,
   has_wish: Bool = false,
   passed_over: List<Int> = [],
+  had_wish: Bool = false,  // These two are as they were just before the lesson.
+  had_passed_over: List<Int> = [],
 }
 
 // A scene's clock says 9 in the morning in UTC, when Phoenix is still a night behind.
@@ -144,11 +146,17 @@ fn Model.apply(edit self, action: Action) -> Bool {
       return steps > 0 and @learn(who, steps + 1, teacher)
     }
     :undo(who) => {
-      Modeled { steps, learned_on, returns, .. } = @guests[who]
+      Modeled { steps, learned_on, returns, had_wish, had_passed_over, .. } = @guests[who]
       if steps == 0 or not @is_here(@guests[who]) { return false }
       if @guests.any(it => it.teacher == who) { return false }
       if returns.any(night => learned_on < night) { return false }
-      @guests[who] = Modeled { ..@guests[who], steps: 0, teacher: none }
+      @guests[who] = Modeled {
+        ..@guests[who],
+        steps: 0,
+        teacher: none,
+        has_wish: had_wish,
+        passed_over: had_passed_over,
+      }
     }
     :wish(who) => {
       if @guests[who].steps > 0 or @guests[who].leaves <= @night { return false }
@@ -204,6 +212,8 @@ fn Model.learn(edit self, who: Int, steps: Int, teacher: Int?) -> Bool {
     learned_on: @night,
     has_wish: false,
     passed_over: [],
+    had_wish: @guests[who].has_wish,
+    had_passed_over: @guests[who].passed_over,
   }
 
   true
@@ -270,7 +280,10 @@ test "each guest's plan and the drawing agree with a plain model" (actions: Acti
     var model = Model { guests: [4, 3, 3, 5, 5].map(leaves => Modeled { leaves }) }
     guests.push(helpers.book("Sam", 3, guide))
     model.guests.push(Modeled { leaves: 3, needs_check_in: true, is_stranger: true })
-    opening: List<Action> = [:mark(0), :confirm(1, 0), :confirm(2, 1), :wish(3), :wish(4), :wish(5)]
+    opening: List<Action> = [
+      :mark(0), :confirm(1, 0), :wish(2), :pass_over(2, 0), :confirm(2, 1), :wish(3), :wish(4),
+      :wish(5),
+    ]
     for action in opening + actions {
       if model.apply(action) {
         perform(action, guide, vega, guests)

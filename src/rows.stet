@@ -62,7 +62,12 @@ pub type Spot = Text where it.char_count() <= 120, "Keep this to 120 characters.
 
 // How one guest came to know one sight. `steps` counts the lessons between them and the guide,
 // including this one, so it's 1 if a guide taught them herself.
-pub data Lesson { teacher_id: Text, steps: Size, night: Date } where steps >= 1
+pub data Lesson {
+  teacher_id: Text,
+  steps: Size,
+  night: Date,
+  ended_wish: Wish? = none,  // The learner gets this back if the lesson is undone.
+} where steps >= 1
 
 pub fn Lesson.is_from_guide(self) -> Bool { @steps == 1 }
 

@@ -102,8 +102,22 @@ pub fn wishes_are_ones_own(before: State, after: State, tx: Tx) -> Bool {
   after.wishes.all_changes(before.wishes, (key, old_wish, new_wish) => {
     if key.1 == tx.user_id { return true }
 
-    // A wish goes when a guide teaches it, or removes its sight.
-    old_wish is not none and new_wish is none and is_guide(tx.role)
+    // A wish goes when a guide teaches it or removes its sight, and comes back if she undoes that
+    // lesson.
+    is_given_back = old_wish is none and before.lessons.get(key)?.ended_wish == new_wish
+    is_guide(tx.role) and (new_wish is none or is_given_back)
+  })
+}
+
+// A lesson keeps just the wish that its learner had, so no other can come back in its place.
+pub fn undoing_gives_back_wishes(before: State, after: State) -> Bool {
+  after.lessons.all_changes(before.lessons, (key, old_lesson, new_lesson) => {
+    if new_lesson is some(lesson) { return lesson.ended_wish == before.wishes.get(key) }
+    if old_lesson?.ended_wish is some(wish) {
+      after.wishes.get(key) == wish
+    } else {
+      after.wishes.get(key) == before.wishes.get(key)
+    }
   })
 }
 

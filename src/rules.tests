@@ -9,18 +9,25 @@ import ./rows { Arrival, Lesson, Sight, Stay, Wish }
 fn march(day: time.Day) -> Date { Date { year: 2027, month: 3, day } }
 
 fn teach(edit db: State, teacher_id: Str, learner_id: Str, steps: Size) {
-  db.lessons.put(("vega", learner_id), Lesson { teacher_id, steps, night: march(1) })
+  key = ("vega", learner_id)
+  db.lessons.put(key, Lesson { teacher_id, steps, night: march(1), ended_wish: db.wishes.get(key) })
 }
 
 fn undo(edit db: State, learner_id: Str) { db.lessons.remove(("vega", learner_id)) }
 
+fn kits_wish() -> Wish { Wish { turn: 0, passed_over: ["ann"] } }
+
 // Noor, the guide, has shown Vega to Ann, Cy, Di and Ivy, and Ann has shown Bo. Di has left, Ivy
 // has left and come back, Hal has checked out early, and Gus would like to learn it. Sam is
-// expected, Jo is expected again, and Max never came.
+// expected, Jo is expected again, and Max never came. Noor has also shown Kit, who had wished for
+// it.
 fn sample() -> State {
   var db = State {}
   db.sights.put("vega", Sight { details: Details { name: "Vega" } })
-  for id in ["ann", "bo", "cy", "ed"] { db.stays.put(id, Stay { leaves_on: march(3) }) }
+  for id in ["ann", "bo", "cy", "ed", "gus", "kit"] {
+    db.stays.put(id, Stay { leaves_on: march(3) })
+  }
+
   db.stays.put("di", Stay { leaves_on: march(2) })
   db.stays.put("hal", Stay { leaves_on: march(2), is_checked_out: true })
   db.stays.put("ivy", Stay { leaves_on: march(3), returned_on: march(2) })
@@ -31,6 +38,8 @@ fn sample() -> State {
   for id in ["ann", "cy", "di", "ivy"] { teach(edit db, "noor", id, 1) }
   teach(edit db, "ann", "bo", 2)
   db.wishes.put(("vega", "gus"), Wish { turn: 1 })
+  kits = Lesson { teacher_id: "noor", steps: 1, night: march(1), ended_wish: kits_wish() }
+  db.lessons.put(("vega", "kit"), kits)
   db
 }
 
@@ -164,6 +173,24 @@ test "nobody makes a wish for someone else, and a guest can't drop or change ano
   expect may(user, db => db.wishes.put(("vega", "ed"), Wish { turn: 2 })) == (user == "ed")
   expect may(user, db => db.wishes.put(("vega", "gus"), Wish { turn: 2 })) == (user == "gus")
   expect may(user, db => db.wishes.remove(("vega", "gus"))) == (user != "ed")
+}
+
+test "a lesson keeps just the wish that it ends" {
+  (id, ended_wish) = (each("gus", "ed"), each(none, some(Wish { turn: 1 }), some(kits_wish())))
+  lesson = Lesson { teacher_id: "noor", steps: 1, night: march(2), ended_wish }
+  expect may("noor", db => {
+    db.lessons.put(("vega", id), lesson)
+    db.wishes.remove(("vega", id))
+  }) == (ended_wish == if id == "gus" { some(Wish { turn: 1 }) } else { none })
+}
+
+test "undoing a lesson brings back just the wish that it ended" {
+  (user, id) = each(("noor", "kit"), ("noor", "cy"), ("bo", "bo"))
+  returned = each(none, some(kits_wish()), some(Wish { turn: 0 }))
+  expect may(user, db => {
+    undo(edit db, id)
+    if returned is some(wish) { db.wishes.put(("vega", id), wish) }
+  }) == (returned == if id == "kit" { some(kits_wish()) } else { none })
 }
 
 test "nobody waits for a sight that they've learned" {

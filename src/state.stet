@@ -208,6 +208,12 @@ pub State is saved_state.Stored {
       rules.wishes_are_ones_own(before, after, tx),
     )
     proved require kept_wishes
+
+    kept_undone = tx.keeps_rule(
+      "undoing a lesson brings back just the wish that it ended",
+      rules.undoing_gives_back_wishes(before, after),
+    )
+    proved require kept_undone
   }
 
   // A new release also tests these on the rows that it starts with.
