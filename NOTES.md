@@ -1,10 +1,9 @@
 # Notes
 
 ## Open questions
-The brief leaves these open. Each says what the app does until the owner decides otherwise.
+The brief leaves this open. It says what the app does until the owner decides otherwise.
 
 - **Is there a limit to how many people one guest is asked to teach?** No. Whoever leaves soonest gets them all, and can turn teaching off.
-- **Does undoing a lesson bring back the wish?** No. If the guide marks the wrong guest and undoes it, that guest has to wish again, and isn't told.
 
 ## Who may see and do what
 - **A visitor** can join or sign in, and sees nothing else.
@@ -28,6 +27,7 @@ The brief leaves these open. Each says what the app does until the owner decides
 12. A guest's departure date and where to find them are shown only to them, to guides, and to guests they're paired with tonight. A wish is shown only to its guest, to guides, and to its suggested teacher.
 13. Nobody is paired unless a guide has checked them in for this stay.
 14. Someone who has never been checked in is never shown another guest's name, date or whereabouts. They can't confirm a lesson, or be marked as taught.
+15. Undoing a lesson brings back only a wish that its guest made.
 
 ## Other rules
 - A guest who enters a stay is only expected until a guide checks them in. Until then they're in no count of guests who are here or waiting. Their wishes are kept, and are paired from check-in.
@@ -47,6 +47,7 @@ The brief leaves these open. Each says what the app does until the owner decides
 - Each guest learns a sight once, so a second lesson from the guide doesn't bring them closer to her.
 - A lesson can be recorded after its learner or teacher has left, and is dated by the night on which it's recorded.
 - A lesson can be undone only while its learner is here, and not if they've left and come back on a later night. That includes a guest who extends their stay after dawn on their departure date, or who was checked out by mistake.
+- Undoing a lesson brings back the wish that it ended, with the same teachers passed over. If it ended no wish, or was saved before lessons kept their wishes, none comes back.
 - Of teachers who leave on the same day, those nearest the guide are suggested, and they take turns.
 - A guest who has turned teaching off isn't suggested.
 - Nobody is paired for a sight that's out of season, or for the wish of a guest who has left. Those wishes are kept.

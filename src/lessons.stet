@@ -97,4 +97,5 @@ export mutation undo(
   }
 
   db.lessons.remove(key)
+  if lesson.ended_wish is some(wish) { db.wishes.insert(key, wish) }
 }
