@@ -1,8 +1,10 @@
 import test_tabs { BrowserTab, css }
 import server/scenarios { wait }
-import ./helpers { arrive, open_lodge, pass_along }
+import ./account { signed_in }
+import ./helpers { Evening, arrive, open_lodge, pass_along, usual_evening }
 import ./lessons
 import ./main { play }
+import ./people
 
 with scenarios
 
@@ -44,5 +46,13 @@ test "the drawing joins each learner to their teacher, and keeps those who leave
     wait(24h)
     later = cy.client.open_tab("/sights/{vega}")
     expect drawn_lines(later) == expected and later.texts(css(".star.left text")) == ["Ann"]
+  })
+}
+
+test "a guide who has been disabled is still named in the drawing" with test_tabs {
+  play(() => {
+    (Evening { vega, di, .. }, admin) = (usual_evening(), signed_in("admin"))
+    admin.send(Server.people.set_disabled(people.id_of(admin, "Noor"), true))
+    expect drawn_lines(di.client.open_tab("/sights/{vega}")) == ["Noor > Ann", "Noor > Ben"]
   })
 }
