@@ -56,3 +56,27 @@ test "a guide who has been disabled is still named in the drawing" with test_tab
     expect drawn_lines(di.client.open_tab("/sights/{vega}")) == ["Noor > Ann", "Noor > Ben"]
   })
 }
+
+// The rule on names only covers a guide once she has taught, and one who moves on may come back.
+test "whatever is done to a guide's account, before or after her lesson, it bears her name" {
+  play(() => {
+    ((_, vega), ann, admin) = (open_lodge(), arrive("Ann", 5), signed_in("admin"))
+    id = people.id_of(admin, "Noor")
+    (change, status) = each(
+      (Server.people.set_disabled(id, true), 200),
+      (Server.people.set_role(id, :guest), 200),
+      (Server.people.set_role(id, :admin), 200),
+      (Server.people.withdraw(id), 409),
+      (Server.people.invite("Nobody", "noor@example.com", :guide), 409),
+    )
+
+    expect admin.post_call(change).status() == status
+    admin.send(Server.people.set_disabled(id, false))
+    admin.send(Server.people.set_role(id, :guide))
+    pass_along(signed_in("Noor"), vega, [ann])
+    expect ann.client.send(Server.lineage.of(vega))[0].teacher == "Noor"
+
+    expect admin.post_call(change).status() == status
+    expect ann.client.send(Server.lineage.of(vega))[0].teacher == "Noor"
+  })
+}

@@ -71,11 +71,15 @@ pub data Lesson {
 
 pub fn Lesson.is_from_guide(self) -> Bool { @steps == 1 }
 
-pub data LessonIndexes { guest_teacher: store.Index<SightAndGuest> }
+pub data LessonIndexes { guide: store.Index<Text>, guest_teacher: store.Index<SightAndGuest> }
 
 pub LessonIndexes is store.Indexes<SightAndGuest, Lesson> {
   fn add_keys(edit self, key: SightAndGuest, lesson: Lesson) {
-    if not lesson.is_from_guide() { @guest_teacher.add((key.0, lesson.teacher_id)) }
+    if lesson.is_from_guide() {
+      @guide.add(lesson.teacher_id)
+    } else {
+      @guest_teacher.add((key.0, lesson.teacher_id))
+    }
   }
 }
 

@@ -156,6 +156,13 @@ pub fn leavers_keep_their_names(before: State, after: State, tx: Tx) -> Bool {
   })
 }
 
+// Writing over her name would lose it as surely as removing it.
+pub fn guides_keep_their_names(before: State, after: State) -> Bool {
+  after.names.all_changes(before.names, (id, old_name, new_name) => {
+    old_name is none or new_name == old_name or not after.is_drawn_as_guide(id)
+  })
+}
+
 // This and the next rule make every line lead back to a guide.
 pub fn teachers_learned_first(before: State, after: State) -> Bool {
   after.lessons.all_changes(before.lessons, (key, _, new_lesson) => {

@@ -31,6 +31,7 @@ fn sample() -> State {
   db.stays.put("di", Stay { leaves_on: march(2) })
   db.stays.put("hal", Stay { leaves_on: march(2), is_checked_out: true })
   db.stays.put("ivy", Stay { leaves_on: march(3), returned_on: march(2) })
+  db.names.put("noor", "Noor")
   db.stays.put("sam", Stay { leaves_on: march(3), arrival: :first_expected })
   db.stays.put("jo", Stay { leaves_on: march(3), arrival: :expected_again })
   db.stays.put("max", Stay { leaves_on: march(2), arrival: :first_expected })
@@ -158,6 +159,12 @@ test "a guest in a drawing never loses their name, and it's fixed once they've l
   expect may("noor", db => db.names.put("ann", "Annie"))
   expect may("noor", db => db.names.put("flo", "Florence"))
   expect may("noor", db => db.names.remove("flo"))
+}
+
+test "the name of a guide who is in a drawing is never removed or changed" {
+  expect not may("noor", db => db.names.remove("noor"))
+  expect not may("noor", db => db.names.put("noor", "A former guide"))
+  expect may("noor", db => db.names.put("noor", "Noor"))
 }
 
 test "every line leads back to a guide, one step at a time" {

@@ -100,6 +100,17 @@ pub fn State.is_drawn(self, guest_id: Str) -> Bool {
   @sights.all().keys().any(sight_id => @lessons.has((sight_id, guest_id)))
 }
 
+// A guide is in the drawing of each sight that she has taught, whatever her role is now.
+pub fn State.is_drawn_as_guide(self, user_id: Str) -> Bool {
+  claim result == any sight_id: Text, guest_id: Text {
+    @lessons.row((sight_id, guest_id)) is some(lesson)
+      and lesson.steps == 1
+      and lesson.teacher_id == user_id
+  }
+
+  @lessons.count_by(it => it.guide, user_id) > 0
+}
+
 pub const database = saved_state.Database<State>.new()
 
 // Users sign in with an email address that they've shown is theirs. Their session is in a cookie.
@@ -202,6 +213,12 @@ pub State is saved_state.Stored {
       rules.leavers_keep_their_names(before, after, tx),
     )
     proved require kept_names
+
+    kept_guides = tx.keeps_rule(
+      "a guide keeps her name in the drawing",
+      rules.guides_keep_their_names(before, after),
+    )
+    proved require kept_guides
 
     kept_wishes = tx.keeps_rule(
       "nobody makes a wish for someone else",
