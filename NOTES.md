@@ -28,6 +28,7 @@ The brief leaves this open. It says what the app does until the owner decides ot
 13. Nobody is paired unless a guide has checked them in for this stay.
 14. Someone who has never been checked in is never shown another guest's name, date or whereabouts. They can't confirm a lesson, or be marked as taught.
 15. Undoing a lesson brings back only a wish that its guest made.
+16. A guide who is in a drawing never loses her name there.
 
 ## Other rules
 - A guest who enters a stay is only expected until a guide checks them in. Until then they're in no count of guests who are here or waiting. Their wishes are kept, and are paired from check-in.
