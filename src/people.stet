@@ -78,8 +78,8 @@ export mutation withdraw(staff: Staff, edit db: State, edit tx: Tx, id: Text) {
   db.names.remove(id)
 }
 
-// Someone who hasn't accepted their invitation can't have had or given a lesson. But only the library knows
-// who has accepted, so the proof that a drawing keeps its names rests on this test.
+// Someone who hasn't accepted their invitation can't have had or given a lesson. But only the
+// library knows who has accepted, so the proof that a drawing keeps its names rests on this test.
 fn check_is_not_drawn(db: State, id: Str) {
   if db.is_drawn(id) or db.is_drawn_as_guide(id) {
     fail calls.invalid("They're in a drawing, so their name stays.")
