@@ -1,4 +1,4 @@
-// What the server and the page both know about sights.
+// What the server and the page both know about sights and teaching them.
 
 pub table Kind  | label: Str {
   star          | "Star"
@@ -19,3 +19,8 @@ pub data Details { name: SightName, kind: Kind = :star, directions: Directions =
 // A sight blurs a little with each telling. So nobody who is more lessons from the guide than this
 // is suggested as a teacher.
 pub const furthest_teacher = 3
+
+// The most lessons that a guest is asked to give in a night, over all sights.
+pub type LessonLimit = Int where 1 <= it <= 20, "Enter a whole number from 1 to 20."
+
+pub const first_lesson_limit = 4

@@ -20,6 +20,7 @@ pub data ListedGuest {
   may_be_marked: Bool,
   spot: Text,
   will_teach: Bool,
+  lesson_limit: Int,
   knows: List<Text>,
 }
 
@@ -42,6 +43,7 @@ fn listed(db: State, guide: Staff, id: Str, stay: Stay, tonight: Date) -> Listed
     may_be_marked: db.has_been_checked_in(id),
     spot: access.spot(db, guide.id, guide.role, id),
     will_teach: stay.will_teach,
+    lesson_limit: stay.lesson_limit,
     knows: sight_names(db, sight_id => db.lessons.has((sight_id, id))),
   }
 }

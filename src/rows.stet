@@ -2,7 +2,7 @@
 import time { Date }
 import unicode
 import server/store
-import ../share/sky { Details }
+import ../share/sky { Details, LessonLimit, first_lesson_limit }
 
 // A sight's id, and then a guest's.
 pub type SightAndGuest = (Text, Text)
@@ -33,6 +33,8 @@ pub data Stay {
 
   // The default is for the stays that were saved before guests were checked in.
   arrival: Arrival = :checked_in,
+
+  lesson_limit: LessonLimit = first_lesson_limit,
 }
 
 pub fn Stay.move_departure(edit self, leaves_on: Date, tonight: Date) {

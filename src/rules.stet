@@ -1,6 +1,7 @@
 // The rules about saved data. Each compares the State before a change with the State after it, and
 // state.stet applies them to every change.
 import server/saved_state { Tx }
+import ../share/sky { first_lesson_limit }
 import ./access { is_guide }
 import ./state { State }
 
@@ -19,6 +20,14 @@ pub fn details_are_ones_own(before: State, after: State, tx: Tx) -> Bool {
   })
 
   own_spot and (is_guide(tx.role) or (own_name and own_stay))
+}
+
+// A guide may correct a stay, but not this part of it.
+pub fn limits_are_ones_own(before: State, after: State, tx: Tx) -> Bool {
+  after.stays.all_changes(before.stays, (id, old_stay, new_stay) => {
+    stay = new_stay else return true
+    id == tx.user_id or stay.lesson_limit == (old_stay?.lesson_limit else first_lesson_limit)
+  })
 }
 
 pub fn learners_confirm(before: State, after: State, tx: Tx) -> Bool {

@@ -70,6 +70,15 @@ test "a guest can't change another's name, stay or spot" {
   expect not may(user, db => db.spots.put("ann", Private("bo", "Tent 4")))
 }
 
+test "only a guest changes their own limit" {
+  user = each("noor", "ann", "bo")
+  expect may(user, db => db.stays.put("ann", Stay { leaves_on: march(3), lesson_limit: 9 }))
+    == (user == "ann")
+  newcomer = Stay { leaves_on: march(3), arrival: :first_expected, lesson_limit: 9 }
+  expect not may(user, db => db.stays.put("newcomer", newcomer))
+  expect may("newcomer", db => db.stays.put("newcomer", newcomer))
+}
+
 test "only a guide checks a guest in, and only before their date has come" {
   user = each("noor", "sam")
   expect may(user, db => db.stays.put("sam", Stay { leaves_on: march(3) })) == (user == "noor")

@@ -156,6 +156,12 @@ pub State is saved_state.Stored {
     )
     proved require kept_details
 
+    kept_limits = tx.keeps_rule(
+      "only a guest changes their own limit",
+      rules.limits_are_ones_own(before, after, tx),
+    )
+    proved require kept_limits
+
     kept_check_ins = tx.keeps_rule(
       "only a guide checks a guest in, and that lasts for just one stay",
       rules.guides_check_guests_in(before, after, tx),

@@ -1,8 +1,9 @@
-// A guest's own stay: when they leave, where to find them, and whether they'll teach.
+// A guest's own stay: when they leave, where to find them, and whether and how much they'll teach.
 import calls { Edit }
 import time { Date }
 import server/backend { Now, Tx, User }
 import server/private_rows { Private }
+import ../share/sky { LessonLimit, first_lesson_limit }
 import ./access
 import ./rows { Spot, Stay }
 import ./state { State }
@@ -10,7 +11,12 @@ import ./state { State }
 // A mistyped year would have a guest suggested long after they had gone.
 const longest_stay_in_days = 180
 
-pub data StayDetails { leaves_on: Date, spot: Spot = "", will_teach: Bool = true }
+pub data StayDetails {
+  leaves_on: Date,
+  spot: Spot = "",
+  will_teach: Bool = true,
+  lesson_limit: LessonLimit = first_lesson_limit,
+}
 
 // Where a guest stands tonight, in the order that the guide's list has them.
 pub type Standing = here | expected | left | never_came
@@ -33,8 +39,9 @@ export query standing(user: User, db: State, now: Now) -> Standing? {
 export query mine(user: User, db: State) -> StayDetails? { own_details(db, user) }
 
 fn own_details(db: State, user: User) -> StayDetails? {
-  Stay { leaves_on, will_teach, .. } = try db.stays.get(user.id)
-  StayDetails { leaves_on, will_teach, spot: access.spot(db, user.id, user.role, user.id) }
+  Stay { leaves_on, will_teach, lesson_limit, .. } = try db.stays.get(user.id)
+  spot = access.spot(db, user.id, user.role, user.id)
+  StayDetails { leaves_on, spot, will_teach, lesson_limit }
 }
 
 export mutation begin(edit db: State, edit tx: Tx, details: StayDetails) {
@@ -59,11 +66,12 @@ export mutation update(
 }
 
 fn save(edit db: State, guest_id: Str, details: StayDetails, now: Moment) {
-  (StayDetails { leaves_on, spot, will_teach }, today) = (details, db.tonight(now))
+  (StayDetails { leaves_on, spot, will_teach, lesson_limit }, today) = (details, db.tonight(now))
   var stay = db.stays.get(guest_id)
     else Stay { leaves_on, is_checked_out: leaves_on <= today, arrival: :first_expected }
   stay.move_departure(leaves_on, today)
   stay.will_teach = will_teach
+  stay.lesson_limit = lesson_limit
   db.stays.put(guest_id, stay)
   db.spots.put(guest_id, Private(guest_id, spot))
 }

@@ -11,7 +11,7 @@ import ./layout { Field, Shell }
 import ./nights { CheckOutHint, StayBadge, short_date }
 import ./time_zone_form { TimeZoneForm }
 
-data GuestRow { id: Text, name: Text, leaves_on: Date, standing: Standing, note: Text, knows: Text }
+data GuestRow { id: Text, name: Text, leaves_on: Date, standing: Standing, note: Text, lesson_limit: Int, knows: Text }
 
 GuestRow is fields.Fields
 
@@ -22,6 +22,7 @@ fn GuestRow.new(guest: ListedGuest) -> GuestRow {
     leaves_on: guest.leaves_on,
     standing: guest.standing,
     note: if guest.will_teach { guest.spot } else { "Not teaching. {guest.spot}" },
+    lesson_limit: guest.lesson_limit,
     knows: guest.knows.join(", "),
   }
 }
@@ -33,6 +34,7 @@ view GuestsScreen() at "/guests" in Shell {
   live columns = [
     data_table.column("name", "Guest", cell_class: "wrap", also_shows: ["note"]),
     data_table.column("leaves_on", "Departure"),
+    data_table.column("lesson_limit", "Nightly limit"),
     data_table.column("knows", "Can find", sortable: false, cell_class: "wrap"),
     data_table.actions_column("Change"),
   ]

@@ -64,4 +64,11 @@ view StayFields(edit draft: Draft<StayDetails>) {
     <input type="checkbox" role="switch" checked={edit @draft.will_teach}/>
     "I'm happy to show others what I learn"
   </label>
+  <div>
+    <label>
+      "Most lessons you'll give in a night"
+      <input inputmode="numeric" value={edit @draft.lesson_limit}/>
+      <small>"From 1 to 20. A lesson is one sight for one guest. Only guides see this."</small>
+    </label>
+  </div>
 }
