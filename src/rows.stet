@@ -89,4 +89,8 @@ pub data Wish {
   // This counts up for each sight, so that equally good teachers can take turns.
   turn: Size,
   passed_over: List<Text> = [],  // The teachers whom this guest would rather not be offered again.
+
+  // This counts up over all sights, so an older wish has a lower one. The default is for the wishes
+  // that were saved before they were numbered.
+  number: Size = 0,
 }

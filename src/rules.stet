@@ -118,6 +118,17 @@ pub fn wishes_are_ones_own(before: State, after: State, tx: Tx) -> Bool {
   })
 }
 
+// A wish's age is its place in the queue.
+pub fn wishes_keep_their_ages(before: State, after: State) -> Bool {
+  before.last_wish_number <= after.last_wish_number
+    and after.wishes.all_changes(before.wishes, (key, old_wish, new_wish) => {
+      wish = new_wish else return true
+      if old_wish is some(earlier) { return wish.number == earlier.number }
+      is_given_back = before.lessons.get(key)?.ended_wish == wish
+      is_given_back or before.last_wish_number < wish.number <= after.last_wish_number
+    })
+}
+
 // A lesson keeps just the wish that its learner had, so no other can come back in its place.
 pub fn undoing_gives_back_wishes(before: State, after: State) -> Bool {
   after.lessons.all_changes(before.lessons, (key, old_lesson, new_lesson) => {

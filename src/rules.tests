@@ -15,6 +15,11 @@ fn teach(edit db: State, teacher_id: Str, learner_id: Str, steps: Size) {
 
 fn undo(edit db: State, learner_id: Str) { db.lessons.remove(("vega", learner_id)) }
 
+fn make_wish(edit db: State, learner_id: Str) {
+  db.last_wish_number += 1
+  db.wishes.put(("vega", learner_id), Wish { turn: 2, number: db.last_wish_number })
+}
+
 fn kits_wish() -> Wish { Wish { turn: 0, passed_over: ["ann"] } }
 
 // Noor, the guide, has shown Vega to Ann, Cy, Di and Ivy, and Ann has shown Bo. Di has left, Ivy
@@ -22,7 +27,7 @@ fn kits_wish() -> Wish { Wish { turn: 0, passed_over: ["ann"] } }
 // expected, Jo is expected again, and Max never came. Noor has also shown Kit, who had wished for
 // it.
 fn sample() -> State {
-  var db = State {}
+  var db = State { last_wish_number: 5 }
   db.sights.put("vega", Sight { details: Details { name: "Vega" } })
   for id in ["ann", "bo", "cy", "ed", "gus", "kit"] {
     db.stays.put(id, Stay { leaves_on: march(3) })
@@ -186,9 +191,20 @@ test "every line leads back to a guide, one step at a time" {
 
 test "nobody makes a wish for someone else, and a guest can't drop or change another's" {
   user = each("noor", "ed", "gus")
-  expect may(user, db => db.wishes.put(("vega", "ed"), Wish { turn: 2 })) == (user == "ed")
+  expect may(user, db => make_wish(edit db, "ed")) == (user == "ed")
   expect may(user, db => db.wishes.put(("vega", "gus"), Wish { turn: 2 })) == (user == "gus")
   expect may(user, db => db.wishes.remove(("vega", "gus"))) == (user != "ed")
+}
+
+test "a wish keeps its age, and a new one is the newest" {
+  number = each(0, 5, 6, 7)
+  (id, right) = each(("gus", 0), ("ed", 6))
+  expect may(id, db => {
+    db.last_wish_number = 6
+    db.wishes.put(("vega", id), Wish { turn: 1, passed_over: ["ann"], number })
+  }) == (number == right)
+
+  expect not may(id, db => { db.last_wish_number = 4 })
 }
 
 test "a lesson keeps just the wish that it ends" {
@@ -210,6 +226,6 @@ test "undoing a lesson brings back just the wish that it ended" {
 }
 
 test "nobody waits for a sight that they've learned" {
-  expect not may("bo", db => db.wishes.put(("vega", "bo"), Wish { turn: 2 }))
+  expect not may("bo", db => make_wish(edit db, "bo"))
   expect not may("gus", db => teach(edit db, "ann", "gus", 2))
 }

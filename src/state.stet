@@ -33,6 +33,7 @@ pub type State {
 
   // The turn of each sight's latest wish, which has to outlast that wish.
   pub last_turns: store.Table<Text, Size> = store.Table(),
+  pub last_wish_number: Size = 0,
 }
 
 pub State is store.Tables
@@ -142,6 +143,7 @@ pub State is saved_state.Stored {
       lessons: _,
       wishes: _,
       last_turns: _,
+      last_wish_number: _,
     } = after
 
     kept_lodge = tx.keeps_rule(
@@ -231,6 +233,12 @@ pub State is saved_state.Stored {
       rules.wishes_are_ones_own(before, after, tx),
     )
     proved require kept_wishes
+
+    kept_ages = tx.keeps_rule(
+      "a wish keeps its age, and a new one is the newest",
+      rules.wishes_keep_their_ages(before, after),
+    )
+    proved require kept_ages
 
     kept_undone = tx.keeps_rule(
       "undoing a lesson brings back just the wish that it ended",

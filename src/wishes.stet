@@ -24,7 +24,8 @@ export mutation make(edit db: State, edit tx: Tx, sight_id: Text) {
   if db.wishes.has(key) { return }
   turn = (db.last_turns.get(sight_id) else 0) + 1
   db.last_turns.put(sight_id, turn)
-  db.wishes.insert(key, Wish { turn })
+  db.last_wish_number += 1
+  db.wishes.insert(key, Wish { turn, number: db.last_wish_number })
 }
 
 export mutation drop(edit db: State, edit tx: Tx, sight_id: Text) {
