@@ -49,7 +49,7 @@ pub fn may_see_drawings(db: State, user_id: Str, rank: Int) -> Bool {
 // A guide sees all of tonight's pairs, and a guest only those that they're in.
 pub fn pairs(db: State, user_id: Str, rank: Int, tonight: Date) -> List<Pair> {
   claim every pair in result {
-    matching.is_suggestion(db, tonight, pair.sight_id, pair.learner_id, pair.teacher_id)
+    matching.is_suggestion(db, tonight, matching.pairs(db, tonight), pair)
       and (is_guide(rank) or pair.learner_id == user_id or pair.teacher_id == user_id)
   }
 

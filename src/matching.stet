@@ -5,14 +5,14 @@ import ../share/sky { furthest_teacher }
 import ./rows { Wish }
 import ./state { State }
 
-// A wish that could be granted tonight. If it has no teacher, it's for the guide.
-pub data Pair { sight_id: Text, learner_id: Text, teacher_id: Text? }
+// A wish that could be granted tonight. If it has no teacher and isn't queued, it's for the guide.
+pub data Pair { sight_id: Text, learner_id: Text, teacher_id: Text?, is_queued: Bool }
 
 pub fn Pair.includes(self, guest_id: Str) -> Bool {
   @learner_id == guest_id or @teacher_id == guest_id
 }
 
-// Returns a pair for each wish of a guest who is here, beginning with the guests who leave soonest.
+// Returns a pair for each wish of a guest who is here, in the order that they're served.
 pub fn pairs(db: State, tonight: Date) -> List<Pair> {
   // These are the brief's own two rules.
   claim every pair in result {
@@ -31,8 +31,11 @@ pub fn pairs(db: State, tonight: Date) -> List<Pair> {
       and if pair.teacher_id is some(id) { db.stays.row(id)?.arrival == :checked_in }
   }
 
-  claim every pair in result {
-    is_suggestion(db, tonight, pair.sight_id, pair.learner_id, pair.teacher_id)
+  claim every pair in result { is_suggestion(db, tonight, result, pair) }
+
+  // Nobody is suggested for more lessons than their limit leaves.
+  claim every id: Text {
+    is_within_limit(db, tonight, id, result.count(it => it.teacher_id == id))
   }
 
   // No wish is left out.
@@ -41,27 +44,64 @@ pub fn pairs(db: State, tonight: Date) -> List<Pair> {
   }
 
   in_season = db.sights.all().keys().filter(id => db.sights.get(id)?.is_in_season == true)
-  rotas = in_season.map(id => Rota(teachers(db, tonight, id)))
+  var rooms = rooms_at_first(db, tonight)
+  var rotas = in_season.map(id => Rota(teachers(db, tonight, id), rooms))
   var found = List<Pair>()
-  here = db.guests_here(tonight)
-  for done, learner_id in here {
-    invariant every id in here[..done], sight_id in in_season {
-      if db.wishes.row((sight_id, id)) is not none { has_pair(found, sight_id, id) }
-    }
-
-    spec earlier = found
-    for at, sight_id in in_season {
-      invariant every pair in earlier { found.has(pair) }
-      invariant every id in in_season[..at] {
-        if db.wishes.row((id, learner_id)) is not none { has_pair(found, id, learner_id) }
-      }
-
-      wish = db.wishes.get((sight_id, learner_id)) else continue
-      found.push(Pair { sight_id, learner_id, teacher_id: rotas[at].suggest(wish)?.id })
-    }
+  for request in serving_order(db, tonight, in_season) {
+    Request { sight_at, learner_id, leaves_on, wish } = request
+    teacher_id = rotas[sight_at].suggest(wish, rooms)?.id
+    if teacher_id is some(id) { rooms[id] -= 1 }
+    is_queued = teacher_id is none
+      and time.days_between(tonight, leaves_on) > 1
+      and rotas[sight_at].everyone.any(it => not wish.passed_over.has(it.id))
+    found.push(Pair { sight_id: in_season[sight_at], learner_id, teacher_id, is_queued })
   }
 
   found
+}
+
+// A wish of a guest who is here. `sight_at` is a position in the list of sights.
+data Request { sight_at: Size, learner_id: Text, leaves_on: Date, wish: Wish }
+
+fn serving_order(db: State, tonight: Date, sight_ids: [Text]) -> List<Request> {
+  var requests = List<Request>()
+  for learner_id in db.guests_here(tonight) {
+    stay = db.stays.get(learner_id) else panic("a guest who is here has a stay")
+    for sight_at, sight_id in sight_ids {
+      wish = db.wishes.get((sight_id, learner_id)) else continue
+      requests.push(Request { sight_at, learner_id, leaves_on: stay.leaves_on, wish })
+    }
+  }
+
+  // Only wishes from before there were numbers can tie. They stay in the order of their ids.
+  requests.sort_by(it => (it.leaves_on, it.wish.number))
+  requests
+}
+
+// How many more lessons each guest who is here may be suggested for. It can be below 0.
+type Rooms = Map<Text, Int>
+
+fn rooms_at_first(db: State, tonight: Date) -> Rooms {
+  Map.of(db.guests_here(tonight), id => {
+    stay = db.stays.get(id) else panic("a guest who is here has a stay")
+    (id, stay.lesson_limit - db.lessons_given(id, tonight))
+  })
+}
+
+fn has_room(rooms: Rooms, id: Str) -> Bool { rooms.get(id) is some(room) and room > 0 }
+
+// What a guest's limit leaves, after the lessons that they've given tonight.
+spec fn places(db: State, tonight: Date, id: Str) -> Int {
+  stay = db.stays.row(id) else return 0
+  stay.lesson_limit - db.lessons_given(id, tonight)
+}
+
+pub spec fn is_within_limit(db: State, tonight: Date, id: Str, suggested: Int) -> Bool {
+  suggested == 0 or suggested <= places(db, tonight, id)
+}
+
+spec fn room_after(db: State, tonight: Date, served: [Pair], id: Str) -> Int {
+  places(db, tonight, id) - served.count(it => it.teacher_id == id)
 }
 
 pub spec fn has_pair(found: [Pair], sight_id: Str, learner_id: Str) -> Bool {
@@ -77,28 +117,32 @@ pub spec fn is_waiting(db: State, tonight: Date, sight_id: Str, learner_id: Str)
     and tonight < stay.leaves_on
 }
 
-// What makes a suggestion right: its learner is waiting, its teacher could teach them, and nobody
-// else who could leaves sooner. It has no teacher only if nobody could.
-pub spec fn is_suggestion(
-  db: State,
-  tonight: Date,
-  sight_id: Str,
-  learner_id: Str,
-  teacher_id: Text?,
-) -> Bool {
-  wish = db.wishes.row((sight_id, learner_id)) else return false
-  is_waiting(db, tonight, sight_id, learner_id)
-    and (if teacher_id is some(chosen) {
-      could_teach(db, tonight, sight_id, chosen) and not wish.passed_over.has(chosen)
+// What makes a suggestion right: its learner is waiting, and its teacher could teach them. Nobody
+// else who could, and who has room once these wishes are served, is overlooked. It's queued just if
+// it has no teacher though somebody could teach it, and its learner has another night.
+pub spec fn is_suggestion(db: State, tonight: Date, served: [Pair], pair: Pair) -> Bool {
+  wish = db.wishes.row((pair.sight_id, pair.learner_id)) else return false
+  stay = db.stays.row(pair.learner_id) else return false
+  is_waiting(db, tonight, pair.sight_id, pair.learner_id)
+    and (if pair.teacher_id is some(chosen) {
+      could_teach(db, tonight, pair.sight_id, chosen) and not wish.passed_over.has(chosen)
     })
-    and every id: Text {
-      if could_teach(db, tonight, sight_id, id) and not wish.passed_over.has(id) {
-        teacher_id is some(chosen)
+    and (every id: Text {
+      if could_teach(db, tonight, pair.sight_id, id)
+          and not wish.passed_over.has(id)
+          and room_after(db, tonight, served, id) > 0 {
+        pair.teacher_id is some(chosen)
           and db.stays.row(chosen) is some(first)
           and db.stays.row(id) is some(other)
           and first.leaves_on <= other.leaves_on
       }
-    }
+    })
+    and pair.is_queued
+      == (pair.teacher_id is none
+        and stay.leaves_on.day_number() > tonight.day_number() + 1
+        and any id: Text {
+          could_teach(db, tonight, pair.sight_id, id) and not wish.passed_over.has(id)
+        })
 }
 
 spec fn could_teach(db: State, tonight: Date, sight_id: Str, id: Str) -> Bool {
@@ -112,7 +156,7 @@ spec fn could_teach(db: State, tonight: Date, sight_id: Str, id: Str) -> Bool {
 
 pub data Teacher { id: Text, leaves_on: Date, steps: Size }
 
-// Returns the guests who may be suggested for a sight.
+// Returns the guests who may be suggested for a sight, whether or not they're full.
 pub fn teachers(db: State, tonight: Date, sight_id: Str) -> List<Teacher> {
   claim every teacher in result {
     could_teach(db, tonight, sight_id, teacher.id)
@@ -135,51 +179,75 @@ fn as_teacher(db: State, sight_id: Str, id: Str) -> Teacher? {
   Teacher { id, leaves_on: stay.leaves_on, steps: lesson.steps }
 }
 
-// A sight's teachers. Most wishes go to the same few, so those are found once.
+// A sight's teachers. Most wishes go to the same few, so those are kept until they're all full.
 type Rota { everyone: List<Teacher>, first_choices: List<Teacher> }
-  claim are_soonest(@first_choices, @everyone)
 
-// They're among those offered, and nobody leaves before them. There's one if anyone is offered.
-spec fn are_soonest(chosen: [Teacher], offered: [Teacher]) -> Bool {
-  chosen.is_empty() == offered.is_empty() and every teacher in chosen {
-    offered.has(teacher) and every other in offered { teacher.leaves_on <= other.leaves_on }
+// They're among those offered, and nobody with room leaves before them. There's one if anyone who
+// is offered has room.
+spec fn are_soonest(chosen: [Teacher], offered: [Teacher], rooms: Rooms) -> Bool {
+  (every teacher in chosen { offered.has(teacher) }) and every other in offered {
+    if has_room(rooms, other.id) {
+      not chosen.is_empty() and every teacher in chosen { teacher.leaves_on <= other.leaves_on }
+    }
   }
 }
 
-fn Rota.new(take everyone: List<Teacher>) -> Rota {
-  Rota { first_choices: best_of(everyone), everyone }
+fn Rota.new(take everyone: List<Teacher>, rooms: Rooms) -> Rota {
+  Rota { first_choices: best_of(everyone, rooms), everyone }
 }
 
-// Returns the guest who should teach this wish, or none if no guest can.
-fn Rota.suggest(self, wish: Wish) -> Teacher? {
+// Returns the guest who should teach this wish, or none if no guest with room can.
+fn Rota.suggest(edit self, wish: Wish, rooms: Rooms) -> Teacher? {
+  proved require are_soonest(@first_choices, @everyone, rooms)
+  claim are_soonest(@first_choices, @everyone, rooms) and identical(@everyone, old @everyone)
   claim if result is some(chosen) {
-    @everyone.has(chosen) and not wish.passed_over.has(chosen.id)
+    @everyone.has(chosen) and not wish.passed_over.has(chosen.id) and has_room(rooms, chosen.id)
   }
 
-  // Nobody who could teach is overlooked, or leaves before the one who is chosen.
+  // Nobody who could teach and has room is overlooked, or leaves before the one who is chosen.
   claim every other in @everyone {
-    if not wish.passed_over.has(other.id) {
+    if not wish.passed_over.has(other.id) and has_room(rooms, other.id) {
       result is some(chosen) and chosen.leaves_on <= other.leaves_on
     }
   }
 
-  if wish.passed_over.is_empty() { return take_turn(@first_choices, wish.turn) }
-  take_turn(best_of(@everyone.filter(it => not wish.passed_over.has(it.id))), wish.turn)
+  if @first_choices.is_empty() { return none }
+  if not @first_choices.any(it => has_room(rooms, it.id)) {
+    @first_choices = best_of(@everyone, rooms)
+  }
+
+  if wish.passed_over.is_empty() { return take_turn(@first_choices, wish.turn, rooms) }
+  offered = @everyone.filter(it => not wish.passed_over.has(it.id))
+  take_turn(best_of(offered, rooms), wish.turn, rooms)
 }
 
-// Of those who leave soonest, returns the ones who are nearest the guide.
-fn best_of(offered: [Teacher]) -> List<Teacher> {
-  claim are_soonest(result, offered)
+// Of those with room who leave soonest, returns the ones who are nearest the guide, along with
+// their equals who are full.
+fn best_of(offered: [Teacher], rooms: Rooms) -> List<Teacher> {
+  claim are_soonest(result, offered, rooms)
+  claim result.is_empty() or any teacher in result { has_room(rooms, teacher.id) }
 
-  first_day = offered.map(it => it.leaves_on).min() else return []
-  soonest = offered.filter(it => it.leaves_on == first_day)
-  fewest_steps = soonest.map(it => it.steps).min()
-  soonest.filter(it => it.steps == fewest_steps)
+  best = offered.filter(it => has_room(rooms, it.id)).min_by(it => (it.leaves_on, it.steps))
+    else return []
+  offered.filter(it => it.leaves_on == best.leaves_on and it.steps == best.steps)
 }
 
-// Going by a wish's own turn, and not by who is busiest, keeps one guest's lesson from changing
-// another's teacher.
-fn take_turn(equals: [Teacher], turn: Size) -> Teacher? {
-  if equals.is_empty() { return none }
-  equals[turn % equals.size]
+// A wish's own turn fixes the order in which it tries its teachers. If that went by who is busiest,
+// or counted only those with room, one guest's lesson could change another's teacher.
+fn take_turn(equals: [Teacher], turn: Size, rooms: Rooms) -> Teacher? {
+  claim if result is some(chosen) {
+    equals.has(chosen) and has_room(rooms, chosen.id)
+  } else {
+    every teacher in equals { not has_room(rooms, teacher.id) }
+  }
+
+  // Counting again without a full teacher spreads their turns, where the next in line would get
+  // all.
+  var untried = List.filled_by(equals.size, at => at)
+  while not untried.is_empty() {
+    teacher = equals[untried.remove(turn % untried.size)]
+    if has_room(rooms, teacher.id) { return teacher }
+  }
+
+  none
 }

@@ -23,7 +23,15 @@ fn lodge(guests: List<(Text, time.Day, Size)>) -> State {
 }
 
 fn paired(db: State, night: time.Day) -> Text {
-  pairs(db, march(night)).map(it => "{it.teacher_id else "guide"} > {it.learner_id}").join(", ")
+  pairs(db, march(night)).map(it => "{sent_to(it)} > {it.learner_id}").join(", ")
+}
+
+fn sent_to(pair: Pair) -> Text {
+  pair.teacher_id else if pair.is_queued { "queue" } else { "guide" }
+}
+
+fn set_limit(edit db: State, id: Str, limit: sky.LessonLimit) {
+  _ = db.stays.update(id, stay => { stay.lesson_limit = limit })
 }
 
 test "as teachers leave, a wish goes to the next soonest, and at last to the guide" {
@@ -58,6 +66,26 @@ test "knowing one sight doesn't make a teacher of another, and one out of season
   db.sights.put("mars", Sight { details: Details { name: "Mars" } })
   db.wishes.put(("mars", "zed"), Wish { turn: 0 })
   expect paired(db, 1) == "guide > zed"
+}
+
+test "wishes from before there were numbers are served first, unless their learners leave later" {
+  var db = lodge([("ann", 2, 1), ("w", 5, 0), ("x", 5, 0), ("y", 5, 0), ("z", 6, 0)])
+  set_limit(edit db, "ann", 1)
+  db.wishes.put(("vega", "w"), Wish { turn: 0, number: 1 })
+  expect paired(db, 1) == "ann > x, queue > y, queue > w, queue > z"
+}
+
+test "a full teacher's turns are shared by their equals" {
+  learners = List.filled_by(24, i => ("learner {i}", time.Day(9), Size(0)))
+  var db = lodge([("ann", 2, 1), ("bo", 2, 1), ("cy", 2, 1)] + learners)
+  for id in ["ann", "bo", "cy"] { set_limit(edit db, id, 20) }
+  full = each("ann", "bo", "cy")
+  set_limit(edit db, full, 1)
+  db.lessons.put(("vega", "di"), Lesson { teacher_id: full, steps: 2, night: march(1) })
+  found = pairs(db, march(1))
+  for id in ["ann", "bo", "cy"] {
+    expect found.count(it => it.teacher_id == id) == if id == full { 0 } else { 12 }
+  }
 }
 
 // Half of the guests can teach, and the other half would like to learn.

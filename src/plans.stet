@@ -9,12 +9,22 @@ import ./state { State }
 
 pub data Partner { key id: Text, name: Text, leaves_on: Date, spot: Text }
 
-// If there's no teacher, it's for the guide. `has_passed_over` is only told to the learner.
-pub data Meeting { sight: ListedSight, learner: Partner, teacher: Partner?, has_passed_over: Bool }
+// If there's no teacher and it isn't queued, it's for the guide. `has_passed_over` is only told to
+// the learner.
+pub data Meeting {
+  sight: ListedSight,
+  learner: Partner,
+  teacher: Partner?,
+  is_queued: Bool,
+  has_passed_over: Bool,
+}
 
 // The meeting is a right suggestion, and shows each guest under their own name and date.
 spec fn is_right(db: State, tonight: Date, meeting: Meeting) -> Bool {
-  is_suggestion(db, tonight, meeting.sight.id, meeting.learner.id, meeting.teacher?.id)
+  all = matching.pairs(db, tonight)
+  (any pair in all {
+    is_for(meeting, pair) and is_suggestion(db, tonight, all, pair)
+  })
     and is_as_saved(db, meeting.learner)
     and if meeting.teacher is some(teacher) { is_as_saved(db, teacher) }
 }
@@ -28,6 +38,7 @@ spec fn is_for(meeting: Meeting, pair: Pair) -> Bool {
   meeting.sight.id == pair.sight_id
     and meeting.learner.id == pair.learner_id
     and meeting.teacher?.id == pair.teacher_id
+    and meeting.is_queued == pair.is_queued
 }
 
 spec fn has_meeting(listed: [Meeting], sight_id: Str, learner_id: Str) -> Bool {
@@ -36,7 +47,7 @@ spec fn has_meeting(listed: [Meeting], sight_id: Str, learner_id: Str) -> Bool {
   }
 }
 
-// Returns the meetings that the user may see, beginning with the learners who leave soonest.
+// Returns the meetings that the user may see, in the order that their wishes are served.
 pub fn meetings(db: State, user_id: Str, rank: Int, tonight: Date) -> List<Meeting> {
   claim every meeting in result { is_right(db, tonight, meeting) }
   claim every sight_id: Text, learner_id: Text {
@@ -57,6 +68,7 @@ pub fn meetings(db: State, user_id: Str, rank: Int, tonight: Date) -> List<Meeti
     sight: listed_sight(db, pair.sight_id),
     learner: partner(db, user_id, rank, pair.learner_id, pair),
     teacher: pair.teacher_id.map(id => partner(db, user_id, rank, id, pair)),
+    is_queued: pair.is_queued,
     has_passed_over: pair.learner_id == user_id
       and db.wishes.get((pair.sight_id, user_id)) is some(wish)
       and not wish.passed_over.is_empty(),
@@ -71,6 +83,12 @@ fn partner(db: State, user_id: Str, rank: Int, id: Str, pair: Pair) -> Partner {
   stay = db.stays.get(id) else panic("only guests who are here are paired")
   spot = access.spot(db, user_id, rank, id, pair: pair)
   Partner { id, name: name_of(db, id), leaves_on: stay.leaves_on, spot }
+}
+
+// Keeps each learner's meetings together, beginning with whoever leaves soonest.
+fn by_learner(take listed: List<Meeting>) -> List<Meeting> {
+  listed.sort_by(it => (it.learner.leaves_on, it.learner.id[..], it.sight.id[..]))
+  listed
 }
 
 pub data GuestPlan { learning: List<Meeting>, teaching: List<Meeting> }
@@ -101,7 +119,7 @@ export query for_guest(user: User, db: State, now: Now) -> GuestPlan {
     }
   }
 
-  all = meetings(db, user.id, user.role, db.tonight(now))
+  all = by_learner(meetings(db, user.id, user.role, db.tonight(now)))
   GuestPlan {
     learning: all.filter(it => it.learner.id == user.id),
     teaching: all.filter(it => it.teacher?.id == user.id),
@@ -110,6 +128,7 @@ export query for_guest(user: User, db: State, now: Now) -> GuestPlan {
 
 pub data GuidePlan {
   waiting: List<Meeting>,
+  queued: List<Meeting>,  // in serving order
   paired: List<Meeting>,
   fading: List<Text>,  // The names of the sights whose teachers all leave in the morning.
   guests_here: Int,
@@ -118,7 +137,11 @@ pub data GuidePlan {
 
 export query for_guide(guide: Staff, db: State, now: Now) -> GuidePlan {
   claim succeeds and every meeting in result.waiting {
-    is_right(db, db.tonight(now), meeting) and meeting.teacher is none
+    is_right(db, db.tonight(now), meeting) and meeting.teacher is none and not meeting.is_queued
+  }
+
+  claim succeeds and every meeting in result.queued {
+    is_right(db, db.tonight(now), meeting) and meeting.teacher is none and meeting.is_queued
   }
 
   claim succeeds and every meeting in result.paired {
@@ -128,6 +151,7 @@ export query for_guide(guide: Staff, db: State, now: Now) -> GuidePlan {
   claim succeeds and every sight_id: Text, learner_id: Text {
     if access.is_guide(guide.role) and is_waiting(db, db.tonight(now), sight_id, learner_id) {
       has_meeting(result.waiting, sight_id, learner_id)
+        or has_meeting(result.queued, sight_id, learner_id)
         or has_meeting(result.paired, sight_id, learner_id)
     }
   }
@@ -138,8 +162,9 @@ export query for_guide(guide: Staff, db: State, now: Now) -> GuidePlan {
     .to_list()
     .filter(((id, sight)) => sight.is_in_season and is_fading(db, id, tonight))
   GuidePlan {
-    waiting: all.filter(it => it.teacher is none),
-    paired: all.filter(it => it.teacher is not none),
+    waiting: by_learner(all.filter(it => it.teacher is none and not it.is_queued)),
+    queued: all.filter(it => it.is_queued),
+    paired: by_learner(all.filter(it => it.teacher is not none)),
     fading: fading.map(((_, sight)) => Text(sight.details.name)),
     guests_here: db.guests_here(tonight).size,
     has_time_zone: db.time_zone is not none,

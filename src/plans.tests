@@ -90,6 +90,7 @@ test "the guide sees who needs her, and her one lesson gives the rest a teacher"
 
 type Who = Int where 0 <= it < 6
 type Day = Int where 1 <= it <= 5
+type Limit = Int where 1 <= it <= 3
 
 type Action =
   | mark(Who)
@@ -100,6 +101,7 @@ type Action =
   | pass_over(Who, teacher: Who)
   | start_over(Who)
   | set_teaching(Who, Bool)
+  | set_limit(Who, Limit)
   | move_own_date(Who, Day)
   | guide_moves_date(Who, Day)
   | check_in(Who)
@@ -120,6 +122,7 @@ data Modeled {
   learned_on: Int = 0,
   returns: List<Int> = [],
   will_teach: Bool = true,
+  limit: Int = 4,
   has_wish: Bool = false,
   passed_over: List<Int> = [],
   had_wish: Bool = false,  // These two are as they were just before the lesson.
@@ -127,7 +130,12 @@ data Modeled {
 }
 
 // A scene's clock says 9 in the morning in UTC, when Phoenix is still a night behind.
-data Model { guests: List<Modeled>, night: Int = 1, is_behind: Bool = false }
+data Model {
+  guests: List<Modeled>,
+  night: Int = 1,
+  is_behind: Bool = false,
+  wishers: List<Int> = [],  // Whoever made a new wish most recently is last.
+}
 
 fn Model.is_here(self, guest: Modeled) -> Bool {
   guest.leaves > @night and not guest.needs_check_in
@@ -160,6 +168,7 @@ fn Model.apply(edit self, action: Action) -> Bool {
     }
     :wish(who) => {
       if @guests[who].steps > 0 or @guests[who].leaves <= @night { return false }
+      if not @guests[who].has_wish { @wishers = @wishers.filter(it => it != who) + [who] }
       @guests[who].has_wish = true
     }
     :drop(who) => @guests[who] = Modeled { ..@guests[who], has_wish: false, passed_over: [] }
@@ -172,6 +181,7 @@ fn Model.apply(edit self, action: Action) -> Bool {
       return @guests[who].has_wish
     }
     :set_teaching(who, will_teach) => @guests[who].will_teach = will_teach
+    :set_limit(who, limit) => @guests[who].limit = limit
     :move_own_date(who, day) if day == @guests[who].leaves => {}
     :move_own_date(who, day) | :guide_moves_date(who, day) => {
       if day < @night { return false }
@@ -219,19 +229,52 @@ fn Model.learn(edit self, who: Int, steps: Int, teacher: Int?) -> Bool {
   true
 }
 
-// Returns those who are equally good teachers for this guest.
-fn Model.best_teachers(self, learner: Modeled) -> List<Int> {
+fn Model.lessons_given(self, who: Int) -> Int {
+  @guests.count(it => it.teacher == who and it.learned_on == @night)
+}
+
+// Returns those who are equally good teachers for this guest, of the ones who aren't `full`.
+fn Model.best_teachers(self, learner: Modeled, full: [Int]) -> List<Int> {
   var able = List<(Int, (Int, Int))>()
   for who, guest in @guests {
     if 1 <= guest.steps <= 3
         and @is_here(guest)
         and guest.will_teach
+        and not full.has(who)
         and not learner.passed_over.has(who) {
       able.push((who, (guest.leaves, guest.steps)))
     }
   }
 
   able.filter(it => able.all(other => it.1 <= other.1)).map(it => it.0)
+}
+
+// Any of the equally good teachers will do, so each wish takes a place from the one that it got.
+fn Model.check_teachers(self, ids: [Text], plans: [GuestPlan], guides: GuidePlan) {
+  var rooms = List.filled_by(ids.size, who => @guests[who].limit - @lessons_given(who))
+  var queue = List<Text>()
+  for who in @wishers.sorted_by(it => @guests[it].leaves) {
+    meeting = plans[who].learning.first() else continue
+    learner = @guests[who]
+    full = List.filled_by(ids.size, it => it).filter(it => rooms[it] <= 0)
+    best = @best_teachers(learner, full)
+    if meeting.teacher is some(teacher) {
+      chosen = ids.find(teacher.id) else panic("only guests are suggested")
+      expect best.has(chosen)
+      rooms[chosen] -= 1
+    } else {
+      expect best.is_empty()
+    }
+
+    could_be_taught = not @best_teachers(learner, []).is_empty()
+    expect meeting.is_queued
+      == (best.is_empty() and could_be_taught and learner.leaves > @night + 1)
+    if meeting.is_queued { queue.push(ids[who]) }
+  }
+
+  expect guides.queued.map(it => it.learner.id) == queue
+  expect (guides.waiting + guides.queued + guides.paired).map(it => it.learner.id).sorted()
+    == plans.flat_map(it => it.learning).map(it => it.learner.id).sorted()
 }
 
 fn perform(action: Action, guide: TestClient, vega: Text, guests: [Guest]) {
@@ -251,6 +294,7 @@ fn perform(action: Action, guide: TestClient, vega: Text, guests: [Guest]) {
     :start_over(who) => guests[who].client.send(Server.wishes.start_over(vega))
     :set_teaching(who, will_teach) =>
       guests[who].change_stay(stay => { stay.will_teach = will_teach })
+    :set_limit(who, limit) => guests[who].change_stay(stay => { stay.lesson_limit = limit })
     :move_own_date(who, day) => guests[who].change_stay(stay => { stay.leaves_on = march(day) })
     :guide_moves_date(who, day) => {
       saved = guests[who].client.send(Server.stays.mine()) else panic("they have a stay")
@@ -270,8 +314,11 @@ fn perform(action: Action, guide: TestClient, vega: Text, guests: [Guest]) {
 }
 
 // Three guests begin in a line, and the rest with a wish, so that most actions change a pair. The
-// last of them hasn't been checked in.
-test "each guest's plan and the drawing agree with a plain model" (actions: Actions) {
+// last of them hasn't been checked in. In a busy lodge, the teachers have one place between them.
+test "each guest's plan and the drawing agree with a plain model" (
+  actions: Actions,
+  is_busy: Bool,
+) {
   set_time_limit(120s)
   play(() => {
     (guide, vega) = open_lodge()
@@ -284,7 +331,13 @@ test "each guest's plan and the drawing agree with a plain model" (actions: Acti
       :mark(0), :confirm(1, 0), :wish(2), :pass_over(2, 0), :confirm(2, 1), :wish(3), :wish(4),
       :wish(5),
     ]
-    for action in opening + actions {
+    limits: List<Action> = if is_busy {
+      [:set_limit(0, 1), :set_limit(1, 1), :set_limit(2, 1)]
+    } else {
+      []
+    }
+
+    for action in opening + limits + actions {
       if model.apply(action) {
         perform(action, guide, vega, guests)
       } else if action is :undo(who) {
@@ -299,7 +352,9 @@ test "each guest's plan and the drawing agree with a plain model" (actions: Acti
       expected = guide.send(Server.check_ins.expected()).map(it => it.id)
       counts = guide.send(Server.sights.one(vega))
       here = model.guests.filter(it => model.is_here(it))
-      expect guide.send(Server.plans.for_guide()).guests_here == here.size
+      guides = guide.send(Server.plans.for_guide())
+      model.check_teachers(guests.map(it => it.id), plans, guides)
+      expect guides.guests_here == here.size
       expect counts.knowing == here.count(it => it.steps > 0)
       expect counts.waiting == here.count(it => it.has_wish)
       for who, guest in model.guests {
@@ -313,13 +368,6 @@ test "each guest's plan and the drawing agree with a plain model" (actions: Acti
         GuestPlan { learning, teaching } = plans[who]
         expect learning.size == if guest.has_wish and model.is_here(guest) { 1 } else { 0 }
         for meeting in learning {
-          best = model.best_teachers(guest).map(it => guests[it].id)
-          expect if meeting.teacher is some(teacher) {
-            best.has(teacher.id)
-          } else {
-            best.is_empty()
-          }
-
           expect meeting.has_passed_over != guest.passed_over.is_empty()
         }
 

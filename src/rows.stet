@@ -73,10 +73,15 @@ pub data Lesson {
 
 pub fn Lesson.is_from_guide(self) -> Bool { @steps == 1 }
 
-pub data LessonIndexes { guide: store.Index<Text>, guest_teacher: store.Index<SightAndGuest> }
+pub data LessonIndexes {
+  guide: store.Index<Text>,
+  guest_teacher: store.Index<SightAndGuest>,
+  teacher_and_night: store.Index<(Text, Int)>,  // The night is a day number.
+}
 
 pub LessonIndexes is store.Indexes<SightAndGuest, Lesson> {
   fn add_keys(edit self, key: SightAndGuest, lesson: Lesson) {
+    @teacher_and_night.add((lesson.teacher_id, lesson.night.day_number()))
     if lesson.is_from_guide() {
       @guide.add(lesson.teacher_id)
     } else {

@@ -92,6 +92,10 @@ pub fn State.guests_here(self, tonight: Date) -> List<Text> {
   @stays.all_by(it => it.checked_in_departure).from(tonight.day_number() + 1).keys()
 }
 
+pub fn State.lessons_given(self, teacher_id: Str, night: Date) -> Int {
+  @lessons.count_by(it => it.teacher_and_night, (teacher_id, night.day_number()))
+}
+
 // A guest is in the drawing of each sight that they've learned.
 pub fn State.is_drawn(self, guest_id: Str) -> Bool {
   claim result == any sight_id: Text {

@@ -113,7 +113,7 @@ test "equally good teachers take turns, even if each wish is granted before the 
 type Event = wish(is_for_vega: Bool) | grant(u8) | give_up(u8)
 type TeacherCount = Int where 2 <= it <= 4
 
-test "no equally good teacher is sent two more learners than another" (
+test "no equally good teacher is sent two more learners than another, until one is full" (
   teacher_count: TeacherCount,
   events: List<Event>,
 ) {
@@ -124,13 +124,16 @@ test "no equally good teacher is sent two more learners than another" (
   for id in sight_ids {
     db.sights.put(id, Sight { details: Details { name: id } })
     for teacher_id in teacher_ids {
-      db.stays.put(teacher_id, Stay { leaves_on: march(3) })
+      db.stays.put(teacher_id, Stay { leaves_on: march(3), lesson_limit: 20 })
       db.lessons.put((id, teacher_id), Lesson { teacher_id: "noor", steps: 1, night: tonight })
     }
   }
 
   for i, event in events {
     open = matching.pairs(db, tonight)
+    loads =
+      teacher_ids.map(id => db.lessons_given(id, tonight) + open.count(it => it.teacher_id == id))
+    if loads.has(20) { return }
     match event {
       :wish(is_for_vega) => {
         (sight_id, learner_id) = (if is_for_vega { "vega" } else { "mars" }, "learner {i}")
@@ -144,7 +147,7 @@ test "no equally good teacher is sent two more learners than another" (
       }
       :grant(at) | :give_up(at) => {
         if open.is_empty() { continue }
-        Pair { sight_id, learner_id, teacher_id } = open[at % open.size]
+        Pair { sight_id, learner_id, teacher_id, is_queued: _ } = open[at % open.size]
         var tx = saved_state.fake_tx(learner_id, now)
         if event is :grant(_) {
           lessons.confirm(edit db, edit tx, sight_id, teacher_id else panic("there are teachers"))
