@@ -1,6 +1,9 @@
+import random
 import sim
+import server/saved_state
 import ../share/sky { Details }
 import ./helpers { march }
+import ./lessons
 import ./plans { meetings }
 import ./roles { Role }
 import ./rows { Lesson, Sight, Stay }
@@ -87,6 +90,111 @@ test "a full teacher's turns are shared by their equals" {
     expect found.count(it => it.teacher_id == id) == if id == full { 0 } else { 12 }
   }
 }
+
+// ## On generated nights
+
+const sight_ids = ["mars", "vega"]
+const guest_ids = ["a", "b", "c", "d", "e", "f", "g", "h", "i", "j", "k", "l"]
+
+// The night is March 2. With so few dates and such low limits, many teachers are equal or full.
+fn busy_lodge(seed: u64) -> State {
+  var db = State {}, rng = random.new(seed)
+  for id in guest_ids {
+    db.stays.put(id, Stay {
+      leaves_on: march([2, 3, 4, 4, 4, 4, 4, 5][rng.below(8)]),
+      will_teach: rng.below(8) > 0,
+      arrival: if rng.below(12) > 0 { :checked_in } else { :expected_again },
+      lesson_limit: 1 + rng.below(3),
+    })
+  }
+
+  for sight_id in sight_ids {
+    db.sights.put(sight_id, Sight { details: Details { name: sight_id } })
+    for id in guest_ids {
+      other_id = guest_ids[rng.below(guest_ids.size)]
+      if rng.below(3) == 0 {
+        (teacher_id, steps) = if rng.below(3) > 0 {
+          ("noor", 1)
+        } else {
+          (other_id, 2 + rng.below(3))
+        }
+
+        db.lessons.put((sight_id, id), Lesson { teacher_id, steps, night: march(1 + rng.below(2)) })
+      } else {
+        passed_over: List<Text> = if rng.below(3) == 0 { [other_id] } else { [] }
+        db.wishes.put((sight_id, id), Wish {
+          turn: rng.below(60),
+          passed_over,
+          number: rng.below(20),
+        })
+      }
+    }
+  }
+
+  db
+}
+
+fn stay_of(db: State, id: Str) -> Stay { db.stays.get(id) else panic("each guest has a stay") }
+
+test "each wish in turn gets one of the best teachers who still have room" (seed: u64) {
+  db = busy_lodge(seed)
+  here = guest_ids.filter(
+    id => stay_of(db, id).arrival is :checked_in and stay_of(db, id).leaves_on > march(2)
+  )
+  open = db.wishes.all()
+    .to_list()
+    .filter(((key, _)) => here.has(key.1))
+    .sorted_by(((key, wish)) => (stay_of(db, key.1).leaves_on, wish.number, key.1[..], key.0[..]))
+  found = pairs(db, march(2))
+  expect found.map(it => (it.sight_id, it.learner_id)) == open.map(it => it.0)
+
+  var taken = db.lessons.all().values().filter(it => it.night == march(2)).map(it => it.teacher_id)
+  for at, pair in found {
+    able = here.filter_map(id => {
+      (stay, lesson) = (stay_of(db, id), try db.lessons.get((pair.sight_id, id)))
+      if not stay.will_teach or lesson.steps > 3 or open[at].1.passed_over.has(id) { return none }
+      (id, (stay.leaves_on, lesson.steps))
+    })
+
+    free = able.filter(((id, _)) => taken.count(it => it == id) < stay_of(db, id).lesson_limit)
+    best = free.filter(it => free.all(other => it.1 <= other.1)).map(it => it.0)
+    if best.is_empty() {
+      is_final_night = stay_of(db, pair.learner_id).leaves_on == march(3)
+      expect sent_to(pair) == if able.is_empty() or is_final_night { "guide" } else { "queue" }
+    } else {
+      expect best.has(sent_to(pair)) and not pair.is_queued
+      taken.push(sent_to(pair))
+    }
+  }
+}
+
+test "confirming a suggested lesson moves nobody else, unless it makes a teacher" (seed: u64) {
+  db = busy_lodge(seed)
+  for pair in pairs(db, march(2)) {
+    teacher_id = pair.teacher_id else continue
+    var after = copy db
+    _ = after.stays.update(pair.learner_id, stay => { stay.will_teach = false })
+    before = pairs(after, march(2))
+    if not before.has(pair) { continue }
+    var tx = saved_state.fake_tx(pair.learner_id, march(2).start_of_day() + 12h)
+    lessons.confirm(edit after, edit tx, pair.sight_id, teacher_id)
+    expect pairs(after, march(2)) == before.filter(it => it != pair)
+  }
+}
+
+// Counting turns among just those with room would send X to Cy, once Y's lesson had filled Ann.
+test "a lesson that fills one of three equal teachers doesn't move a wish that's served earlier" {
+  var db = lodge([("ann", 2, 1), ("bo", 2, 1), ("cy", 2, 1), ("x", 5, 0), ("y", 6, 0)])
+  set_limit(edit db, "ann", 1)
+  db.wishes.put(("vega", "x"), Wish { turn: 1 })
+  db.wishes.put(("vega", "y"), Wish { turn: 3 })
+  expect paired(db, 1) == "bo > x, ann > y"
+  var tx = saved_state.fake_tx("y", march(1).start_of_day() + 12h)
+  lessons.confirm(edit db, edit tx, "vega", "ann")
+  expect paired(db, 1) == "bo > x"
+}
+
+// ## Work
 
 // Half of the guests can teach, and the other half would like to learn.
 fn crowded_lodge(guests: Int) -> State {
