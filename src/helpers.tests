@@ -63,6 +63,29 @@ pub fn Guest.teacher(self) -> Text? {
   @client.send(Server.plans.for_guest()).learning.first()?.teacher?.name
 }
 
+pub data BusyEvening { noor: TestClient, vega: Text, mars: Text, ann: Guest, ben: Guest, cy: Guest, di: Guest, ed: Guest, flo: Guest }
+
+// Noor has shown Vega and Mars to Ann and Ben, who have three places between them. The other four
+// have wished for Vega, and won't teach.
+pub fn busy_evening() -> BusyEvening {
+  (noor, vega) = open_lodge()
+  mars = noor.send(Server.sights.add(Details { name: "Mars" }))
+  (ann, ben) = (arrive("Ann", 2), arrive("Ben", 4))
+  ann.change_stay(stay => { stay.lesson_limit = 2 })
+  ben.change_stay(stay => { stay.lesson_limit = 1 })
+  for teacher in [ann, ben] {
+    for sight_id in [vega, mars] { pass_along(noor, sight_id, [teacher]) }
+  }
+
+  (cy, di, ed, flo) = (arrive("Cy", 3), arrive("Di", 5), arrive("Ed", 5), arrive("Flo", 6))
+  for learner in [flo, ed, di, cy] {
+    learner.change_stay(stay => { stay.will_teach = false })
+    learner.client.send(Server.wishes.make(vega))
+  }
+
+  BusyEvening { noor, vega, mars, ann, ben, cy, di, ed, flo }
+}
+
 pub data Evening { noor: TestClient, vega: Text, ann: Guest, ben: Guest, di: Guest }
 
 // Noor has shown Vega to Ann and Ben. Di would like to learn it, and is sent to Ann.

@@ -91,7 +91,7 @@ fn by_learner(take listed: List<Meeting>) -> List<Meeting> {
   listed
 }
 
-pub data GuestPlan { learning: List<Meeting>, teaching: List<Meeting> }
+pub data GuestPlan { learning: List<Meeting>, teaching: List<Meeting>, lessons_given: Int }
 
 export query for_guest(user: User, db: State, now: Now) -> GuestPlan {
   claim succeeds and every meeting in result.learning {
@@ -123,6 +123,7 @@ export query for_guest(user: User, db: State, now: Now) -> GuestPlan {
   GuestPlan {
     learning: all.filter(it => it.learner.id == user.id),
     teaching: all.filter(it => it.teacher?.id == user.id),
+    lessons_given: db.lessons_given(user.id, db.tonight(now)),
   }
 }
 

@@ -3,7 +3,7 @@ import test_tabs { css }
 import server/scenarios { TestClient, kill, move_clock, start, wait }
 import ../share/sky { Details }
 import ./check_ins
-import ./helpers { Guest, arrive, march, open_lodge, pass_along }
+import ./helpers { BusyEvening, Guest, arrive, busy_evening, march, open_lodge, pass_along }
 import ./lessons
 import ./lineage
 import ./lodge
@@ -83,6 +83,56 @@ test "the guide sees who needs her, and her one lesson gives the rest a teacher"
     expect tab.texts(css(".paired strong")) == ["Ann → Bo", "Cy → Bo"]
     expect tab.texts(css(".paired .badge")) == ["Final night", "2 nights left"]
     expect tab.texts(css(".fading")) == ["After tonight, no guest here can teach Vega."]
+  })
+}
+
+// ## When teachers are full
+
+test "a teacher has one card for each sight, and sees how many lessons they've given"
+    with test_tabs {
+  play(() => {
+    BusyEvening { vega, mars, ann, cy, .. } = busy_evening()
+    tab = ann.client.open_tab("/")
+    expect tab.texts(css(".teaching h3")) == ["Vega"]
+    expect tab.texts(css(".teaching strong")) == ["Show Cy", "Show Ed"]
+    expect tab.is_visible("0 of 2 lessons given tonight")
+    expect tab.is_visible("Afterward, each of them confirms the lesson.")
+
+    cy.client.send(Server.wishes.make(mars))
+    ann.change_stay(stay => { stay.lesson_limit = 3 })
+    wait(3s)
+    expect tab.texts(css(".teaching :is(h3, strong)"))
+      == ["Vega", "Show Cy", "Show Ed", "Mars", "Show Cy"]
+    expect tab.is_visible("Afterward, Cy confirms the lesson.")
+
+    for sight_id in [vega, mars] { cy.client.send(Server.lessons.confirm(sight_id, ann.id)) }
+    ann.change_stay(stay => { stay.lesson_limit = 1 })
+    wait(3s)
+    expect tab.is_visible("2 of 1 lessons given tonight")
+    expect tab.is_visible("Nobody is looking for you just now.")
+  })
+}
+
+test "a queued learner is sent nobody's name, and can start over or name a teacher" with test_tabs {
+  play(() => {
+    BusyEvening { vega, ben, flo, .. } = busy_evening()
+    tab = flo.client.open_tab("/")
+    expect tab.texts(css(".partner :is(strong, small)")) == [
+      "You're in the queue",
+      "Everyone who could show you is busy. You'll be paired when someone is free.",
+    ]
+    expect ["Ann", "Ben", "Cy", "Di", "Ed"].all(
+      name => not tab.received_text().contains("\"{name}\"")
+    )
+    expect tab.attribute("Another guest showed me", "href") == "/sights/{vega}"
+    expect tab.count(css(".given")) == 0
+
+    flo.client.send(Server.wishes.pass_over(vega, ben.id))
+    ben.change_stay(stay => { stay.lesson_limit = 2 })
+    wait(3s)
+    expect tab.is_visible("You're in the queue")
+    tab.click("Start over")
+    expect tab.is_visible("Ask Ben")
   })
 }
 
@@ -365,7 +415,8 @@ test "each guest's plan and the drawing agree with a plain model" (
         expect (link?.steps else 0) == guest.steps
         if link is some(drawn) { expect drawn.is_here == model.is_here(guest) }
 
-        GuestPlan { learning, teaching } = plans[who]
+        GuestPlan { learning, teaching, lessons_given } = plans[who]
+        expect lessons_given == model.lessons_given(who)
         expect learning.size == if guest.has_wish and model.is_here(guest) { 1 } else { 0 }
         for meeting in learning {
           expect meeting.has_passed_over != guest.passed_over.is_empty()

@@ -6,11 +6,12 @@ import widgets/toasts
 import ../../src/lessons
 import ../../src/plans { GuestPlan, Meeting, Partner }
 import ../../src/sights { ListedSight, Summary }
+import ../../src/stays { StayDetails }
 import ../../src/wishes
 import ./nights { NightsLeft }
 import ./sight_parts { KindLine }
 
-pub view GuestNight(plan: GuestPlan, tonight: Date) {
+pub view GuestNight(plan: GuestPlan, stay: StayDetails, tonight: Date) {
   <section class="learning">
     <header><h2>"Yours to learn"</h2><a class="button" href="/sights">"Choose sights"</a></header>
     if plan.learning.is_empty() {
@@ -26,18 +27,39 @@ pub view GuestNight(plan: GuestPlan, tonight: Date) {
   </section>
   <section class="teaching">
     <h2>"Yours to pass on"</h2>
+    if stay.will_teach or plan.lessons_given > 0 {
+      <p class="muted given">"{plan.lessons_given} of {stay.lesson_limit} lessons given tonight"</p>
+    }
     if plan.teaching.is_empty() { <p class="empty">"Nobody is looking for you just now."</p> }
     <ul class="cards">
-      for meeting in plan.teaching key "{meeting.sight.id} {meeting.learner.id}" {
-        <li class="card stack">
-          <Heading sight={meeting.sight}/>
-          <Person verb="Show" partner={meeting.learner} tonight={tonight}/>
-          <p class="directions">{meeting.sight.details.directions}</p>
-          <small class="muted">"Afterward, {meeting.learner.name} confirms the lesson."</small>
-        </li>
+      for audience in by_sight(plan.teaching) key audience.sight.id {
+        <TeachingCard sight={audience.sight} learners={audience.learners} tonight={tonight}/>
       }
     </ul>
   </section>
+}
+
+data Audience { sight: ListedSight, learners: List<Partner> }
+
+fn by_sight(meetings: [Meeting]) -> List<Audience> {
+  var audiences = Map<Text, Audience>()
+  for meeting in meetings {
+    edit audience = audiences.get_or_insert(meeting.sight.id, Audience { sight: meeting.sight, learners: [] })
+    audience.learners.push(meeting.learner)
+  }
+
+  audiences.values()
+}
+
+view TeachingCard(sight: ListedSight, learners: List<Partner>, tonight: Date) {
+  live confirmer = if learners is [only] { only.name } else { "each of them" }
+
+  <li class="card stack">
+    <Heading sight={sight}/>
+    for learner in learners { <Person verb="Show" partner={learner} tonight={tonight}/> }
+    <p class="directions">{sight.details.directions}</p>
+    <small class="muted">"Afterward, {@confirmer} confirms the lesson."</small>
+  </li>
 }
 
 pub view NotCheckedIn(summaries: List<Summary>) {
@@ -88,6 +110,13 @@ view WishCard(meeting: Meeting, tonight: Date) {
         >
           "Suggest another"
         </button>
+      </div>
+    } else if meeting.is_queued {
+      <div class="partner">
+        <div>
+          <strong>"You're in the queue"</strong>
+          <small>"Everyone who could show you is busy. You'll be paired when someone is free."</small>
+        </div>
       </div>
     } else {
       <div class="partner">

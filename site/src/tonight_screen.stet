@@ -38,9 +38,9 @@ view TonightScreen() at "/" in Shell {
 
   if @is_guide {
     <GuideNight tonight={@tonight}/>
-  } else if @standing is some(standing) {
+  } else if @stay is some(stay) and @standing is some(standing) {
     match standing {
-      :here => <GuestNight plan={@plan} tonight={@tonight}/>
+      :here => <GuestNight plan={@plan} stay={stay} tonight={@tonight}/>
       :expected => <NotCheckedIn summaries={@summaries}/>
       :left => {
         <p class="empty">
