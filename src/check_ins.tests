@@ -197,6 +197,8 @@ test "the guide sees who is expected, and checks one of them in" with test_tabs 
     Evening { noor, .. } = usual_evening()
     tab = noor.open_tab("/")
     expect tab.is_visible("Nobody is expected.")
+    lists: List<Text> = ["Only you can show these", "Queued for a guest", "Guests teaching guests"]
+    expect tab.texts(css("main h2")) == lists + ["Expected guests"]
     _ = (book("Flo", 20, noor), book("Sam", 2, noor))
     wait(3s)
     expect tab.texts(css(".expected tbody td")) == [
@@ -204,9 +206,13 @@ test "the guide sees who is expected, and checks one of them in" with test_tabs 
       "Flo", "Flo@example.com", "Sat, Mar 20", "Check in",
     ]
 
+    expect tab.texts(css("main h2")) == ["Expected guests"] + lists
     tab.click("Check in Sam, Sam@example.com")
     expect tab.texts(css(".expected tbody strong")) == ["Flo"]
-    expect tab.is_visible("Sam is checked in.") and tab.texts(css(".stats dd")) == ["4", "0", "1"]
+    expect tab.is_visible("Sam is checked in.")
+      and tab.texts(css(".stats dd")) == ["4", "0", "0", "1"]
+    tab.click("Check in Flo, Flo@example.com")
+    expect tab.is_visible("Flo is checked in.") and tab.is_visible("Nobody is expected.")
   })
 }
 

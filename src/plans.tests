@@ -76,10 +76,10 @@ test "the guide sees who needs her, and her one lesson gives the rest a teacher"
     for guest in [bo, cy] { guest.client.send(Server.wishes.make(mars)) }
 
     tab = guide.open_tab("/")
-    expect tab.texts(css(".stats dd")) == ["3", "2", "1"]
+    expect tab.texts(css(".stats dd")) == ["3", "2", "0", "1"]
     expect tab.texts(css(".waiting strong")) == ["Cy: Mars", "Bo: Mars"]
     tab.click("Mark taught: Cy, Mars")
-    expect tab.texts(css(".stats dd")) == ["3", "0", "2"]
+    expect tab.texts(css(".stats dd")) == ["3", "0", "0", "2"]
     expect tab.texts(css(".paired strong")) == ["Ann → Bo", "Cy → Bo"]
     expect tab.texts(css(".paired .badge")) == ["Final night", "2 nights left"]
     expect tab.texts(css(".fading")) == ["After tonight, no guest here can teach Vega."]
@@ -133,6 +133,29 @@ test "a queued learner is sent nobody's name, and can start over or name a teach
     expect tab.is_visible("You're in the queue")
     tab.click("Start over")
     expect tab.is_visible("Ask Ben")
+  })
+}
+
+test "the guide sees the queue in serving order, and can mark a wish in it" with test_tabs {
+  play(() => {
+    BusyEvening { noor, mars, ben, cy, .. } = busy_evening()
+    tab = noor.open_tab("/")
+    expect tab.texts(css(".stats dt"))
+      == ["Guests here", "Waiting for you", "Queued", "Paired with a guest"]
+    expect tab.texts(css(".stats dd")) == ["6", "0", "1", "3"]
+
+    cy.client.send(Server.wishes.make(mars))
+    wait(3s)
+    expect tab.texts(css(".paired strong")) == ["Ann → Cy", "Ann → Cy", "Ben → Ed"]
+    expect tab.texts(css(".queued strong")) == ["Di: Vega", "Flo: Vega"]
+    tab.click("Mark taught: Di, Vega")
+    expect tab.texts(css(".queued strong")) == ["Flo: Vega"]
+
+    // Ann and Ben are both full.
+    expect tab.count(css(".fading")) == 0
+    ben.change_stay(stay => { stay.leaves_on = march(2) })
+    wait(3s)
+    expect tab.texts(css(".fading")) == ["After tonight, no guest here can teach Vega or Mars."]
   })
 }
 

@@ -14,15 +14,18 @@ fn ExpectedRow.new(guest: ExpectedGuest) -> ExpectedRow {
   ExpectedRow { id: guest.id, name: guest.name, email: guest.email, leaves_on: guest.leaves_on }
 }
 
-pub view ExpectedTable() {
-  live guests = Server.check_ins.expected()
+pub view ExpectedGuests(guests: List<ExpectedGuest>) {
+  <section class="expected"><h2>"Expected guests"</h2><ExpectedTable guests={guests}/></section>
+}
+
+view ExpectedTable(guests: List<ExpectedGuest>) {
   live columns = [
     data_table.column("name", "Guest", cell_class: "wrap"),
     data_table.column("email", "Email", cell_class: "wrap"),
     data_table.column("leaves_on", "Departure"),
     data_table.actions_column("Check in", width: 104),
   ]
-  live rows = @guests.map(all => all.map(it => ExpectedRow(it)))
+  live rows = guests.map(it => ExpectedRow(it))
   live table = data_table.table(@rows, row => row.id, @columns)
 
   <DataTable table={@table} label="Expected guests" empty="Nobody is expected.">

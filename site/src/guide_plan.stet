@@ -1,16 +1,20 @@
-// The guide's night: who needs her, who is teaching whom, and who is expected.
+// The guide's night: who is expected, who needs her, who is queued, and who is teaching whom.
 import locale
 import time { Date }
 import widgets/toasts
+import ../../src/check_ins
 import ../../src/lessons
 import ../../src/plans { Meeting }
-import ./expected_table { ExpectedTable }
+import ./expected_table { ExpectedGuests }
 import ./nights { NightsLeft, nights_left }
 
 pub view GuideNight(tonight: Date) {
   live loaded = Server.plans.for_guide()
+  live loaded_expected = Server.check_ins.expected()
 
+  // Waiting for both keeps the lists from moving under her finger.
   plan = @loaded else return
+  expected = @loaded_expected else return
 
   if not plan.has_time_zone {
     <p class="alert warning">
@@ -23,6 +27,7 @@ pub view GuideNight(tonight: Date) {
   <dl class="stats">
     <div><dt>"Guests here"</dt><dd>{plan.guests_here}</dd></div>
     <div><dt>"Waiting for you"</dt><dd>{plan.waiting.size}</dd></div>
+    <div><dt>"Queued"</dt><dd>{plan.queued.size}</dd></div>
     <div><dt>"Paired with a guest"</dt><dd>{plan.paired.size}</dd></div>
   </dl>
   if not plan.fading.is_empty() {
@@ -30,18 +35,28 @@ pub view GuideNight(tonight: Date) {
       "After tonight, no guest here can teach {locale.list(plan.fading, :disjunction)}."
     </p>
   }
+  if not expected.is_empty() { <ExpectedGuests guests={expected}/> }
   <div class="columns">
     <section class="waiting">
       <h2>"Only you can show these"</h2>
       if plan.waiting.is_empty() {
         <p class="empty">
           <span>
-            "Nobody is waiting. Start a new line from "<a href="/sights">"the list of sights"</a>"."
+            "Nobody is waiting for you. Start a new line from "<a href="/sights">"the list of sights"</a>"."
           </span>
         </p>
       }
       <ul class="list">
         for meeting in plan.waiting key key_of(meeting) {
+          <WaitingRow meeting={meeting} tonight={tonight}/>
+        }
+      </ul>
+    </section>
+    <section class="queued">
+      <h2>"Queued for a guest"</h2>
+      if plan.queued.is_empty() { <p class="empty">"Nobody is queued."</p> }
+      <ul class="list">
+        for meeting in plan.queued key key_of(meeting) {
           <WaitingRow meeting={meeting} tonight={tonight}/>
         }
       </ul>
@@ -56,7 +71,7 @@ pub view GuideNight(tonight: Date) {
       </ul>
     </section>
   </div>
-  <section class="expected"><h2>"Expected guests"</h2><ExpectedTable/></section>
+  if expected.is_empty() { <ExpectedGuests guests={expected}/> }
 }
 
 fn key_of(meeting: Meeting) -> Text { "{meeting.sight.id} {meeting.learner.id}" }
