@@ -161,6 +161,42 @@ test "a teacher's date and spot are hidden from learners who are sent to another
   })
 }
 
+// Either way Ben is full, since he has given two lessons.
+test "no guest can tell another's limit, even one who is queued for them" with scenarios {
+  set_time_limit(5m)
+  two_worlds.run(play, worlds => {
+    helpers.BusyEvening { mars, ann, ben, cy, di, ed, .. } = helpers.busy_evening()
+    for guest in [cy, ed] { guest.client.send(Server.lessons.confirm(mars, ben.id)) }
+    saved = ben.client.send(Server.stays.mine()) else panic("Ben has a stay")
+    _ = worlds.secretly(
+      owner: ben.client,
+      outsiders: [di.client, cy.client, ann.client, anonymous()],
+      () => ben.client.post_call(Server.stays.update(Edit.of(saved, StayDetails {
+        ..saved,
+        lesson_limit: 2,
+      }))),
+    )
+  })
+}
+
+// Gus leaves before Flo and Hal after her, so in just one world there's a wish ahead of hers. A
+// teacher who raises their limit is sent that wish, but then it's no longer queued.
+test "no guest can tell whose wish is queued, or whether it's ahead of theirs" with scenarios {
+  set_time_limit(5m)
+  are_teachers = each(false, true)
+  except: List<Str> = if are_teachers { ["POST /_calls/stays/update"] } else { [] }
+  two_worlds.run(play, except: except, worlds => {
+    helpers.BusyEvening { vega, ann, ben, flo, .. } = helpers.busy_evening()
+    (gus, hal) = (arrive("Gus", 5), arrive("Hal", 9))
+    _ = worlds.secretly_either(
+      owner: gus.client,
+      outsiders: if are_teachers { [ann.client, ben.client] } else { [flo.client, anonymous()] },
+      () => gus.client.post_call(Server.wishes.make(vega)),
+      () => hal.client.post_call(Server.wishes.make(vega)),
+    )
+  })
+}
+
 // Sam has only joined, and Max's date has come and gone. Each has a wish that Ann could grant.
 fn strangers(vega: Text) -> List<TestClient> {
   admin = signed_in("admin")
