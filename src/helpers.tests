@@ -63,7 +63,17 @@ pub fn Guest.teacher(self) -> Text? {
   @client.send(Server.plans.for_guest()).learning.first()?.teacher?.name
 }
 
-pub data BusyEvening { noor: TestClient, vega: Text, mars: Text, ann: Guest, ben: Guest, cy: Guest, di: Guest, ed: Guest, flo: Guest }
+pub data BusyEvening {
+  noor: TestClient,
+  vega: Text,
+  mars: Text,
+  ann: Guest,
+  ben: Guest,
+  cy: Guest,
+  di: Guest,
+  ed: Guest,
+  flo: Guest,
+}
 
 // Noor has shown Vega and Mars to Ann and Ben, who have three places between them. The other four
 // have wished for Vega, and won't teach.

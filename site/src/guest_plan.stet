@@ -44,7 +44,8 @@ data Audience { sight: ListedSight, learners: List<Partner> }
 fn by_sight(meetings: [Meeting]) -> List<Audience> {
   var audiences = Map<Text, Audience>()
   for meeting in meetings {
-    edit audience = audiences.get_or_insert(meeting.sight.id, Audience { sight: meeting.sight, learners: [] })
+    edit audience =
+      audiences.get_or_insert(meeting.sight.id, Audience { sight: meeting.sight, learners: [] })
     audience.learners.push(meeting.learner)
   }
 
@@ -56,7 +57,9 @@ view TeachingCard(sight: ListedSight, learners: List<Partner>, tonight: Date) {
 
   <li class="card stack">
     <Heading sight={sight}/>
-    for learner in learners { <Person verb="Show" partner={learner} tonight={tonight}/> }
+    for learner in learners {
+      <Person verb="Show" partner={learner} tonight={tonight}/>
+    }
     <p class="directions">{sight.details.directions}</p>
     <small class="muted">"Afterward, {@confirmer} confirms the lesson."</small>
   </li>
@@ -115,7 +118,9 @@ view WishCard(meeting: Meeting, tonight: Date) {
       <div class="partner">
         <div>
           <strong>"You're in the queue"</strong>
-          <small>"Everyone who could show you is busy. You'll be paired when someone is free."</small>
+          <small>
+            "Everyone who could show you is busy. You'll be paired when someone is free."
+          </small>
         </div>
       </div>
     } else {

@@ -11,7 +11,15 @@ import ./layout { Field, Shell }
 import ./nights { CheckOutHint, StayBadge, short_date }
 import ./time_zone_form { TimeZoneForm }
 
-data GuestRow { id: Text, name: Text, leaves_on: Date, standing: Standing, note: Text, lesson_limit: Int, knows: Text }
+data GuestRow {
+  id: Text,
+  name: Text,
+  leaves_on: Date,
+  standing: Standing,
+  note: Text,
+  lesson_limit: Int,
+  knows: Text,
+}
 
 GuestRow is fields.Fields
 

@@ -42,7 +42,8 @@ pub view GuideNight(tonight: Date) {
       if plan.waiting.is_empty() {
         <p class="empty">
           <span>
-            "Nobody is waiting for you. Start a new line from "<a href="/sights">"the list of sights"</a>"."
+            "Nobody is waiting for you. Start a new line from "
+            <a href="/sights">"the list of sights"</a>"."
           </span>
         </p>
       }
