@@ -60,6 +60,14 @@ pub fn pairs(db: State, user_id: Str, rank: Int, tonight: Date) -> List<Pair> {
     }
   }
 
+  claim every pair in matching.pairs(db, tonight) {
+    if pair.teacher_id == user_id { result.has(pair) }
+  }
+
+  claim every id: Text {
+    matching.is_within_limit(db, tonight, id, result.count(it => it.teacher_id == id))
+  }
+
   matching.pairs(db, tonight).filter(pair => is_guide(rank) or pair.includes(user_id))
 }
 

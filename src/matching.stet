@@ -2,7 +2,7 @@
 // asked for, so none can outlast a guest's stay.
 import time { Date }
 import ../share/sky { furthest_teacher }
-import ./rows { Wish }
+import ./rows { Stay, Wish }
 import ./state { State }
 
 // A wish that could be granted tonight. If it has no teacher and isn't queued, it's for the guide.
@@ -38,7 +38,13 @@ pub fn pairs(db: State, tonight: Date) -> List<Pair> {
     is_within_limit(db, tonight, id, result.count(it => it.teacher_id == id))
   }
 
-  // No wish is left out.
+  // Those who leave soonest are served first, and then the older wish. No place is held back for a
+  // wish that's served later.
+  claim every i in 1..result.size { not is_served_before(db, result[i], result[i - 1]) }
+  claim every i, pair in result { is_suggestion(db, tonight, result[..i], pair) }
+
+  // No wish is served twice, or left out.
+  claim every i, pair in result { not has_pair(result[..i], pair.sight_id, pair.learner_id) }
   claim every sight_id: Text, learner_id: Text {
     if is_waiting(db, tonight, sight_id, learner_id) { has_pair(result, sight_id, learner_id) }
   }
@@ -47,7 +53,27 @@ pub fn pairs(db: State, tonight: Date) -> List<Pair> {
   var rooms = rooms_at_first(db, tonight)
   var rotas = in_season.map(id => Rota(teachers(db, tonight, id), rooms))
   var found = List<Pair>()
-  for request in serving_order(db, tonight, in_season) {
+  requests = serving_order(db, tonight, in_season)
+  for done, request in requests {
+    invariant found.size == done and every i, pair in found {
+      pair.sight_id == in_season[requests[i].sight_at] and pair.learner_id == requests[i].learner_id
+    }
+
+    invariant every i, pair in found { is_suggestion(db, tonight, found[..i], pair) }
+    invariant every pair in found { is_suggestion(db, tonight, found, pair) }
+    invariant every id: Text {
+      is_within_limit(db, tonight, id, found.count(it => it.teacher_id == id))
+    }
+
+    invariant every id: Text {
+      if db.is_here(id, tonight) { rooms.get(id) == room_after(db, tonight, found, id) }
+    }
+
+    invariant rotas.size == in_season.size and every at, rota in rotas {
+      are_teachers(db, tonight, in_season[at], rota.everyone)
+        and are_soonest(rota.first_choices, rota.everyone, rooms)
+    }
+
     Request { sight_at, learner_id, leaves_on, wish } = request
     teacher_id = rotas[sight_at].suggest(wish, rooms)?.id
     if teacher_id is some(id) { rooms[id] -= 1 }
@@ -64,27 +90,98 @@ pub fn pairs(db: State, tonight: Date) -> List<Pair> {
 data Request { sight_at: Size, learner_id: Text, leaves_on: Date, wish: Wish }
 
 fn serving_order(db: State, tonight: Date, sight_ids: [Text]) -> List<Request> {
+  claim every request in result { is_open(db, tonight, sight_ids, request) }
+  claim every at in 0..sight_ids.size, learner_id: Text {
+    if db.is_here(learner_id, tonight) and db.wishes.row((sight_ids[at], learner_id)) is not none {
+      has_request(result, at, learner_id)
+    }
+  }
+
+  claim are_distinct(result)
+  claim every i in 1..result.size {
+    (result[i - 1].leaves_on, result[i - 1].wish.number)
+      <= (result[i].leaves_on, result[i].wish.number)
+  }
+
   var requests = List<Request>()
-  for learner_id in db.guests_here(tonight) {
-    stay = db.stays.get(learner_id) else panic("a guest who is here has a stay")
+  here = stays_here(db, tonight)
+  for learner_id, stay in here {
+    invariant every request in requests {
+      is_open(db, tonight, sight_ids, request) and not _rest.has(request.learner_id)
+    }
+
+    invariant are_distinct(requests)
+    invariant every at in 0..sight_ids.size, id: Text {
+      if here.has(id) and not _rest.has(id) and db.wishes.row((sight_ids[at], id)) is not none {
+        has_request(requests, at, id)
+      }
+    }
+
+    spec earlier = requests
     for sight_at, sight_id in sight_ids {
+      invariant every request in earlier { requests.has(request) }
+      invariant every request in requests {
+        is_open(db, tonight, sight_ids, request)
+          and (earlier.has(request)
+            or (request.learner_id == learner_id and request.sight_at < sight_at))
+      }
+
+      invariant are_distinct(requests)
+      invariant every at in 0..sight_at {
+        if db.wishes.row((sight_ids[at], learner_id)) is not none {
+          has_request(requests, at, learner_id)
+        }
+      }
+
       wish = db.wishes.get((sight_id, learner_id)) else continue
       requests.push(Request { sight_at, learner_id, leaves_on: stay.leaves_on, wish })
     }
   }
 
-  // Only wishes from before there were numbers can tie. They stay in the order of their ids.
+  // Only wishes from before there were numbers can tie. Those stay in order of guest and sight.
   requests.sort_by(it => (it.leaves_on, it.wish.number))
   requests
+}
+
+spec fn is_open(db: State, tonight: Date, sight_ids: [Text], request: Request) -> Bool {
+  request.sight_at < sight_ids.size
+    and db.is_here(request.learner_id, tonight)
+    and db.stays.row(request.learner_id)?.leaves_on == request.leaves_on
+    and db.wishes.row((sight_ids[request.sight_at], request.learner_id)) == request.wish
+}
+
+spec fn has_request(requests: [Request], sight_at: Int, learner_id: Str) -> Bool {
+  any request in requests {
+    request.sight_at == sight_at and request.learner_id == learner_id
+  }
+}
+
+spec fn are_distinct(requests: [Request]) -> Bool {
+  requests.all_distinct(it => (it.sight_at, it.learner_id))
+}
+
+fn stays_here(db: State, tonight: Date) -> Map<Text, Stay> {
+  claim every id: Text {
+    result.get(id) == if db.is_here(id, tonight) { db.stays.row(id) } else { none }
+  }
+
+  Map.of(db.guests_here(tonight), id => (id, saved_stay(db, id)))
+}
+
+fn saved_stay(db: State, id: Str) -> Stay {
+  db.stays.get(id) else panic("a guest who is here has a stay")
 }
 
 // How many more lessons each guest who is here may be suggested for. It can be below 0.
 type Rooms = Map<Text, Int>
 
 fn rooms_at_first(db: State, tonight: Date) -> Rooms {
+  claim every id: Text {
+    if db.is_here(id, tonight) { result.get(id) == places(db, tonight, id) }
+  }
+
   Map.of(db.guests_here(tonight), id => {
-    stay = db.stays.get(id) else panic("a guest who is here has a stay")
-    (id, stay.lesson_limit - db.lessons_given(id, tonight))
+    (id, saved_stay(db, id).lesson_limit - db.lessons_given(id, tonight))
   })
 }
 
@@ -102,6 +199,15 @@ pub spec fn is_within_limit(db: State, tonight: Date, id: Str, suggested: Int) -
 
 spec fn room_after(db: State, tonight: Date, served: [Pair], id: Str) -> Int {
   places(db, tonight, id) - served.count(it => it.teacher_id == id)
+}
+
+spec fn is_served_before(db: State, one: Pair, other: Pair) -> Bool {
+  (some(stay), some(other_stay)) =
+    (db.stays.row(one.learner_id), db.stays.row(other.learner_id)) else return false
+  wish = db.wishes.row((one.sight_id, one.learner_id)) else return false
+  other_wish = db.wishes.row((other.sight_id, other.learner_id)) else return false
+  stay.leaves_on < other_stay.leaves_on
+    or (stay.leaves_on == other_stay.leaves_on and wish.number < other_wish.number)
 }
 
 pub spec fn has_pair(found: [Pair], sight_id: Str, learner_id: Str) -> Bool {
@@ -158,18 +264,21 @@ pub data Teacher { id: Text, leaves_on: Date, steps: Size }
 
 // Returns the guests who may be suggested for a sight, whether or not they're full.
 pub fn teachers(db: State, tonight: Date, sight_id: Str) -> List<Teacher> {
-  claim every teacher in result {
-    could_teach(db, tonight, sight_id, teacher.id)
-      and db.stays.row(teacher.id)?.leaves_on == teacher.leaves_on
-  }
-
-  claim every id: Text {
-    if could_teach(db, tonight, sight_id, id) {
-      any teacher in result { teacher.id == id }
-    }
-  }
+  claim are_teachers(db, tonight, sight_id, result)
 
   db.guests_here(tonight).filter_map(id => as_teacher(db, sight_id, id))
+}
+
+spec fn are_teachers(db: State, tonight: Date, sight_id: Str, listed: [Teacher]) -> Bool {
+  (every teacher in listed {
+    could_teach(db, tonight, sight_id, teacher.id)
+      and db.stays.row(teacher.id)?.leaves_on == teacher.leaves_on
+  })
+    and every id: Text {
+      if could_teach(db, tonight, sight_id, id) {
+        any teacher in listed { teacher.id == id }
+      }
+    }
 }
 
 fn as_teacher(db: State, sight_id: Str, id: Str) -> Teacher? {
@@ -241,10 +350,12 @@ fn take_turn(equals: [Teacher], turn: Size, rooms: Rooms) -> Teacher? {
     every teacher in equals { not has_room(rooms, teacher.id) }
   }
 
-  // Counting again without a full teacher spreads their turns, where the next in line would get
-  // all.
+  // Counting again without a full teacher keeps all their turns from going to the next in line.
   var untried = List.filled_by(equals.size, at => at)
   while not untried.is_empty() {
+    invariant every at in untried { 0 <= at < equals.size }
+    invariant every at, teacher in equals { untried.has(at) or not has_room(rooms, teacher.id) }
+
     teacher = equals[untried.remove(turn % untried.size)]
     if has_room(rooms, teacher.id) { return teacher }
   }

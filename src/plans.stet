@@ -63,8 +63,16 @@ pub fn meetings(db: State, user_id: Str, rank: Int, tonight: Date) -> List<Meeti
     }
   }
 
+  claim every id: Text {
+    matching.is_within_limit(db, tonight, id, result.count(it => it.teacher?.id == id))
+  }
+
+  claim every meeting in result {
+    if meeting.has_passed_over { meeting.learner.id == user_id }
+  }
+
   pairs = access.pairs(db, user_id, rank, tonight)
-  pairs.map(pair => Meeting {
+  shown = pairs.map(pair => Meeting {
     sight: listed_sight(db, pair.sight_id),
     learner: partner(db, user_id, rank, pair.learner_id, pair),
     teacher: pair.teacher_id.map(id => partner(db, user_id, rank, id, pair)),
@@ -73,6 +81,22 @@ pub fn meetings(db: State, user_id: Str, rank: Int, tonight: Date) -> List<Meeti
       and db.wishes.get((pair.sight_id, user_id)) is some(wish)
       and not wish.passed_over.is_empty(),
   })
+
+  prove shown.size == pairs.size and every i, pair in pairs { is_for(shown[i], pair) }
+  prove every id: Text {
+    shown.count(it => it.teacher?.id == id) == pairs.count(it => it.teacher_id == id)
+  } by {
+    same_loads(shown, pairs, id)
+  }
+
+  shown
+}
+
+proof fn same_loads(shown: [Meeting], pairs: [Pair], id: Text) {
+  require shown.size == pairs.size, every i, pair in pairs { is_for(shown[i], pair) }
+  claim shown.count(it => it.teacher?.id == id) == pairs.count(it => it.teacher_id == id)
+
+  if pairs.size > 0 { same_loads(shown[1..], pairs[1..], id) }
 }
 
 fn listed_sight(db: State, id: Str) -> ListedSight {
@@ -87,6 +111,8 @@ fn partner(db: State, user_id: Str, rank: Int, id: Str, pair: Pair) -> Partner {
 
 // Keeps each learner's meetings together, beginning with whoever leaves soonest.
 fn by_learner(take listed: List<Meeting>) -> List<Meeting> {
+  claim is_permutation(result, old listed) and result.size == (old listed).size
+
   listed.sort_by(it => (it.learner.leaves_on, it.learner.id[..], it.sight.id[..]))
   listed
 }
@@ -112,6 +138,8 @@ export query for_guest(user: User, db: State, now: Now) -> GuestPlan {
     if meeting.has_passed_over { meeting.learner.id == user.id }
   }
 
+  claim succeeds and matching.is_within_limit(db, db.tonight(now), user.id, result.teaching.size)
+
   // A teacher is told of everyone who has been sent to them.
   claim succeeds and every pair in matching.pairs(db, db.tonight(now)) {
     if pair.teacher_id == user.id {
@@ -119,10 +147,13 @@ export query for_guest(user: User, db: State, now: Now) -> GuestPlan {
     }
   }
 
-  all = by_learner(meetings(db, user.id, user.role, db.tonight(now)))
+  all = meetings(db, user.id, user.role, db.tonight(now))
+  teaching = all.filter(it => it.teacher?.id == user.id)
+  spec load = all.count(it => it.teacher?.id == user.id)
+  prove teaching.size == load and matching.is_within_limit(db, db.tonight(now), user.id, load)
   GuestPlan {
-    learning: all.filter(it => it.learner.id == user.id),
-    teaching: all.filter(it => it.teacher?.id == user.id),
+    learning: by_learner(all.filter(it => it.learner.id == user.id)),
+    teaching: by_learner(teaching),
     lessons_given: db.lessons_given(user.id, db.tonight(now)),
   }
 }
@@ -155,6 +186,25 @@ export query for_guide(guide: Staff, db: State, now: Now) -> GuidePlan {
         or has_meeting(result.queued, sight_id, learner_id)
         or has_meeting(result.paired, sight_id, learner_id)
     }
+  }
+
+  // No wish is in two lists.
+  claim succeeds and every meeting in result.queued {
+    not has_meeting(result.waiting, meeting.sight.id, meeting.learner.id)
+      and not has_meeting(result.paired, meeting.sight.id, meeting.learner.id)
+  }
+
+  claim succeeds and every meeting in result.waiting {
+    not has_meeting(result.paired, meeting.sight.id, meeting.learner.id)
+  }
+
+  claim succeeds and every id: Text {
+    matching.is_within_limit(
+      db,
+      db.tonight(now),
+      id,
+      result.paired.count(it => it.teacher?.id == id),
+    )
   }
 
   tonight = db.tonight(now)

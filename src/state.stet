@@ -93,6 +93,16 @@ pub fn State.guests_here(self, tonight: Date) -> List<Text> {
 }
 
 pub fn State.lessons_given(self, teacher_id: Str, night: Date) -> Int {
+  // The matcher and its claims both call this, so only these claims would notice a mistake in it.
+  spec given = @lessons.rows_with(it => it.teacher_and_night, (teacher_id, night.day_number()))
+  claim result == min(given.size(), 1 << 50)  // The store counts no higher.
+  claim every key: SightAndGuest {
+    given.has(key)
+      == (@lessons.row(key) is some(lesson)
+        and lesson.teacher_id == teacher_id
+        and lesson.night == night)
+  }
+
   @lessons.count_by(it => it.teacher_and_night, (teacher_id, night.day_number()))
 }
 
