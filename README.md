@@ -1,6 +1,6 @@
 # Pass the Sky Along
 
-A desert lodge's guide can't stand beside everyone, so guests teach each other to find things in the night sky. The guide lists the sights, and marks the guests she has taught. Guests say when they leave and what they'd like to learn, and she checks them in as they arrive. The app suggests a teacher for each wish, using those who leave soonest first, and draws the line of people through whom each sight has been passed down. Its red light keeps a phone from spoiling anyone's night vision.
+A desert lodge's guide can't stand beside everyone, so guests teach each other to find things in the night sky. The guide lists the sights, and marks the guests she has taught. Guests say when they leave, what they'd like to learn and how many lessons they'll give in a night, and she checks them in as they arrive. The app suggests a teacher for each wish, using those who leave soonest first, and queues the wishes whose teachers are all full. It draws the line of people through whom each sight has been passed down. Its red light keeps a phone from spoiling anyone's night vision.
 
     ADMIN_EMAIL=you@example.com ADMIN_PASSWORD=choose-one stet run --watch    # http://127.0.0.1:8081
     stet test
@@ -8,7 +8,7 @@ A desert lodge's guide can't stand beside everyone, so guests teach each other t
 
 Sign in as that admin. Under Guests, set the lodge's time zone, and invite the guide by her own name, since the drawings show it. Guests create their own accounts, and `stet run` prints the mail that it would send. Once one has entered a stay, check them in under Tonight. An admin can demote or disable any other admin. The tests and `--watch` need Node 22.15 or later.
 
-NOTES.md has the rules, and the question that the brief leaves open. In the code, start with src/matching.stet, which suggests teachers, src/rules.stet, which every change has to pass, and src/access.stet, which says who sees what. The page starts in site/src/app.stet.
+NOTES.md has the rules. In the code, start with src/matching.stet, which suggests teachers, src/rules.stet, which every change has to pass, and src/access.stet, which says who sees what. The page starts in site/src/app.stet.
 
 ## What's proved
 The proofs take the store's word for how its tables work, and say nothing of a call that panics. Each takes the night's date as given, and the caller and their role as the sign-in code reports them.
@@ -22,17 +22,21 @@ For every mutation, including any that's added later (src/rules.stet):
 - A guest who is in a drawing never loses their name, and it can't be changed while they're away. A guide's is never removed or changed while she's in one. Inviting and withdrawing keep both by checking on every call.
 - A guest whose departure date is moved to one that has already come is checked out, and no change of time zone brings them back.
 - Only a guide changes the sights or the time zone. A guest can't change another's stay or wishes, and nobody makes a wish for someone else.
+- Nobody but the guest changes their limit, not even a guide.
+- A wish keeps its age while it's open, and a new one is newer than any made before it.
 - A lesson keeps the wish that it ended, exactly as it was. Undoing it brings back that wish, and no other.
 - Nobody has a wish for a sight that they've learned.
 
-Rows that another release saved aren't covered: a start checks their lines, sights and wishes. A stay from before there were check-ins counts as checked in.
+Rows that another release saved aren't covered: a start checks their lines, sights and wishes. A stay from before there were check-ins counts as checked in, and one from before there were limits has a limit of 4.
 
 For what tonight's screens are sent (src/plans.stet and src/matching.stet):
 - Nobody is paired, as teacher or learner, unless they're checked in for this stay.
 - No suggested teacher has left, is more than three lessons from the guide, has turned teaching off, or has been passed over for that wish.
-- Of the guests who could teach a wish, none leaves sooner than the one suggested. It goes to the guide only if none could.
-- Every wish of a guest who is checked in and hasn't left, for a sight in season, is in their plan and the guide's, and in its teacher's.
-- A guest's plan has only meetings that they're in, each with the saved names and dates. It doesn't mark another learner as having passed someone over.
+- Nobody is suggested for more lessons than their limit leaves after those from them that are dated tonight.
+- Wishes are served by their learners' departures, and then by age. A guest who could teach a wish, and has room when it's served, is never overlooked for one who leaves later, for the queue, or for the guide. So no place is held back for a later wish.
+- A wish with no teacher is queued just if some guest could teach it and it isn't its learner's final night. Otherwise it goes to the guide.
+- Every wish of a guest who is checked in and hasn't left, for a sight in season, is in their plan, in its teacher's, and in exactly one of the guide's three lists.
+- A guest's plan has only meetings that they're in, each with the saved names and dates, so it has nobody else's queued wish. It doesn't mark another learner as having passed someone over.
 
 For a drawing (src/lineage.stet and site/src/chart.stet):
 - To a guide, or anyone who has ever been checked in, the server sends every lesson of the sight, and no other, with its saved teacher, names and night, and whether its learner is here.
@@ -47,14 +51,16 @@ Marking, confirming, undoing and wishing succeed whenever they should, and leave
 
 ## What's only tested
 - Working out the night's date from the clock and the time zone.
-- How the matcher breaks ties, that equal teachers take turns, the order of each list, and that nothing is listed twice.
-- That the other mutations do what they're asked. Generated nights compare changing a stay or the time zone, dropping a wish and passing a teacher over with a plain model.
-- That a plan's work grows in step with the number of guests. The test goes by memory, and no wish in it has passed anyone over.
+- How the matcher breaks ties, that equal teachers take turns, the order of each list on a screen, and that nothing is twice in one list.
+- That confirming a suggested lesson changes nobody else's pair, except by making its learner a teacher. It's tried on generated nights.
+- The count of lessons given that a teacher is shown, that a sight's count includes the queued, and that the warning about a sight's last teachers counts full ones.
+- That the other mutations do what they're asked. Generated nights compare changing a stay, a limit or the time zone, dropping a wish and passing a teacher over with a plain model.
+- That a plan's work grows in step with the number of guests. The test goes by memory, and no wish in it has passed anyone over. The work grows faster than that if hundreds of teachers leave on one day.
 - The guide's list of expected guests, and that no count of those here or waiting includes them.
 - That a guest who is disabled or made a guide stays checked out and can't be checked in, and that a disabled account is refused.
 - That a guide keeps her name until she has taught, and that the page draws it.
 - That no other route gives a guest's name, date or spot to someone who has never been checked in.
-- That no count, order or refusal gives away a departure date, a wish, even one that a lesson ended, whom a learner passed over or an email address, and that no mutation gives away a spot. Each is tried in one scene against every route. NOTES.md says what a checked-in guest can still work out.
+- That no count, order or refusal gives away a departure date, a limit, a wish, even one that's queued or that a lesson ended, whom a learner passed over or an email address, and that no mutation gives away a spot. Each is tried in one scene against every route, except that a queued wish's teachers don't change their stays, since raising a limit pairs them with it. NOTES.md says what a checked-in guest can still work out.
 - Signing in, and which routes are only for guides or admins.
 - Races and crashes.
 - The rest of the page, including the drawing's lines and where its stars go.
