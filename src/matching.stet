@@ -83,6 +83,14 @@ pub fn pairs(db: State, tonight: Date) -> List<Pair> {
     found.push(Pair { sight_id: in_season[sight_at], learner_id, teacher_id, is_queued })
   }
 
+  prove every request in requests {
+    has_pair(found, in_season[request.sight_at], request.learner_id)
+  }
+
+  prove every at in 0..in_season.size, id: Text {
+    if is_waiting(db, tonight, in_season[at], id) { has_pair(found, in_season[at], id) }
+  }
+
   found
 }
 
