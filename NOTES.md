@@ -1,13 +1,14 @@
 # Notes
 
 ## Open questions
-None.
+- **May a guest who has left, and is in a drawing, have their name corrected?** Anyone who is signed in is meant to be able to change their name, but rule 5 keeps a leaver in the drawing under the name that they had. The app keeps rule 5, and refuses both them and the guide until they're checked in again. That includes a guest who learned a sight and was then made a guide, since that checks her out.
+- **Does a guide lose her name in a drawing (rule 16) by changing it herself?** The app takes it that she doesn't, and draws her under the new one. Nobody else can change it, even if she has since become a guest.
 
 ## Who may see and do what
 - **A visitor** can join or sign in, and sees nothing else.
-- **Anyone who has joined or was invited** sees the sights and their directions, and sets their own stay, limit and wishes.
+- **Anyone who has joined or was invited** sees the sights and their directions, and sets their own name, stay, limit and wishes.
 - **A guest who has ever been checked in** also sees each sight's drawing: who taught whom, on which night, and who has left. They confirm the lessons that other guests gave them.
-- **A guide** checks guests in, lists the sights, marks the guests she taught, corrects departure dates, sets the lodge's time zone, and invites or disables guests. She sees every stay, limit, wish and suggestion. There may be several guides.
+- **A guide** checks guests in, lists the sights, marks the guests she taught, corrects guests' names and departure dates, sets the lodge's time zone, and invites or disables guests. She sees every stay, limit, wish and suggestion. There may be several guides.
 - **An admin** is a guide who also gives out roles.
 
 ## Rules that always hold
@@ -29,6 +30,8 @@ None.
 16. A guide who is in a drawing never loses her name there.
 17. Nobody is suggested for more lessons than their limit leaves after those they've given tonight.
 18. Every in-season wish of a guest who is here is in exactly one of the guide's three lists: her own, the queued and the paired.
+19. A guest can change nobody's name but their own. Nobody changes a guide's or an admin's name for them.
+20. Changing a name changes no lesson, no pair and no place in the queue.
 
 ## Other rules
 - A guest who enters a stay is only expected until a guide checks them in. Until then they're in no count of guests who are here or waiting. Their wishes are kept, and are paired from check-in.
@@ -37,7 +40,10 @@ None.
 - A guest who has left and is given a new date, by anyone, is expected again. Until check-in they still count as having left, though they can make wishes. They come back on the night of that check-in.
 - A stay that was saved before there were check-ins counts as checked in.
 - No two sights have the same name, however it's capitalized. One that has been taught may be renamed, and keeps its drawing.
-- Two people may have the same name, even a guest and a guide. Nobody can change theirs.
+- Two people may have the same name, even a guest and a guide.
+- A name isn't blank, and has at most 100 characters, whether it's given on joining or later. People change their own under "Your account", and a guide changes a guest's in her list of guests, even one who is expected or disabled.
+- A new name replaces the old one everywhere, including earlier lessons and screens that are open. Nothing else about the person changes, and they stay signed in.
+- Until an invitation is accepted, sending it again replaces the name on it, whatever its role.
 - A sight that anyone has learned can't be removed. It can be marked as out of season.
 - A departure date is between tonight's date and 180 days ahead. Entering tonight's checks the guest out. From midnight until 6 that's yesterday's date, so the dialogs name it. A guest who returns enters a new one and keeps their lessons.
 - A guest has left at 6 in the morning of their departure date, by the lodge's clock. That's UTC until a guide sets its time zone.
