@@ -1,6 +1,6 @@
 // Joining, signing in, and a user's own account.
-import calls
-import server/backend { Password, Session, User }
+import calls { Edit }
+import server/backend { Password, Session, Tx, User }
 import ../share/joining { anyone_may_join }
 import ./account_mail
 import ./roles { Role }
@@ -11,6 +11,22 @@ pub type UserName = state.UserName
 pub fn name_of(db: State, user_id: Str) -> Text { db.names.get(user_id) else "" }
 
 export query my_name(user: User, db: State) -> Text { name_of(db, user.id) }
+
+export mutation set_name(edit db: State, edit tx: Tx, name: Edit<UserName>) -> UserName {
+  rename(edit db, tx.user_id, name, tx.now)
+}
+
+// Everything else is saved under a person's id, so this is all that has to change.
+pub fn rename(edit db: State, id: Str, change: Edit<UserName>, now: Moment) -> UserName {
+  saved = db.names.get(id) else fail calls.not_found("There's no such account.")
+  if db.is_drawn(id) and not db.is_here(id, db.tonight(now)) {
+    fail calls.invalid("This name is in a drawing from a stay that's over, so it can't be changed.")
+  }
+
+  name = change.over(saved)
+  db.names.put(id, name)
+  name
+}
 
 export query is_guide(user: User) -> Bool { user.role >= Role.guide.rank() }
 export query is_admin(user: User) -> Bool { user.role >= Role.admin.rank() }

@@ -176,10 +176,12 @@ pub fn leavers_keep_their_names(before: State, after: State, tx: Tx) -> Bool {
   })
 }
 
-// Writing over her name would lose it as surely as removing it.
-pub fn guides_keep_their_names(before: State, after: State) -> Bool {
+// She may correct her name. If anyone else wrote over it, she'd lose it as surely as by its
+// removal.
+pub fn guides_keep_their_names(before: State, after: State, tx: Tx) -> Bool {
   after.names.all_changes(before.names, (id, old_name, new_name) => {
-    old_name is none or new_name == old_name or not after.is_drawn_as_guide(id)
+    if old_name is none or new_name == old_name or not after.is_drawn_as_guide(id) { return true }
+    new_name is not none and id == tx.user_id
   })
 }
 

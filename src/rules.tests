@@ -49,9 +49,10 @@ fn sample() -> State {
   db
 }
 
-// Returns whether the rules let this user make this edit, at noon on March 2.
+// Returns whether the rules let this user make this edit, at noon on March 2. Rosa is another
+// guide.
 fn may(user_id: Str, make_edit: fn(edit State)) -> Bool {
-  role: Role = if user_id == "noor" { :guide } else { :guest }
+  role: Role = if user_id is "noor" | "rosa" { :guide } else { :guest }
   before = sample()
   var after = copy before
   var tx = saved_state.fake_tx(user_id, march(2).start_of_day() + 12h, role.rank())
@@ -175,10 +176,11 @@ test "a guest in a drawing never loses their name, and it's fixed once they've l
   expect may("noor", db => db.names.remove("flo"))
 }
 
-test "the name of a guide who is in a drawing is never removed or changed" {
-  expect not may("noor", db => db.names.remove("noor"))
-  expect not may("noor", db => db.names.put("noor", "A former guide"))
-  expect may("noor", db => db.names.put("noor", "Noor"))
+test "the name of a guide who is in a drawing is never removed, and only she changes it" {
+  user = each("noor", "rosa")
+  expect not may(user, db => db.names.remove("noor"))
+  expect may(user, db => db.names.put("noor", "A former guide")) == (user == "noor")
+  expect may(user, db => db.names.put("noor", "Noor"))
 }
 
 test "every line leads back to a guide, one step at a time" {

@@ -238,7 +238,7 @@ pub State is saved_state.Stored {
 
     kept_guides = tx.keeps_rule(
       "a guide keeps her name in the drawing",
-      rules.guides_keep_their_names(before, after),
+      rules.guides_keep_their_names(before, after, tx),
     )
     proved require kept_guides
 
