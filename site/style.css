@@ -59,6 +59,10 @@ main section { border-top: 1px solid var(--border) }
 .tally dt { color: var(--muted-foreground); font-size: 0.8rem }
 .tally dd { margin: 0; font-size: 1.25rem }
 .short-form { max-width: 30rem }
+.guest-actions { flex-wrap: nowrap }
+
+/* A name can be one long word, which would push a row's buttons out of sight. */
+td strong, dialog h2 { overflow-wrap: anywhere }
 
 /* Signing in */
 .sign-in { width: 100%; max-width: 24rem; margin-inline: auto }

@@ -35,6 +35,19 @@ pub fn check_may_stay(tx: Tx) {
   if not has_guest_account(tx, tx.user_id) { fail only_for_guests() }
 }
 
+// For a guide who would change a guest's name. A guest who once taught as a guide is still drawn as
+// one, so that name is hers to change too.
+pub fn check_may_rename(db: State, tx: Tx, id: Str) {
+  member = tx.members.get(id) else fail calls.not_found("There's no such account.")
+  if is_guide(member.role) {
+    fail calls.forbidden("Guides and admins change their own names, under Your account.")
+  }
+
+  if db.is_drawn_as_guide(id) {
+    fail calls.forbidden("They're in a drawing as a guide, so only they can change their name.")
+  }
+}
+
 fn only_for_guests() -> CallError { calls.forbidden("That's only for guests.") }
 
 pub fn needs_stay() -> CallError {

@@ -4,7 +4,7 @@ import time { Date }
 import tzdata
 import server/backend { Now, Staff, Tx }
 import ./access
-import ./account { name_of }
+import ./account { UserName, name_of }
 import ./rows { Stay }
 import ./state { State }
 import ./stays { Standing }
@@ -70,6 +70,17 @@ export mutation set_departure(
   stays.check_departure(stay.leaves_on, tonight)
   db.stays.put(id, stay)
   stay.leaves_on
+}
+
+export mutation set_name(
+  _: Staff,
+  edit db: State,
+  edit tx: Tx,
+  id: Text,
+  name: Edit<UserName>,
+) -> UserName {
+  access.check_may_rename(db, tx, id)
+  account.rename(edit db, id, name, tx.now)
 }
 
 export query time_zone(_: Staff, db: State) -> Text? { db.time_zone }

@@ -1,5 +1,6 @@
 // Correcting a name.
 import calls { Edit }
+import tasks
 import test_tabs { BrowserTab, css }
 import server/scenarios { TestClient, anonymous, kill, move_clock, start, wait }
 import ./account { UserName, signed_in }
@@ -12,6 +13,7 @@ import ./main { play }
 import ./people
 import ./plans
 import ./wishes
+import ./stays
 
 with scenarios
 
@@ -36,6 +38,16 @@ fn rename(client: TestClient, name: UserName) {
 fn rename_by_form(tab: BrowserTab, name: Str) {
   tab.type("Your name", name)
   tab.click("Change name")
+}
+
+fn rename_in_list(tab: BrowserTab, old_name: Str, name: Str) {
+  tab.click("Change {old_name}'s name")
+  tab.type("Name", name)
+  tab.click("Save")
+}
+
+fn all_names(staff: TestClient) -> List<Text> {
+  staff.send(Server.people.list()).map(it => it.name).sorted()
 }
 
 fn lines(viewer: TestClient, sight_id: Str) -> List<Text> {
@@ -142,5 +154,140 @@ test "a guest who has left keeps their name if it's in a drawing, until they're 
     noor.send(Server.check_ins.check_in(bne.id))
     tab.click("Change name")
     expect lines(noor, vega) == ["Noor > Ann", "Ann > Ben"]
+  })
+}
+
+// ## From the guide's list
+
+test "the guide changes a teacher's name, and her learner's open screen shows it" with test_tabs {
+  play(() => {
+    Scene { noor, vega, ann, cy, .. } = scene()
+    phone = cy.client.open_tab("/", browser: "phone")
+    hers = ann.client.open_tab("/account", browser: "hers")
+    desk = noor.open_tab("/guests", browser: "desk")
+    expect phone.is_visible("Ask Ann")
+    desk.click("Change Ann's name")
+    expect desk.value("Name") == "Ann"
+    desk.type("Name", " ")
+    desk.click("Save")
+    expect desk.is_visible("Enter a name of up to 100 characters.")
+    desk.type("Name", "Ann Okafor")
+    desk.click("Save")
+    wait(3s)
+    expect phone.is_visible("Ask Ann Okafor") and hers.value("Your name") == "Ann Okafor"
+
+    desk.visit("/sights/{vega}")
+    expect lesson_cells(desk)
+      == ["Ann Okafor", "Noor", "Mar 1, 2027", "1", "Bne", "Ann Okafor", "Mar 1, 2027", "2"]
+    hers.visit("/")
+    expect hers.is_visible("1 of 4 lessons given tonight")
+  })
+}
+
+test "an expected guest is renamed by himself and by the guide, and is still expected"
+    with test_tabs {
+  play(() => {
+    Scene { noor, vega, sam, .. } = scene()
+    (tonight, list) = (noor.open_tab("/"), noor.open_tab("/guests"))
+    rename(sam.client, "Samir")
+    wait(3s)
+    expect tonight.texts(css(".expected strong")) == ["Samir"]
+    rename_in_list(list, "Samir", "Samir Aziz")
+    wait(3s)
+    expect tonight.texts(css(".expected strong")) == ["Samir Aziz"]
+    expect sam.client.send(Server.stays.standing()) is some(:expected)
+    expect lines(sam.client, vega).is_empty()
+  })
+}
+
+test "only a guide changes another's name, and never a guide's or an admin's" {
+  play(() => {
+    (Scene { noor, ann, cy, .. }, admin) = (scene(), signed_in("admin"))
+    (_, lea_id) = people.invited("Lea", :guide)
+    admin_id = people.id_of(admin, "admin")
+    before = all_names(admin)
+    for (caller, id, name) in [
+      (cy.client, ann.id, "Ann"),
+      (noor, admin_id, "Admin"),
+      (noor, lea_id, "Lea"),
+      (admin, lea_id, "Lea"),
+    ] {
+      expect caller.send(Server.lodge.set_name(id, Edit.of(name, "Zed"))) fails e
+        and e.kind is :forbidden
+    }
+
+    expect anonymous().send(Server.lodge.set_name(cy.id, Edit.of("Cy", "Zed"))) fails e
+      and e.kind is :signed_out
+    expect anonymous().send(Server.account.set_name(Edit.of("Cy", "Zed"))) fails e
+      and e.kind is :signed_out
+    expect noor.send(Server.lodge.set_name("nobody", Edit.of("Cy", "Zed"))) fails e
+      and e.kind is :not_found
+    expect all_names(admin) == before
+  })
+}
+
+test "the guide's form says why it can't rename a new guide, or a leaver who is drawn"
+    with test_tabs {
+  play(() => {
+    (Scene { noor, bne, cy, sam, .. }, admin) = (scene(), signed_in("admin"))
+    admin.send(Server.people.set_role(cy.id, :guide))
+    for guest in [bne, sam] { admin.send(Server.people.set_disabled(guest.id, true)) }
+    desk = noor.open_tab("/guests")
+    for (name, reason) in [
+      ("Cy", "Guides and admins change their own names, under Your account."),
+      ("Bne", fixed_name),
+    ] {
+      rename_in_list(desk, name, "Zed")
+      expect desk.is_visible(reason)
+      desk.click("Cancel")
+    }
+
+    rename_in_list(desk, "Sam", "Samir")
+    expect all_names(admin) == ["Admin", "Ann", "Bne", "Cy", "Noor", "Samir"]
+  })
+}
+
+test "a guide who has taught, and is now a guest, is still the only one who changes her name" {
+  play(() => {
+    (Scene { noor, vega, .. }, admin) = (scene(), signed_in("admin"))
+    id = people.id_of(admin, "Noor")
+    admin.send(Server.people.set_role(id, :guest))
+    expect admin.send(Server.lodge.set_name(id, Edit.of("Noor", "Zed"))) fails e
+      and e.message.contains("only they can change their name")
+    rename(noor, "Nour")
+    expect lines(admin, vega) == ["Nour > Ann", "Ann > Bne"]
+  })
+}
+
+test "the server refuses a bad name that no form has checked" {
+  play(() => {
+    Scene { noor, cy, .. } = scene()
+    is_by_guide = each(false, true)
+    for name in ["", "   ", "a".repeat(101), "Cyrus"] {
+      change = "\"name\":\{\"was\":\"Cy\",\"now\":\"{name}\"\}"
+      reply = if is_by_guide {
+        noor.post("/_calls/lodge/set_name", "\{\"id\":\"{cy.id}\",{change}\}")
+      } else {
+        cy.client.post("/_calls/account/set_name", "\{{change}\}")
+      }
+
+      expect (reply.status(), name_of(cy.client))
+        == if name == "Cyrus" { (200, "Cyrus") } else { (400, "Cy") }
+    }
+  })
+}
+
+test "if a guest and the guide change his name at the same time, just one of them is saved" {
+  play(() => {
+    Scene { noor, bne, .. } = scene()
+    (clients, names) = ([bne.client, noor], ["Ben", "Benji"])
+    calls = [
+      Server.account.set_name(Edit.of("Bne", "Ben")),
+      Server.lodge.set_name(bne.id, Edit.of("Bne", "Benji")),
+    ]
+    replies = simulate(only: [], () => tasks.map_index(2, i => clients[i].post_call(calls[i])))
+    expect replies.map(it => it.status()).sorted() == [200, 400]
+    expect replies.any(it => it.contains("changed since you saw it"))
+    expect name_of(bne.client) == names[if replies[0].status() == 200 { 0 } else { 1 }]
   })
 }

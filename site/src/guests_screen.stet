@@ -5,6 +5,7 @@ import icons { Icon }
 import time { Date }
 import extra/data_table { DataTable }
 import widgets/dialog
+import ../../src/account { UserName }
 import ../../src/lodge { ListedGuest }
 import ../../src/stays { Standing }
 import ./layout { Field, Shell }
@@ -44,10 +45,11 @@ view GuestsScreen() at "/guests" in Shell {
     data_table.column("leaves_on", "Departure"),
     data_table.column("lesson_limit", "Nightly limit"),
     data_table.column("knows", "Can find", sortable: false, cell_class: "wrap"),
-    data_table.actions_column("Change"),
+    data_table.actions_column("Change", width: 96),
   ]
   live table = data_table.table(@guests.map(it => GuestRow(it)), row => row.id, @columns)
   var edited_id: Text? = none
+  var renamed_id: Text? = none
 
   <title>"Guests"</title>
   <header>
@@ -67,13 +69,22 @@ view GuestsScreen() at "/guests" in Shell {
           </div>
         }
         "actions" => {
-          <button
-            class="ghost icon"
-            aria-label="Change {row.name}'s departure"
-            on.click={@edited_id = row.id}
-          >
-            <Icon name={icons.calendar}/>
-          </button>
+          <div class="row guest-actions">
+            <button
+              class="ghost icon"
+              aria-label="Change {row.name}'s name"
+              on.click={@renamed_id = row.id}
+            >
+              <Icon name={icons.pencil}/>
+            </button>
+            <button
+              class="ghost icon"
+              aria-label="Change {row.name}'s departure"
+              on.click={@edited_id = row.id}
+            >
+              <Icon name={icons.calendar}/>
+            </button>
+          </div>
         }
         else => "{@table.cell_text(row, field)}"
       }
@@ -83,6 +94,31 @@ view GuestsScreen() at "/guests" in Shell {
   if @guests.first_where(it => it.id == @edited_id) is some(guest) {
     <DepartureEditor guest={guest} tonight={@tonight} on.close={@edited_id = none}/>
   }
+  if @guests.first_where(it => it.id == @renamed_id) is some(guest) {
+    <NameEditor id={guest.id} name={guest.name} on.close={@renamed_id = none}/>
+  }
+}
+
+view NameEditor(id: Text, name: UserName, on.close) {
+  var draft = Draft.of(name)
+
+  <dialog.Dialog aria-label="Change a name" on.close={on.close()}>
+    <form
+      edits={edit @draft}
+      key={id}
+      on.submit={
+        await Server.lodge.set_name(id, form)
+        await on.close()
+      }
+    >
+      <h2>"Change {name}'s name"</h2>
+      <Field label="Name" value={edit @draft} autocomplete="off"/>
+      <footer>
+        <button type="button" on.click={on.close()}>"Cancel"</button>
+        <button class="primary">"Save"</button>
+      </footer>
+    </form>
+  </dialog.Dialog>
 }
 
 view DepartureEditor(guest: ListedGuest, tonight: Date, on.close) {
