@@ -2,6 +2,7 @@ import calls { Edit }
 import test_tabs { css }
 import server/scenarios { TestClient, kill, move_clock, start, wait }
 import ../share/sky { Details }
+import ./account { UserName }
 import ./check_ins
 import ./helpers { BusyEvening, Guest, arrive, busy_evening, march, open_lodge, pass_along }
 import ./lessons
@@ -165,6 +166,13 @@ type Who = Int where 0 <= it < 6
 type Day = Int where 1 <= it <= 5
 type Limit = Int where 1 <= it <= 3
 
+// One sorts before all the others and one after, and Ann is taken.
+table NewName | text: Str {
+  first       | "Abe"
+  taken       | "Ann"
+  last        | "Zed"
+}
+
 type Action =
   | mark(Who)
   | confirm(Who, teacher: Who)
@@ -178,6 +186,7 @@ type Action =
   | move_own_date(Who, Day)
   | guide_moves_date(Who, Day)
   | check_in(Who)
+  | rename(Who, NewName, is_by_guide: Bool)
   | next_night
   | set_zone(is_behind: Bool)
   | crash
@@ -186,6 +195,7 @@ type Actions = List<Action> where it.size <= 16
 
 // `steps` is 0 until they've learned the sight.
 data Modeled {
+  name: Text,
   leaves: Int,
   needs_check_in: Bool = false,
   is_stranger: Bool = false,
@@ -268,6 +278,10 @@ fn Model.apply(edit self, action: Action) -> Bool {
       edit guest = @guests[who]
       if not guest.is_stranger { guest.returns.push(@night) }
       guest = Modeled { ..guest, needs_check_in: false, is_stranger: false }
+    }
+    :rename(who, name, _) => {
+      if @guests[who].steps > 0 and not @is_here(@guests[who]) { return false }
+      @guests[who].name = name.text
     }
     :next_night => @night += 1
     :set_zone(is_behind) => {
@@ -376,6 +390,14 @@ fn perform(action: Action, guide: TestClient, vega: Text, guests: [Guest]) {
       )
     }
     :check_in(who) => guide.send(Server.check_ins.check_in(guests[who].id))
+    :rename(who, name, is_by_guide) => {
+      change = Edit<UserName>.of(guests[who].client.send(Server.account.my_name()), name.text)
+      _ = if is_by_guide {
+        guide.send(Server.lodge.set_name(guests[who].id, change))
+      } else {
+        guests[who].client.send(Server.account.set_name(change))
+      }
+    }
     :next_night => move_clock(24h)
     :set_zone(is_behind) =>
       guide.send(Server.lodge.set_time_zone(if is_behind { "America/Phoenix" } else { "UTC" }))
@@ -395,11 +417,11 @@ test "each guest's plan and the drawing agree with a plain model" (
   set_time_limit(120s)
   play(() => {
     (guide, vega) = open_lodge()
-    var guests =
-      [("Ann", 4), ("Bo", 3), ("Cy", 3), ("Di", 5), ("Ed", 5)].map(it => arrive(it.0, it.1))
-    var model = Model { guests: [4, 3, 3, 5, 5].map(leaves => Modeled { leaves }) }
+    arrivals = [("Ann", 4), ("Bo", 3), ("Cy", 3), ("Di", 5), ("Ed", 5)]
+    var guests = arrivals.map(it => arrive(it.0, it.1))
+    var model = Model { guests: arrivals.map(it => Modeled { name: it.0, leaves: it.1 }) }
     guests.push(helpers.book("Sam", 3, guide))
-    model.guests.push(Modeled { leaves: 3, needs_check_in: true, is_stranger: true })
+    model.guests.push(Modeled { name: "Sam", leaves: 3, needs_check_in: true, is_stranger: true })
     opening: List<Action> = [
       :mark(0), :confirm(1, 0), :wish(2), :pass_over(2, 0), :confirm(2, 1), :wish(3), :wish(4),
       :wish(5),
@@ -436,13 +458,17 @@ test "each guest's plan and the drawing agree with a plain model" (
           == if guest.is_stranger { 0 } else { drawing.size }
         link = drawing.first_where(it => it.learner_id == guests[who].id)
         expect (link?.steps else 0) == guest.steps
-        if link is some(drawn) { expect drawn.is_here == model.is_here(guest) }
+        if link is some(drawn) {
+          expect drawn.is_here == model.is_here(guest) and drawn.learner == guest.name
+          expect drawn.teacher == (guest.teacher.map(it => model.guests[it].name) else "Noor")
+        }
 
         GuestPlan { learning, teaching, lessons_given } = plans[who]
         expect lessons_given == model.lessons_given(who)
         expect learning.size == if guest.has_wish and model.is_here(guest) { 1 } else { 0 }
         for meeting in learning {
           expect meeting.has_passed_over != guest.passed_over.is_empty()
+          expect meeting.learner.name == guest.name
         }
 
         sent_here = plans.flat_map(it => it.learning).filter(it => it.teacher?.id == guests[who].id)
