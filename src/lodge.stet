@@ -79,6 +79,14 @@ export mutation set_name(
   id: Text,
   name: Edit<UserName>,
 ) -> UserName {
+  claim account.is_same_but_for_name(old db, db, id)
+  claim succeeds
+    == (tx.members.get(id) is some(member)
+      and not access.is_guide(member.role)
+      and not (old db).is_drawn_as_guide(id)
+      and account.could_rename(old db, id, name, tx.now))
+  claim if succeeds { account.is_renamed(old db, db, id, name) }
+
   access.check_may_rename(db, tx, id)
   account.rename(edit db, id, name, tx.now)
 }

@@ -94,6 +94,11 @@ pub fn pairs(db: State, tonight: Date) -> List<Pair> {
   found
 }
 
+// Changing a name moves nobody, since the pairs and the queue don't depend on anyone's.
+pub proof fn pairs_ignore_names(db: State, other: State, tonight: Date) {
+  claim identical(pairs(State { ..db, names: other.names }, tonight), pairs(db, tonight))
+}
+
 // A wish of a guest who is here. `sight_at` is a position in the list of sights.
 data Request { sight_at: Size, learner_id: Text, leaves_on: Date, wish: Wish }
 
