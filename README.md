@@ -6,7 +6,7 @@ A desert lodge's guide can't stand beside everyone, so guests teach each other t
     stet test
     stet prove
 
-Sign in as that admin. Under Guests, set the lodge's time zone, and invite the guide by her own name, since the drawings show it. Guests create their own accounts, and `stet run` prints the mail that it would send. Once one has entered a stay, check them in under Tonight. An admin can demote or disable any other admin. The tests and `--watch` need Node 22.15 or later.
+Sign in as that admin, who is called Admin until you change that under Your account. Under Guests, set the lodge's time zone, and invite the guide by her own name, since the drawings show it. Guests create their own accounts, and `stet run` prints the mail that it would send. Once one has entered a stay, check them in under Tonight. An admin can demote or disable any other admin. The tests and `--watch` need Node 22.15 or later.
 
 NOTES.md has the rules. In the code, start with src/matching.stet, which suggests teachers, src/rules.stet, which every change has to pass, and src/access.stet, which says who sees what. The page starts in site/src/app.stet.
 
@@ -19,9 +19,9 @@ For every mutation, including any that's added later (src/rules.stet):
 - Only the learner confirms or undoes a lesson from another guest. Only a guide marks or undoes a guide's lesson, and she marks only in her own name.
 - Every line leads back to a guide's lesson, one step at a time, with no gap or loop.
 - No lesson is rewritten. None is removed once it has been passed on, while its learner is away or expected, or after they've been checked in again on a later night than its own. Nor is its sight.
-- A guest who is in a drawing never loses their name, and it can't be changed while they're away. A guide's is never removed or changed while she's in one. Inviting and withdrawing keep both by checking on every call.
+- A guest who is in a drawing never loses their name, and it can't be changed while they're away. A guide's is never removed while she's in one, and only she can change it then. Inviting and withdrawing keep both by checking on every call.
 - A guest whose departure date is moved to one that has already come is checked out, and no change of time zone brings them back.
-- Only a guide changes the sights or the time zone. A guest can't change another's stay or wishes, and nobody makes a wish for someone else.
+- Only a guide changes the sights or the time zone. A guest can't change another's name, stay or wishes, and nobody makes a wish for someone else.
 - Nobody but the guest changes their limit, not even a guide.
 - A wish keeps its age while it's open, and a new one is newer than any made before it.
 - A lesson keeps the wish that it ended, exactly as it was. Undoing it brings back that wish, and no other.
@@ -47,6 +47,11 @@ For secrets (src/privacy.stet):
 - Where to find a guest makes no difference to another guest's plan unless they're paired, or to anyone else's drawings, list of sights or own stay. Only one function can read it.
 - A wish that's still open makes no difference to a drawing.
 
+For changing a name (src/account.stet, src/lodge.stet and src/matching.stet):
+- It changes that one name, and no stay, lesson, wish or sight. Tonight's pairs, which wishes are queued, and the order that they're served in don't depend on anyone's name.
+- Changing your own succeeds unless you're in a drawing as a guest who isn't here, or the name has changed since the form showed it.
+- A guide's change to someone else's is also refused if they're a guide or an admin, or are in a drawing as a guide, and otherwise succeeds.
+
 Marking, confirming, undoing and wishing succeed whenever they should, and leave the lesson or the wish as was asked. So does checking in a guest whose account allows it. A departure date passes its check just when it's from tonight's date to 180 days ahead.
 
 ## What's only tested
@@ -54,10 +59,11 @@ Marking, confirming, undoing and wishing succeed whenever they should, and leave
 - How the matcher breaks ties, that equal teachers take turns, the order of each list on a screen, and that nothing is twice in one list.
 - That confirming a suggested lesson changes nobody else's pair, except by making its learner a teacher. It's tried on generated nights.
 - The count of lessons given that a teacher is shown, that a sight's count includes the queued, and that the warning about a sight's last teachers counts full ones.
-- That the other mutations do what they're asked. Generated nights compare changing a stay, a limit or the time zone, dropping a wish and passing a teacher over with a plain model.
+- That the other mutations do what they're asked. Generated nights compare changing a name, a stay, a limit or the time zone, dropping a wish and passing a teacher over with a plain model.
 - That a plan's work grows in step with the number of guests. The test goes by memory, and no wish in it has passed anyone over. The work grows faster than that if hundreds of teachers leave on one day.
 - The guide's list of expected guests, and that no count of those here or waiting includes them.
 - That a guest who is disabled or made a guide stays checked out and can't be checked in, and that a disabled account is refused.
+- That a blank or overlong name is refused, that open screens show a new name, and that its owner stays signed in and signs in as before.
 - That a guide keeps her name until she has taught, and that the page draws it.
 - That no other route gives a guest's name, date or spot to someone who has never been checked in.
 - That no count, order or refusal gives away a departure date, a limit, a wish, even one that's queued or that a lesson ended, whom a learner passed over or an email address, and that no mutation gives away a spot. Each is tried in one scene against every route, except that a queued wish's teachers don't change their stays, since raising a limit pairs them with it. NOTES.md says what a checked-in guest can still work out.
