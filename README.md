@@ -11,52 +11,57 @@ Sign in as that admin, who is called Admin until you change that under Your acco
 NOTES.md has the rules. In the code, start with src/matching.stet, which suggests teachers, src/rules.stet, which every change has to pass, and src/access.stet, which says who sees what. The page starts in site/src/app.stet.
 
 ## What's proved
-The proofs take the store's word for how its tables work, and say nothing of a call that panics. Each takes the night's date as given, and the caller and their role as the sign-in code reports them.
+The proofs trust the store and the sign-in code, and say nothing of a call that panics. They take tonight's date as given. A guest is *here* from their check-in until they leave, and "a guide" includes an admin.
 
-For every mutation, including any that's added later (src/rules.stet):
-- Only a guide checks a guest in, and only before their departure date has come. A new stay needs a check-in, and so does a new date for a guest who has left. No other change of date ends one.
+Every change to the saved data keeps these rules, including any kind of change that's added later (src/rules.stet):
+- Only a guide checks a guest in, and only before their departure date has come. A first stay needs a check-in, and so does a new date for a guest who has left. Extending a stay before it ends doesn't.
 - No lesson is recorded for someone who has never been checked in.
 - Only the learner confirms or undoes a lesson from another guest. Only a guide marks or undoes a guide's lesson, and she marks only in her own name.
 - Every line leads back to a guide's lesson, one step at a time, with no gap or loop.
-- No lesson is rewritten. None is removed once it has been passed on, while its learner is away or expected, or after they've been checked in again on a later night than its own. Nor is its sight.
-- A guest who is in a drawing never loses their name, and it can't be changed while they're away. A guide's is never removed while she's in one, and only she can change it then. Inviting and withdrawing keep both by checking on every call.
+- No lesson is rewritten. It can't be undone once it has been passed on, while its learner isn't here, or after they've left and come back on a later night.
+- A sight that anyone has learned stays on the list.
+- Nobody in a drawing has their name removed. A learner's can be changed only while they're here, and that of someone who taught as a guide only by her. Inviting someone and withdrawing an invitation keep this rule by checking it on every call.
 - A guest whose departure date is moved to one that has already come is checked out, and no change of time zone brings them back.
 - Only a guide changes the sights or the time zone. A guest can't change another's name, stay or wishes, and nobody makes a wish for someone else.
 - Nobody but the guest changes their limit, not even a guide.
 - A wish keeps its age while it's open, and a new one is newer than any made before it.
-- A lesson keeps the wish that it ended, exactly as it was. Undoing it brings back that wish, and no other.
+- Undoing a lesson brings back the wish that it ended, exactly as it was, and no other.
 - Nobody has a wish for a sight that they've learned.
 
-Rows that another release saved aren't covered: a start checks their lines, sights and wishes. A stay from before there were check-ins counts as checked in, and one from before there were limits has a limit of 4.
+That doesn't cover data that another release saved, though the server checks its lines, sights and wishes on starting. A stay from before there were check-ins counts as checked in, and one from before there were limits has a limit of 4.
 
-For what tonight's screens are sent (src/plans.stet and src/matching.stet):
-- Nobody is paired, as teacher or learner, unless they're checked in for this stay.
-- No suggested teacher has left, is more than three lessons from the guide, has turned teaching off, or has been passed over for that wish.
-- Nobody is suggested for more lessons than their limit leaves after those from them that are dated tonight.
-- Wishes are served by their learners' departures, and then by age. A guest who could teach a wish, and has room when it's served, is never overlooked for one who leaves later, for the queue, or for the guide. So no place is held back for a later wish.
-- A wish with no teacher is queued just if some guest could teach it and it isn't its learner's final night. Otherwise it goes to the guide.
-- Every wish of a guest who is checked in and hasn't left, for a sight in season, is in their plan, in its teacher's, and in exactly one of the guide's three lists.
-- A guest's plan has only meetings that they're in, each with the saved names and dates, so it has nobody else's queued wish. It doesn't mark another learner as having passed someone over.
+For the pairs that the server sends to Tonight (src/plans.stet and src/matching.stet):
+- Nobody is paired, as teacher or learner, unless they're here.
+- A suggested teacher is one who *could teach* the wish: they're here, know the sight, are at most three lessons from the guide, have teaching turned on, and haven't been passed over for it.
+- Nobody is suggested for more lessons than their limit leaves, after those that they've given tonight. That goes by each lesson's date, and giving a lesson the right date is only tested.
+- Wishes are served one at a time: first those of the learners who leave soonest, and then the older wish. A guest who could teach a wish, and has room when it's served, is never overlooked for one who leaves later, for the queue, or for the guide. Which of those who leave on the same day is chosen isn't proved.
+- A wish with no teacher is queued if some guest could teach it and it isn't its learner's final night. Otherwise it goes to the guide.
+- If a guest is here and wishes for a sight in season, that wish is sent to them, to its teacher if it has one, and in exactly one of the guide's three lists.
+- A guest is sent only their own wishes and those that they're to teach, with the saved names and dates. They aren't told whether another learner has passed someone over.
 
 For a drawing (src/lineage.stet and site/src/chart.stet):
-- To a guide, or anyone who has ever been checked in, the server sends every lesson of the sight, and no other, with its saved teacher, names and night, and whether its learner is here.
-- The page's chart has a named star for each lesson that it's given.
+- A guide, or anyone who has ever been checked in, is sent every lesson of the sight and no other. Each has its saved teacher, names and night, and says whether its learner is here.
+- The page's layout has a star for the learner of each lesson that it's sent.
 
 For secrets (src/privacy.stet):
-- A guest who has never been checked in is sent an empty plan, and nothing of any drawing.
-- Where to find a guest makes no difference to another guest's plan unless they're paired, or to anyone else's drawings, list of sights or own stay. Only one function can read it.
-- A wish that's still open makes no difference to a drawing.
+- A guest who has never been checked in is sent no pairs, and nothing of any drawing.
+- Where to find a guest isn't given away by the pairs that another guest is sent, unless the two are paired. Nor is it by a drawing, the list of sights or another's stay. Only one function can read it.
+- A drawing gives away nothing about a wish that's still open.
 
-For changing a name (src/account.stet, src/lodge.stet and src/matching.stet):
+For changing a name under Your account, or in the guide's list of guests (src/account.stet, src/lodge.stet and src/matching.stet):
 - It changes that one name, and no stay, lesson, wish or sight. Tonight's pairs, which wishes are queued, and the order that they're served in don't depend on anyone's name.
-- Changing your own succeeds unless you're in a drawing as a guest who isn't here, or the name has changed since the form showed it.
-- A guide's change to someone else's is also refused if they're a guide or an admin, or are in a drawing as a guide, and otherwise succeeds.
+- You can change your own to any valid name, unless it has changed since the form showed it, or you've learned a sight and aren't here. That shuts out a guide who learned one as a guest, since a guide has no stay.
+- A guide can change a guest's on the same terms, unless they once taught as a guide. She can't change a guide's. This doesn't cover invitations: sending one again, before it's accepted, replaces even a guide's name.
 
-Marking, confirming, undoing and wishing succeed whenever they should, and leave the lesson or the wish as was asked. So does checking in a guest whose account allows it. A departure date passes its check just when it's from tonight's date to 180 days ahead.
+Marking, confirming, undoing, wishing and checking in succeed whenever they're allowed, and do what was asked. Deciding whose account may be checked in is only tested.
+
+The check on a departure date accepts just those from tonight's date to 180 days ahead. That each new date goes through it is only tested.
+
+Nothing is proved about what a screen shows, including the drawing's lines, its guides and its labels. REVIEWS.md has a case where a screen shows a pair the wrong way round.
 
 ## What's only tested
 - Working out the night's date from the clock and the time zone.
-- How the matcher breaks ties, that equal teachers take turns, the order of each list on a screen, and that nothing is twice in one list.
+- How the matcher breaks ties, the order of each list on a screen, and that nothing is twice in one list. Equal teachers are tested to take turns at one sight's wishes, and REVIEWS.md has cases where they don't take turns.
 - That confirming a suggested lesson changes nobody else's pair, except by making its learner a teacher. It's tried on generated nights.
 - The count of lessons given that a teacher is shown, that a sight's count includes the queued, and that the warning about a sight's last teachers counts full ones.
 - That the other mutations do what they're asked. Generated nights compare changing a name, a stay, a limit or the time zone, dropping a wish and passing a teacher over with a plain model.
