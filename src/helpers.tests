@@ -3,7 +3,7 @@ import calls { Edit }
 import time { Date }
 import server/scenarios { TestClient }
 import ../share/sky { Details }
-import ./account { joined, signed_in }
+import ./account { UserName, joined, signed_in }
 import ./check_ins
 import ./lessons
 import ./people { invited }
@@ -41,6 +41,13 @@ pub fn Guest.change_stay(self, change: fn(edit StayDetails)) {
   var changed = copy saved
   change(edit changed)
   _ = @client.send(Server.stays.update(Edit.of(saved, changed)))
+}
+
+pub fn name_of(client: TestClient) -> Text { client.send(Server.account.my_name()) }
+
+pub fn rename(client: TestClient, name: UserName) {
+  saved = client.send(Server.account.set_name(Edit.of(name_of(client), name)))
+  expect saved == name
 }
 
 // Returns a guide named Noor, and the id of Vega, which she has listed.

@@ -3,9 +3,9 @@ import calls { Edit }
 import tasks
 import test_tabs { BrowserTab, css }
 import server/scenarios { TestClient, anonymous, kill, move_clock, start, wait }
-import ./account { UserName, signed_in }
+import ./account { signed_in }
 import ./check_ins
-import ./helpers { Guest, arrive, book, march, open_lodge, pass_along }
+import ./helpers { Guest, arrive, book, march, name_of, open_lodge, pass_along, rename }
 import ./lessons
 import ./lineage
 import ./lodge
@@ -26,13 +26,6 @@ fn scene() -> Scene {
   pass_along(noor, vega, [ann, bne])
   cy.client.send(Server.wishes.make(vega))
   Scene { noor, vega, ann, bne, cy, sam: book("Sam", 7, noor) }
-}
-
-fn name_of(client: TestClient) -> Text { client.send(Server.account.my_name()) }
-
-fn rename(client: TestClient, name: UserName) {
-  saved = client.send(Server.account.set_name(Edit.of(name_of(client), name)))
-  expect saved == name
 }
 
 fn rename_by_form(tab: BrowserTab, name: Str) {

@@ -27,7 +27,13 @@ pub view Drawing(sight_name: Str, links: List<Link>) {
     </figcaption>
   </figure>
   if not @own_line.is_empty() {
-    <p class="own-line">"Your line: {@own_line.map(at => @chart.stars[at].name).join(" → ")}"</p>
+    <p class="own-line">
+      "Your line: "
+      for i, at in @own_line key i {
+        if i > 0 { " → " }
+        <span>{@chart.stars[at].name}</span>
+      }
+    </p>
   }
 }
 

@@ -105,7 +105,7 @@ view PairedRow(meeting: Meeting, tonight: Date) {
 
   <li>
     <div>
-      <strong>"{teacher.name} → {meeting.learner.name}"</strong>
+      <strong><span>{teacher.name}</span>" → "<span>{meeting.learner.name}</span></strong>
       <small>{meeting.sight.details.name}</small>
     </div>
     <NightsLeft leaves_on={min(teacher.leaves_on, meeting.learner.leaves_on)} tonight={tonight}/>
