@@ -32,6 +32,7 @@
 18. Every in-season wish of a guest who is here is in exactly one of the guide's three lists: her own, the queued and the paired.
 19. A guest can change nobody's name but their own. Nobody changes a guide's or an admin's name for them.
 20. Changing a name changes no lesson, no pair and no place in the queue.
+21. Wherever a screen shows who teaches whom, it shows them the right way round. No name rearranges the words around it, whichever way it's written.
 
 ## Other rules
 - A guest who enters a stay is only expected until a guide checks them in. Until then they're in no count of guests who are here or waiting. Their wishes are kept, and are paired from check-in.

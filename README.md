@@ -57,7 +57,7 @@ Marking, confirming, undoing, wishing and checking in succeed whenever they're a
 
 The check on a departure date accepts just those from tonight's date to 180 days ahead. That each new date goes through it is only tested.
 
-Nothing is proved about what a screen shows, including the drawing's lines, its guides and its labels. REVIEWS.md has a case where a screen shows a pair the wrong way round.
+Nothing is proved about what a screen shows, including the drawing's lines, its guides and its labels.
 
 ## What's only tested
 - Working out the night's date from the clock and the time zone.
@@ -72,6 +72,7 @@ Nothing is proved about what a screen shows, including the drawing's lines, its 
 - That a guide keeps her name until she has taught, and that the page draws it.
 - That no other route gives a guest's name, date or spot to someone who has never been checked in.
 - That no count, order or refusal gives away a departure date, a limit, a wish, even one that's queued or that a lesson ended, whom a learner passed over or an email address, and that no mutation gives away a spot. Each is tried in one scene against every route, except that a queued wish's teachers don't change their stays, since raising a limit pairs them with it. NOTES.md says what a checked-in guest can still work out.
+- That arrows point from teacher to learner with Arabic and Hebrew names, as Chromium lays them out, and that each screen sets a name apart from the words around it.
 - Signing in, and which routes are only for guides or admins.
 - Races and crashes.
 - The rest of the page, including the drawing's lines and where its stars go.

@@ -1,6 +1,7 @@
 // Recording who taught whom, and undoing a mistake.
 import calls
 import server/backend { Staff, Tx }
+import ../share/direction { isolated }
 import ./access
 import ./account { name_of }
 import ./rows { Lesson, SightAndGuest }
@@ -26,7 +27,7 @@ export mutation mark_taught(_: Staff, edit db: State, edit tx: Tx, sight_id: Tex
 
   key = (sight_id, guest_id)
   if db.lessons.has(key) {
-    fail calls.invalid("{name_of(db, guest_id)} has already learned this.")
+    fail calls.invalid("{isolated(name_of(db, guest_id))} has already learned this.")
   }
 
   record(edit db, key, tx.user_id, 1, tx.now)

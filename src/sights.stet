@@ -3,6 +3,7 @@ import calls { Edit, Seen }
 import time { Date }
 import unicode
 import server/backend { Now, Staff, Tx, User }
+import ../share/direction { isolated }
 import ../share/sky { Details }
 import ./rows { Sight }
 import ./state { State }
@@ -94,6 +95,6 @@ export mutation remove(_: Staff, edit db: State, seen: Seen<ListedSight>) {
 fn check_name_is_free(db: State, id: Str, name: Str) {
   (holder_id, holder) = db.sights.find(it => it.name, unicode.name_key(name)) else return
   if holder_id != id {
-    fail calls.invalid("{holder.details.name} is already on the list.", field: "name")
+    fail calls.invalid("{isolated(holder.details.name)} is already on the list.", field: "name")
   }
 }

@@ -3,6 +3,7 @@ import extra/zoomable { Zoomable }
 import ../../share/sky { furthest_teacher }
 import ../../src/lineage { Link }
 import ./chart { Chart, Star }
+import ./name { Name }
 
 const column_width = 180.0
 const row_height = 64.0
@@ -31,7 +32,7 @@ pub view Drawing(sight_name: Str, links: List<Link>) {
       "Your line: "
       for i, at in @own_line key i {
         if i > 0 { " → " }
-        <span>{@chart.stars[at].name}</span>
+        <Name text={@chart.stars[at].name}/>
       }
     </p>
   }

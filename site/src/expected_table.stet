@@ -3,6 +3,7 @@ import fields
 import time { Date }
 import extra/data_table { DataTable }
 import widgets/toasts
+import ../../share/direction { isolated }
 import ../../src/check_ins { ExpectedGuest }
 import ./nights { short_date }
 
@@ -44,7 +45,7 @@ view CheckInButton(guest: ExpectedRow) {
   <button
     aria-label="Check in {guest.name}, {guest.email}"
     on.click={
-      news = "{guest.name} is checked in."
+      news = "{isolated(guest.name)} is checked in."
       await Server.check_ins.check_in(guest.id)
       toasts.show(news, kind: :success)
     }

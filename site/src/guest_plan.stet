@@ -3,11 +3,13 @@ import avatar { Avatar }
 import time { Date }
 import widgets/dialog
 import widgets/toasts
+import ../../share/direction { isolated }
 import ../../src/lessons
 import ../../src/plans { GuestPlan, Meeting, Partner }
 import ../../src/sights { ListedSight, Summary }
 import ../../src/stays { StayDetails }
 import ../../src/wishes
+import ./name { Name }
 import ./nights { NightsLeft }
 import ./sight_parts { KindLine }
 
@@ -61,7 +63,7 @@ view TeachingCard(sight: ListedSight, learners: List<Partner>, tonight: Date) {
       <Person verb="Show" partner={learner} tonight={tonight}/>
     }
     <p class="directions">{sight.details.directions}</p>
-    <small class="muted">"Afterward, {@confirmer} confirms the lesson."</small>
+    <small class="muted">"Afterward, "<Name text={@confirmer}/>" confirms the lesson."</small>
   </li>
 }
 
@@ -84,10 +86,11 @@ pub view NotCheckedIn(summaries: List<Summary>) {
 action confirm_lesson(sight: ListedSight, teacher: Partner) {
   skip if running
 
-  question = "Did {teacher.name} show you how to find {sight.details.name}?"
+  sight_name = isolated(sight.details.name)
+  question = "Did {isolated(teacher.name)} show you how to find {sight_name}?"
   if await dialog.confirm(question, accept: "Yes, I can find it", decline: "Not yet") {
     await Server.lessons.confirm(sight.id, teacher.id)
-    toasts.show("You're now part of the line for {sight.details.name}.", kind: :success)
+    toasts.show("You're now part of the line for {sight_name}.", kind: :success)
   }
 }
 
@@ -149,7 +152,7 @@ view Heading(sight: ListedSight) {
 view Person(verb: Str, partner: Partner, tonight: Date) {
   <div class="partner">
     <Avatar name={partner.name}/>
-    <div><strong>"{verb} {partner.name}"</strong><small>{partner.spot}</small></div>
+    <div><strong>"{verb} "<Name text={partner.name}/></strong><small>{partner.spot}</small></div>
     <NightsLeft leaves_on={partner.leaves_on} tonight={tonight}/>
   </div>
 }

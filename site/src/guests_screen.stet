@@ -5,10 +5,12 @@ import icons { Icon }
 import time { Date }
 import extra/data_table { DataTable }
 import widgets/dialog
+import ../../share/direction { isolated }
 import ../../src/account { UserName }
 import ../../src/lodge { ListedGuest }
 import ../../src/stays { Standing }
 import ./layout { Field, Shell }
+import ./name { Name }
 import ./nights { CheckOutHint, StayBadge, short_date }
 import ./time_zone_form { TimeZoneForm }
 
@@ -30,9 +32,9 @@ fn GuestRow.new(guest: ListedGuest) -> GuestRow {
     name: guest.name,
     leaves_on: guest.leaves_on,
     standing: guest.standing,
-    note: if guest.will_teach { guest.spot } else { "Not teaching. {guest.spot}" },
+    note: if guest.will_teach { guest.spot } else { "Not teaching. {isolated(guest.spot)}" },
     lesson_limit: guest.lesson_limit,
-    knows: guest.knows.join(", "),
+    knows: guest.knows.map(it => isolated(it)).join(", "),
   }
 }
 
@@ -111,7 +113,7 @@ view NameEditor(id: Text, name: UserName, on.close) {
         await on.close()
       }
     >
-      <h2>"Change {name}'s name"</h2>
+      <h2>"Change "<Name text={name}/>"'s name"</h2>
       <Field label="Name" value={edit @draft} autocomplete="off"/>
       <footer>
         <button type="button" on.click={on.close()}>"Cancel"</button>
@@ -133,7 +135,7 @@ view DepartureEditor(guest: ListedGuest, tonight: Date, on.close) {
         await on.close()
       }
     >
-      <h2>"When does {guest.name} leave?"</h2>
+      <h2>"When does "<Name text={guest.name}/>" leave?"</h2>
       <Field label="Departure date" type="date" value={edit @draft} required/>
       <CheckOutHint condition="If they've already gone" tonight={tonight}/>
       <footer>

@@ -2,10 +2,12 @@
 import locale
 import time { Date }
 import widgets/toasts
+import ../../share/direction { isolated }
 import ../../src/check_ins
 import ../../src/lessons
 import ../../src/plans { Meeting }
 import ./expected_table { ExpectedGuests }
+import ./name { Name }
 import ./nights { NightsLeft, nights_left }
 
 pub view GuideNight(tonight: Date) {
@@ -31,8 +33,9 @@ pub view GuideNight(tonight: Date) {
     <div><dt>"Paired with a guest"</dt><dd>{plan.paired.size}</dd></div>
   </dl>
   if not plan.fading.is_empty() {
+    fading = plan.fading.map(it => isolated(it))
     <p class="alert fading">
-      "After tonight, no guest here can teach {locale.list(plan.fading, :disjunction)}."
+      "After tonight, no guest here can teach {locale.list(fading, :disjunction)}."
     </p>
   }
   if not expected.is_empty() { <ExpectedGuests guests={expected}/> }
@@ -83,13 +86,13 @@ view WaitingRow(meeting: Meeting, tonight: Date) {
 
   <li>
     <div>
-      <strong>"{@learner.name}: {@sight_name}"</strong>
-      <small>"{nights_left(@learner.leaves_on, tonight)}. {@learner.spot}"</small>
+      <strong><Name text={@learner.name}/>": "<Name text={@sight_name}/></strong>
+      <small>"{nights_left(@learner.leaves_on, tonight)}. "<Name text={@learner.spot}/></small>
     </div>
     <button
       aria-label="Mark taught: {@learner.name}, {@sight_name}"
       on.click={
-        news = "{@learner.name} can now find {@sight_name}."
+        news = "{isolated(@learner.name)} can now find {isolated(@sight_name)}."
         await Server.lessons.mark_taught(meeting.sight.id, @learner.id)
         toasts.show(news, kind: :success)
       }
@@ -105,7 +108,7 @@ view PairedRow(meeting: Meeting, tonight: Date) {
 
   <li>
     <div>
-      <strong><span>{teacher.name}</span>" → "<span>{meeting.learner.name}</span></strong>
+      <strong><Name text={teacher.name}/>" → "<Name text={meeting.learner.name}/></strong>
       <small>{meeting.sight.details.name}</small>
     </div>
     <NightsLeft leaves_on={min(teacher.leaves_on, meeting.learner.leaves_on)} tonight={tonight}/>

@@ -1,6 +1,7 @@
 // Recording a lesson that the app didn't suggest.
 import text_search
 import widgets/combobox { Option, SearchableSelect }
+import ../../share/direction { isolated }
 import ../../src/lessons
 import ../../src/lineage { Link }
 import ../../src/lodge
@@ -12,7 +13,7 @@ pub view MarkForm(sight_id: Text, links: List<Link>) {
     .filter(guest => guest.may_be_marked and not links.any(link => link.learner_id == guest.id))
     .map(guest => Option {
       value: guest.id,
-      label: "{guest.name} (until {short_date(guest.leaves_on)})",
+      label: "{isolated(guest.name)} (until {short_date(guest.leaves_on)})",
     })
 
   // allow(unchecked-edit): it adds a lesson, and replaces nothing.
@@ -32,7 +33,7 @@ pub view MarkForm(sight_id: Text, links: List<Link>) {
 pub view ConfirmForm(sight_id: Text, links: List<Link>) {
   live options = links
     .sorted_by(link => (not link.is_here, -link.night.day_number()))
-    .map(link => Option { value: link.learner_id, label: "{link.learner} (from {link.teacher})" })
+    .map(link => Option { value: link.learner_id, label: "{isolated(link.learner)} (from {isolated(link.teacher)})" })
 
   // allow(unchecked-edit): it adds a lesson, and replaces nothing.
   <form class="card short-form" on.submit={await Server.lessons.confirm(sight_id, form)}>

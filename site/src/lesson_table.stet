@@ -5,6 +5,7 @@ import locale
 import time { Date }
 import extra/data_table { DataTable }
 import widgets/dialog
+import ../../share/direction { isolated }
 import ../../src/lessons
 import ../../src/lineage { Link }
 
@@ -15,7 +16,7 @@ LessonRow is fields.Fields
 fn LessonRow.new(link: Link) -> LessonRow {
   LessonRow {
     id: link.learner_id,
-    learner: if link.is_here { link.learner } else { "{link.learner} (has left)" },
+    learner: if link.is_here { link.learner } else { "{isolated(link.learner)} (has left)" },
     teacher: link.teacher,
     steps: link.steps,
     night: link.night,
@@ -57,7 +58,7 @@ view UndoButton(sight_id: Text, link: Link) {
     data-tip="Undo"
     on.click={
       (learner_id, teacher_id) = (link.learner_id, link.teacher_id)
-      question = "Undo {link.learner}'s lesson from {link.teacher}?"
+      question = "Undo {isolated(link.learner)}'s lesson from {isolated(link.teacher)}?"
       if await dialog.confirm(question, accept: "Undo it", is_destructive: true) {
         await Server.lessons.undo(sight_id, learner_id, teacher_id)
       }

@@ -3,6 +3,7 @@ import ../../src/account
 import ../../src/people { Person }
 import ../../src/roles { Role }
 import ./layout { Field, Shell }
+import ./name { Name }
 
 view PeopleScreen() at "/people" in Shell {
   live everyone = await Server.people.list()
@@ -41,7 +42,7 @@ view PeopleScreen() at "/people" in Shell {
 view PersonRow(person: Person, is_admin: Bool) {
   <li tabindex="-1">
     <div>
-      "{person.name} ({person.email})"
+      <Name text={person.name}/>" ({person.email})"
       <small>
         {person.role.name}
         if person.is_invited { ", invited" }

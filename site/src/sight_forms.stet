@@ -5,6 +5,7 @@ import icons { Icon }
 import router
 import widgets/dialog
 import widgets/menus
+import ../../share/direction { isolated }
 import ../../share/sky { Details, Kind }
 import ../../src/sights { ListedSight }
 import ./almanac
@@ -54,7 +55,7 @@ pub view SightMenu(sight: ListedSight) {
   action remove() {
     skip if running
 
-    question = "Remove {sight.details.name}?"
+    question = "Remove {isolated(sight.details.name)}?"
     detail = "Any wishes for it go too."
     if await dialog.confirm(question, detail: detail, accept: "Remove it", is_destructive: true) {
       await Server.sights.remove(@decision.seen)
