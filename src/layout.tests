@@ -1,8 +1,10 @@
 // What a browser really lays out, on a phone and at a desk.
 import test_tabs { BoundingBox, BrowserTab, css }
 import server/scenarios { wait }
-import ./helpers { arrive, open_lodge, pass_along }
+import ../share/sky { Details }
+import ./helpers { arrive, book, open_lodge, pass_along, rename }
 import ./main { play }
+import ./sights
 import ./wishes
 
 with scenarios, test_tabs
@@ -49,5 +51,58 @@ test "the guide can read all of where to find a guest who is waiting or queued" 
     cy.client.send(Server.wishes.make(vega))
     wait(3s)
     check_spots_are_whole(tab, "queued", spots)
+  })
+}
+
+// Whatever holds a name or a spot, apart from the drawing.
+const holders = ["html", "h1", ":has(> table)", ".list *", ".cards *", "tbody *"]
+
+// Ben is paired with Ann for one sight, queued for another, and waiting for a third.
+test "the longest names and spots are whole on every screen, without scrolling sideways" {
+  set_time_limit(120s)
+  play(() => {
+    pattern = each("W", "Wide words ")
+    (name, spot) = (pattern.repeat(100).first_bytes(100), pattern.repeat(120).first_bytes(120))
+    ((noor, _), ann, ben) = (open_lodge(), arrive("Ann", 2), arrive("Ben", 5))
+    ids = ["A", "B", "C"].map(it => noor.send(Server.sights.add(Details {
+      name: "{it}{name.first_bytes(59)}",
+    })))
+
+    for guest in [ann, ben, book("Sam", 5, noor)] {
+      rename(guest.client, name)
+      guest.change_stay(stay => {
+        stay.spot = spot
+        stay.lesson_limit = 1
+      })
+    }
+
+    rename(noor, name)
+    for id in ids[..2] { pass_along(noor, id, [ann]) }
+    for id in ids { ben.client.send(Server.wishes.make(id)) }
+
+    var cut_off = List<Text>()
+    for (client, address) in [
+      (noor, "/"),
+      (noor, "/guests"),
+      (noor, "/people"),
+      (noor, "/sights"),
+      (ann.client, "/"),
+      (ben.client, "/"),
+      (ann.client, "/sights/{ids[0]}"),
+    ] {
+      tab = client.open_tab(address)
+      for width in widths {
+        tab.resize(width, 800)
+        for holder in holders {
+          if tab.count(css(holder)) > 0 and tab.overflows_horizontally(css(holder)) {
+            cut_off.push("{holder} at {address}, {width} wide")
+          }
+        }
+      }
+
+      tab.close()
+    }
+
+    expect cut_off == []
   })
 }
