@@ -65,6 +65,7 @@
 - Confirming a suggested lesson changes nobody else's pair, except by making its learner a teacher.
 - If some guest could teach a wish, but all of them are full, it's queued. On its learner's final night it goes to the guide instead, as does a wish that no guest could teach. A teacher who was passed over isn't one who could.
 - The guide sees the queue in serving order, and can mark any wish in it as taught.
+- Her Tonight shows the whole name, sight and spot of anyone who is waiting or queued, on a phone too.
 - A guest's Tonight counts the lessons that they've given against their limit, unless they've turned teaching off and given none. It has one card for each sight that they're to teach.
 - The guide's warning that a sight's teachers all leave in the morning counts those who are full.
 - A guest who has turned teaching off isn't suggested.

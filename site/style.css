@@ -61,8 +61,11 @@ main section { border-top: 1px solid var(--border) }
 .short-form { max-width: 30rem }
 .guest-actions { flex-wrap: nowrap }
 
-/* A name can be one long word, which would push a row's buttons out of sight. */
-td strong, dialog h2 { overflow-wrap: anywhere }
+/* A name or a spot can be one long word, which would push a row's buttons out of sight. */
+h1, h2, h3, p, bdi, td.wrap { overflow-wrap: anywhere }
+
+/* The look would keep these to one line. */
+.list > li > div > *, .learned a { max-width: 100%; white-space: normal; overflow-wrap: anywhere }
 
 /* Signing in */
 .sign-in { width: 100%; max-width: 24rem; margin-inline: auto }

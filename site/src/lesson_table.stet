@@ -25,8 +25,8 @@ fn LessonRow.new(link: Link) -> LessonRow {
 
 pub view LessonTable(sight_id: Text, links: List<Link>) {
   live columns = [
-    data_table.column("learner", "Learner"),
-    data_table.column("teacher", "Shown by"),
+    data_table.column("learner", "Learner", cell_class: "wrap"),
+    data_table.column("teacher", "Shown by", cell_class: "wrap"),
     data_table.column("night", "Night"),
     data_table.column("steps", "Lessons from the guide"),
     data_table.actions_column("Undo"),
