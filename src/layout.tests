@@ -106,3 +106,41 @@ test "the longest names and spots are whole on every screen, without scrolling s
     expect cut_off == []
   })
 }
+
+// ## A drawing's labels
+
+// A label is at least this high when the drawing has its usual five columns.
+table least_label_height(width: Int) -> F64 {
+  390  => 11.0
+  else => 17.0
+}
+
+fn check_labels(tab: BrowserTab, count: Int) {
+  for width in widths {
+    tab.resize(width, 800)
+    (sky, labels) = (tab.bounding_box(css("svg:has(.star)")), tab.bounding_boxes(css(".label")))
+    expect labels.size == count
+    for i, label in labels {
+      expect labels[..i].filter(other => other.overlaps(label)) == []
+      expect is_within(label, sky) and label.height >= least_label_height(width)
+    }
+  }
+}
+
+test "full names in a drawing don't touch, and are whole in the list of lessons" {
+  set_time_limit(120s)
+  play(() => {
+    (noor, vega) = open_lodge()
+    line = ["Hassan", "Margaret", "Will"].map(it => arrive(it, 5))
+    (guide, names) =
+      ("Mohammed Al-Mansouri", ["Mohammed Hassan", "Margaret Thompson", "W".repeat(100)])
+    rename(noor, guide)
+    for i, guest in line { rename(guest.client, names[i]) }
+    pass_along(noor, vega, line)
+
+    tab = noor.open_tab("/sights/{vega}")
+    check_labels(tab, 4)
+    expect tab.texts(css("tbody td:nth-child(-n + 2)"))
+      == [names[0], guide, names[1], names[0], names[2], names[1]]
+  })
+}

@@ -70,7 +70,7 @@ view Person(star: Star) {
   <g class="star" class.left={star.link?.is_here == false} class.own={star.link?.is_mine == true}>
     <circle class="glow" cx={x_of(star)} cy={y_of(star)} r={if star.steps == 0 { 20 } else { 13 }}/>
     <circle class="core" cx={x_of(star)} cy={y_of(star)} r={if star.steps == 0 { 9 } else { 5 }}/>
-    <text x={x_of(star)} y={y_of(star) + (if star.steps == 0 { 42.0 } else { 33.0 })}>
+    <text class="label" x={x_of(star)} y={y_of(star) + (if star.steps == 0 { 42.0 } else { 33.0 })}>
       {shorten(star.name)}
     </text>
   </g>
