@@ -2,7 +2,9 @@
 import test_tabs { BoundingBox, BrowserTab, css }
 import server/scenarios { wait }
 import ../share/sky { Details }
+import ./account { signed_in }
 import ./helpers { arrive, book, open_lodge, pass_along, rename }
+import ./lessons
 import ./main { play }
 import ./sights
 import ./wishes
@@ -142,5 +144,29 @@ test "full names in a drawing don't touch, and are whole in the list of lessons"
     check_labels(tab, 4)
     expect tab.texts(css("tbody td:nth-child(-n + 2)"))
       == [names[0], guide, names[1], names[0], names[2], names[1]]
+  })
+}
+
+// Two guides head the lines, so that there are labels above, below and at each edge.
+test "no label touches another or leaves the drawing, however wide or tall its letters are" {
+  set_time_limit(120s)
+  play(() => {
+    ((noor, vega), admin) = (open_lodge(), signed_in("admin"))
+    guests = List.filled_by(7, i => arrive("Guest{i}", 5))
+    pass_along(noor, vega, guests[..4])
+    pass_along(admin, vega, guests[4..6])
+    guests[6].client.send(Server.lessons.confirm(vega, guests[2].id))
+
+    // Hers is in bold.
+    tab = guests[3].client.open_tab("/sights/{vega}")
+    for letter in ["i", "W", "m ", "星", "🌌", "ش", "﷽", "Ẳ\u{30a}\u{30a}\u{30a}"] {
+      for client in [noor, admin] + guests.map(it => it.client) {
+        rename(client, letter.repeat(25))
+      }
+
+      wait(3s)
+      expect tab.texts(css(".label")).all(it => it.starts_with(letter))
+      check_labels(tab, 9)
+    }
   })
 }
