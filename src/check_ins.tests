@@ -236,7 +236,7 @@ test "an expected guest is told to ask the guide, and is sent no name until she 
     noor.send(Server.check_ins.check_in(sam.id))
     wait(3s)
     expect tonight.is_visible("Ask Ann") and tonight.is_visible("Ann's tent")
-    expect sight.texts(css(".star text")) == ["Noor", "Ann", "Ben"]
+    expect sight.texts(css(".star .label")) == ["Noor", "Ann", "Ben"]
   })
 }
 

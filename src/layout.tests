@@ -121,7 +121,7 @@ fn check_labels(tab: BrowserTab, count: Int) {
   for width in widths {
     tab.resize(width, 800)
     (sky, labels) = (tab.bounding_box(css("svg:has(.star)")), tab.bounding_boxes(css(".label")))
-    expect labels.size == count
+    expect labels.size == count and not tab.overflows_horizontally(css(":has(> .label)"))
     for i, label in labels {
       expect labels[..i].filter(other => other.overlaps(label)) == []
       expect is_within(label, sky) and label.height >= least_label_height(width)

@@ -11,7 +11,7 @@ with scenarios
 // Reads the drawing as a person would, by finding the star at each end of each line.
 fn drawn_lines(tab: BrowserTab) -> List<Text> {
   var names = Map<(Text?, Text?), Text>()
-  for i, name in tab.texts(css(".star text")) {
+  for i, name in tab.texts(css(".star .label")) {
     core = css("g.star:nth-of-type({i + 1}) .core")
     names[(tab.attribute(core, "cx"), tab.attribute(core, "cy"))] = name
   }
@@ -45,7 +45,7 @@ test "the drawing joins each learner to their teacher, and keeps those who leave
     tab.close()
     wait(24h)
     later = cy.client.open_tab("/sights/{vega}")
-    expect drawn_lines(later) == expected and later.texts(css(".star.left text")) == ["Ann"]
+    expect drawn_lines(later) == expected and later.texts(css(".star.left .label")) == ["Ann"]
   })
 }
 

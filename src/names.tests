@@ -65,7 +65,7 @@ test "a guest corrects his name, and open screens show it, as they do after a re
     expect phone.is_visible("Your name is saved.")
     wait(3s)
     expect desk.texts(css("tbody strong")) == ["Ann", "Ben", "Cy", "Sam"]
-    expect sky.texts(css(".star text")) == ["Noor", "Ann", "Ben"]
+    expect sky.texts(css(".star .label")) == ["Noor", "Ann", "Ben"]
     expect lesson_cells(sky)
       == ["Ann", "Noor", "Mar 1, 2027", "1", "Ben", "Ann", "Mar 1, 2027", "2"]
 

@@ -32,7 +32,7 @@ test "an arrow points from teacher to learner, whichever way their names are wri
     omar.client.send(Server.lessons.confirm(vega, layla.id))
     tab = omar.client.open_tab("/sights/{vega}")
     expect left_to_right(tab, ".own-line > *") == [guide, teacher, learner]
-    expect left_to_right(tab, ".star text") == [guide, teacher, learner]
+    expect left_to_right(tab, ".star .label") == [guide, teacher, learner]
   })
 }
 

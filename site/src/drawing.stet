@@ -8,7 +8,8 @@ import ./name { Name }
 const column_width = 180.0
 const row_height = 64.0
 const top_margin = 72.0
-const longest_label = 14
+const label_width = column_width - 6.0
+const label_height = 36.0
 
 fn x_of(star: Star) -> F64 { (F64(star.steps) + 0.5) * column_width }
 fn y_of(star: Star) -> F64 { top_margin + star.row * row_height }
@@ -70,20 +71,14 @@ view Person(star: Star) {
   <g class="star" class.left={star.link?.is_here == false} class.own={star.link?.is_mine == true}>
     <circle class="glow" cx={x_of(star)} cy={y_of(star)} r={if star.steps == 0 { 20 } else { 13 }}/>
     <circle class="core" cx={x_of(star)} cy={y_of(star)} r={if star.steps == 0 { 9 } else { 5 }}/>
-    <text class="label" x={x_of(star)} y={y_of(star) + (if star.steps == 0 { 42.0 } else { 33.0 })}>
-      {shorten(star.name)}
-    </text>
+    // Only the browser knows how wide a name is, and it can only shorten one that's in HTML.
+    <foreignObject
+      x={x_of(star) - label_width / 2.0}
+      y={y_of(star) + (if star.steps == 0 { 20.0 } else { 11.0 })}
+      width={label_width}
+      height={label_height}
+    >
+      <div class="label" dir="auto">{star.name}</div>
+    </foreignObject>
   </g>
 }
-
-fn shorten(name: Str) -> Text {
-  if name.char_count() <= longest_label { return name }
-  var start = ""
-  for letter in name.chars {
-    if start.char_count() < longest_label - 1 { start.push_char(letter) }
-  }
-
-  "{start.trim()}…"
-}
-
-expect shorten("Ann") == "Ann" and shorten("Zoë Ångström-Lindqvist") == "Zoë Ångström-…"
