@@ -1,6 +1,6 @@
 // What a browser really lays out, on a phone and at a desk.
 import test_tabs { BoundingBox, BrowserTab, css }
-import server/scenarios { wait }
+import server/scenarios { TestClient, wait }
 import ../share/sky { Details }
 import ./account { signed_in }
 import ./helpers { arrive, book, open_lodge, pass_along, rename }
@@ -168,5 +168,43 @@ test "no label touches another or leaves the drawing, however wide or tall its l
       expect tab.texts(css(".label")).all(it => it.starts_with(letter))
       check_labels(tab, 9)
     }
+  })
+}
+
+// ## Nothing sinks
+
+// Returns how far down its screen something is, on a phone and at a desk.
+fn depths(client: TestClient, address: Str, selector: Str) -> List<F64> {
+  tab = client.open_tab(address)
+  var found = List<F64>()
+  for width in widths {
+    tab.resize(width, 800)
+    found.push(tab.bounding_box(css(selector)).y)
+  }
+
+  tab.close()
+  found
+}
+
+test "the forms and Your line are as near the top after 30 lessons as after one" {
+  set_time_limit(120s)
+  play(() => {
+    (noor, vega) = open_lodge()
+    mars = noor.send(Server.sights.add(Details { name: "Mars" }))
+    guests = List.filled_by(30, i => arrive("Guest{i}", 5))
+    for guest in guests { pass_along(noor, vega, [guest]) }
+    pass_along(noor, mars, guests[..1])
+
+    for (client, selector) in [
+      (noor, "main form"),
+      (arrive("Ann", 5).client, "main form"),
+      (guests[0].client, ".own-line"),
+    ] {
+      expect depths(client, "/sights/{vega}", selector)
+        == depths(client, "/sights/{mars}", selector)
+    }
+
+    expect noor.open_tab("/sights/{vega}").texts(css(".label")).sorted()
+      == (List.filled_by(30, i => "Guest{i}") + ["Noor"]).sorted()
   })
 }
