@@ -208,3 +208,32 @@ test "the forms and Your line are as near the top after 30 lessons as after one"
       == (List.filled_by(30, i => "Guest{i}") + ["Noor"]).sorted()
   })
 }
+
+// These are the screens that keep everyone who has ever come. `lines` is how many the guide starts.
+test "no form sinks as a season's guests come, whatever shape their lines take" {
+  set_time_limit(120s)
+  play(() => {
+    ((noor, vega), ann, ben) = (open_lodge(), arrive("Ann", 5), arrive("Ben", 5))
+    pass_along(noor, vega, [ann])
+    sight: Text = "/sights/{vega}"
+    places: List<(TestClient, Text, Text)> = [
+      (noor, sight, "main form"),
+      (ben.client, sight, "main form"),
+      (ann.client, sight, ".own-line"),
+      (noor, "/people", "main form"),
+    ]
+    at_first = places.map(it => depths(it.0, it.1, it.2))
+
+    lines = each(12, 4, 1)
+    guests = List.filled_by(12, i => arrive("Guest{i}", 5))
+    for i, guest in guests {
+      if i < lines {
+        pass_along(noor, vega, [guest])
+      } else {
+        guest.client.send(Server.lessons.confirm(vega, guests[i - lines].id))
+      }
+    }
+
+    expect places.map(it => depths(it.0, it.1, it.2)) == at_first
+  })
+}
