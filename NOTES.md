@@ -42,6 +42,7 @@
 - A stay that was saved before there were check-ins counts as checked in.
 - No two sights have the same name, however it's capitalized. One that has been taught may be renamed, and keeps its drawing.
 - A name that's too wide for its place in a drawing ends in "…". The list of lessons has it in full.
+- A sight's form for marking or confirming, and "Your line", are above its drawing, so they don't sink as it grows. The form for inviting someone is above the list of accounts.
 - Two people may have the same name, even a guest and a guide.
 - A name isn't blank, and has at most 100 characters, whether it's given on joining or later. People change their own under "Your account", and a guide changes a guest's in her list of guests, even one who is expected or disabled.
 - A new name replaces the old one everywhere, including earlier lessons and screens that are open. Nothing else about the person changes, and they stay signed in.

@@ -74,7 +74,7 @@ Nothing is proved about what a screen shows, including the drawing's lines, its 
 - That no count, order or refusal gives away a departure date, a limit, a wish, even one that's queued or that a lesson ended, whom a learner passed over or an email address, and that no mutation gives away a spot. Each is tried in one scene against every route, except that a queued wish's teachers don't change their stays, since raising a limit pairs them with it. NOTES.md says what a checked-in guest can still work out.
 - That arrows point from teacher to learner with Arabic and Hebrew names, as Chromium lays them out, and that each screen sets a name apart from the words around it.
 - That the longest names and spots are whole, outside a drawing, at widths of 390 and 1,200 pixels.
-- That a drawing's labels are apart and inside it, at those widths.
+- That a drawing's labels are apart and inside it, and that the forms and "Your line" don't sink as guests come, at those widths.
 - Signing in, and which routes are only for guides or admins.
 - Races and crashes.
 - The rest of the page, including the drawing's lines and where its stars go.

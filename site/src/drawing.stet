@@ -18,6 +18,15 @@ pub view Drawing(sight_name: Str, links: List<Link>) {
   live chart = Chart(links)
   live own_line = @chart.own_line()
 
+  if not @own_line.is_empty() {
+    <p class="own-line">
+      "Your line: "
+      for i, at in @own_line key i {
+        if i > 0 { " → " }
+        <Name text={@chart.stars[at].name}/>
+      }
+    </p>
+  }
   <figure>
     <Zoomable label="Who has passed on {sight_name}">
       <Sky chart={@chart} own_line={@own_line}/>
@@ -28,15 +37,6 @@ pub view Drawing(sight_name: Str, links: List<Link>) {
       <span>"Past the dotted line, nobody is suggested as a teacher."</span>
     </figcaption>
   </figure>
-  if not @own_line.is_empty() {
-    <p class="own-line">
-      "Your line: "
-      for i, at in @own_line key i {
-        if i > 0 { " → " }
-        <Name text={@chart.stars[at].name}/>
-      }
-    </p>
-  }
 }
 
 view Sky(chart: Chart, own_line: List<Int>) {

@@ -11,9 +11,6 @@ view PeopleScreen() at "/people" in Shell {
 
   <title>"Accounts"</title>
   <h1>"Accounts"</h1>
-  <ul class="list">
-    for person in @everyone { <PersonRow person={person} is_admin={@is_admin}/> }
-  </ul>
   <h2>"Invite someone"</h2>
   <form
     class="card short-form"
@@ -37,6 +34,10 @@ view PeopleScreen() at "/people" in Shell {
     }
     <button class="primary">"Invite"</button>
   </form>
+  <h2>"Everyone"</h2>
+  <ul class="list">
+    for person in @everyone { <PersonRow person={person} is_admin={@is_admin}/> }
+  </ul>
 }
 
 view PersonRow(person: Person, is_admin: Bool) {

@@ -27,17 +27,18 @@ view SightScreen(id: Text) at "/sights/{id}" in Shell {
   if not @sight.details.directions.is_blank() {
     <p class="directions">{@sight.details.directions}</p>
   }
+  // The forms come first, since the drawing grows all season.
+  if @is_guide {
+    <MarkForm sight_id={id} links={@links}/>
+  } else if @summary.progress is not :learned and not @links.is_empty() {
+    <ConfirmForm sight_id={id} links={@links}/>
+  }
   if not @may_see_links {
     <p class="empty">"You'll see who has passed this on once the guide has checked you in."</p>
   } else if @links.is_empty() {
     <p class="empty">"Nobody has learned this yet. The first line starts with the guide."</p>
   } else {
     <Drawing sight_name={@sight.details.name} links={@links}/>
-  }
-  if @is_guide {
-    <MarkForm sight_id={id} links={@links}/>
-  } else if @summary.progress is not :learned and not @links.is_empty() {
-    <ConfirmForm sight_id={id} links={@links}/>
   }
   if not @links.is_empty() {
     <section>
