@@ -1,11 +1,13 @@
 import tasks
 import test_tabs { css }
-import server/scenarios { wait }
+import server/scenarios { kill, move_clock, start, wait }
 import ./account { signed_in }
-import ./helpers { arrive, march, open_lodge, pass_along }
+import ./check_ins
+import ./helpers { Guest, arrive, march, open_lodge, pass_along }
 import ./main { play }
 import ./people
 import ./plans
+import ./roles { Role }
 import ./stays { StayDetails }
 import ./wishes
 
@@ -78,6 +80,40 @@ test "turning the clock back doesn't bring back a guest who was disabled or made
     guide.send(Server.lodge.set_time_zone("America/Phoenix"))
     expect cy.client.send(Server.plans.for_guest()).learning[0].teacher?.name == "Bo"
     expect guide.send(Server.plans.for_guide()).guests_here == 2
+  })
+}
+
+// At 7 on March 2 the old clock has sent Ann and Ben away, but in Phoenix it's only midnight.
+test "a guest who was disabled or made a guide after dawn stays away when the clock goes back" {
+  play(() => {
+    ((noor, vega), admin) = (open_lodge(), signed_in("admin"))
+    (ann, ben, cy) = (arrive("Ann", 2), arrive("Ben", 2), arrive("Cy", 5))
+    pass_along(noor, vega, [ann])
+    cy.client.send(Server.wishes.make(vega))
+    move_clock(each(22h, 20h))
+    if each("disabled", "made a guide") == "disabled" {
+      for is_disabled in [true, false] {
+        noor.send(Server.people.set_disabled(ann.id, is_disabled))
+      }
+    } else {
+      for role in [Role.guide, Role.guest] { admin.send(Server.people.set_role(ann.id, role)) }
+    }
+
+    if each(false, true) {
+      kill()
+      start([])
+    }
+
+    noor.send(Server.lodge.set_time_zone("America/Phoenix"))
+    back = Guest { ..ann, client: signed_in("Ann") }
+    expect back.client.send(Server.stays.standing()) is some(:left)
+    expect ben.client.send(Server.stays.standing()) is some(:here)
+    expect noor.send(Server.plans.for_guide()).waiting.map(it => it.learner.name) == ["Cy"]
+
+    back.change_stay(stay => { stay.leaves_on = march(4) })
+    expect cy.teacher() is none
+    noor.send(Server.check_ins.check_in(ann.id))
+    expect cy.teacher() == "Ann"
   })
 }
 
