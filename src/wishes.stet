@@ -17,7 +17,10 @@ export mutation make(edit db: State, edit tx: Tx, sight_id: Text) {
 
   access.check_is_guest(tx.role)
   sight = sights.find(db, sight_id)
-  if not sight.is_in_season { fail calls.invalid("{isolated(sight.details.name)} is out of season.") }
+  if not sight.is_in_season {
+    fail calls.invalid("{isolated(sight.details.name)} is out of season.")
+  }
+
   if not db.is_booked(tx.user_id, db.tonight(tx.now)) { fail access.needs_stay() }
 
   key = (sight_id, tx.user_id)

@@ -33,7 +33,10 @@ pub view MarkForm(sight_id: Text, links: List<Link>) {
 pub view ConfirmForm(sight_id: Text, links: List<Link>) {
   live options = links
     .sorted_by(link => (not link.is_here, -link.night.day_number()))
-    .map(link => Option { value: link.learner_id, label: "{isolated(link.learner)} (from {isolated(link.teacher)})" })
+    .map(link => Option {
+      value: link.learner_id,
+      label: "{isolated(link.learner)} (from {isolated(link.teacher)})",
+    })
 
   // allow(unchecked-edit): it adds a lesson, and replaces nothing.
   <form class="card short-form" on.submit={await Server.lessons.confirm(sight_id, form)}>

@@ -27,6 +27,7 @@ view SightScreen(id: Text) at "/sights/{id}" in Shell {
   if not @sight.details.directions.is_blank() {
     <p class="directions">{@sight.details.directions}</p>
   }
+
   // The forms come first, since the drawing grows all season.
   if @is_guide {
     <MarkForm sight_id={id} links={@links}/>
