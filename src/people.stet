@@ -87,6 +87,8 @@ fn check_is_not_drawn(db: State, id: Str) {
 }
 
 export mutation set_role(staff: Staff, edit db: State, edit tx: Tx, id: Text, role: Role) {
+  claim if succeeds and role is not :guest { stays.is_over(db, id, tx.now) }
+
   roles.check_at_least(staff.role, :admin)
   members.set_role(edit tx, id, role.rank(), members.as_staff(staff), database)
   if role is not :guest { stays.end(edit db, id, tx.now) }
@@ -100,6 +102,8 @@ export mutation set_disabled(
   id: Text,
   is_disabled: Bool,
 ) {
+  claim if succeeds and is_disabled { stays.is_over(db, id, tx.now) }
+
   if is_disabled {
     members.disable(edit tx, id, members.as_staff(staff), database)
     stays.end(edit db, id, tx.now)

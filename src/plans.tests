@@ -2,13 +2,15 @@ import calls { Edit }
 import test_tabs { css }
 import server/scenarios { TestClient, kill, move_clock, start, wait }
 import ../share/sky { Details }
-import ./account { UserName }
+import ./account { UserName, signed_in }
 import ./check_ins
 import ./helpers { BusyEvening, Guest, arrive, busy_evening, march, open_lodge, pass_along }
 import ./lessons
 import ./lineage
 import ./lodge
 import ./main { play }
+import ./people
+import ./roles { Role }
 import ./sights
 import ./stays
 import ./wishes
@@ -186,6 +188,7 @@ type Action =
   | move_own_date(Who, Day)
   | guide_moves_date(Who, Day)
   | check_in(Who)
+  | guide_for_a_moment(Who)
   | rename(Who, NewName, is_by_guide: Bool)
   | next_night
   | set_zone(is_behind: Bool)
@@ -278,6 +281,10 @@ fn Model.apply(edit self, action: Action) -> Bool {
       edit guest = @guests[who]
       if not guest.is_stranger { guest.returns.push(@night) }
       guest = Modeled { ..guest, needs_check_in: false, is_stranger: false }
+    }
+    :guide_for_a_moment(who) => {
+      edit guest = @guests[who]
+      guest = Modeled { ..guest, leaves: min(guest.leaves, @night), has_checked_out: true }
     }
     :rename(who, name, _) => {
       if @guests[who].steps > 0 and not @is_here(@guests[who]) { return false }
@@ -390,6 +397,12 @@ fn perform(action: Action, guide: TestClient, vega: Text, guests: [Guest]) {
       )
     }
     :check_in(who) => guide.send(Server.check_ins.check_in(guests[who].id))
+    :guide_for_a_moment(who) => {
+      admin = signed_in("admin")
+      for role in [Role.guide, Role.guest] {
+        admin.send(Server.people.set_role(guests[who].id, role))
+      }
+    }
     :rename(who, name, is_by_guide) => {
       change = Edit<UserName>.of(guests[who].client.send(Server.account.my_name()), name.text)
       _ = if is_by_guide {

@@ -89,6 +89,13 @@ pub fn check_departure(leaves_on: Date, today: Date) {
   }
 }
 
+// They're gone, and not just by the lodge's clock. The rules then keep them away, whatever its time
+// zone, until they have a new date and a new check-in.
+pub spec fn is_over(db: State, guest_id: Str, now: Moment) -> Bool {
+  stay = db.stays.row(guest_id) else return true
+  stay.is_checked_out and stay.leaves_on <= db.tonight(now)
+}
+
 // Checks out someone who is here or expected, so that they're neither any more.
 pub fn end(edit db: State, guest_id: Str, now: Moment) {
   claim not db.is_booked(guest_id, db.tonight(now))
