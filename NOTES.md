@@ -15,7 +15,7 @@
 1. Only the learner can confirm a lesson given by another guest. Not even a guide can do it for them.
 2. Only a guide can say that she taught someone, and only in her own name.
 3. Nobody more than three lessons from the guide is suggested as a teacher. Someone she taught is one lesson from her.
-4. A guest who has left is never suggested. Once they've checked out, only a new departure date and a new check-in bring them back.
+4. A guest who has left is never suggested. Once they've checked out, been disabled or been made a guide, only a new departure date and a new check-in bring them back.
 5. A guest who has left stays in the drawing, under the name that they had. If they come back, their lessons from earlier nights stay too.
 6. A guest who could teach a wish and still has room is never overlooked for one who leaves later, for the queue, or for the guide.
 7. Every line leads back to a guide: nobody passes on a sight that they haven't learned, and a lesson that has been passed on can't be undone.
@@ -51,7 +51,7 @@
 - A departure date is between tonight's date and 180 days ahead. Entering tonight's checks the guest out. From midnight until 6 that's yesterday's date, so the dialogs name it. A guest who returns enters a new one and keeps their lessons.
 - A guest has left at 6 in the morning of their departure date, by the lodge's clock. That's UTC until a guide sets its time zone.
 - If a new time zone makes it a night earlier, guests whom the old clock had sent away too soon are here again until dawn. Those who checked out, or were disabled or made a guide, stay away, and their departure date moves back to match.
-- A guide has no stay. A guest who is disabled or made a guide is checked out.
+- A guide has no stay. A guest who is disabled or made a guide is checked out, even if their departure date has already come.
 - The guide's list of guests has those who are expected too, after those who are here. It keeps each one for a week after their departure date.
 - A lesson counts even if its teacher wasn't suggested. A learner may name any guest who knows the sight, even one who is four lessons out.
 - Each guest learns a sight once, so a second lesson from the guide doesn't bring them closer to her.

@@ -21,7 +21,7 @@ Every change to the saved data keeps these rules, including any kind of change t
 - No lesson is rewritten. It can't be undone once it has been passed on, while its learner isn't here, or after they've left and come back on a later night.
 - A sight that anyone has learned stays on the list.
 - Nobody in a drawing has their name removed. A learner's can be changed only while they're here, and that of someone who taught as a guide only by her. Inviting someone and withdrawing an invitation keep this rule by checking it on every call.
-- A guest whose departure date is moved to one that has already come is checked out, and no change of time zone brings them back.
+- A guest whose departure date is moved to one that has already come is checked out. A check-out lasts until they're given a later date, and no change of time zone brings them back.
 - Only a guide changes the sights or the time zone. A guest can't change another's name, stay or wishes, and nobody makes a wish for someone else.
 - Nobody but the guest changes their limit, not even a guide.
 - A wish keeps its age while it's open, and a new one is newer than any made before it.
@@ -53,6 +53,8 @@ For changing a name under Your account, or in the guide's list of guests (src/ac
 - You can change your own to any valid name, unless it has changed since the form showed it, or you've learned a sight and aren't here. That shuts out a guide who learned one as a guest, since a guide has no stay.
 - A guide can change a guest's on the same terms, unless they once taught as a guide. She can't change a guide's. This doesn't cover invitations: sending one again, before it's accepted, replaces even a guide's name.
 
+Disabling a guest or making them a guide checks them out, even if their date has already come (src/people.stet). So by the rules above, only a new date and a new check-in bring them back.
+
 Marking, confirming, undoing, wishing and checking in succeed whenever they're allowed, and do what was asked. Deciding whose account may be checked in is only tested.
 
 The check on a departure date accepts just those from tonight's date to 180 days ahead. That each new date goes through it is only tested.
@@ -64,10 +66,10 @@ Nothing is proved about what a screen shows, including the drawing's lines, its 
 - How the matcher breaks ties, the order of each list on a screen, and that nothing is twice in one list. Equal teachers are tested to take turns at one sight's wishes, and REVIEWS.md has cases where they don't take turns.
 - That confirming a suggested lesson changes nobody else's pair, except by making its learner a teacher. It's tried on generated nights.
 - The count of lessons given that a teacher is shown, that a sight's count includes the queued, and that the warning about a sight's last teachers counts full ones.
-- That the other mutations do what they're asked. Generated nights compare changing a name, a stay, a limit or the time zone, dropping a wish and passing a teacher over with a plain model.
+- That the other mutations do what they're asked. Generated nights compare changing a name, a stay, a limit, a role or the time zone, dropping a wish and passing a teacher over with a plain model.
 - That a plan's work grows in step with the number of guests. The test goes by memory, and no wish in it has passed anyone over. The work grows faster than that if hundreds of teachers leave on one day.
 - The guide's list of expected guests, and that no count of those here or waiting includes them.
-- That a guest who is disabled or made a guide stays checked out and can't be checked in, and that a disabled account is refused.
+- That someone who is disabled or is a guide can't be given a date or checked in, that a disabled account is refused, and that a guest whom an earlier release left disabled or a guide stays away.
 - That a blank or overlong name is refused, that open screens show a new name, and that its owner stays signed in and signs in as before.
 - That a guide keeps her name until she has taught, and that the page draws it.
 - That no other route gives a guest's name, date or spot to someone who has never been checked in.

@@ -67,6 +67,16 @@ test "a guest who is disabled or made a guide is checked out, and can't be check
   })
 }
 
+test "enabling a guest who isn't disabled, or making a guest a guest, doesn't check them out" {
+  play(() => {
+    (admin, ann) = (signed_in("admin"), arrive("Ann", 6))
+    admin.send(
+      each(Server.people.set_disabled(ann.id, false), Server.people.set_role(ann.id, :guest))
+    )
+    expect ann.client.send(Server.stays.standing()) is some(:here)
+  })
+}
+
 // In Phoenix it's still the night of February 28, which is before the day they were checked out on.
 test "turning the clock back doesn't bring back a guest who was disabled or made a guide" {
   play(() => {

@@ -8,6 +8,7 @@ import calls
 import server/backend { After, Staff, Tx }
 import server/members
 import server/password_reset
+import ./access
 import ./account
 import ./account { UserName }
 import ./account_mail
@@ -86,12 +87,15 @@ fn check_is_not_drawn(db: State, id: Str) {
   }
 }
 
+// This and the next also end the stay of someone who becomes a guest again, since an earlier
+// release may not have checked them out.
 export mutation set_role(staff: Staff, edit db: State, edit tx: Tx, id: Text, role: Role) {
   claim if succeeds and role is not :guest { stays.is_over(db, id, tx.now) }
 
   roles.check_at_least(staff.role, :admin)
+  was_guest = access.has_guest_account(tx, id)
   members.set_role(edit tx, id, role.rank(), members.as_staff(staff), database)
-  if role is not :guest { stays.end(edit db, id, tx.now) }
+  if role is not :guest or not was_guest { stays.end(edit db, id, tx.now) }
 }
 
 // Someone who is disabled is signed out and can't sign in. They stay in the drawings.
@@ -104,10 +108,12 @@ export mutation set_disabled(
 ) {
   claim if succeeds and is_disabled { stays.is_over(db, id, tx.now) }
 
+  was_guest = access.has_guest_account(tx, id)
   if is_disabled {
     members.disable(edit tx, id, members.as_staff(staff), database)
-    stays.end(edit db, id, tx.now)
   } else {
     members.enable(edit tx, id, members.as_staff(staff), database)
   }
+
+  if is_disabled or not was_guest { stays.end(edit db, id, tx.now) }
 }

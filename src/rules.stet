@@ -81,7 +81,9 @@ pub fn check_outs_are_recorded(before: State, after: State, tx: Tx) -> Bool {
   after.stays.all_changes(before.stays, (_, old_stay, new_stay) => {
     stay = new_stay else return true
     if old_stay is some(earlier) and earlier.leaves_on == stay.leaves_on {
+      // Once their date has come, it needn't move for a guide to check them out.
       stay.is_checked_out == earlier.is_checked_out
+        or (stay.is_checked_out and stay.leaves_on <= tonight and is_guide(tx.role))
     } else {
       stay.is_checked_out == (stay.leaves_on <= tonight)
     }

@@ -112,7 +112,7 @@ test "nobody is drawn who has never been checked in" {
   expect may(id, db => teach(edit db, "ann", id, 2)) == has_been_here
 }
 
-test "a guest is checked out just when they're given a date that has come" {
+test "a guest checks out just when they're given a date that has come" {
   (id, arrival) = each(("ann", Arrival.checked_in), ("newcomer", Arrival.first_expected))
   is_checked_out = each(false, true)
   expect may(id, db => db.stays.put(id, Stay { leaves_on: march(2), is_checked_out, arrival }))
@@ -122,6 +122,16 @@ test "a guest is checked out just when they're given a date that has come" {
   same_date = Stay { leaves_on: march(2), will_teach: false, is_checked_out }
   expect may("hal", db => db.stays.put("hal", same_date)) == is_checked_out
   expect may("di", db => db.stays.put("di", same_date)) != is_checked_out
+}
+
+test "a guide can check out a guest whose date has come, and can't undo a check-out" {
+  expect may("noor", db => db.stays.put("di", Stay { leaves_on: march(2), is_checked_out: true }))
+  expect not may("noor", db => db.stays.put("ann", Stay {
+    leaves_on: march(3),
+    is_checked_out: true,
+  }))
+
+  expect not may("noor", db => db.stays.put("hal", Stay { leaves_on: march(2) }))
 }
 
 // In Honolulu it's still the night of March 1.

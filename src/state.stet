@@ -191,7 +191,7 @@ pub State is saved_state.Stored {
     proved require kept_strangers
 
     kept_check_outs = tx.keeps_rule(
-      "a guest is checked out just when they're given a date that has come",
+      "a guest is checked out when they're given a date that has come, and until a later one",
       rules.check_outs_are_recorded(before, after, tx),
     )
     proved require kept_check_outs

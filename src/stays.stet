@@ -96,10 +96,13 @@ pub spec fn is_over(db: State, guest_id: Str, now: Moment) -> Bool {
   stay.is_checked_out and stay.leaves_on <= db.tonight(now)
 }
 
-// Checks out someone who is here or expected, so that they're neither any more.
+// Checks someone out, even if their date has come, since a new time zone could take that back.
 pub fn end(edit db: State, guest_id: Str, now: Moment) {
-  claim not db.is_booked(guest_id, db.tonight(now))
+  claim is_over(db, guest_id, now)
 
   today = db.tonight(now)
-  _ = db.stays.update(guest_id, stay => stay.move_departure(min(stay.leaves_on, today), today))
+  _ = db.stays.update(guest_id, stay => {
+    stay.leaves_on = min(stay.leaves_on, today)
+    stay.is_checked_out = true
+  })
 }
