@@ -29,18 +29,20 @@ test "a sight can't be listed again with an invisible character or other spaces"
   })
 }
 
-const has_control = "A name can't have a line break, a control character or a direction override."
-const is_unseen = "Enter a name that can be seen."
+const control_refusal =
+  "A name can't have a line break, a control character or a direction override."
+
+const unseen_refusal = "Enter a name that can be seen."
 
 test "a name with a control character or nothing visible is refused, however it's given" {
   play(() => {
     ((noor, vega), ann) = (open_lodge(), arrive("Ann", 5))
     (name, reason) = each(
-      ("A\nB", has_control),
-      ("A\u{0}B", has_control),
-      ("\u{202e}Ann", has_control),
-      ("\u{200e}", is_unseen),
-      ("\u{3164}", is_unseen),
+      ("A\nB", control_refusal),
+      ("A\u{0}B", control_refusal),
+      ("\u{202e}Ann", control_refusal),
+      ("\u{200e}", unseen_refusal),
+      ("\u{3164}", unseen_refusal),
     )
     expect rename(ann.client, name) fails e and e.message == reason
     expect noor.send(Server.lodge.set_name(ann.id, Edit.of("Ann", name))) fails e
@@ -65,4 +67,57 @@ test "the joiners in a Persian name and in an emoji are allowed" {
     expect name_of(ann.client) == name
     _ = noor.send(Server.sights.add(Details { name }))
   })
+}
+
+// ## The rules themselves
+
+table Unseen | text: Str {
+  nothing    | ""
+  zero_width | "\u{200b}"
+  non_joiner | "\u{200c}"
+  joiner     | "\u{200d}"
+  mark       | "\u{200f}"
+  soft       | "\u{ad}"
+  byte_order | "\u{feff}"
+  filler     | "\u{3164}"
+  selector   | "\u{fe0f}"
+  tag        | "\u{e0041}"
+}
+
+table Space   | text: Str {
+  plain       | " "
+  no_break    | "\u{a0}"
+  thin        | "\u{2009}"
+  ideographic | "\u{3000}"
+  braille     | "\u{2800}"
+}
+
+test "capitals, invisible characters and spacing never make a name different, or unfit" (
+  changes: List<(Unseen, Space, Bool)>,
+) {
+  var name = "", blank = ""
+  for i, letter in "étoile du nord".chars.list() {
+    (unseen, space, is_changed) = changes.get(i) else (Unseen.nothing, Space.plain, false)
+    name.add(unseen.text)
+    blank.add("{unseen.text}{space.text}")
+    if letter == ' ' {
+      name.add(space.text.repeat(if is_changed { 3 } else { 1 }))
+    } else {
+      name.push_char(if is_changed { unicode.upper_char(letter) } else { letter })
+    }
+  }
+
+  expect key("{blank}{name}{blank}") == key("Étoile du Nord") and is_fit(name) and not is_fit(blank)
+  for other in ["Etoile du Nord", "Étoile duNord", "Étoile du Nord B"] {
+    expect key(name) != key(other)
+  }
+}
+
+test "every line break, control character and direction override makes a name unfit" {
+  for (first, last) in [(0, 0x1f), (0x7f, 0x9f), (0x2028, 0x202e), (0x2066, 0x2069)] {
+    for code in first..=last {
+      letter = Char.of(code) else panic("these are all characters")
+      expect not ["{letter}Ann", "A{letter}nn", "Ann{letter}"].any(it => is_fit(it))
+    }
+  }
 }

@@ -3,6 +3,7 @@
 import server/saved_state { Tx }
 import ../share/sky { first_lesson_limit }
 import ./access { is_guide }
+import ./naming
 import ./state { State }
 
 // ## Who may change what
@@ -44,6 +45,24 @@ pub fn guides_mark_their_own(before: State, after: State, tx: Tx) -> Bool {
     } else {
       is_guide(tx.role) or old_lesson?.steps != 1
     }
+  })
+}
+
+// ## Names
+
+// This and the next leave alone a name that's already saved.
+pub fn new_names_are_fit(before: State, after: State) -> Bool {
+  after.names.all_changes(before.names, (_, old_name, new_name) => {
+    name = new_name else return true
+    old_name == name or naming.is_fit(name)
+  })
+}
+
+pub fn new_sight_names_are_fit_and_free(before: State, after: State) -> Bool {
+  after.sights.all_changes(before.sights, (_, old_sight, new_sight) => {
+    name = new_sight?.details.name else return true
+    old_sight?.details.name == name
+      or (naming.is_fit(name) and after.sights.count_by(it => it.name_key, naming.key(name)) == 1)
   })
 }
 

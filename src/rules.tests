@@ -85,6 +85,18 @@ test "only a guest changes their own limit" {
   expect may("newcomer", db => db.stays.put("newcomer", newcomer))
 }
 
+test "a new name has to be fit, and a sight's has to be its own" {
+  (name, is_fit) = each(("Mars", true), ("Ma\nrs", false), ("\u{3164}", false))
+  expect may("ann", db => db.names.put("ann", name)) == is_fit
+  expect may("newcomer", db => db.names.put("newcomer", name)) == is_fit
+  expect may("noor", db => db.sights.put(each("vega", "mars"), Sight { details: Details { name } }))
+    == is_fit
+
+  twin = Sight { details: Details { name: "VE\u{200b}GA" } }
+  expect may("noor", db => db.sights.put("vega", twin))
+  expect not may("noor", db => db.sights.put("mars", twin))
+}
+
 test "only a guide checks a guest in, and only before their date has come" {
   user = each("noor", "sam")
   expect may(user, db => db.stays.put("sam", Stay { leaves_on: march(3) })) == (user == "noor")

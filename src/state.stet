@@ -178,6 +178,18 @@ pub State is saved_state.Stored {
     )
     proved require kept_limits
 
+    kept_fit = tx.keeps_rule(
+      "a new name can be seen, and has no control character",
+      rules.new_names_are_fit(before, after),
+    )
+    proved require kept_fit
+
+    kept_sight_names = tx.keeps_rule(
+      "a sight's new name is fit, and isn't another's",
+      rules.new_sight_names_are_fit_and_free(before, after),
+    )
+    proved require kept_sight_names
+
     kept_check_ins = tx.keeps_rule(
       "only a guide checks a guest in, and that lasts for just one stay",
       rules.guides_check_guests_in(before, after, tx),
