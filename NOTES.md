@@ -40,7 +40,9 @@
 - A check-in lasts until the guest leaves, however their date is moved before then. It can't be undone, though a guide can check them out or disable them.
 - A guest who has left and is given a new date, by anyone, is expected again. Until check-in they still count as having left, though they can make wishes. They come back on the night of that check-in.
 - A stay that was saved before there were check-ins counts as checked in.
-- No two sights have the same name, however it's capitalized. One that has been taught may be renamed, and keeps its drawing.
+- A sight can't be given another's name. Two names are the same if they differ only in capitals, in invisible characters, or in the kind or number of spaces between words. A sight that has been taught may be renamed, and keeps its drawing.
+- A new name, a person's or a sight's, is refused with a reason if it has a line break, a control character or a direction override, or nothing visible. A tab is a control character, and Unicode's embeddings and isolates count as overrides. The joiners that Persian names and emoji use are allowed.
+- A name that's already saved stays as it is, even if it would now be refused, and stops nothing from working. It's only checked when it's changed.
 - A name that's too wide for its place in a drawing ends in "…". The list of lessons has it in full.
 - A sight's form for marking or confirming, and "Your line", are above its drawing, so they don't sink as it grows. The form for inviting someone is above the list of accounts.
 - Two people may have the same name, even a guest and a guide.

@@ -10,6 +10,8 @@ Sign in as that admin, who is called Admin until you change that under Your acco
 
 NOTES.md has the rules. In the code, start with src/matching.stet, which suggests teachers, src/rules.stet, which every change has to pass, and src/access.stet, which says who sees what. The page starts in site/src/app.stet.
 
+A sight can't be given a name that differs from another's only in capitals, invisible characters or spacing. Other look-alikes aren't caught, such as a straight and a curly apostrophe, or a Latin and a Cyrillic "a".
+
 ## What's proved
 The proofs trust the store and the sign-in code, and say nothing of a call that panics. They take tonight's date as given. A guest is *here* from their check-in until they leave, and "a guide" includes an admin.
 
@@ -22,6 +24,7 @@ Every change to the saved data keeps these rules, including any kind of change t
 - A sight that anyone has learned stays on the list.
 - Nobody in a drawing has their name removed. A learner's can be changed only while they're here, and that of someone who taught as a guide only by her. Inviting someone and withdrawing an invitation keep this rule by checking it on every call.
 - A guest whose departure date is moved to one that has already come is checked out. A check-out lasts until they're given a later date, and no change of time zone brings them back.
+- A new name, a person's or a sight's, has passed the check for control characters and for having nothing visible. A sight's new name isn't the same as another's, as the app compares them. Which characters those two go by is only tested.
 - Only a guide changes the sights or the time zone. A guest can't change another's name, stay or wishes, and nobody makes a wish for someone else.
 - Nobody but the guest changes their limit, not even a guide.
 - A wish keeps its age while it's open, and a new one is newer than any made before it.
@@ -70,6 +73,7 @@ Nothing is proved about what a screen shows, including the drawing's lines, its 
 - That a plan's work grows in step with the number of guests. The test goes by memory, and no wish in it has passed anyone over. The work grows faster than that if hundreds of teachers leave on one day.
 - The guide's list of expected guests, and that no count of those here or waiting includes them.
 - That someone who is disabled or is a guide can't be given a date or checked in, that a disabled account is refused, and that a guest whom an earlier release left disabled or a guide stays away.
+- Which characters count as invisible, as spaces or as controls (src/naming.stet), and that names which an earlier release saved go on working.
 - That a blank or overlong name is refused, that open screens show a new name, and that its owner stays signed in and signs in as before.
 - That a guide keeps her name until she has taught, and that the page draws it.
 - That no other route gives a guest's name, date or spot to someone who has never been checked in.

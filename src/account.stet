@@ -3,6 +3,7 @@ import calls { Edit }
 import server/backend { Password, Session, Tx, User }
 import ../share/joining { anyone_may_join }
 import ./account_mail
+import ./naming
 import ./roles { Role }
 import ./state { database, State }
 
@@ -29,7 +30,8 @@ pub spec fn is_same_but_for_name(before: State, after: State, id: Str) -> Bool {
 // `over` fails if the name has changed since the form showed it.
 pub spec fn could_rename(db: State, id: Str, change: Edit<UserName>, now: Moment) -> Bool {
   db.names.row(id) is some(saved)
-    and change.over(saved) succeeds
+    and change.over(saved) returns name
+    and (name == saved or naming.is_fit(name))
     and (db.is_here(id, db.tonight(now)) or not db.is_drawn(id))
 }
 
@@ -47,6 +49,7 @@ pub fn rename(edit db: State, id: Str, change: Edit<UserName>, now: Moment) -> U
   }
 
   name = change.over(saved)
+  if name != saved { naming.check_is_fit(name) }
   db.names.put(id, name)
   name
 }
@@ -68,6 +71,7 @@ export mutation join(
   safe to repeat
 
   if not anyone_may_join { fail calls.forbidden("You need an invitation to join.") }
+  naming.check_is_fit(name)
   account_mail.check_can_send()
   backend.sign_up_with_code(edit session, email, password, code, database, (draft, user) => {
     draft.state.names.insert(user.id, name)

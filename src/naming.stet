@@ -1,8 +1,22 @@
 // What a new name may be, a person's or a sight's. This isn't in their types, since the names that
 // were saved earlier have to go on working.
+import calls
 import unicode
 
 pub fn is_fit(name: Str) -> Bool { not has_control(name) and not key(name).is_empty() }
+
+pub fn check_is_fit(name: Str) {
+  claim succeeds == is_fit(name)
+
+  if has_control(name) {
+    reason = "A name can't have a line break, a control character or a direction override."
+    fail calls.invalid(reason, field: "name")
+  }
+
+  if key(name).is_empty() {
+    fail calls.invalid("Enter a name that can be seen.", field: "name")
+  }
+}
 
 fn has_control(name: Str) -> Bool {
   name.chars.any(letter => match letter {

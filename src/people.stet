@@ -12,6 +12,7 @@ import ./access
 import ./account
 import ./account { UserName }
 import ./account_mail
+import ./naming
 import ./roles
 import ./roles { Role }
 import ./state { database, State }
@@ -25,7 +26,11 @@ pub fn add_first_admin() {
     "ADMIN_PASSWORD",
     database,
     Role.admin.rank(),
-    (draft, admin) => { draft.state.names.insert(admin.id, "Admin") },
+    (draft, admin) => {
+      // The proof that new names are fit can't read Unicode's tables, so it needs this test.
+      if not naming.is_fit("Admin") { panic("Admin is a fit name") }
+      draft.state.names.insert(admin.id, "Admin")
+    },
   )
 }
 
@@ -65,6 +70,7 @@ data Invitation { name: UserName, email: Text, role: Role }
 Invitation is backend.Change {
   fn save(self, staff: Staff, edit db: State, edit tx: Tx) {
     if @role is not :guest { roles.check_at_least(staff.role, :admin) }
+    naming.check_is_fit(@name)
     member = password_reset.invite(edit tx, @email, members.as_staff(staff), database)
     members.set_role(edit tx, member.id, @role.rank(), members.as_staff(staff), database)
     check_is_not_drawn(db, member.id)

@@ -11,7 +11,7 @@ import ./wishes
 with scenarios, test_tabs
 
 // Returns the texts of what's on one line, in the order that the browser has laid them out.
-fn left_to_right(tab: BrowserTab, selector: Str) -> List<Text> {
+pub fn left_to_right(tab: BrowserTab, selector: Str) -> List<Text> {
   (texts, boxes) = (tab.texts(css(selector)), tab.bounding_boxes(css(selector)))
   List.filled_by(texts.size, i => (boxes[i].x, texts[i])).sorted_by(it => it.0).map(it => it.1)
 }

@@ -1,6 +1,5 @@
 // The rows that the server saves, and their indexes. state.stet has the tables.
 import time { Date }
-import unicode
 import server/store
 import ../share/sky { Details, LessonLimit, first_lesson_limit }
 import ./naming
@@ -10,12 +9,10 @@ pub type SightAndGuest = (Text, Text)
 
 // A sight that's out of season keeps its drawing and its wishes, but nobody is paired for it.
 pub data Sight { details: Details, is_in_season: Bool = true }
-pub data SightIndexes { name: store.Index<Text>, name_key: store.Index<Text> }
+pub data SightIndexes { name_key: store.Index<Text> }
 
 pub SightIndexes is store.Indexes<Text, Sight> {
   fn add_keys(edit self, _id: Text, sight: Sight) {
-    @name.add_unique(unicode.name_key(sight.details.name))
-
     // This isn't unique, since an earlier release may have saved two sights with one key.
     @name_key.add(naming.key(sight.details.name))
   }

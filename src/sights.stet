@@ -1,10 +1,10 @@
 // The guide's list of things to find in the sky.
 import calls { Edit, Seen }
 import time { Date }
-import unicode
 import server/backend { Now, Staff, Tx, User }
 import ../share/direction { isolated }
 import ../share/sky { Details }
+import ./naming
 import ./rows { Sight }
 import ./state { State }
 
@@ -61,17 +61,17 @@ export query list(user: User, db: State, now: Now) -> List<Summary> {
 
 export mutation add(_: Staff, edit db: State, edit tx: Tx, details: Details) -> Text {
   id = tx.new_id()
-  check_name_is_free(db, id, details.name)
+  check_new_name(db, id, details.name)
   db.sights.insert(id, Sight { details })
   id
 }
 
 export mutation update(_: Staff, edit db: State, id: Text, change: Edit<Details>) -> Details {
-  var sight = find(db, id)
-  sight.details = change.over(sight.details)
-  check_name_is_free(db, id, sight.details.name)
-  db.sights.put(id, sight)
-  sight.details
+  sight = find(db, id)
+  details = change.over(sight.details)
+  if details.name != sight.details.name { check_new_name(db, id, details.name) }
+  db.sights.put(id, Sight { ..sight, details })
+  details
 }
 
 export mutation set_in_season(_: Staff, edit db: State, id: Text, is_in_season: Bool) {
@@ -91,10 +91,11 @@ export mutation remove(_: Staff, edit db: State, seen: Seen<ListedSight>) {
   db.sights.remove(id)
 }
 
-// Two sights with one name would split its guests between two drawings.
-fn check_name_is_free(db: State, id: Str, name: Str) {
-  (holder_id, holder) = db.sights.find(it => it.name, unicode.name_key(name)) else return
-  if holder_id != id {
-    fail calls.invalid("{isolated(holder.details.name)} is already on the list.", field: "name")
-  }
+fn check_new_name(db: State, id: Str, name: Str) {
+  naming.check_is_fit(name)
+
+  // Two sights with one name would split its guests between two drawings.
+  holders = db.sights.all_with_key(it => it.name_key, naming.key(name)).to_list()
+  (_, holder) = holders.first_where(it => it.0 != id) else return
+  fail calls.invalid("{isolated(holder.details.name)} is already on the list.", field: "name")
 }

@@ -1,9 +1,17 @@
 // Data that an earlier release saved, and that this one wouldn't.
+import calls { Edit }
+import test_tabs { css }
 import server/scenarios { TestClient, anonymous, as_user, start, write_file }
+import ../share/sky { Details }
 import ./account
+import ./helpers { name_of }
+import ./lineage
 import ./lodge
 import ./main { play }
 import ./people
+import ./plans
+import ./right_to_left { left_to_right }
+import ./sights
 import ./stays
 
 with scenarios
@@ -39,5 +47,56 @@ test "someone whom an earlier release disabled or made a guide stays away as a g
 
     admin.send(Server.lodge.set_time_zone("America/Phoenix"))
     expect returning(each("Di", "Ed")).send(Server.stays.standing()) is some(:left)
+  })
+}
+
+test "sights with names that are now refused keep their drawings, and can be edited"
+    with test_tabs {
+  set_time_limit(120s)
+  play_on_old_data(() => {
+    noor = returning("Noor")
+    listed = noor.send(Server.sights.list()).map(it => it.sight)
+    names: List<Text> = ["Vega", "Vega\u{200b}", "Orion\nNebula"]
+    expect listed.map(sight => noor.send(Server.lineage.of(sight.id)).map(it => it.learner))
+      == [["\u{2069}\u{202e}Ben"], ["Cy"], []]
+
+    for sight in listed {
+      tab = noor.open_tab("/sights/{sight.id}")
+      tab.click("Change")
+      tab.click("Edit")
+      tab.type("How to find it", "Look up.")
+      tab.click("Save")
+      expect tab.texts(css("p.directions")) == ["Look up."]
+    }
+
+    expect noor.send(Server.sights.list()).map(it => it.sight.details)
+      == names.map(name => Details { name, directions: "Look up." })
+
+    // A third can't join those two, but either can take a name of its own.
+    twin = Details { name: "Vega\u{200b}", directions: "Look up." }
+    expect noor.send(Server.sights.add(Details { name: "Ve\u{200b}ga" })) fails e
+      and e.message == "Vega is already on the list."
+    _ = noor.send(Server.sights.update(listed[1].id, Edit.of(twin, Details { name: "Vega B" })))
+  })
+}
+
+test "a guest whose name is now refused is paired as before, and can change it" with test_tabs {
+  set_time_limit(120s)
+  play_on_old_data(() => {
+    ann = returning("Ann")
+    expect name_of(ann) == "A\nnn"
+    expect ann.send(Server.plans.for_guest()).learning[0].teacher?.name == "\u{2069}\u{202e}Ben"
+
+    // His name tries to end its isolation, and then to reverse what follows.
+    expect left_to_right(returning("Noor").open_tab("/"), ".paired strong > *")
+      == ["\u{202e}Ben", "A nn"]
+
+    tab = ann.open_tab("/account")
+    tab.type("Your name", "A\u{202e}nn")
+    tab.click("Change name")
+    expect tab.has_text(css("main"), "A name can't have a line break")
+    tab.type("Your name", "Ann")
+    tab.click("Change name")
+    expect name_of(ann) == "Ann"
   })
 }
