@@ -1,8 +1,7 @@
 # Notes
 
 ## Open questions
-- **May a guest who has left, and is in a drawing, have their name corrected?** Anyone who is signed in is meant to be able to change their name, but rule 5 keeps a leaver in the drawing under the name that they had. The app keeps rule 5, and refuses both them and the guide until they're checked in again. That includes a guest who learned a sight and was then made a guide, since that checks her out.
-- **Does a guide lose her name in a drawing (rule 16) by changing it herself?** The app takes it that she doesn't, and draws her under the new one. Nobody else can change it, even if she has since become a guest.
+None.
 
 ## Who may see and do what
 - **A visitor** can join or sign in, and sees nothing else.
@@ -47,6 +46,8 @@
 - A sight's form for marking or confirming, and "Your line", are above its drawing, so they don't sink as it grows. The form for inviting someone is above the list of accounts.
 - Two people may have the same name, even a guest and a guide.
 - A name isn't blank, and has at most 100 characters, whether it's given on joining or later. People change their own under "Your account", and a guide changes a guest's in her list of guests, even one who is expected or disabled.
+- The name of a guest who has left, and is in a drawing, can't be changed by them or by a guide until they're checked in again. That includes a guest who learned a sight and was then made a guide, since that checks her out.
+- A guide who changes her own name is drawn under the new one. Once she has taught, nobody else can change it, even if she has since become a guest.
 - A new name replaces the old one everywhere, including earlier lessons and screens that are open. Nothing else about the person changes, and they stay signed in.
 - Until an invitation is accepted, sending it again replaces the name on it, whatever its role.
 - A sight that anyone has learned can't be removed. It can be marked as out of season.
@@ -65,7 +66,7 @@
 - A limit governs only suggestions. A learner can confirm a lesson from a full teacher, and a guest can lower their limit below what they've given.
 - Wishes are served one at a time, over all sights: first those of the learners who leave soonest, and then the older wish. Nobody is moved aside for a wish that's served later.
 - A wish keeps its age when its guest asks for another teacher or starts over. One that's dropped and made again is new. Those saved before wishes had ages are older than any other.
-- Each wish gets a teacher who has room and leaves soonest. Of those who leave on the same day, the nearest to the guide are suggested, and they take turns. A full teacher's turns are spread among the rest, though not exactly evenly.
+- Each wish gets a teacher who has room and leaves soonest. Of those who leave on the same day, the nearest to the guide are suggested, and they take turns. Turns are counted for each sight as wishes are made, so they can be uneven, and one teacher may get them all. Evening them out would move pairs who are already looking for each other. A full teacher's turns are spread among the rest.
 - Confirming a suggested lesson changes nobody else's pair, except by making its learner a teacher.
 - If some guest could teach a wish, but all of them are full, it's queued. On its learner's final night it goes to the guide instead, as does a wish that no guest could teach. A teacher who was passed over isn't one who could.
 - The guide sees the queue in serving order, and can mark any wish in it as taught.

@@ -10,7 +10,19 @@ Sign in as that admin, who is called Admin until you change that under Your acco
 
 NOTES.md has the rules. In the code, start with src/matching.stet, which suggests teachers, src/rules.stet, which every change has to pass, and src/access.stet, which says who sees what. The page starts in site/src/app.stet.
 
-A sight can't be given a name that differs from another's only in capitals, invisible characters or spacing. Other look-alikes aren't caught, such as a straight and a curly apostrophe, or a Latin and a Cyrillic "a".
+## Limits that a guide should know
+- Set the time zone in the daytime. Changing it during a night can upset two nights' limits.
+- To mark a group, use the sight's own screen. On Tonight, marking the first pairs the rest with them, and another guest's button takes that place.
+- Marking a guest who has left can't be undone, and the form doesn't ask first.
+- A guest who has left can still confirm lessons. A false one counts against its teacher's limit, and nobody can undo it.
+- Correct a name before its guest leaves or is disabled, since it's then fixed in any drawing. A guide who learned a sight as a guest can't change hers, and an admin has ways to change that of a guide who hasn't taught.
+- A guest who is here can extend their own stay with no new check-in. By asking for another teacher again and again, they can see each teacher's spot and departure date.
+- Equal teachers' turns can be uneven.
+- Two guests with one name can look the same in a picker.
+- Two sights can't be given names that differ only in capitals, invisible characters or spacing. Other look-alikes aren't caught, such as a straight and a curly apostrophe, or a Latin and a Cyrillic "a".
+- On a phone, a notice covers the links at the bottom until it's dismissed.
+
+REVIEWS.md has the details, as they were when each review was written.
 
 ## What's proved
 The proofs trust the store and the sign-in code, and say nothing of a call that panics. They take tonight's date as given. A guest is *here* from their check-in until they leave, and "a guide" includes an admin.
@@ -56,7 +68,7 @@ For changing a name under Your account, or in the guide's list of guests (src/ac
 - You can change your own to any valid name, unless it has changed since the form showed it, or you've learned a sight and aren't here. That shuts out a guide who learned one as a guest, since a guide has no stay.
 - A guide can change a guest's on the same terms, unless they once taught as a guide. She can't change a guide's. This doesn't cover invitations: sending one again, before it's accepted, replaces even a guide's name.
 
-Disabling a guest or making them a guide checks them out, even if their date has already come (src/people.stet). So by the rules above, only a new date and a new check-in bring them back.
+Disabling a guest or making them a guide checks them out, even if their date has already come (src/people.stet). So by the rules above, only a new date and a new check-in bring them back, so long as the server's own clock isn't set back.
 
 Marking, confirming, undoing, wishing and checking in succeed whenever they're allowed, and do what was asked. Deciding whose account may be checked in is only tested.
 
@@ -66,7 +78,7 @@ Nothing is proved about what a screen shows, including the drawing's lines, its 
 
 ## What's only tested
 - Working out the night's date from the clock and the time zone.
-- How the matcher breaks ties, the order of each list on a screen, and that nothing is twice in one list. Equal teachers are tested to take turns at one sight's wishes, and REVIEWS.md has cases where they don't take turns.
+- How the matcher breaks ties, the order of each list on a screen, and that nothing is twice in one list. Equal teachers are tested to take turns at one sight's wishes, though turns can be uneven.
 - That confirming a suggested lesson changes nobody else's pair, except by making its learner a teacher. It's tried on generated nights.
 - The count of lessons given that a teacher is shown, that a sight's count includes the queued, and that the warning about a sight's last teachers counts full ones.
 - That the other mutations do what they're asked. Generated nights compare changing a name, a stay, a limit, a role or the time zone, dropping a wish and passing a teacher over with a plain model.
@@ -80,7 +92,7 @@ Nothing is proved about what a screen shows, including the drawing's lines, its 
 - That no count, order or refusal gives away a departure date, a limit, a wish, even one that's queued or that a lesson ended, whom a learner passed over or an email address, and that no mutation gives away a spot. Each is tried in one scene against every route, except that a queued wish's teachers don't change their stays, since raising a limit pairs them with it. NOTES.md says what a checked-in guest can still work out.
 - That arrows point from teacher to learner with Arabic and Hebrew names, as Chromium lays them out, and that each screen sets a name apart from the words around it.
 - That the longest names and spots are whole, outside a drawing, at widths of 390 and 1,200 pixels.
-- That a drawing's labels are apart and inside it, and that the forms and "Your line" don't sink as guests come, at those widths.
+- At the same widths, that a drawing's labels are apart and inside it, and that a sight's forms, "Your line" and the form for inviting don't sink as guests come. Only Chromium has been tried.
 - Signing in, and which routes are only for guides or admins.
 - Races and crashes.
 - The rest of the page, including the drawing's lines and where its stars go.
