@@ -22,8 +22,6 @@ NOTES.md has the rules. In the code, start with src/matching.stet, which suggest
 - Two sights can't be given names that differ only in capitals, invisible characters or spacing. Other look-alikes aren't caught, such as a straight and a curly apostrophe, or a Latin and a Cyrillic "a".
 - On a phone, a notice covers the links at the bottom until it's dismissed.
 
-REVIEWS.md has the details, as they were when each review was written.
-
 ## What's proved
 The proofs trust the store and the sign-in code, and say nothing of a call that panics. They take tonight's date as given. A guest is *here* from their check-in until they leave, and "a guide" includes an admin.
 
