@@ -1,12 +1,18 @@
+// Who is paired with whom. queue.tests follows a busy evening through the running server.
 import random
 import sim
 import server/saved_state
+import server/scenarios
 import ../share/sky { Details }
-import ./helpers { march }
+import ./helpers { arrive, march, open_lodge, pass_along }
 import ./lessons
+import ./main { play }
 import ./plans { meetings }
 import ./roles { Role }
 import ./rows { Lesson, Sight, Stay }
+import ./wishes
+
+const sight_ids = ["mars", "vega"]
 
 // Each guest is a name, the day that they leave, and their lessons from the guide. Those at 0 would
 // like to learn.
@@ -49,13 +55,6 @@ test "someone four lessons from the guide isn't suggested, even if there's nobod
   expect paired(lodge([("ann", 2, 4), ("zed", 5, 0)]), 1) == "guide > zed"
 }
 
-test "of teachers who leave together, those nearest the guide take turns, and keep their learners" {
-  var db = lodge([("ann", 2, 2), ("bo", 2, 1), ("cy", 2, 1), ("x", 7, 0), ("y", 6, 0), ("z", 5, 0)])
-  expect paired(db, 1) == "bo > z, cy > y, bo > x"
-  db.wishes.remove(("vega", "z"))
-  expect paired(db, 1) == "cy > y, bo > x"
-}
-
 test "a teacher who would rather not, or whom the learner has passed over, is skipped" {
   var db = lodge([("ann", 2, 1), ("bo", 3, 1), ("cy", 4, 1), ("y", 5, 0), ("z", 5, 0)])
   db.stays.put("ann", Stay { leaves_on: march(2), will_teach: false })
@@ -78,6 +77,15 @@ test "wishes from before there were numbers are served first, unless their learn
   expect paired(db, 1) == "ann > x, queue > y, queue > w, queue > z"
 }
 
+// ## Taking turns
+
+test "of teachers who leave together, those nearest the guide take turns, and keep their learners" {
+  var db = lodge([("ann", 2, 2), ("bo", 2, 1), ("cy", 2, 1), ("x", 7, 0), ("y", 6, 0), ("z", 5, 0)])
+  expect paired(db, 1) == "bo > z, cy > y, bo > x"
+  db.wishes.remove(("vega", "z"))
+  expect paired(db, 1) == "cy > y, bo > x"
+}
+
 test "a full teacher's turns are shared by their equals" {
   learners = List.filled_by(24, i => ("learner {i}", time.Day(9), Size(0)))
   var db = lodge([("ann", 2, 1), ("bo", 2, 1), ("cy", 2, 1)] + learners)
@@ -91,9 +99,88 @@ test "a full teacher's turns are shared by their equals" {
   }
 }
 
+// Counting turns among just those with room would send X to Cy, once Y's lesson had filled Ann.
+test "a lesson that fills one of three equal teachers doesn't move a wish that's served earlier" {
+  var db = lodge([("ann", 2, 1), ("bo", 2, 1), ("cy", 2, 1), ("x", 5, 0), ("y", 6, 0)])
+  set_limit(edit db, "ann", 1)
+  db.wishes.put(("vega", "x"), Wish { turn: 1 })
+  db.wishes.put(("vega", "y"), Wish { turn: 3 })
+  expect paired(db, 1) == "bo > x, ann > y"
+  var tx = saved_state.fake_tx("y", march(1).start_of_day() + 12h)
+  lessons.confirm(edit db, edit tx, "vega", "ann")
+  expect paired(db, 1) == "bo > x"
+}
+
+test "equally good teachers take turns, even if each wish is granted before the next"
+    with scenarios {
+  play(() => {
+    (guide, vega) = open_lodge()
+    for name in ["Ann", "Bo"] { pass_along(guide, vega, [arrive(name, 3)]) }
+    var asked = List<Text>()
+    for name in ["Cy", "Di", "Ed", "Flo"] {
+      learner = arrive(name, 9).client
+      learner.send(Server.wishes.make(vega))
+      teacher = learner.send(Server.plans.for_guest()).learning[0].teacher else panic("two can")
+      learner.send(Server.lessons.confirm(vega, teacher.id))
+      asked.push(teacher.name)
+    }
+
+    expect asked == ["Bo", "Ann", "Bo", "Ann"]
+  })
+}
+
+// Each event is about one of the wishes that are open, or makes a wish for either of two sights.
+type Event = wish(is_for_vega: Bool) | grant(u8) | give_up(u8)
+type TeacherCount = Int where 2 <= it <= 4
+
+test "no equally good teacher is sent two more learners than another, until one is full" (
+  teacher_count: TeacherCount,
+  events: List<Event>,
+) {
+  var db = State {}, sent = Map<(Text, Text), Int>()
+  tonight = march(1)
+  now = tonight.start_of_day() + 12h
+  teacher_ids = List.filled_by(teacher_count, i => "teacher {i}")
+  for id in sight_ids {
+    db.sights.put(id, Sight { details: Details { name: id } })
+    for teacher_id in teacher_ids {
+      db.stays.put(teacher_id, Stay { leaves_on: march(3), lesson_limit: 20 })
+      db.lessons.put((id, teacher_id), Lesson { teacher_id: "noor", steps: 1, night: tonight })
+    }
+  }
+
+  for i, event in events {
+    open = pairs(db, tonight)
+    loads =
+      teacher_ids.map(id => db.lessons_given(id, tonight) + open.count(it => it.teacher_id == id))
+    if loads.has(20) { return }
+    match event {
+      :wish(is_for_vega) => {
+        (sight_id, learner_id) = (if is_for_vega { "vega" } else { "mars" }, "learner {i}")
+        db.stays.put(learner_id, Stay { leaves_on: march(9) })
+        var tx = saved_state.fake_tx(learner_id, now)
+        wishes.make(edit db, edit tx, sight_id)
+        pair = pairs(db, tonight).first_where(it => it.learner_id == learner_id)
+        sent.get_or_insert((sight_id, pair?.teacher_id else panic("there are teachers")), 0) += 1
+        counts = teacher_ids.map(id => sent.get((sight_id, id)) else 0)
+        expect counts.all(a => counts.all(b => a - b <= 1))
+      }
+      :grant(at) | :give_up(at) => {
+        if open.is_empty() { continue }
+        Pair { sight_id, learner_id, teacher_id, is_queued: _ } = open[at % open.size]
+        var tx = saved_state.fake_tx(learner_id, now)
+        if event is :grant(_) {
+          lessons.confirm(edit db, edit tx, sight_id, teacher_id else panic("there are teachers"))
+        } else {
+          wishes.drop(edit db, edit tx, sight_id)
+        }
+      }
+    }
+  }
+}
+
 // ## On generated nights
 
-const sight_ids = ["mars", "vega"]
 const guest_ids = ["a", "b", "c", "d", "e", "f", "g", "h", "i", "j", "k", "l"]
 
 // The night is March 2. With so few dates and such low limits, many teachers are equal or full.
@@ -180,18 +267,6 @@ test "confirming a suggested lesson moves nobody else, unless it makes a teacher
     lessons.confirm(edit after, edit tx, pair.sight_id, teacher_id)
     expect pairs(after, march(2)) == before.filter(it => it != pair)
   }
-}
-
-// Counting turns among just those with room would send X to Cy, once Y's lesson had filled Ann.
-test "a lesson that fills one of three equal teachers doesn't move a wish that's served earlier" {
-  var db = lodge([("ann", 2, 1), ("bo", 2, 1), ("cy", 2, 1), ("x", 5, 0), ("y", 6, 0)])
-  set_limit(edit db, "ann", 1)
-  db.wishes.put(("vega", "x"), Wish { turn: 1 })
-  db.wishes.put(("vega", "y"), Wish { turn: 3 })
-  expect paired(db, 1) == "bo > x, ann > y"
-  var tx = saved_state.fake_tx("y", march(1).start_of_day() + 12h)
-  lessons.confirm(edit db, edit tx, "vega", "ann")
-  expect paired(db, 1) == "bo > x"
 }
 
 // ## Work

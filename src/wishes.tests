@@ -1,6 +1,5 @@
 import calls { Seen }
 import test_tabs { css }
-import server/saved_state
 import server/scenarios { kill, start }
 import ./account { joined }
 import ../share/sky { Details }
@@ -8,9 +7,6 @@ import ./helpers { Evening, arrive, march, open_lodge, pass_along, usual_evening
 import ./lessons
 import ./lineage
 import ./main { play }
-import ./matching { Pair }
-import ./plans
-import ./rows { Lesson, Sight, Stay }
 
 with scenarios
 
@@ -90,71 +86,4 @@ test "undoing a lesson that ended no wish makes none" {
     summary = ben.client.send(Server.sights.one(mars))
     expect summary.progress is :unlearned and summary.waiting == 0
   })
-}
-
-test "equally good teachers take turns, even if each wish is granted before the next" {
-  play(() => {
-    (guide, vega) = open_lodge()
-    for name in ["Ann", "Bo"] { pass_along(guide, vega, [arrive(name, 3)]) }
-    var asked = List<Text>()
-    for name in ["Cy", "Di", "Ed", "Flo"] {
-      learner = arrive(name, 9).client
-      learner.send(Server.wishes.make(vega))
-      teacher = learner.send(Server.plans.for_guest()).learning[0].teacher else panic("two can")
-      learner.send(Server.lessons.confirm(vega, teacher.id))
-      asked.push(teacher.name)
-    }
-
-    expect asked == ["Bo", "Ann", "Bo", "Ann"]
-  })
-}
-
-// Each event is about one of the wishes that are open, or makes a wish for either of two sights.
-type Event = wish(is_for_vega: Bool) | grant(u8) | give_up(u8)
-type TeacherCount = Int where 2 <= it <= 4
-
-test "no equally good teacher is sent two more learners than another, until one is full" (
-  teacher_count: TeacherCount,
-  events: List<Event>,
-) {
-  var db = State {}, sent = Map<(Text, Text), Int>()
-  (tonight, sight_ids) = (march(1), ["mars", "vega"])
-  now = tonight.start_of_day() + 12h
-  teacher_ids = List.filled_by(teacher_count, i => "teacher {i}")
-  for id in sight_ids {
-    db.sights.put(id, Sight { details: Details { name: id } })
-    for teacher_id in teacher_ids {
-      db.stays.put(teacher_id, Stay { leaves_on: march(3), lesson_limit: 20 })
-      db.lessons.put((id, teacher_id), Lesson { teacher_id: "noor", steps: 1, night: tonight })
-    }
-  }
-
-  for i, event in events {
-    open = matching.pairs(db, tonight)
-    loads =
-      teacher_ids.map(id => db.lessons_given(id, tonight) + open.count(it => it.teacher_id == id))
-    if loads.has(20) { return }
-    match event {
-      :wish(is_for_vega) => {
-        (sight_id, learner_id) = (if is_for_vega { "vega" } else { "mars" }, "learner {i}")
-        db.stays.put(learner_id, Stay { leaves_on: march(9) })
-        var tx = saved_state.fake_tx(learner_id, now)
-        make(edit db, edit tx, sight_id)
-        pair = matching.pairs(db, tonight).first_where(it => it.learner_id == learner_id)
-        sent.get_or_insert((sight_id, pair?.teacher_id else panic("there are teachers")), 0) += 1
-        counts = teacher_ids.map(id => sent.get((sight_id, id)) else 0)
-        expect counts.all(a => counts.all(b => a - b <= 1))
-      }
-      :grant(at) | :give_up(at) => {
-        if open.is_empty() { continue }
-        Pair { sight_id, learner_id, teacher_id, is_queued: _ } = open[at % open.size]
-        var tx = saved_state.fake_tx(learner_id, now)
-        if event is :grant(_) {
-          lessons.confirm(edit db, edit tx, sight_id, teacher_id else panic("there are teachers"))
-        } else {
-          drop(edit db, edit tx, sight_id)
-        }
-      }
-    }
-  }
 }
