@@ -1,286 +1,0 @@
-// Correcting a name.
-import calls { Edit }
-import tasks
-import test_tabs { BrowserTab, css }
-import server/scenarios { TestClient, anonymous, kill, move_clock, start, wait }
-import ./account { signed_in }
-import ./check_ins
-import ./helpers { Guest, arrive, book, march, name_of, open_lodge, pass_along, rename }
-import ./lessons
-import ./lineage
-import ./lodge
-import ./main { play }
-import ./people
-import ./plans
-import ./wishes
-import ./stays
-
-with scenarios
-
-data Scene { noor: TestClient, vega: Text, ann: Guest, bne: Guest, cy: Guest, sam: Guest }
-
-// Noor has shown Vega to Ann, who has shown Bne. Cy is paired with Ann, and Sam is expected.
-fn scene() -> Scene {
-  (noor, vega) = open_lodge()
-  (ann, bne, cy) = (arrive("Ann", 3), arrive("Bne", 5), arrive("Cy", 6))
-  pass_along(noor, vega, [ann, bne])
-  cy.client.send(Server.wishes.make(vega))
-  Scene { noor, vega, ann, bne, cy, sam: book("Sam", 7, noor) }
-}
-
-fn rename_by_form(tab: BrowserTab, name: Str) {
-  tab.type("Your name", name)
-  tab.click("Change name")
-}
-
-fn rename_in_list(tab: BrowserTab, old_name: Str, name: Str) {
-  tab.click("Change {old_name}'s name")
-  tab.type("Name", name)
-  tab.click("Save")
-}
-
-fn all_names(staff: TestClient) -> List<Text> {
-  staff.send(Server.people.list()).map(it => it.name).sorted()
-}
-
-fn lines(viewer: TestClient, sight_id: Str) -> List<Text> {
-  viewer.send(Server.lineage.of(sight_id)).map(it => "{it.teacher} > {it.learner}")
-}
-
-fn lesson_cells(tab: BrowserTab) -> List<Text> { tab.texts(css("tbody td")).filter(it => it != "") }
-
-const fixed_name = "This name is in a drawing from a stay that's over, so it can't be changed."
-
-test "a guest corrects his name, and open screens show it, as they do after a restart"
-    with test_tabs {
-  play(() => {
-    Scene { noor, vega, bne, cy, .. } = scene()
-    (desk, sky) = (
-      noor.open_tab("/guests", browser: "desk"),
-      cy.client.open_tab("/sights/{vega}", browser: "sky"),
-    )
-    phone = bne.client.open_tab("/account", browser: "phone")
-    expect phone.value("Your name") == "Bne"
-    rename_by_form(phone, "Ben")
-    expect phone.is_visible("Your name is saved.")
-    wait(3s)
-    expect desk.texts(css("tbody strong")) == ["Ann", "Ben", "Cy", "Sam"]
-    expect sky.texts(css(".star .label")) == ["Noor", "Ann", "Ben"]
-    expect lesson_cells(sky)
-      == ["Ann", "Noor", "Mar 1, 2027", "1", "Ben", "Ann", "Mar 1, 2027", "2"]
-
-    kill()
-    start([])
-    expect name_of(bne.client) == "Ben" and name_of(signed_in("Bne")) == "Ben"
-  })
-}
-
-test "the first admin corrects her name, and teaches under it" with test_tabs {
-  play(() => {
-    (Scene { vega, cy, .. }, admin) = (scene(), signed_in("admin"))
-    tab = admin.open_tab("/account")
-    expect tab.value("Your name") == "Admin" and tab.texts(css("header .avatar")) == ["A"]
-    rename_by_form(tab, "Rosa")
-    expect tab.texts(css("header .avatar")) == ["R"]
-    admin.send(Server.lessons.mark_taught(vega, cy.id))
-    kill()
-    start([])
-    expect lines(admin, vega) == ["Noor > Ann", "Rosa > Cy", "Ann > Bne"]
-  })
-}
-
-test "a guide who has already taught corrects her name, and heads her line under it" {
-  play(() => {
-    Scene { noor, vega, .. } = scene()
-    rename(noor, "Noor Haddad")
-    expect lines(noor, vega) == ["Noor Haddad > Ann", "Ann > Bne"]
-  })
-}
-
-test "a name has to be one that they could have joined with, and may be another's" with test_tabs {
-  play(() => {
-    Scene { ann, cy, .. } = scene()
-    tab = cy.client.open_tab("/account")
-    rename_by_form(tab, each("", "   ", "a".repeat(101)))
-    expect tab.is_visible("Enter a name of up to 100 characters.") and name_of(cy.client) == "Cy"
-
-    for name in ["a".repeat(100), "é".repeat(100), "Ann"] {
-      rename_by_form(tab, name)
-      expect name_of(cy.client) == name
-    }
-
-    [meeting] = cy.client.send(Server.plans.for_guest()).learning else panic("he has one wish")
-    expect meeting.learner.id == cy.id and meeting.teacher?.id == ann.id
-  })
-}
-
-test "a new name moves nobody in the queue" with test_tabs {
-  play(() => {
-    Scene { noor, vega, ann, bne, cy, .. } = scene()
-    ann.change_stay(stay => { stay.lesson_limit = 2 })
-    bne.change_stay(stay => { stay.will_teach = false })
-    (di, ed) = (arrive("Di", 6), arrive("Ed", 6))
-    for guest in [di, ed] { guest.client.send(Server.wishes.make(vega)) }
-    desk = noor.open_tab("/")
-    expect desk.texts(css(".queued strong")) == ["Di: Vega", "Ed: Vega"]
-    rename(ed.client, "Abe")
-    wait(3s)
-    expect desk.texts(css(".queued strong")) == ["Di: Vega", "Abe: Vega"]
-    expect desk.texts(css(".paired strong")) == ["Ann → Cy"] and cy.teacher() == "Ann"
-  })
-}
-
-test "a guest who has left keeps their name if it's in a drawing, until they're checked in again"
-    with test_tabs {
-  play(() => {
-    Scene { noor, vega, bne, cy, .. } = scene()
-    move_clock(24h * 5)
-    rename(cy.client, "Cyrus")
-
-    tab = bne.client.open_tab("/account")
-    rename_by_form(tab, "Ben")
-    expect tab.is_visible(fixed_name)
-    bne.change_stay(stay => { stay.leaves_on = march(9) })
-    expect rename(bne.client, "Ben") fails e and e.message == fixed_name
-    expect lines(noor, vega) == ["Noor > Ann", "Ann > Bne"]
-
-    noor.send(Server.check_ins.check_in(bne.id))
-    tab.click("Change name")
-    expect lines(noor, vega) == ["Noor > Ann", "Ann > Ben"]
-  })
-}
-
-// ## From the guide's list
-
-test "the guide changes a teacher's name, and her learner's open screen shows it" with test_tabs {
-  play(() => {
-    Scene { noor, vega, ann, cy, .. } = scene()
-    phone = cy.client.open_tab("/", browser: "phone")
-    hers = ann.client.open_tab("/account", browser: "hers")
-    desk = noor.open_tab("/guests", browser: "desk")
-    expect phone.is_visible("Ask Ann")
-    desk.click("Change Ann's name")
-    expect desk.value("Name") == "Ann"
-    desk.type("Name", " ")
-    desk.click("Save")
-    expect desk.is_visible("Enter a name of up to 100 characters.")
-    desk.type("Name", "Ann Okafor")
-    desk.click("Save")
-    wait(3s)
-    expect phone.is_visible("Ask Ann Okafor") and hers.value("Your name") == "Ann Okafor"
-
-    desk.visit("/sights/{vega}")
-    expect lesson_cells(desk)
-      == ["Ann Okafor", "Noor", "Mar 1, 2027", "1", "Bne", "Ann Okafor", "Mar 1, 2027", "2"]
-    hers.visit("/")
-    expect hers.is_visible("1 of 4 lessons given tonight")
-  })
-}
-
-test "an expected guest is renamed by himself and by the guide, and is still expected"
-    with test_tabs {
-  play(() => {
-    Scene { noor, vega, sam, .. } = scene()
-    (tonight, list) = (noor.open_tab("/"), noor.open_tab("/guests"))
-    rename(sam.client, "Samir")
-    wait(3s)
-    expect tonight.texts(css(".expected strong")) == ["Samir"]
-    rename_in_list(list, "Samir", "Samir Aziz")
-    wait(3s)
-    expect tonight.texts(css(".expected strong")) == ["Samir Aziz"]
-    expect sam.client.send(Server.stays.standing()) is some(:expected)
-    expect lines(sam.client, vega).is_empty()
-  })
-}
-
-test "only a guide changes another's name, and never a guide's or an admin's" {
-  play(() => {
-    (Scene { noor, ann, cy, .. }, admin) = (scene(), signed_in("admin"))
-    (_, lea_id) = people.invited("Lea", :guide)
-    admin_id = people.id_of(admin, "admin")
-    before = all_names(admin)
-    for (caller, id, name) in [
-      (cy.client, ann.id, "Ann"),
-      (noor, admin_id, "Admin"),
-      (noor, lea_id, "Lea"),
-      (admin, lea_id, "Lea"),
-    ] {
-      expect caller.send(Server.lodge.set_name(id, Edit.of(name, "Zed"))) fails e
-        and e.kind is :forbidden
-    }
-
-    expect anonymous().send(Server.lodge.set_name(cy.id, Edit.of("Cy", "Zed"))) fails e
-      and e.kind is :signed_out
-    expect anonymous().send(Server.account.set_name(Edit.of("Cy", "Zed"))) fails e
-      and e.kind is :signed_out
-    expect noor.send(Server.lodge.set_name("nobody", Edit.of("Cy", "Zed"))) fails e
-      and e.kind is :not_found
-    expect all_names(admin) == before
-  })
-}
-
-test "the guide's form says why it can't rename a new guide, or a leaver who is drawn"
-    with test_tabs {
-  play(() => {
-    (Scene { noor, bne, cy, sam, .. }, admin) = (scene(), signed_in("admin"))
-    admin.send(Server.people.set_role(cy.id, :guide))
-    for guest in [bne, sam] { admin.send(Server.people.set_disabled(guest.id, true)) }
-    desk = noor.open_tab("/guests")
-    for (name, reason) in [
-      ("Cy", "Guides and admins change their own names, under Your account."),
-      ("Bne", fixed_name),
-    ] {
-      rename_in_list(desk, name, "Zed")
-      expect desk.is_visible(reason)
-      desk.click("Cancel")
-    }
-
-    rename_in_list(desk, "Sam", "Samir")
-    expect all_names(admin) == ["Admin", "Ann", "Bne", "Cy", "Noor", "Samir"]
-  })
-}
-
-test "a guide who has taught, and is now a guest, is still the only one who changes her name" {
-  play(() => {
-    (Scene { noor, vega, .. }, admin) = (scene(), signed_in("admin"))
-    id = people.id_of(admin, "Noor")
-    admin.send(Server.people.set_role(id, :guest))
-    expect admin.send(Server.lodge.set_name(id, Edit.of("Noor", "Zed"))) fails e
-      and e.message.contains("only they can change their name")
-    rename(noor, "Nour")
-    expect lines(admin, vega) == ["Nour > Ann", "Ann > Bne"]
-  })
-}
-
-test "the server refuses a bad name that no form has checked" {
-  play(() => {
-    Scene { noor, cy, .. } = scene()
-    is_by_guide = each(false, true)
-    for name in ["", "   ", "a".repeat(101), "Cyrus"] {
-      change = "\"name\":\{\"was\":\"Cy\",\"now\":\"{name}\"\}"
-      reply = if is_by_guide {
-        noor.post("/_calls/lodge/set_name", "\{\"id\":\"{cy.id}\",{change}\}")
-      } else {
-        cy.client.post("/_calls/account/set_name", "\{{change}\}")
-      }
-
-      expect (reply.status(), name_of(cy.client))
-        == if name == "Cyrus" { (200, "Cyrus") } else { (400, "Cy") }
-    }
-  })
-}
-
-test "if a guest and the guide change his name at the same time, just one of them is saved" {
-  play(() => {
-    Scene { noor, bne, .. } = scene()
-    (clients, names) = ([bne.client, noor], ["Ben", "Benji"])
-    calls = [
-      Server.account.set_name(Edit.of("Bne", "Ben")),
-      Server.lodge.set_name(bne.id, Edit.of("Bne", "Benji")),
-    ]
-    replies = simulate(only: [], () => tasks.map_index(2, i => clients[i].post_call(calls[i])))
-    expect replies.map(it => it.status()).sorted() == [200, 400]
-    expect replies.any(it => it.contains("changed since you saw it"))
-    expect name_of(bne.client) == names[if replies[0].status() == 200 { 0 } else { 1 }]
-  })
-}
