@@ -1,14 +1,14 @@
 import calls { Edit }
 import tasks
 import test_tabs { css }
-import server/scenarios { TestClient, kill, move_clock, start, wait }
+import server/scenarios { TestClient, move_clock, wait }
 import ../share/sky { Details }
 import ./account { signed_in }
 import ./helpers { Evening, arrive, book, march, open_lodge, usual_evening }
 import ./lessons
 import ./lineage
 import ./lodge
-import ./main { play }
+import ./main { play, restart }
 import ./people
 import ./plans
 import ./sights
@@ -45,10 +45,7 @@ test "from check-in a wish is paired and counted, and the drawing is shown, even
     sam = book("Sam", 2, noor)
     sam.client.send(Server.wishes.make(vega))
     noor.send(Server.check_ins.check_in(sam.id))
-    if each(false, true) {
-      kill()
-      start([])
-    }
+    if each(false, true) { restart() }
 
     teacher = sam.client.send(Server.plans.for_guest()).learning[0].teacher else panic("Ann can")
     expect teacher.name == "Ann" and teacher.spot == "Ann's tent"

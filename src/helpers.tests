@@ -1,12 +1,14 @@
 // What the scenes share. Each scene starts on the morning of Monday, March 1, 2027.
 import calls { Edit }
+import test_tabs { BrowserTab, css }
 import time { Date }
 import server/scenarios { TestClient }
 import ../share/sky { Details }
 import ./account { UserName, joined, signed_in }
 import ./check_ins
 import ./lessons
-import ./people { invited }
+import ./lineage
+import ./people { id_of, invited }
 import ./plans
 import ./sights
 import ./stays { StayDetails }
@@ -20,8 +22,7 @@ pub fn march(day: time.Day) -> Date { Date { year: 2027, month: 3, day } }
 pub fn book(name: Str, leaves: time.Day, staff: TestClient) -> Guest {
   client = joined(name)
   client.send(Server.stays.begin(StayDetails { leaves_on: march(leaves), spot: "{name}'s tent" }))
-  everyone = staff.send(Server.people.list())
-  Guest { client, id: (everyone.first_where(it => it.name == name) else panic("not listed")).id }
+  Guest { client, id: id_of(staff, name) }
 }
 
 // Returns a guest who has been checked in. If they leave on March 1, they've checked out again.
@@ -68,6 +69,16 @@ pub fn pass_along(guide: TestClient, sight_id: Str, line: [Guest]) {
 // Returns the name of whoever is suggested for their first wish, or none if no guest is.
 pub fn Guest.teacher(self) -> Text? {
   @client.send(Server.plans.for_guest()).learning.first()?.teacher?.name
+}
+
+// Returns a sight's lessons, each as its teacher, its learner and its steps from the guide.
+pub fn lines(viewer: TestClient, sight_id: Str) -> List<Text> {
+  viewer.send(Server.lineage.of(sight_id)).map(it => "{it.teacher} > {it.learner} {it.steps}")
+}
+
+// Returns what's written in a sight's list of lessons, row by row.
+pub fn lesson_cells(tab: BrowserTab) -> List<Text> {
+  tab.texts(css("tbody td")).filter(it => it != "")
 }
 
 pub data BusyEvening {

@@ -1,29 +1,24 @@
 import calls { Edit, Seen }
 import tasks
 import test_tabs { css }
-import server/scenarios { TestClient, kill, start, wait }
+import server/scenarios { wait }
 import ../share/sky { Details }
 import ./account { joined, signed_in }
 import ./check_ins
-import ./helpers { arrive, march, open_lodge }
+import ./helpers { arrive, lesson_cells, lines, march, open_lodge }
 import ./lineage
 import ./lodge
-import ./main { play }
+import ./main { play, restart }
 import ./people
 import ./stays { StayDetails }
 
 with scenarios
 
-fn lines(viewer: TestClient, sight_id: Str) -> List<Text> {
-  viewer.send(Server.lineage.of(sight_id)).map(it => "{it.teacher} > {it.learner} {it.steps}")
-}
-
 test "each lesson is one step further from the guide, even the fourth, and survives a restart" {
   play(() => {
     (guide, vega) = open_lodge()
     helpers.pass_along(guide, vega, ["Ann", "Bo", "Cy", "Di", "Ed"].map(name => arrive(name, 5)))
-    kill()
-    start([])
+    restart()
     expect lines(guide, vega)
       == ["Noor > Ann 1", "Ann > Bo 2", "Bo > Cy 3", "Cy > Di 4", "Di > Ed 5"]
   })
@@ -220,7 +215,7 @@ test "the guide marks a guest, who teaches another, who confirms it and undoes i
     phone.set_network(each(:ok, :lost_reply(1)))
     phone.click("Confirm my lesson")
     wait(45s)
-    expect phone.texts(css("tbody td")).filter(it => it != "")
+    expect lesson_cells(phone)
       == ["Ann", "Noor", "Mar 1, 2027", "1", "Bo", "Ann", "Mar 1, 2027", "2"]
     expect not phone.is_visible("Confirm my lesson") and desk.count(css("tbody button")) == 0
 

@@ -14,3 +14,9 @@ pub fn play(scene: fn()) {
 
   scenarios.run(main, settings: settings, scene)
 }
+
+// Kills the server, which then has only what it saved, and starts it again.
+pub fn restart() {
+  scenarios.kill()
+  scenarios.start([])
+}

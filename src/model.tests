@@ -1,14 +1,14 @@
 // A plain model of the whole app, which the server has to agree with on generated nights. It shares
 // no code with the server.
 import calls { Edit }
-import server/scenarios { TestClient, kill, move_clock, start }
+import server/scenarios { TestClient, move_clock }
 import ./account { UserName, signed_in }
 import ./check_ins
-import ./helpers { Guest, arrive, march, open_lodge, pass_along }
+import ./helpers { Guest, arrive, march, open_lodge }
 import ./lessons
 import ./lineage
 import ./lodge
-import ./main { play }
+import ./main { play, restart }
 import ./people
 import ./plans { GuestPlan, GuidePlan }
 import ./roles { Role }
@@ -268,10 +268,7 @@ fn perform(action: Action, guide: TestClient, vega: Text, guests: [Guest]) {
     :next_night => move_clock(24h)
     :set_zone(is_behind) =>
       guide.send(Server.lodge.set_time_zone(if is_behind { "America/Phoenix" } else { "UTC" }))
-    :crash => {
-      kill()
-      start([])
-    }
+    :crash => restart()
   }
 }
 

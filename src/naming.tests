@@ -2,15 +2,16 @@
 import calls { Edit }
 import tasks
 import test_tabs { BrowserTab, css }
-import server/scenarios { TestClient, anonymous, kill, move_clock, start, wait }
+import server/scenarios { TestClient, anonymous, move_clock, wait }
 import ../share/sky { Details }
 import ./account { signed_in }
 import ./check_ins
-import ./helpers { Guest, arrive, book, march, name_of, open_lodge, pass_along, rename }
+import ./helpers {
+  Guest, arrive, book, lesson_cells, lines, march, name_of, open_lodge, pass_along, rename,
+}
 import ./lessons
-import ./lineage
 import ./lodge
-import ./main { play }
+import ./main { play, restart }
 import ./people
 import ./plans
 import ./sights
@@ -45,12 +46,6 @@ fn all_names(staff: TestClient) -> List<Text> {
   staff.send(Server.people.list()).map(it => it.name).sorted()
 }
 
-fn lines(viewer: TestClient, sight_id: Str) -> List<Text> {
-  viewer.send(Server.lineage.of(sight_id)).map(it => "{it.teacher} > {it.learner}")
-}
-
-fn lesson_cells(tab: BrowserTab) -> List<Text> { tab.texts(css("tbody td")).filter(it => it != "") }
-
 const fixed_name = "This name is in a drawing from a stay that's over, so it can't be changed."
 
 // ## Changing your own
@@ -73,8 +68,7 @@ test "a guest corrects his name, and open screens show it, as they do after a re
     expect lesson_cells(sky)
       == ["Ann", "Noor", "Mar 1, 2027", "1", "Ben", "Ann", "Mar 1, 2027", "2"]
 
-    kill()
-    start([])
+    restart()
     expect name_of(bne.client) == "Ben" and name_of(signed_in("Bne")) == "Ben"
   })
 }
@@ -87,9 +81,8 @@ test "the first admin corrects her name, and teaches under it" with test_tabs {
     rename_by_form(tab, "Rosa")
     expect tab.texts(css("header .avatar")) == ["R"]
     admin.send(Server.lessons.mark_taught(vega, cy.id))
-    kill()
-    start([])
-    expect lines(admin, vega) == ["Noor > Ann", "Rosa > Cy", "Ann > Bne"]
+    restart()
+    expect lines(admin, vega) == ["Noor > Ann 1", "Rosa > Cy 1", "Ann > Bne 2"]
   })
 }
 
@@ -97,7 +90,7 @@ test "a guide who has already taught corrects her name, and heads her line under
   play(() => {
     Scene { noor, vega, .. } = scene()
     rename(noor, "Noor Haddad")
-    expect lines(noor, vega) == ["Noor Haddad > Ann", "Ann > Bne"]
+    expect lines(noor, vega) == ["Noor Haddad > Ann 1", "Ann > Bne 2"]
   })
 }
 
@@ -146,11 +139,11 @@ test "a guest who has left keeps their name if it's in a drawing, until they're 
     expect tab.is_visible(fixed_name)
     bne.change_stay(stay => { stay.leaves_on = march(9) })
     expect rename(bne.client, "Ben") fails e and e.message == fixed_name
-    expect lines(noor, vega) == ["Noor > Ann", "Ann > Bne"]
+    expect lines(noor, vega) == ["Noor > Ann 1", "Ann > Bne 2"]
 
     noor.send(Server.check_ins.check_in(bne.id))
     tab.click("Change name")
-    expect lines(noor, vega) == ["Noor > Ann", "Ann > Ben"]
+    expect lines(noor, vega) == ["Noor > Ann 1", "Ann > Ben 2"]
   })
 }
 
@@ -252,7 +245,7 @@ test "a guide who has taught, and is now a guest, is still the only one who chan
     expect admin.send(Server.lodge.set_name(id, Edit.of("Noor", "Zed"))) fails e
       and e.message.contains("only they can change their name")
     rename(noor, "Nour")
-    expect lines(admin, vega) == ["Nour > Ann", "Ann > Bne"]
+    expect lines(admin, vega) == ["Nour > Ann 1", "Ann > Bne 2"]
   })
 }
 

@@ -1,12 +1,12 @@
 import calls { Edit }
 import tasks
 import test_tabs
-import server/scenarios { TestClient, anonymous, checkpoint, kill, move_clock, start }
+import server/scenarios { TestClient, anonymous, checkpoint, move_clock }
 import ./account { mailed_code, signed_in }
 import ./check_ins
 import ./helpers { Guest, arrive, march, open_lodge, pass_along }
 import ./lodge
-import ./main { play }
+import ./main { play, restart }
 import ./people
 import ./plans
 import ./reset
@@ -24,10 +24,11 @@ pub fn invited(name: Str, role: Role = :guest) -> (TestClient, Text) {
   (signed_in(name), id_of(admin, name))
 }
 
+// This goes by the address that they joined with, since a name can change or be shared.
 pub fn id_of(staff: TestClient, name: Str) -> Text {
   everyone = staff.send(Server.people.list())
-  copy (everyone.first_where(it => it.email == "{name.lower_ascii()}@example.com")
-    else panic("not listed")).id
+  everyone.first_where(it => it.email.equals_no_case_ascii("{name}@example.com"))?.id
+    else panic("not listed")
 }
 
 test "an admin invites someone as a guide, demotes them, and disables them" with test_tabs {
@@ -126,10 +127,7 @@ test "a guest who was disabled or made a guide after dawn stays away when the cl
       for role in [Role.guide, Role.guest] { admin.send(Server.people.set_role(ann.id, role)) }
     }
 
-    if each(false, true) {
-      kill()
-      start([])
-    }
+    if each(false, true) { restart() }
 
     noor.send(Server.lodge.set_time_zone("America/Phoenix"))
     back = Guest { ..ann, client: signed_in("Ann") }

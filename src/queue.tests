@@ -1,9 +1,9 @@
 // Who gets the places on a busy evening, as the guests and the guide change things.
 import tasks
-import server/scenarios { TestClient, kill, move_clock, start }
+import server/scenarios { TestClient, move_clock }
 import ./helpers { BusyEvening, Guest, busy_evening, march }
 import ./lessons
-import ./main { play }
+import ./main { play, restart }
 import ./plans { Meeting }
 import ./sights
 import ./wishes
@@ -29,10 +29,7 @@ const at_first = "Ann > Cy, Ben > Di, Ann > Ed, queue > Flo"
 test "places go to those who leave soonest, and then to the older wish, even after a restart" {
   play(() => {
     BusyEvening { noor, vega, ann, flo, .. } = busy_evening()
-    if each(false, true) {
-      kill()
-      start([])
-    }
+    if each(false, true) { restart() }
 
     expect night(noor) == at_first and given_by(ann) == 0
     expect flo.client.send(Server.plans.for_guest()).learning.map(sent_to) == ["queue"]
@@ -78,8 +75,7 @@ test "a full teacher's lesson counts, an undo keeps a wish's age, and a wish mad
     ed.client.send(Server.wishes.make(vega))
     expect night(noor) == at_first
 
-    kill()
-    start([])
+    restart()
     ed.client.send(Server.wishes.drop(vega))
     ed.client.send(Server.wishes.make(vega))
     expect night(noor) == "Ann > Cy, Ann > Di, Ben > Ed, queue > Flo"

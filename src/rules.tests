@@ -1,12 +1,10 @@
 // These tests break each rule on purpose. The mutations never do, so nothing else would notice if a
 // rule were weakened or removed.
-import time { Date }
 import server/private_rows { Private }
 import ../share/sky { Details }
+import ./helpers { march }
 import ./roles { Role }
 import ./rows { Arrival, Lesson, Sight, Stay, Wish }
-
-fn march(day: time.Day) -> Date { Date { year: 2027, month: 3, day } }
 
 fn teach(edit db: State, teacher_id: Str, learner_id: Str, steps: Size) {
   key = ("vega", learner_id)

@@ -8,7 +8,7 @@ import ./helpers { name_of }
 import ./lineage
 import ./lodge
 import ./main { play }
-import ./people
+import ./people { id_of }
 import ./plans
 import ./right_to_left { left_to_right }
 import ./sights
@@ -40,11 +40,8 @@ fn returning(name: Str) -> TestClient {
 test "someone whom an earlier release disabled or made a guide stays away as a guest again" {
   play_on_old_data(() => {
     admin = returning("admin")
-    for person in admin.send(Server.people.list()) {
-      if person.name == "Di" { admin.send(Server.people.set_disabled(person.id, false)) }
-      if person.name == "Ed" { admin.send(Server.people.set_role(person.id, :guest)) }
-    }
-
+    admin.send(Server.people.set_disabled(id_of(admin, "Di"), false))
+    admin.send(Server.people.set_role(id_of(admin, "Ed"), :guest))
     admin.send(Server.lodge.set_time_zone("America/Phoenix"))
     expect returning(each("Di", "Ed")).send(Server.stays.standing()) is some(:left)
   })

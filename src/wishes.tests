@@ -1,12 +1,12 @@
 import calls { Seen }
 import test_tabs { css }
-import server/scenarios { kill, start }
+import server/scenarios
 import ./account { joined }
 import ../share/sky { Details }
 import ./helpers { Evening, arrive, march, open_lodge, pass_along, usual_evening }
 import ./lessons
 import ./lineage
-import ./main { play }
+import ./main { play, restart }
 
 with scenarios
 
@@ -63,8 +63,7 @@ test "undoing a lesson brings back the wish that it ended, with the same teacher
     )
     client.send(recording)
     expect di.teacher() is none
-    kill()
-    start([])
+    restart()
 
     client.send(Server.lessons.undo(vega, di.id, teacher_id))
     expect di.client.send(Server.sights.one(vega)).progress is :wished
