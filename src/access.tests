@@ -6,7 +6,7 @@ import server/two_worlds
 import ../share/sky { Details }
 import ./account { joined, signed_in }
 import ./check_ins
-import ./helpers { Guest, arrive }
+import ./helpers { Lodge, open_lodge, Guest, arrive }
 import ./lessons
 import ./main { play }
 import ./people { invited }
@@ -69,9 +69,9 @@ test "only staff can tell what a member's email address is" with scenarios {
 test "a guest's date and spot are hidden from guests who aren't paired with them" with scenarios {
   set_time_limit(5m)
   two_worlds.run(play, worlds => {
-    ((guide, vega), ann, bo, cy) =
-      (helpers.open_lodge(), arrive("Ann", 5), arrive("Bo", 5), arrive("Cy", 5))
-    helpers.pass_along(guide, vega, [ann])
+    (Lodge { noor, vega, .. }, ann, bo, cy) =
+      (open_lodge(), arrive("Ann", 5), arrive("Bo", 5), arrive("Cy", 5))
+    helpers.pass_along(noor, vega, [ann])
     for guest in [bo, cy] { guest.client.send(Server.wishes.make(vega)) }
     saved = bo.client.send(Server.stays.mine()) else panic("Bo has a stay")
     one = StayDetails { leaves_on: helpers.march(3), spot: "Casita 7" }
@@ -89,9 +89,9 @@ test "a guest's date and spot are hidden from guests who aren't paired with them
 data Night { vega: Text, ann: Guest, bo: Guest, cy: Guest, di: Guest }
 
 fn busy_night() -> Night {
-  (guide, vega) = helpers.open_lodge()
+  Lodge { noor, vega, .. } = open_lodge()
   (ann, bo, cy, di) = (arrive("Ann", 3), arrive("Bo", 9), arrive("Cy", 9), arrive("Di", 5))
-  helpers.pass_along(guide, vega, [ann, di])
+  helpers.pass_along(noor, vega, [ann, di])
   cy.client.send(Server.wishes.make(vega))
   Night { vega, ann, bo, cy, di }
 }
@@ -231,20 +231,20 @@ test "someone who has never been checked in can't tell a guest's date or spot" w
 test "someone who has never been checked in can't tell a guest's name" with scenarios {
   set_time_limit(5m)
   two_worlds.run(play, worlds => {
-    ((guide, vega), since) = (helpers.open_lodge(), checkpoint())
+    (Lodge { noor, vega, .. }, since) = (open_lodge(), checkpoint())
     outsiders = strangers(vega)
     _ = worlds.secretly_either(
-      owner: guide,
+      owner: noor,
       outsiders: outsiders,
-      () => guide.post_call(Server.people.invite("Ann", "guest@example.com", :guest)),
-      () => guide.post_call(Server.people.invite("Amy", "guest@example.com", :guest)),
+      () => noor.post_call(Server.people.invite("Ann", "guest@example.com", :guest)),
+      () => noor.post_call(Server.people.invite("Amy", "guest@example.com", :guest)),
     )
 
     anonymous().send(Server.reset.set_password(account.mailed_code("guest", since), "a-password"))
     signed_in("guest").send(Server.stays.begin(StayDetails { leaves_on: helpers.march(3) }))
-    id = people.id_of(guide, "guest")
-    guide.send(Server.check_ins.check_in(id))
-    guide.send(Server.lessons.mark_taught(vega, id))
+    id = people.id_of(noor, "guest")
+    noor.send(Server.check_ins.check_in(id))
+    noor.send(Server.lessons.mark_taught(vega, id))
     for outsider in outsiders {
       _ = outsider.post_call(Server.lessons.confirm(vega, id))
       _ = outsider.post_call(Server.lessons.undo(vega, id, id))

@@ -4,7 +4,7 @@ import test_tabs { css }
 import server/scenarios { TestClient, move_clock, wait }
 import ../share/sky { Details }
 import ./account { signed_in }
-import ./helpers { Evening, arrive, book, march, open_lodge, usual_evening }
+import ./helpers { Evening, Lodge, arrive, book, march, open_lodge, usual_evening }
 import ./lessons
 import ./lineage
 import ./lodge
@@ -57,7 +57,7 @@ test "from check-in a wish is paired and counted, and the drawing is shown, even
 
 test "a guest who has left and enters a new date counts as having left until they're checked in" {
   play(() => {
-    Evening { noor, vega, ann, di, .. } = usual_evening()
+    Evening { noor, noor_id, vega, ann, di, .. } = usual_evening()
     ann.change_stay(stay => { stay.leaves_on = march(1) })
     move_clock(24h)
     ann.change_stay(stay => { stay.leaves_on = march(3) })
@@ -67,7 +67,7 @@ test "a guest who has left and enters a new date counts as having left until the
 
     noor.send(Server.check_ins.check_in(ann.id))
     expect di.teacher() == "Ann"
-    expect noor.send(Server.lessons.undo(vega, ann.id, drawing[0].teacher_id)) fails e
+    expect noor.send(Server.lessons.undo(vega, ann.id, noor_id)) fails e
       and e.message == "A lesson from an earlier stay can't be undone."
   })
 }
@@ -92,7 +92,8 @@ test "a guest who is expected again can confirm a lesson, and comes back on the 
 
 test "whether they joined or were invited, a guest is expected until a guide checks them in" {
   play(() => {
-    ((noor, _), ann, (ivy, ivy_id)) = (open_lodge(), arrive("Ann", 3), people.invited("Ivy"))
+    (Lodge { noor, .. }, ann, (ivy, ivy_id)) =
+      (open_lodge(), arrive("Ann", 3), people.invited("Ivy"))
     expect noor.send(Server.check_ins.check_in(ivy_id)) fails e and e.kind is :not_found
     ivy.send(Server.stays.begin(StayDetails { leaves_on: march(9) }))
     sam = book("Sam", 2, noor)
@@ -140,7 +141,7 @@ test "nor can someone whose date has come" {
 
 test "a check-in lasts however the date is moved, and a new date after leaving needs another" {
   play(() => {
-    Evening { noor, vega, ann, ben, di } = usual_evening()
+    Evening { noor, vega, ann, ben, di, .. } = usual_evening()
     ann.change_stay(stay => { stay.leaves_on = march(5) })
     _ = noor.send(Server.lodge.set_departure(di.id, Edit.of(march(6), march(2))))
     expect expected_names(noor).is_empty() and di.teacher() == "Ben"
@@ -251,7 +252,7 @@ test "the guide's list says who is expected, and she's offered only those she ca
     with test_tabs {
   set_time_limit(120s)  // The list of choices needs a real browser.
   play(() => {
-    (noor, vega) = open_lodge()
+    Lodge { noor, vega, .. } = open_lodge()
     _ = (book("Max", 1, noor), arrive("Cy", 1), book("Sam", 2, noor), arrive("Ann", 5))
     arrive("Jo", 1).change_stay(stay => { stay.leaves_on = march(3) })
     tab = noor.open_tab("/guests")

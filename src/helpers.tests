@@ -51,11 +51,12 @@ pub fn rename(client: TestClient, name: UserName) {
   expect saved == name
 }
 
-// Returns a guide named Noor, and the id of Vega, which she has listed.
-pub fn open_lodge() -> (TestClient, Text) {
-  (guide, _) = invited("Noor", :guide)
-  vega = guide.send(Server.sights.add(Details { name: "Vega" }))
-  (guide, vega)
+// Noor is its guide, and has listed Vega. A sight's field has its id.
+pub data Lodge { noor: TestClient, noor_id: Text, vega: Text }
+
+pub fn open_lodge() -> Lodge {
+  (noor, noor_id) = invited("Noor", :guide)
+  Lodge { noor, noor_id, vega: noor.send(Server.sights.add(Details { name: "Vega" })) }
 }
 
 // The guide teaches the first of these guests, and each of them teaches the next.
@@ -96,7 +97,7 @@ pub data BusyEvening {
 // Noor has shown Vega and Mars to Ann and Ben, who have three places between them. The other four
 // have wished for Vega, and won't teach.
 pub fn busy_evening() -> BusyEvening {
-  (noor, vega) = open_lodge()
+  Lodge { noor, vega, .. } = open_lodge()
   mars = noor.send(Server.sights.add(Details { name: "Mars" }))
   (ann, ben) = (arrive("Ann", 2), arrive("Ben", 4))
   ann.change_stay(stay => { stay.lesson_limit = 2 })
@@ -114,13 +115,13 @@ pub fn busy_evening() -> BusyEvening {
   BusyEvening { noor, vega, mars, ann, ben, cy, di, ed, flo }
 }
 
-pub data Evening { noor: TestClient, vega: Text, ann: Guest, ben: Guest, di: Guest }
+pub data Evening { noor: TestClient, noor_id: Text, vega: Text, ann: Guest, ben: Guest, di: Guest }
 
 // Noor has shown Vega to Ann and Ben. Di would like to learn it, and is sent to Ann.
 pub fn usual_evening() -> Evening {
-  (noor, vega) = open_lodge()
+  Lodge { noor, noor_id, vega } = open_lodge()
   (ann, ben, di) = (arrive("Ann", 3), arrive("Ben", 4), arrive("Di", 6))
   for teacher in [ann, ben] { pass_along(noor, vega, [teacher]) }
   di.client.send(Server.wishes.make(vega))
-  Evening { noor, vega, ann, ben, di }
+  Evening { noor, noor_id, vega, ann, ben, di }
 }

@@ -5,7 +5,7 @@ import server/scenarios { wait }
 import ../share/sky { Details }
 import ./account { joined, signed_in }
 import ./check_ins
-import ./helpers { arrive, lesson_cells, lines, march, open_lodge }
+import ./helpers { Lodge, arrive, lesson_cells, lines, march, open_lodge }
 import ./lineage
 import ./lodge
 import ./main { play, restart }
@@ -16,139 +16,136 @@ with scenarios
 
 test "each lesson is one step further from the guide, even the fourth, and survives a restart" {
   play(() => {
-    (guide, vega) = open_lodge()
-    helpers.pass_along(guide, vega, ["Ann", "Bo", "Cy", "Di", "Ed"].map(name => arrive(name, 5)))
+    Lodge { noor, vega, .. } = open_lodge()
+    helpers.pass_along(noor, vega, ["Ann", "Bo", "Cy", "Di", "Ed"].map(name => arrive(name, 5)))
     restart()
-    expect lines(guide, vega)
+    expect lines(noor, vega)
       == ["Noor > Ann 1", "Ann > Bo 2", "Bo > Cy 3", "Cy > Di 4", "Di > Ed 5"]
   })
 }
 
 test "nobody can record a lesson that isn't theirs to record" {
   play(() => {
-    ((guide, vega), ann, bo) = (open_lodge(), arrive("Ann", 5), arrive("Bo", 5))
-    helpers.pass_along(guide, vega, [ann])
-    guide_id = guide.send(Server.lineage.of(vega))[0].teacher_id
+    (Lodge { noor, noor_id, vega }, ann, bo) = (open_lodge(), arrive("Ann", 5), arrive("Bo", 5))
+    helpers.pass_along(noor, vega, [ann])
     from_ann = Server.lessons.confirm(vega, ann.id)
 
     expect ann.client.send(Server.lessons.mark_taught(vega, bo.id)) fails e and e.kind is :forbidden
-    expect guide.send(from_ann) fails e and e.message == "That's only for guests."
+    expect noor.send(from_ann) fails e and e.message == "That's only for guests."
     expect joined("Cy").send(from_ann) fails e and e.message.contains("departure date first")
     expect ann.client.send(from_ann) fails e and e.message == "You've already learned this."
-    for teacher_id in [guide_id, bo.id] {
+    for teacher_id in [noor_id, bo.id] {
       expect bo.client.send(Server.lessons.confirm(vega, teacher_id)) fails e
         and e.message.contains("own lesson has to be recorded")
     }
 
-    expect guide.send(Server.lessons.mark_taught(vega, ann.id)) fails e
+    expect noor.send(Server.lessons.mark_taught(vega, ann.id)) fails e
       and e.message == "Ann has already learned this."
-    expect guide.send(Server.lessons.mark_taught(vega, guide_id)) fails e
+    expect noor.send(Server.lessons.mark_taught(vega, noor_id)) fails e
       and e.message.contains("Only a guest")
-    expect lines(guide, vega) == ["Noor > Ann 1"]
+    expect lines(noor, vega) == ["Noor > Ann 1"]
   })
 }
 
 test "a lesson is undone only by whoever may record it, and not once it's passed on" {
   play(() => {
-    ((guide, vega), ann, bo) = (open_lodge(), arrive("Ann", 5), arrive("Bo", 5))
-    helpers.pass_along(guide, vega, [ann, bo])
-    guide_id = guide.send(Server.lineage.of(vega))[0].teacher_id
-    undo_anns = Server.lessons.undo(vega, ann.id, guide_id)
+    (Lodge { noor, noor_id, vega }, ann, bo) = (open_lodge(), arrive("Ann", 5), arrive("Bo", 5))
+    helpers.pass_along(noor, vega, [ann, bo])
+    undo_anns = Server.lessons.undo(vega, ann.id, noor_id)
     undo_bos = Server.lessons.undo(vega, bo.id, ann.id)
 
-    expect guide.send(undo_anns) fails e and e.message.contains("has been passed on")
-    expect guide.send(undo_bos) fails e and e.message.contains("Only the learner")
+    expect noor.send(undo_anns) fails e and e.message.contains("has been passed on")
+    expect noor.send(undo_bos) fails e and e.message.contains("Only the learner")
     expect ann.client.send(undo_bos) fails e and e.message.contains("Only the learner")
-    expect bo.client.send(Server.lessons.undo(vega, bo.id, guide_id)) fails e
+    expect bo.client.send(Server.lessons.undo(vega, bo.id, noor_id)) fails e
       and e.message.contains("has changed")
     bo.client.send(undo_bos)
     expect ann.client.send(undo_anns) fails e and e.message.contains("Only a guide")
-    guide.send(undo_anns)
-    expect lines(guide, vega).is_empty()
+    noor.send(undo_anns)
+    expect lines(noor, vega).is_empty()
   })
 }
 
 test "a guide can't remove a guest's lesson, even once she has disabled them" {
   play(() => {
-    ((guide, vega), ann, bo) = (open_lodge(), arrive("Ann", 5), arrive("Bo", 5))
-    helpers.pass_along(guide, vega, [ann, bo])
-    guide.send(Server.people.set_disabled(bo.id, true))
-    expect guide.send(Server.lessons.undo(vega, bo.id, ann.id)) fails e
+    (Lodge { noor, vega, .. }, ann, bo) = (open_lodge(), arrive("Ann", 5), arrive("Bo", 5))
+    helpers.pass_along(noor, vega, [ann, bo])
+    noor.send(Server.people.set_disabled(bo.id, true))
+    expect noor.send(Server.lessons.undo(vega, bo.id, ann.id)) fails e
       and e.message.contains("Only the learner")
-    expect lines(guide, vega) == ["Noor > Ann 1", "Ann > Bo 2"]
+    expect lines(noor, vega) == ["Noor > Ann 1", "Ann > Bo 2"]
   })
 }
 
 test "a sight that has been taught can be renamed, and keeps its lessons" {
   play(() => {
-    (guide, vega) = open_lodge()
-    helpers.pass_along(guide, vega, [arrive("Ann", 5)])
+    Lodge { noor, vega, .. } = open_lodge()
+    helpers.pass_along(noor, vega, [arrive("Ann", 5)])
     renaming = Edit.of(Details { name: "Vega" }, Details { name: "Deneb" })
-    expect guide.send(Server.sights.update(vega, renaming)).name == "Deneb"
-    expect lines(guide, vega) == ["Noor > Ann 1"]
+    expect noor.send(Server.sights.update(vega, renaming)).name == "Deneb"
+    expect lines(noor, vega) == ["Noor > Ann 1"]
   })
 }
 
 test "a guest who has left can't be taken out of the drawing" {
   play(() => {
-    ((guide, vega), ann, bo) = (open_lodge(), arrive("Ann", 2), arrive("Bo", 2))
+    (Lodge { noor, vega, .. }, ann, bo) = (open_lodge(), arrive("Ann", 2), arrive("Bo", 2))
     wait(24h)
-    helpers.pass_along(guide, vega, [ann, bo])
+    helpers.pass_along(noor, vega, [ann, bo])
     expect bo.client.send(Server.lessons.undo(vega, bo.id, ann.id)) fails e
       and e.message == "A guest who has left stays in the drawing."
-    expect guide.send(
-      Server.sights.remove(Seen.of(guide.send(Server.sights.one(vega)).sight))
+    expect noor.send(
+      Server.sights.remove(Seen.of(noor.send(Server.sights.one(vega)).sight))
     ) fails e and e.message.contains("so it stays")
-    expect guide.send(Server.people.withdraw(bo.id)) fails e
+    expect noor.send(Server.people.withdraw(bo.id)) fails e
       and e.message.contains("can't be withdrawn")
-    expect guide.send(Server.people.invite("Nobody", "Bo@example.com", :guest)) fails e
+    expect noor.send(Server.people.invite("Nobody", "Bo@example.com", :guest)) fails e
       and e.message.contains("already has an account")
-    guide.send(Server.people.set_disabled(ann.id, true))
-    expect lines(guide, vega) == ["Noor > Ann 1", "Ann > Bo 2"]
+    noor.send(Server.people.set_disabled(ann.id, true))
+    expect lines(noor, vega) == ["Noor > Ann 1", "Ann > Bo 2"]
   })
 }
 
 test "a new departure date doesn't let a lesson from an earlier stay be undone" {
   play(() => {
-    ((guide, vega), ann, bo, cy) =
+    (Lodge { noor, noor_id, vega }, ann, bo, cy) =
       (open_lodge(), arrive("Ann", 9), arrive("Bo", 2), arrive("Cy", 2))
-    helpers.pass_along(guide, vega, [ann, bo])
-    helpers.pass_along(guide, vega, [cy])
-    guide_id = guide.send(Server.lineage.of(vega))[0].teacher_id
+    helpers.pass_along(noor, vega, [ann, bo])
+    helpers.pass_along(noor, vega, [cy])
     wait(48h)
     bo.change_stay(stay => { stay.leaves_on = march(4) })
-    _ = guide.send(Server.lodge.set_departure(cy.id, Edit.of(march(2), march(4))))
+    _ = noor.send(Server.lodge.set_departure(cy.id, Edit.of(march(2), march(4))))
     expect bo.client.send(Server.lessons.undo(vega, bo.id, ann.id)) fails e
       and e.message == "A guest who has left stays in the drawing."
 
-    for guest in [bo, cy] { guide.send(Server.check_ins.check_in(guest.id)) }
+    for guest in [bo, cy] { noor.send(Server.check_ins.check_in(guest.id)) }
     expect bo.client.send(Server.lessons.undo(vega, bo.id, ann.id)) fails e
       and e.message == "A lesson from an earlier stay can't be undone."
-    expect guide.send(Server.lessons.undo(vega, cy.id, guide_id)) fails e
+    expect noor.send(Server.lessons.undo(vega, cy.id, noor_id)) fails e
       and e.message == "A lesson from an earlier stay can't be undone."
     expect bo.client.send(Server.lineage.of(vega)).all(link => not link.may_undo)
 
     // A mistake in the new stay can still be undone.
-    mars = guide.send(Server.sights.add(Details { name: "Mars" }))
-    guide.send(Server.lessons.mark_taught(mars, cy.id))
-    guide.send(Server.lessons.undo(mars, cy.id, guide_id))
+    mars = noor.send(Server.sights.add(Details { name: "Mars" }))
+    noor.send(Server.lessons.mark_taught(mars, cy.id))
+    noor.send(Server.lessons.undo(mars, cy.id, noor_id))
   })
 }
 
 // In Phoenix it's still the night of the lesson.
 test "coming back again once the clock is turned back doesn't free an earlier lesson" {
   play(() => {
-    ((guide, vega), ann, bo) = (open_lodge(), arrive("Ann", 9), arrive("Bo", 2))
-    helpers.pass_along(guide, vega, [ann, bo])
+    (Lodge { noor, vega, .. }, ann, bo) = (open_lodge(), arrive("Ann", 9), arrive("Bo", 2))
+    helpers.pass_along(noor, vega, [ann, bo])
     wait(24h)
     bo.change_stay(stay => { stay.leaves_on = march(4) })
-    guide.send(Server.check_ins.check_in(bo.id))
-    guide.send(Server.lodge.set_time_zone("America/Phoenix"))
+    noor.send(Server.check_ins.check_in(bo.id))
+    noor.send(Server.lodge.set_time_zone("America/Phoenix"))
     for day in [march(1), march(4)] {
       bo.change_stay(stay => { stay.leaves_on = day })
     }
 
-    guide.send(Server.check_ins.check_in(bo.id))
+    noor.send(Server.check_ins.check_in(bo.id))
     expect bo.client.send(Server.lessons.undo(vega, bo.id, ann.id)) fails e
       and e.message == "A lesson from an earlier stay can't be undone."
   })
@@ -167,7 +164,7 @@ test "if a lesson is undone just as it's passed on, only one of the two happens"
     for id in ids { guide.send(Server.check_ins.check_in(id)) }
     ann_id = ids[0]
     guide.send(Server.lessons.mark_taught(vega, ann_id))
-    guide_id = guide.send(Server.lineage.of(vega))[0].teacher_id
+    guide_id = people.id_of(guide, "admin")
     (late, delay) = (each(0, 1), each(0ms, 1ms, 2ms))
     replies = simulate(only: [], () => tasks.map_index(2, i => {
       if i == late { _ = tasks.sleep(delay) }
@@ -189,12 +186,12 @@ test "if a lesson is undone just as it's passed on, only one of the two happens"
 
 test "a confirmation is saved once, even if the server crashes or its disk fails" {
   play(() => {
-    ((guide, vega), ann, bo) = (open_lodge(), arrive("Ann", 5), arrive("Bo", 5))
-    helpers.pass_along(guide, vega, [ann])
+    (Lodge { noor, vega, .. }, ann, bo) = (open_lodge(), arrive("Ann", 5), arrive("Bo", 5))
+    helpers.pass_along(noor, vega, [ann])
     same_call = bo.client.with_header("idempotency-key", "first-try")
     _ = simulate(() => same_call.post_call(Server.lessons.confirm(vega, ann.id)))
     same_call.send(Server.lessons.confirm(vega, ann.id))
-    expect lines(guide, vega) == ["Noor > Ann 1", "Ann > Bo 2"]
+    expect lines(noor, vega) == ["Noor > Ann 1", "Ann > Bo 2"]
   })
 }
 
@@ -203,8 +200,8 @@ test "a confirmation is saved once, even if the server crashes or its disk fails
 test "the guide marks a guest, who teaches another, who confirms it and undoes it" with test_tabs {
   set_time_limit(120s)  // Picking from the list needs a real browser.
   play(() => {
-    ((guide, vega), _, bo) = (open_lodge(), arrive("Ann", 5), arrive("Bo", 5))
-    desk = guide.open_tab("/sights/{vega}")
+    (Lodge { noor, vega, .. }, _, bo) = (open_lodge(), arrive("Ann", 5), arrive("Bo", 5))
+    desk = noor.open_tab("/sights/{vega}")
     desk.type("Guest", "an")
     desk.click("Ann (until Fri, Mar 5)")
     desk.click("Mark as taught by me")
@@ -221,6 +218,6 @@ test "the guide marks a guest, who teaches another, who confirms it and undoes i
 
     phone.click("Undo Bo's lesson")
     phone.click("Undo it")
-    expect lines(guide, vega) == ["Noor > Ann 1"]
+    expect lines(noor, vega) == ["Noor > Ann 1"]
   })
 }

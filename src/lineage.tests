@@ -1,7 +1,7 @@
 import test_tabs { BrowserTab, css }
 import server/scenarios { wait }
 import ./account { signed_in }
-import ./helpers { Evening, arrive, open_lodge, pass_along, usual_evening }
+import ./helpers { Evening, Lodge, arrive, open_lodge, pass_along, usual_evening }
 import ./lessons
 import ./main { play }
 import ./people
@@ -27,11 +27,11 @@ fn drawn_lines(tab: BrowserTab) -> List<Text> {
 
 test "the drawing joins each learner to their teacher, and keeps those who leave" with test_tabs {
   play(() => {
-    ((guide, vega), ann, cy) = (open_lodge(), arrive("Ann", 2), arrive("Cy", 5))
+    (Lodge { noor, vega, .. }, ann, cy) = (open_lodge(), arrive("Ann", 2), arrive("Cy", 5))
     tab = cy.client.open_tab("/sights/{vega}")
     expect tab.is_visible("Nobody has learned this yet. The first line starts with the guide.")
 
-    pass_along(guide, vega, [ann, arrive("Bo", 3), cy])
+    pass_along(noor, vega, [ann, arrive("Bo", 3), cy])
     arrive("Di", 5).client.send(Server.lessons.confirm(vega, ann.id))
     wait(3s)
     expected: List<Text> = ["Noor > Ann", "Ann > Bo", "Ann > Di", "Bo > Cy"]
@@ -51,8 +51,8 @@ test "the drawing joins each learner to their teacher, and keeps those who leave
 
 test "a guide who has been disabled is still named in the drawing" with test_tabs {
   play(() => {
-    (Evening { vega, di, .. }, admin) = (usual_evening(), signed_in("admin"))
-    admin.send(Server.people.set_disabled(people.id_of(admin, "Noor"), true))
+    (Evening { noor_id, vega, di, .. }, admin) = (usual_evening(), signed_in("admin"))
+    admin.send(Server.people.set_disabled(noor_id, true))
     expect drawn_lines(di.client.open_tab("/sights/{vega}")) == ["Noor > Ann", "Noor > Ben"]
   })
 }
@@ -60,19 +60,18 @@ test "a guide who has been disabled is still named in the drawing" with test_tab
 // The rule on names only covers a guide once she has taught, and one who moves on may come back.
 test "whatever is done to a guide's account, before or after her lesson, it bears her name" {
   play(() => {
-    ((_, vega), ann, admin) = (open_lodge(), arrive("Ann", 5), signed_in("admin"))
-    id = people.id_of(admin, "Noor")
+    (Lodge { noor_id, vega, .. }, ann, admin) = (open_lodge(), arrive("Ann", 5), signed_in("admin"))
     (change, status) = each(
-      (Server.people.set_disabled(id, true), 200),
-      (Server.people.set_role(id, :guest), 200),
-      (Server.people.set_role(id, :admin), 200),
-      (Server.people.withdraw(id), 409),
+      (Server.people.set_disabled(noor_id, true), 200),
+      (Server.people.set_role(noor_id, :guest), 200),
+      (Server.people.set_role(noor_id, :admin), 200),
+      (Server.people.withdraw(noor_id), 409),
       (Server.people.invite("Nobody", "noor@example.com", :guide), 409),
     )
 
     expect admin.post_call(change).status() == status
-    admin.send(Server.people.set_disabled(id, false))
-    admin.send(Server.people.set_role(id, :guide))
+    admin.send(Server.people.set_disabled(noor_id, false))
+    admin.send(Server.people.set_role(noor_id, :guide))
     pass_along(signed_in("Noor"), vega, [ann])
     expect ann.client.send(Server.lineage.of(vega))[0].teacher == "Noor"
 

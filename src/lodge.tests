@@ -2,7 +2,7 @@
 import test_tabs { css }
 import server/scenarios { wait }
 import ./account { signed_in }
-import ./helpers { arrive, march, open_lodge, pass_along }
+import ./helpers { Lodge, arrive, march, open_lodge, pass_along }
 import ./main { play }
 import ./plans
 import ./stays
@@ -55,33 +55,33 @@ test "the night follows the time zone that the guide sets" with test_tabs {
 // The app takes Ann and Bo to have left, but by the lodge's real clock Bo's last night isn't over.
 test "turning the clock back doesn't bring back a guest who checked out early" {
   play(() => {
-    ((guide, vega), ann, bo, cy) =
+    (Lodge { noor, vega, .. }, ann, bo, cy) =
       (open_lodge(), arrive("Ann", 6), arrive("Bo", 2), arrive("Cy", 6))
-    pass_along(guide, vega, [ann, bo])
+    pass_along(noor, vega, [ann, bo])
     cy.client.send(Server.wishes.make(vega))
     wait(24h)
     if each("by herself", "by the guide") == "by herself" {
       ann.change_stay(stay => { stay.leaves_on = march(2) })
     } else {
-      _ = guide.send(Server.lodge.set_departure(ann.id, Edit.of(march(6), march(2))))
+      _ = noor.send(Server.lodge.set_departure(ann.id, Edit.of(march(6), march(2))))
     }
 
     ann.change_stay(stay => { stay.spot = "Gone home" })
-    guide.send(Server.lodge.set_time_zone("America/Phoenix"))
+    noor.send(Server.lodge.set_time_zone("America/Phoenix"))
     expect cy.client.send(Server.plans.for_guest()).learning[0].teacher?.name == "Bo"
-    expect guide.send(Server.plans.for_guide()).guests_here == 2
+    expect noor.send(Server.plans.for_guide()).guests_here == 2
   })
 }
 
 // The scene starts at 9, so these are noon, and each side of midnight and of dawn.
 test "at any hour, a guest who is checked out as a dialog advises isn't suggested" with test_tabs {
   play(() => {
-    ((guide, vega), ann, cy) = (open_lodge(), arrive("Ann", 6), arrive("Cy", 6))
-    pass_along(guide, vega, [ann])
+    (Lodge { noor, vega, .. }, ann, cy) = (open_lodge(), arrive("Ann", 6), arrive("Cy", 6))
+    pass_along(noor, vega, [ann])
     cy.client.send(Server.wishes.make(vega))
     wait(each(3h, 14h + 50m, 15h, 16h, 20h + 50m, 21h))
     (client, address, button) =
-      each((guide, "/guests", "Change Ann's departure"), (ann.client, "/", "Change my stay"))
+      each((noor, "/guests", "Change Ann's departure"), (ann.client, "/", "Change my stay"))
     tab = client.open_tab(address)
     tab.click(button)
     advice = tab.texts(css("dialog .muted")).join(" ")

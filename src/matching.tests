@@ -4,7 +4,7 @@ import sim
 import server/saved_state
 import server/scenarios
 import ../share/sky { Details }
-import ./helpers { arrive, march, open_lodge, pass_along }
+import ./helpers { Lodge, arrive, march, open_lodge, pass_along }
 import ./lessons
 import ./main { play }
 import ./plans { meetings }
@@ -114,8 +114,8 @@ test "a lesson that fills one of three equal teachers doesn't move a wish that's
 test "equally good teachers take turns, even if each wish is granted before the next"
     with scenarios {
   play(() => {
-    (guide, vega) = open_lodge()
-    for name in ["Ann", "Bo"] { pass_along(guide, vega, [arrive(name, 3)]) }
+    Lodge { noor, vega, .. } = open_lodge()
+    for name in ["Ann", "Bo"] { pass_along(noor, vega, [arrive(name, 3)]) }
     var asked = List<Text>()
     for name in ["Cy", "Di", "Ed", "Flo"] {
       learner = arrive(name, 9).client

@@ -4,7 +4,7 @@ import calls { Edit }
 import server/scenarios { TestClient, move_clock }
 import ./account { UserName, signed_in }
 import ./check_ins
-import ./helpers { Guest, arrive, march, open_lodge }
+import ./helpers { Guest, Lodge, arrive, march, open_lodge }
 import ./lessons
 import ./lineage
 import ./lodge
@@ -280,11 +280,11 @@ test "each guest's plan and the drawing agree with a plain model" (
 ) {
   set_time_limit(120s)
   play(() => {
-    (guide, vega) = open_lodge()
+    Lodge { noor, vega, .. } = open_lodge()
     arrivals = [("Ann", 4), ("Bo", 3), ("Cy", 3), ("Di", 5), ("Ed", 5)]
     var guests = arrivals.map(it => arrive(it.0, it.1))
     var model = Model { guests: arrivals.map(it => Modeled { name: it.0, leaves: it.1 }) }
-    guests.push(helpers.book("Sam", 3, guide))
+    guests.push(helpers.book("Sam", 3, noor))
     model.guests.push(Modeled { name: "Sam", leaves: 3, needs_check_in: true, is_stranger: true })
     opening: List<Action> = [
       :mark(0), :confirm(1, 0), :wish(2), :pass_over(2, 0), :confirm(2, 1), :wish(3), :wish(4),
@@ -298,20 +298,20 @@ test "each guest's plan and the drawing agree with a plain model" (
 
     for action in opening + limits + actions {
       if model.apply(action) {
-        perform(action, guide, vega, guests)
+        perform(action, noor, vega, guests)
       } else if action is :undo(who) {
-        expect perform(action, guide, vega, guests) fails e
+        expect perform(action, noor, vega, guests) fails e
           and e.kind == if model.guests[who].steps == 0 { :not_found } else { :forbidden }
       } else {
-        expect perform(action, guide, vega, guests) fails e and e.kind is :invalid | :not_found
+        expect perform(action, noor, vega, guests) fails e and e.kind is :invalid | :not_found
       }
 
       plans = guests.map(it => it.client.send(Server.plans.for_guest()))
-      drawing = guide.send(Server.lineage.of(vega))
-      expected = guide.send(Server.check_ins.expected()).map(it => it.id)
-      counts = guide.send(Server.sights.one(vega))
+      drawing = noor.send(Server.lineage.of(vega))
+      expected = noor.send(Server.check_ins.expected()).map(it => it.id)
+      counts = noor.send(Server.sights.one(vega))
       here = model.guests.filter(it => model.is_here(it))
-      guides = guide.send(Server.plans.for_guide())
+      guides = noor.send(Server.plans.for_guide())
       model.check_teachers(guests.map(it => it.id), plans, guides)
       expect guides.guests_here == here.size
       expect counts.knowing == here.count(it => it.steps > 0)

@@ -7,7 +7,7 @@ import ../share/sky { Details }
 import ./account { signed_in }
 import ./check_ins
 import ./helpers {
-  Guest, arrive, book, lesson_cells, lines, march, name_of, open_lodge, pass_along, rename,
+  Guest, Lodge, arrive, book, lesson_cells, lines, march, name_of, open_lodge, pass_along, rename,
 }
 import ./lessons
 import ./lodge
@@ -20,15 +20,23 @@ import ./wishes
 
 with scenarios
 
-data Scene { noor: TestClient, vega: Text, ann: Guest, bne: Guest, cy: Guest, sam: Guest }
+data Scene {
+  noor: TestClient,
+  noor_id: Text,
+  vega: Text,
+  ann: Guest,
+  bne: Guest,
+  cy: Guest,
+  sam: Guest,
+}
 
 // Noor has shown Vega to Ann, who has shown Bne. Cy is paired with Ann, and Sam is expected.
 fn scene() -> Scene {
-  (noor, vega) = open_lodge()
+  Lodge { noor, noor_id, vega } = open_lodge()
   (ann, bne, cy) = (arrive("Ann", 3), arrive("Bne", 5), arrive("Cy", 6))
   pass_along(noor, vega, [ann, bne])
   cy.client.send(Server.wishes.make(vega))
-  Scene { noor, vega, ann, bne, cy, sam: book("Sam", 7, noor) }
+  Scene { noor, noor_id, vega, ann, bne, cy, sam: book("Sam", 7, noor) }
 }
 
 fn rename_by_form(tab: BrowserTab, name: Str) {
@@ -239,10 +247,9 @@ test "the guide's form says why it can't rename a new guide, or a leaver who is 
 
 test "a guide who has taught, and is now a guest, is still the only one who changes her name" {
   play(() => {
-    (Scene { noor, vega, .. }, admin) = (scene(), signed_in("admin"))
-    id = people.id_of(admin, "Noor")
-    admin.send(Server.people.set_role(id, :guest))
-    expect admin.send(Server.lodge.set_name(id, Edit.of("Noor", "Zed"))) fails e
+    (Scene { noor, noor_id, vega, .. }, admin) = (scene(), signed_in("admin"))
+    admin.send(Server.people.set_role(noor_id, :guest))
+    expect admin.send(Server.lodge.set_name(noor_id, Edit.of("Noor", "Zed"))) fails e
       and e.message.contains("only they can change their name")
     rename(noor, "Nour")
     expect lines(admin, vega) == ["Nour > Ann 1", "Ann > Bne 2"]
@@ -286,7 +293,7 @@ test "if a guest and the guide change his name at the same time, just one of the
 
 test "a sight can't be listed again with an invisible character or other spaces" {
   play(() => {
-    (noor, _) = open_lodge()
+    Lodge { noor, .. } = open_lodge()
     mars = noor.send(Server.sights.add(Details { name: "Mars" }))
     _ = noor.send(Server.sights.add(Details { name: "Orion Nebula" }))
     (name, listed) = each(
@@ -309,7 +316,7 @@ const unseen_refusal = "Enter a name that can be seen."
 
 test "a name with a control character or nothing visible is refused, however it's given" {
   play(() => {
-    ((noor, vega), ann) = (open_lodge(), arrive("Ann", 5))
+    (Lodge { noor, vega, .. }, ann) = (open_lodge(), arrive("Ann", 5))
     (name, reason) = each(
       ("A\nB", control_refusal),
       ("A\u{0}B", control_refusal),
@@ -334,7 +341,7 @@ test "a name with a control character or nothing visible is refused, however it'
 
 test "the joiners in a Persian name and in an emoji are allowed" {
   play(() => {
-    ((noor, _), ann) = (open_lodge(), arrive("Ann", 5))
+    (Lodge { noor, .. }, ann) = (open_lodge(), arrive("Ann", 5))
     name = each("علی\u{200c}رضا", "👩\u{200d}🚀", "❤\u{fe0f}\u{200d}🔥")
     rename(ann.client, name)
     expect name_of(ann.client) == name

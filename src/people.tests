@@ -4,7 +4,7 @@ import test_tabs
 import server/scenarios { TestClient, anonymous, checkpoint, move_clock }
 import ./account { mailed_code, signed_in }
 import ./check_ins
-import ./helpers { Guest, arrive, march, open_lodge, pass_along }
+import ./helpers { Guest, Lodge, arrive, march, open_lodge, pass_along }
 import ./lodge
 import ./main { play, restart }
 import ./people
@@ -98,23 +98,23 @@ test "enabling a guest who isn't disabled, or making a guest a guest, doesn't ch
 // In Phoenix it's still the night of February 28, which is before the day they were checked out on.
 test "turning the clock back doesn't bring back a guest who was disabled or made a guide" {
   play(() => {
-    ((guide, vega), admin) = (open_lodge(), signed_in("admin"))
+    (Lodge { noor, vega, .. }, admin) = (open_lodge(), signed_in("admin"))
     (ann, bo, cy) = (arrive("Ann", 2), arrive("Bo", 6), arrive("Cy", 6))
-    pass_along(guide, vega, [ann, bo])
+    pass_along(noor, vega, [ann, bo])
     cy.client.send(Server.wishes.make(vega))
     admin.send(
       each(Server.people.set_disabled(ann.id, true), Server.people.set_role(ann.id, :guide))
     )
-    guide.send(Server.lodge.set_time_zone("America/Phoenix"))
+    noor.send(Server.lodge.set_time_zone("America/Phoenix"))
     expect cy.client.send(Server.plans.for_guest()).learning[0].teacher?.name == "Bo"
-    expect guide.send(Server.plans.for_guide()).guests_here == 2
+    expect noor.send(Server.plans.for_guide()).guests_here == 2
   })
 }
 
 // At 7 on March 2 the old clock has sent Ann and Ben away, but in Phoenix it's only midnight.
 test "a guest who was disabled or made a guide after dawn stays away when the clock goes back" {
   play(() => {
-    ((noor, vega), admin) = (open_lodge(), signed_in("admin"))
+    (Lodge { noor, vega, .. }, admin) = (open_lodge(), signed_in("admin"))
     (ann, ben, cy) = (arrive("Ann", 2), arrive("Ben", 2), arrive("Cy", 5))
     pass_along(noor, vega, [ann])
     cy.client.send(Server.wishes.make(vega))

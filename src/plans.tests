@@ -2,7 +2,7 @@
 import test_tabs { css }
 import server/scenarios { wait }
 import ../share/sky { Details }
-import ./helpers { BusyEvening, arrive, busy_evening, march, open_lodge, pass_along }
+import ./helpers { BusyEvening, Lodge, arrive, busy_evening, march, open_lodge, pass_along }
 import ./lessons
 import ./lineage
 import ./main { play }
@@ -12,9 +12,9 @@ with scenarios
 
 test "a pair see each other, and once the learner confirms they can teach in turn" with test_tabs {
   play(() => {
-    ((guide, vega), ann, bo, cy) =
+    (Lodge { noor, vega, .. }, ann, bo, cy) =
       (open_lodge(), arrive("Ann", 4), arrive("Bo", 2), arrive("Cy", 6))
-    pass_along(guide, vega, [ann])
+    pass_along(noor, vega, [ann])
     for guest in [cy, bo] { guest.client.send(Server.wishes.make(vega)) }
     (anns, bos) = (ann.client.open_tab("/"), bo.client.open_tab("/"))
     expect anns.texts(css(".teaching strong")) == ["Show Bo", "Show Cy"]
@@ -33,8 +33,8 @@ test "a pair see each other, and once the learner confirms they can teach in tur
 test "a learner is offered each teacher in turn, but not one who's gone or too far out"
     with test_tabs {
   play(() => {
-    ((guide, vega), ed) = (open_lodge(), arrive("Ed", 9))
-    pass_along(guide, vega, [arrive("Ann", 5), arrive("Bo", 1), arrive("Cy", 3), arrive("Di", 2)])
+    (Lodge { noor, vega, .. }, ed) = (open_lodge(), arrive("Ed", 9))
+    pass_along(noor, vega, [arrive("Ann", 5), arrive("Bo", 1), arrive("Cy", 3), arrive("Di", 2)])
     ed.client.send(Server.wishes.make(vega))
     tab = ed.client.open_tab("/")
     for name in ["Cy", "Ann"] {
@@ -51,8 +51,8 @@ test "a learner is offered each teacher in turn, but not one who's gone or too f
 
 test "a lesson goes to the teacher who was named, even if they leave meanwhile" with test_tabs {
   play(() => {
-    ((guide, vega), ann, cy) = (open_lodge(), arrive("Ann", 2), arrive("Cy", 9))
-    pass_along(guide, vega, [ann, arrive("Bo", 5)])
+    (Lodge { noor, vega, .. }, ann, cy) = (open_lodge(), arrive("Ann", 2), arrive("Cy", 9))
+    pass_along(noor, vega, [ann, arrive("Bo", 5)])
     cy.client.send(Server.wishes.make(vega))
     tab = cy.client.open_tab("/")
     tab.click("Confirm lesson: Vega")
@@ -65,13 +65,13 @@ test "a lesson goes to the teacher who was named, even if they leave meanwhile" 
 
 test "the guide sees who needs her, and her one lesson gives the rest a teacher" with test_tabs {
   play(() => {
-    ((guide, vega), bo, cy) = (open_lodge(), arrive("Bo", 6), arrive("Cy", 3))
-    mars = guide.send(Server.sights.add(Details { name: "Mars" }))
-    pass_along(guide, vega, [arrive("Di", 1), arrive("Ann", 2)])
+    (Lodge { noor, vega, .. }, bo, cy) = (open_lodge(), arrive("Bo", 6), arrive("Cy", 3))
+    mars = noor.send(Server.sights.add(Details { name: "Mars" }))
+    pass_along(noor, vega, [arrive("Di", 1), arrive("Ann", 2)])
     bo.client.send(Server.wishes.make(vega))
     for guest in [bo, cy] { guest.client.send(Server.wishes.make(mars)) }
 
-    tab = guide.open_tab("/")
+    tab = noor.open_tab("/")
     expect tab.texts(css(".stats dd")) == ["3", "2", "0", "1"]
     expect tab.texts(css(".waiting strong")) == ["Cy: Mars", "Bo: Mars"]
     tab.click("Mark taught: Cy, Mars")

@@ -2,7 +2,7 @@
 import test_tabs { BrowserTab, css }
 import server/scenarios { TestClient }
 import ../share/sky { Details }
-import ./helpers { arrive, book, march, open_lodge, pass_along, rename }
+import ./helpers { Lodge, arrive, book, march, open_lodge, pass_along, rename }
 import ./lessons
 import ./main { play }
 import ./sights
@@ -19,7 +19,7 @@ pub fn left_to_right(tab: BrowserTab, selector: Str) -> List<Text> {
 test "an arrow points from teacher to learner, whichever way their names are written" {
   set_time_limit(120s)
   play(() => {
-    ((noor, vega), layla, omar) = (open_lodge(), arrive("Layla", 3), arrive("Omar", 5))
+    (Lodge { noor, vega, .. }, layla, omar) = (open_lodge(), arrive("Layla", 3), arrive("Omar", 5))
     (guide, teacher, learner) =
       each(("Noor", "ليلى", "عمر"), ("Noor", "שרה", "דוד"), ("نور", "ليلى", "عمر"))
     rename(noor, guide)
@@ -73,7 +73,8 @@ test "no name or spot can rearrange the words around it, on any screen" {
     )
     [guide, teacher, learner, leaver, newcomer, first, second, third, spot] =
       names else panic("there are nine")
-    ((noor, _), ann, ben, cy) = (open_lodge(), arrive("Ann", 2), arrive("Ben", 5), arrive("Cy", 5))
+    (Lodge { noor, .. }, ann, ben, cy) =
+      (open_lodge(), arrive("Ann", 2), arrive("Ben", 5), arrive("Cy", 5))
     sam = book("Sam", 5, noor)
     ids = [first, second, third].map(name => noor.send(Server.sights.add(Details { name })))
     rename(noor, guide)

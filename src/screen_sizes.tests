@@ -3,7 +3,7 @@ import test_tabs { BoundingBox, BrowserTab, css }
 import server/scenarios { TestClient, wait }
 import ../share/sky { Details }
 import ./account { signed_in }
-import ./helpers { arrive, book, open_lodge, pass_along, rename }
+import ./helpers { Lodge, arrive, book, open_lodge, pass_along, rename }
 import ./lessons
 import ./main { play }
 import ./sights
@@ -37,7 +37,7 @@ fn check_spots_are_whole(tab: BrowserTab, list: Str, spots: [Text]) {
 test "the guide can read all of where to find a guest who is waiting or queued" {
   set_time_limit(120s)
   play(() => {
-    ((noor, vega), ann, ben, cy, di) =
+    (Lodge { noor, vega, .. }, ann, ben, cy, di) =
       (open_lodge(), arrive("Ann", 6), arrive("Ben", 5), arrive("Cy", 3), arrive("Di", 5))
     spots: List<Text> = ["Behind the dining tent, at the second telescope", "w".repeat(120)]
     for i, guest in [ben, di] {
@@ -65,7 +65,7 @@ test "the longest names and spots are whole on every screen, without scrolling s
   play(() => {
     pattern = each("W", "Wide words ")
     (name, spot) = (pattern.repeat(100).first_bytes(100), pattern.repeat(120).first_bytes(120))
-    ((noor, _), ann, ben) = (open_lodge(), arrive("Ann", 2), arrive("Ben", 5))
+    (Lodge { noor, .. }, ann, ben) = (open_lodge(), arrive("Ann", 2), arrive("Ben", 5))
     ids = ["A", "B", "C"].map(it => noor.send(Server.sights.add(Details {
       name: "{it}{name.first_bytes(59)}",
     })))
@@ -132,7 +132,7 @@ fn check_labels(tab: BrowserTab, count: Int) {
 test "full names in a drawing don't touch, and are whole in the list of lessons" {
   set_time_limit(120s)
   play(() => {
-    (noor, vega) = open_lodge()
+    Lodge { noor, vega, .. } = open_lodge()
     line = ["Hassan", "Margaret", "Will"].map(it => arrive(it, 5))
     (guide, names) =
       ("Mohammed Al-Mansouri", ["Mohammed Hassan", "Margaret Thompson", "W".repeat(100)])
@@ -151,7 +151,7 @@ test "full names in a drawing don't touch, and are whole in the list of lessons"
 test "no label touches another or leaves the drawing, however wide or tall its letters are" {
   set_time_limit(120s)
   play(() => {
-    ((noor, vega), admin) = (open_lodge(), signed_in("admin"))
+    (Lodge { noor, vega, .. }, admin) = (open_lodge(), signed_in("admin"))
     guests = List.filled_by(7, i => arrive("Guest{i}", 5))
     pass_along(noor, vega, guests[..4])
     pass_along(admin, vega, guests[4..6])
@@ -189,7 +189,7 @@ fn depths(client: TestClient, address: Str, selector: Str) -> List<F64> {
 test "the forms and Your line are as near the top after 30 lessons as after one" {
   set_time_limit(120s)
   play(() => {
-    (noor, vega) = open_lodge()
+    Lodge { noor, vega, .. } = open_lodge()
     mars = noor.send(Server.sights.add(Details { name: "Mars" }))
     guests = List.filled_by(30, i => arrive("Guest{i}", 5))
     for guest in guests { pass_along(noor, vega, [guest]) }
@@ -213,7 +213,7 @@ test "the forms and Your line are as near the top after 30 lessons as after one"
 test "no form sinks as a season's guests come, whatever shape their lines take" {
   set_time_limit(120s)
   play(() => {
-    ((noor, vega), ann, ben) = (open_lodge(), arrive("Ann", 5), arrive("Ben", 5))
+    (Lodge { noor, vega, .. }, ann, ben) = (open_lodge(), arrive("Ann", 5), arrive("Ben", 5))
     pass_along(noor, vega, [ann])
     sight: Text = "/sights/{vega}"
     places: List<(TestClient, Text, Text)> = [

@@ -3,17 +3,16 @@ import test_tabs { css }
 import server/scenarios
 import ./account { joined }
 import ../share/sky { Details }
-import ./helpers { Evening, arrive, march, open_lodge, pass_along, usual_evening }
+import ./helpers { Evening, Lodge, arrive, march, open_lodge, pass_along, usual_evening }
 import ./lessons
-import ./lineage
 import ./main { play, restart }
 
 with scenarios
 
 test "a guest makes and drops a wish, and each card counts only those who are here" with test_tabs {
   play(() => {
-    ((guide, vega), ann, bo) = (open_lodge(), arrive("Ann", 5), arrive("Bo", 5))
-    pass_along(guide, vega, [arrive("Cy", 1), arrive("Di", 5)])
+    (Lodge { noor, vega, .. }, ann, bo) = (open_lodge(), arrive("Ann", 5), arrive("Bo", 5))
+    pass_along(noor, vega, [arrive("Cy", 1), arrive("Di", 5)])
     bo.client.send(Server.wishes.make(vega))
     bo.change_stay(stay => { stay.leaves_on = march(1) })
 
@@ -26,7 +25,7 @@ test "a guest makes and drops a wish, and each card counts only those who are he
     expect tab.texts(css("dd")) == ["1", "0", "2"]
 
     tab.click("I'd like to learn Vega")
-    pass_along(guide, vega, [ann])
+    pass_along(noor, vega, [ann])
     tab.reload()
     expect tab.texts(css("dd")) == ["2", "0", "3"] and tab.is_visible("You can find this")
     expect ann.client.send(Server.wishes.make(vega)) fails e
@@ -36,25 +35,24 @@ test "a guest makes and drops a wish, and each card counts only those who are he
 
 test "a wish needs a guest who is here, and a sight that's listed and in season" {
   play(() => {
-    ((guide, vega), ann) = (open_lodge(), arrive("Ann", 5))
+    (Lodge { noor, vega, .. }, ann) = (open_lodge(), arrive("Ann", 5))
     wishing = Server.wishes.make(vega)
-    expect guide.send(wishing) fails e and e.kind is :forbidden
+    expect noor.send(wishing) fails e and e.kind is :forbidden
     for outsider in [joined("Bo"), arrive("Cy", 1).client] {
       expect outsider.send(wishing) fails e and e.message.contains("departure date first")
     }
 
     ann.client.send(wishing)
-    guide.send(Server.sights.set_in_season(vega, false))
+    noor.send(Server.sights.set_in_season(vega, false))
     expect ann.client.send(wishing) fails e and e.message == "Vega is out of season."
-    guide.send(Server.sights.remove(Seen.of(guide.send(Server.sights.one(vega)).sight)))
+    noor.send(Server.sights.remove(Seen.of(noor.send(Server.sights.one(vega)).sight)))
     expect ann.client.send(wishing) fails e and e.message == "That sight is no longer on the list."
   })
 }
 
 test "undoing a lesson brings back the wish that it ended, with the same teachers passed over" {
   play(() => {
-    Evening { noor, vega, ann, ben, di } = usual_evening()
-    noor_id = noor.send(Server.lineage.of(vega))[0].teacher_id
+    Evening { noor, noor_id, vega, ann, ben, di } = usual_evening()
     di.client.send(Server.wishes.pass_over(vega, ann.id))
     expect di.teacher() == "Ben"
     (client, recording, teacher_id) = each(
@@ -73,7 +71,7 @@ test "undoing a lesson brings back the wish that it ended, with the same teacher
 
 test "undoing a lesson that ended no wish makes none" {
   play(() => {
-    Evening { noor, ben, .. } = usual_evening()
+    Evening { noor, noor_id, ben, .. } = usual_evening()
     mars = noor.send(Server.sights.add(Details { name: "Mars" }))
     if each("never wished", "dropped it") == "dropped it" {
       ben.client.send(Server.wishes.make(mars))
@@ -81,7 +79,7 @@ test "undoing a lesson that ended no wish makes none" {
     }
 
     noor.send(Server.lessons.mark_taught(mars, ben.id))
-    noor.send(Server.lessons.undo(mars, ben.id, noor.send(Server.lineage.of(mars))[0].teacher_id))
+    noor.send(Server.lessons.undo(mars, ben.id, noor_id))
     summary = ben.client.send(Server.sights.one(mars))
     expect summary.progress is :unlearned and summary.waiting == 0
   })
