@@ -6,15 +6,18 @@ import server/two_worlds
 import ../share/sky { Details }
 import ./account { joined, signed_in }
 import ./check_ins
-import ./helpers { Lodge, open_lodge, Guest, arrive }
+import ./helpers {
+  BusyEvening, Evening, Lodge, arrive, book, busy_evening, march, open_lodge, pass_along,
+  usual_evening,
+}
 import ./lessons
 import ./main { play }
 import ./people { invited }
+import ./plans
+import ./reset
 import ./sights
 import ./stays { StayDetails }
 import ./wishes
-import ./reset
-import ./plans
 
 // This fails if a guest can see or change what's another's, or use what's only for guides. It finds
 // each export by itself. Whatever the app is meant to share is listed here.
@@ -42,10 +45,10 @@ test "only staff can tell what a member's email address is" with scenarios {
   set_time_limit(5m)
   two_worlds.run(play, worlds => {
     (admin, (bo, bo_id), cy) = (signed_in("admin"), invited("bo"), arrive("Cy", 5))
-    bo.send(Server.stays.begin(StayDetails { leaves_on: helpers.march(5) }))
+    bo.send(Server.stays.begin(StayDetails { leaves_on: march(5) }))
     admin.send(Server.check_ins.check_in(bo_id))
     vega = admin.send(Server.sights.add(Details { name: "Vega" }))
-    helpers.pass_along(admin, vega, [cy])
+    pass_along(admin, vega, [cy])
     _ = worlds.secretly_either(
       owner: admin,
       outsiders: [bo, anonymous()],
@@ -71,11 +74,11 @@ test "a guest's date and spot are hidden from guests who aren't paired with them
   two_worlds.run(play, worlds => {
     (Lodge { noor, vega, .. }, ann, bo, cy) =
       (open_lodge(), arrive("Ann", 5), arrive("Bo", 5), arrive("Cy", 5))
-    helpers.pass_along(noor, vega, [ann])
+    pass_along(noor, vega, [ann])
     for guest in [bo, cy] { guest.client.send(Server.wishes.make(vega)) }
     saved = bo.client.send(Server.stays.mine()) else panic("Bo has a stay")
-    one = StayDetails { leaves_on: helpers.march(3), spot: "Casita 7" }
-    other = StayDetails { leaves_on: helpers.march(8), spot: "The roof" }
+    one = StayDetails { leaves_on: march(3), spot: "Casita 7" }
+    other = StayDetails { leaves_on: march(8), spot: "The roof" }
     _ = worlds.secretly_either(
       owner: bo.client,
       outsiders: [cy.client, anonymous()],
@@ -85,26 +88,15 @@ test "a guest's date and spot are hidden from guests who aren't paired with them
   })
 }
 
-// Ann and Di can teach Vega. Ann leaves first, so Cy, who would like to learn it, is sent to her.
-data Night { vega: Text, ann: Guest, bo: Guest, cy: Guest, di: Guest }
-
-fn busy_night() -> Night {
-  Lodge { noor, vega, .. } = open_lodge()
-  (ann, bo, cy, di) = (arrive("Ann", 3), arrive("Bo", 9), arrive("Cy", 9), arrive("Di", 5))
-  helpers.pass_along(noor, vega, [ann, di])
-  cy.client.send(Server.wishes.make(vega))
-  Night { vega, ann, bo, cy, di }
-}
-
 // Everyone may know how many are waiting, so in the other world the wish is Ed's.
 test "only a guest's suggested teacher can tell that a wish is theirs" with scenarios {
   set_time_limit(5m)
   two_worlds.run(play, worlds => {
-    (Night { vega, bo, cy, di, .. }, ed) = (busy_night(), arrive("Ed", 9))
+    (Evening { vega, ben, cy, .. }, di, ed) = (usual_evening(), arrive("Di", 6), arrive("Ed", 6))
     _ = worlds.secretly_either(
-      owner: bo.client,
-      outsiders: [cy.client, di.client, anonymous()],
-      () => bo.client.post_call(Server.wishes.make(vega)),
+      owner: di.client,
+      outsiders: [cy.client, ben.client, anonymous()],
+      () => di.client.post_call(Server.wishes.make(vega)),
       () => ed.client.post_call(Server.wishes.make(vega)),
     )
   })
@@ -113,22 +105,22 @@ test "only a guest's suggested teacher can tell that a wish is theirs" with scen
 test "no guest can tell whether another's lesson ended a wish" with scenarios {
   set_time_limit(5m)
   two_worlds.run(play, worlds => {
-    Night { vega, ann, bo, cy, di } = busy_night()
-    confirming = Server.lessons.confirm(vega, di.id)
+    (Evening { vega, ann, ben, cy, .. }, di) = (usual_evening(), arrive("Di", 6))
+    confirming = Server.lessons.confirm(vega, ben.id)
     _ = worlds.secretly_either(
-      owner: bo.client,
-      outsiders: [ann.client, di.client, cy.client, anonymous()],
+      owner: di.client,
+      outsiders: [ann.client, ben.client, cy.client, anonymous()],
       () => {
-        bo.client.send(Server.wishes.make(vega))
-        bo.client.post_call(confirming)
+        di.client.send(Server.wishes.make(vega))
+        di.client.post_call(confirming)
       },
-      () => bo.client.post_call(confirming),
+      () => di.client.post_call(confirming),
     )
 
-    // Bo can only tell by undoing it.
-    bo.client.send(Server.lessons.undo(vega, bo.id, di.id))
-    _ = bo.client.send(Server.plans.for_guest())
-    bo.client.send(confirming)
+    // Di can only tell by undoing it.
+    di.client.send(Server.lessons.undo(vega, di.id, ben.id))
+    _ = di.client.send(Server.plans.for_guest())
+    di.client.send(confirming)
   })
 }
 
@@ -136,11 +128,11 @@ test "no guest can tell whether another's lesson ended a wish" with scenarios {
 test "no guest is told whom a learner has passed over, even their teacher" with scenarios {
   set_time_limit(5m)
   two_worlds.run(play, worlds => {
-    Night { vega, ann, bo, cy, di } = busy_night()
+    (Evening { vega, ann, ben, cy, .. }, di) = (usual_evening(), arrive("Di", 6))
     _ = worlds.secretly(
       owner: cy.client,
-      outsiders: [ann.client, di.client, bo.client, anonymous()],
-      () => cy.client.post_call(Server.wishes.pass_over(vega, di.id)),
+      outsiders: [ann.client, ben.client, di.client, anonymous()],
+      () => cy.client.post_call(Server.wishes.pass_over(vega, ben.id)),
     )
   })
 }
@@ -148,15 +140,15 @@ test "no guest is told whom a learner has passed over, even their teacher" with 
 test "a teacher's date and spot are hidden from learners who are sent to another" with scenarios {
   set_time_limit(5m)
   two_worlds.run(play, worlds => {
-    Night { ann, bo, cy, di, .. } = busy_night()
-    saved = di.client.send(Server.stays.mine()) else panic("Di has a stay")
-    one = StayDetails { leaves_on: helpers.march(4), spot: "Casita 7" }
-    other = StayDetails { leaves_on: helpers.march(12), spot: "The roof" }
+    (Evening { ann, ben, cy, .. }, di) = (usual_evening(), arrive("Di", 6))
+    saved = ben.client.send(Server.stays.mine()) else panic("Ben has a stay")
+    one = StayDetails { leaves_on: march(4), spot: "Casita 7" }
+    other = StayDetails { leaves_on: march(12), spot: "The roof" }
     _ = worlds.secretly_either(
-      owner: di.client,
-      outsiders: [cy.client, ann.client, bo.client, anonymous()],
-      () => di.client.post_call(Server.stays.update(Edit.of(saved, one))),
-      () => di.client.post_call(Server.stays.update(Edit.of(saved, other))),
+      owner: ben.client,
+      outsiders: [cy.client, ann.client, di.client, anonymous()],
+      () => ben.client.post_call(Server.stays.update(Edit.of(saved, one))),
+      () => ben.client.post_call(Server.stays.update(Edit.of(saved, other))),
     )
   })
 }
@@ -165,7 +157,7 @@ test "a teacher's date and spot are hidden from learners who are sent to another
 test "no guest can tell another's limit, even one who is queued for them" with scenarios {
   set_time_limit(5m)
   two_worlds.run(play, worlds => {
-    helpers.BusyEvening { mars, ann, ben, cy, di, ed, .. } = helpers.busy_evening()
+    BusyEvening { mars, ann, ben, cy, di, ed, .. } = busy_evening()
     for guest in [cy, ed] { guest.client.send(Server.lessons.confirm(mars, ben.id)) }
     saved = ben.client.send(Server.stays.mine()) else panic("Ben has a stay")
     _ = worlds.secretly(
@@ -186,7 +178,7 @@ test "no guest can tell whose wish is queued, or whether it's ahead of theirs" w
   are_teachers = each(false, true)
   except: List<Str> = if are_teachers { ["POST /_calls/stays/update"] } else { [] }
   two_worlds.run(play, except: except, worlds => {
-    helpers.BusyEvening { vega, ann, ben, flo, .. } = helpers.busy_evening()
+    BusyEvening { vega, ann, ben, flo, .. } = busy_evening()
     (gus, hal) = (arrive("Gus", 5), arrive("Hal", 9))
     _ = worlds.secretly_either(
       owner: gus.client,
@@ -200,10 +192,10 @@ test "no guest can tell whose wish is queued, or whether it's ahead of theirs" w
 // Sam has only joined, and Max's date has come and gone. Each has a wish that Ann could grant.
 fn strangers(vega: Text) -> List<TestClient> {
   admin = signed_in("admin")
-  (sam, max) = (helpers.book("Sam", 2, admin), helpers.book("Max", 9, admin))
+  (sam, max) = (book("Sam", 2, admin), book("Max", 9, admin))
   for stranger in [sam, max] { stranger.client.send(Server.wishes.make(vega)) }
   for day in [1, 9] {
-    max.change_stay(stay => { stay.leaves_on = helpers.march(day) })
+    max.change_stay(stay => { stay.leaves_on = march(day) })
   }
 
   [sam.client, max.client, joined("Flo")]
@@ -212,11 +204,11 @@ fn strangers(vega: Text) -> List<TestClient> {
 test "someone who has never been checked in can't tell a guest's date or spot" with scenarios {
   set_time_limit(5m)
   two_worlds.run(play, worlds => {
-    Night { vega, ann, .. } = busy_night()
+    Evening { vega, ann, .. } = usual_evening()
     outsiders = strangers(vega)
     saved = ann.client.send(Server.stays.mine()) else panic("Ann has a stay")
-    one = StayDetails { leaves_on: helpers.march(2), spot: "Casita 7" }
-    other = StayDetails { leaves_on: helpers.march(12), spot: "The roof" }
+    one = StayDetails { leaves_on: march(2), spot: "Casita 7" }
+    other = StayDetails { leaves_on: march(12), spot: "The roof" }
     _ = worlds.secretly_either(
       owner: ann.client,
       outsiders: outsiders,
@@ -241,7 +233,7 @@ test "someone who has never been checked in can't tell a guest's name" with scen
     )
 
     anonymous().send(Server.reset.set_password(account.mailed_code("guest", since), "a-password"))
-    signed_in("guest").send(Server.stays.begin(StayDetails { leaves_on: helpers.march(3) }))
+    signed_in("guest").send(Server.stays.begin(StayDetails { leaves_on: march(3) }))
     id = people.id_of(noor, "guest")
     noor.send(Server.check_ins.check_in(id))
     noor.send(Server.lessons.mark_taught(vega, id))
@@ -255,7 +247,7 @@ test "someone who has never been checked in can't tell a guest's name" with scen
 test "someone who is disabled hears no more, by an open page or a link that they were mailed"
     with scenarios, test_tabs {
   play(() => {
-    (Night { ann, cy, .. }, admin) = (busy_night(), signed_in("admin"))
+    (Evening { noor_id, ann, cy, .. }, admin) = (usual_evening(), signed_in("admin"))
     phone = ann.client.open_tab("/", browser: "phone")
     desk = signed_in("Noor").open_tab("/guests", browser: "desk")
     expect phone.is_visible("Cy's tent") and desk.is_visible("Cy's tent")
@@ -263,15 +255,13 @@ test "someone who is disabled hears no more, by an open page or a link that they
     anonymous().send(Server.reset.send_link("noor@example.com"))
     code = account.mailed_code("Noor", since)
 
-    for id in [ann.id, people.id_of(admin, "Noor")] {
-      admin.send(Server.people.set_disabled(id, true))
-    }
+    for id in [ann.id, noor_id] { admin.send(Server.people.set_disabled(id, true)) }
 
     cy.change_stay(stay => { stay.spot = "The roof" })
     wait(90s)
     expect not phone.screen().contains("The roof") and not desk.screen().contains("The roof")
     expect since.places_reached("The roof").is_empty()
-    expect ann.client.send(Server.stays.begin(StayDetails { leaves_on: helpers.march(9) })) fails e
+    expect ann.client.send(Server.stays.begin(StayDetails { leaves_on: march(9) })) fails e
       and e.kind is :signed_out
     expect anonymous().send(Server.reset.set_password(code, "another-password")) fails e
       and e.kind is :invalid
@@ -300,7 +290,7 @@ fn set_up_users(name: Str) -> Customer {
   expect signed_out.post("/_calls/sign_out", "").status() == 204
   (clerk, _) = invited("clerk-{name}", :guide)
   admin.send(Server.people.invite("Late", "late-{name}@example.com", :guest))
-  (last, _) = (helpers.book("last-{name}", 5, admin), helpers.book("due-{name}", 5, admin))
+  (last, _) = (book("last-{name}", 5, admin), book("due-{name}", 5, admin))
 
   // These only work once, so they come after everyone who has to try them.
   admin.send(Server.people.withdraw(people.id_of(admin, "late-{name}")))
@@ -334,7 +324,7 @@ fn busy_guest(name: Str) -> TestClient {
   }))) else panic("there are two")
 
   for sight_id in [learned, undone] {
-    helpers.pass_along(admin, sight_id, [teacher, guest])
+    pass_along(admin, sight_id, [teacher, guest])
     guest.client.send(Server.lessons.undo(sight_id, guest.id, teacher.id))
   }
 
@@ -349,7 +339,7 @@ fn disabled_people(name: Str) -> (TestClient, TestClient) {
   (guest, (guide, guide_id)) = (arrive("gone-{name}", 5), invited("left-{name}", :guide))
   comet = guide.send(Server.sights.add(Details { name: "Comet {name.size}" }))
   cloud = guide.send(Server.sights.add(Details { name: "Cloud {name.size}" }))
-  helpers.pass_along(guide, comet, [guest])
+  pass_along(guide, comet, [guest])
   guest.client.send(Server.wishes.make(cloud))
   for id in [guide_id, guest.id] {
     signed_in("admin").send(Server.people.set_disabled(id, true))

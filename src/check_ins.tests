@@ -33,7 +33,7 @@ test "someone who has only joined isn't paired or counted, and has no part in a 
     expect noor.send(Server.lessons.mark_taught(vega, sam.id)) fails e
       and e.message == "Only a guest who has been checked in can be marked."
 
-    expect ann.client.send(Server.plans.for_guest()).teaching.map(it => it.learner.name) == ["Di"]
+    expect ann.client.send(Server.plans.for_guest()).teaching.map(it => it.learner.name) == ["Cy"]
     expect sam.client.send(Server.sights.one(vega)).waiting == 1
     expect noor.send(Server.plans.for_guide()).guests_here == 3
   })
@@ -57,16 +57,16 @@ test "from check-in a wish is paired and counted, and the drawing is shown, even
 
 test "a guest who has left and enters a new date counts as having left until they're checked in" {
   play(() => {
-    Evening { noor, noor_id, vega, ann, di, .. } = usual_evening()
+    Evening { noor, noor_id, vega, ann, cy, .. } = usual_evening()
     ann.change_stay(stay => { stay.leaves_on = march(1) })
     move_clock(24h)
     ann.change_stay(stay => { stay.leaves_on = march(3) })
-    expect di.teacher() == "Ben" and expected_names(noor) == ["Ann"]
+    expect cy.teacher() == "Ben" and expected_names(noor) == ["Ann"]
     drawing = ann.client.send(Server.lineage.of(vega))
     expect drawing.map(it => "{it.learner} {it.is_here}") == ["Ann false", "Ben true"]
 
     noor.send(Server.check_ins.check_in(ann.id))
-    expect di.teacher() == "Ann"
+    expect cy.teacher() == "Ann"
     expect noor.send(Server.lessons.undo(vega, ann.id, noor_id)) fails e
       and e.message == "A lesson from an earlier stay can't be undone."
   })
@@ -74,19 +74,19 @@ test "a guest who has left and enters a new date counts as having left until the
 
 test "a guest who is expected again can confirm a lesson, and comes back on the night of check-in" {
   play(() => {
-    Evening { noor, vega, ben, di, .. } = usual_evening()
+    Evening { noor, vega, ben, cy, .. } = usual_evening()
     for day in [1, 6] {
-      di.change_stay(stay => { stay.leaves_on = march(day) })
+      cy.change_stay(stay => { stay.leaves_on = march(day) })
     }
 
-    di.client.send(Server.lessons.confirm(vega, ben.id))
-    undoing = Server.lessons.undo(vega, di.id, ben.id)
-    expect di.client.send(undoing) fails e and e.message.contains("who has left")
+    cy.client.send(Server.lessons.confirm(vega, ben.id))
+    undoing = Server.lessons.undo(vega, cy.id, ben.id)
+    expect cy.client.send(undoing) fails e and e.message.contains("who has left")
 
     is_next_night = each(false, true)
     if is_next_night { move_clock(24h) }
-    noor.send(Server.check_ins.check_in(di.id))
-    expect di.client.post_call(undoing).status() == if is_next_night { 403 } else { 200 }
+    noor.send(Server.check_ins.check_in(cy.id))
+    expect cy.client.post_call(undoing).status() == if is_next_night { 403 } else { 200 }
   })
 }
 
@@ -141,20 +141,20 @@ test "nor can someone whose date has come" {
 
 test "a check-in lasts however the date is moved, and a new date after leaving needs another" {
   play(() => {
-    Evening { noor, vega, ann, ben, di, .. } = usual_evening()
-    ann.change_stay(stay => { stay.leaves_on = march(5) })
-    _ = noor.send(Server.lodge.set_departure(di.id, Edit.of(march(6), march(2))))
-    expect expected_names(noor).is_empty() and di.teacher() == "Ben"
-    di.client.send(Server.wishes.pass_over(vega, ben.id))
-    expect di.teacher() == "Ann"
+    Evening { noor, vega, ann, ben, cy, .. } = usual_evening()
+    ann.change_stay(stay => { stay.leaves_on = march(6) })
+    _ = noor.send(Server.lodge.set_departure(cy.id, Edit.of(march(6), march(2))))
+    expect expected_names(noor).is_empty() and cy.teacher() == "Ben"
+    cy.client.send(Server.wishes.pass_over(vega, ben.id))
+    expect cy.teacher() == "Ann"
 
     move_clock(24h)
-    _ = noor.send(Server.lodge.set_departure(di.id, Edit.of(march(2), march(6))))
+    _ = noor.send(Server.lodge.set_departure(cy.id, Edit.of(march(2), march(6))))
     for day in [2, 4] {
       ben.change_stay(stay => { stay.leaves_on = march(day) })
     }
 
-    expect expected_names(noor) == ["Ben", "Di"]
+    expect expected_names(noor) == ["Ben", "Cy"]
   })
 }
 

@@ -82,6 +82,20 @@ pub fn lesson_cells(tab: BrowserTab) -> List<Text> {
   tab.texts(css("tbody td")).filter(it => it != "")
 }
 
+// ## The two stock evenings
+
+pub data Evening { noor: TestClient, noor_id: Text, vega: Text, ann: Guest, ben: Guest, cy: Guest }
+
+// Noor has shown Vega to Ann, who has shown Ben. Cy would like to learn it, and is sent to Ann,
+// since she leaves first.
+pub fn usual_evening() -> Evening {
+  Lodge { noor, noor_id, vega } = open_lodge()
+  (ann, ben, cy) = (arrive("Ann", 3), arrive("Ben", 5), arrive("Cy", 6))
+  pass_along(noor, vega, [ann, ben])
+  cy.client.send(Server.wishes.make(vega))
+  Evening { noor, noor_id, vega, ann, ben, cy }
+}
+
 pub data BusyEvening {
   noor: TestClient,
   vega: Text,
@@ -113,15 +127,4 @@ pub fn busy_evening() -> BusyEvening {
   }
 
   BusyEvening { noor, vega, mars, ann, ben, cy, di, ed, flo }
-}
-
-pub data Evening { noor: TestClient, noor_id: Text, vega: Text, ann: Guest, ben: Guest, di: Guest }
-
-// Noor has shown Vega to Ann and Ben. Di would like to learn it, and is sent to Ann.
-pub fn usual_evening() -> Evening {
-  Lodge { noor, noor_id, vega } = open_lodge()
-  (ann, ben, di) = (arrive("Ann", 3), arrive("Ben", 4), arrive("Di", 6))
-  for teacher in [ann, ben] { pass_along(noor, vega, [teacher]) }
-  di.client.send(Server.wishes.make(vega))
-  Evening { noor, noor_id, vega, ann, ben, di }
 }

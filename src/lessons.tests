@@ -5,7 +5,7 @@ import server/scenarios { wait }
 import ../share/sky { Details }
 import ./account { joined, signed_in }
 import ./check_ins
-import ./helpers { Lodge, arrive, lesson_cells, lines, march, open_lodge }
+import ./helpers { Lodge, arrive, lesson_cells, lines, march, open_lodge, pass_along }
 import ./lineage
 import ./lodge
 import ./main { play, restart }
@@ -17,7 +17,7 @@ with scenarios
 test "each lesson is one step further from the guide, even the fourth, and survives a restart" {
   play(() => {
     Lodge { noor, vega, .. } = open_lodge()
-    helpers.pass_along(noor, vega, ["Ann", "Bo", "Cy", "Di", "Ed"].map(name => arrive(name, 5)))
+    pass_along(noor, vega, ["Ann", "Bo", "Cy", "Di", "Ed"].map(name => arrive(name, 5)))
     restart()
     expect lines(noor, vega)
       == ["Noor > Ann 1", "Ann > Bo 2", "Bo > Cy 3", "Cy > Di 4", "Di > Ed 5"]
@@ -27,7 +27,7 @@ test "each lesson is one step further from the guide, even the fourth, and survi
 test "nobody can record a lesson that isn't theirs to record" {
   play(() => {
     (Lodge { noor, noor_id, vega }, ann, bo) = (open_lodge(), arrive("Ann", 5), arrive("Bo", 5))
-    helpers.pass_along(noor, vega, [ann])
+    pass_along(noor, vega, [ann])
     from_ann = Server.lessons.confirm(vega, ann.id)
 
     expect ann.client.send(Server.lessons.mark_taught(vega, bo.id)) fails e and e.kind is :forbidden
@@ -50,7 +50,7 @@ test "nobody can record a lesson that isn't theirs to record" {
 test "a lesson is undone only by whoever may record it, and not once it's passed on" {
   play(() => {
     (Lodge { noor, noor_id, vega }, ann, bo) = (open_lodge(), arrive("Ann", 5), arrive("Bo", 5))
-    helpers.pass_along(noor, vega, [ann, bo])
+    pass_along(noor, vega, [ann, bo])
     undo_anns = Server.lessons.undo(vega, ann.id, noor_id)
     undo_bos = Server.lessons.undo(vega, bo.id, ann.id)
 
@@ -69,7 +69,7 @@ test "a lesson is undone only by whoever may record it, and not once it's passed
 test "a guide can't remove a guest's lesson, even once she has disabled them" {
   play(() => {
     (Lodge { noor, vega, .. }, ann, bo) = (open_lodge(), arrive("Ann", 5), arrive("Bo", 5))
-    helpers.pass_along(noor, vega, [ann, bo])
+    pass_along(noor, vega, [ann, bo])
     noor.send(Server.people.set_disabled(bo.id, true))
     expect noor.send(Server.lessons.undo(vega, bo.id, ann.id)) fails e
       and e.message.contains("Only the learner")
@@ -80,7 +80,7 @@ test "a guide can't remove a guest's lesson, even once she has disabled them" {
 test "a sight that has been taught can be renamed, and keeps its lessons" {
   play(() => {
     Lodge { noor, vega, .. } = open_lodge()
-    helpers.pass_along(noor, vega, [arrive("Ann", 5)])
+    pass_along(noor, vega, [arrive("Ann", 5)])
     renaming = Edit.of(Details { name: "Vega" }, Details { name: "Deneb" })
     expect noor.send(Server.sights.update(vega, renaming)).name == "Deneb"
     expect lines(noor, vega) == ["Noor > Ann 1"]
@@ -91,7 +91,7 @@ test "a guest who has left can't be taken out of the drawing" {
   play(() => {
     (Lodge { noor, vega, .. }, ann, bo) = (open_lodge(), arrive("Ann", 2), arrive("Bo", 2))
     wait(24h)
-    helpers.pass_along(noor, vega, [ann, bo])
+    pass_along(noor, vega, [ann, bo])
     expect bo.client.send(Server.lessons.undo(vega, bo.id, ann.id)) fails e
       and e.message == "A guest who has left stays in the drawing."
     expect noor.send(
@@ -110,8 +110,8 @@ test "a new departure date doesn't let a lesson from an earlier stay be undone" 
   play(() => {
     (Lodge { noor, noor_id, vega }, ann, bo, cy) =
       (open_lodge(), arrive("Ann", 9), arrive("Bo", 2), arrive("Cy", 2))
-    helpers.pass_along(noor, vega, [ann, bo])
-    helpers.pass_along(noor, vega, [cy])
+    pass_along(noor, vega, [ann, bo])
+    pass_along(noor, vega, [cy])
     wait(48h)
     bo.change_stay(stay => { stay.leaves_on = march(4) })
     _ = noor.send(Server.lodge.set_departure(cy.id, Edit.of(march(2), march(4))))
@@ -136,7 +136,7 @@ test "a new departure date doesn't let a lesson from an earlier stay be undone" 
 test "coming back again once the clock is turned back doesn't free an earlier lesson" {
   play(() => {
     (Lodge { noor, vega, .. }, ann, bo) = (open_lodge(), arrive("Ann", 9), arrive("Bo", 2))
-    helpers.pass_along(noor, vega, [ann, bo])
+    pass_along(noor, vega, [ann, bo])
     wait(24h)
     bo.change_stay(stay => { stay.leaves_on = march(4) })
     noor.send(Server.check_ins.check_in(bo.id))
@@ -187,7 +187,7 @@ test "if a lesson is undone just as it's passed on, only one of the two happens"
 test "a confirmation is saved once, even if the server crashes or its disk fails" {
   play(() => {
     (Lodge { noor, vega, .. }, ann, bo) = (open_lodge(), arrive("Ann", 5), arrive("Bo", 5))
-    helpers.pass_along(noor, vega, [ann])
+    pass_along(noor, vega, [ann])
     same_call = bo.client.with_header("idempotency-key", "first-try")
     _ = simulate(() => same_call.post_call(Server.lessons.confirm(vega, ann.id)))
     same_call.send(Server.lessons.confirm(vega, ann.id))

@@ -51,9 +51,9 @@ test "the drawing joins each learner to their teacher, and keeps those who leave
 
 test "a guide who has been disabled is still named in the drawing" with test_tabs {
   play(() => {
-    (Evening { noor_id, vega, di, .. }, admin) = (usual_evening(), signed_in("admin"))
+    (Evening { noor_id, vega, cy, .. }, admin) = (usual_evening(), signed_in("admin"))
     admin.send(Server.people.set_disabled(noor_id, true))
-    expect drawn_lines(di.client.open_tab("/sights/{vega}")) == ["Noor > Ann", "Noor > Ben"]
+    expect drawn_lines(cy.client.open_tab("/sights/{vega}")) == ["Noor > Ann", "Ann > Ben"]
   })
 }
 

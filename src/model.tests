@@ -4,7 +4,7 @@ import calls { Edit }
 import server/scenarios { TestClient, move_clock }
 import ./account { UserName, signed_in }
 import ./check_ins
-import ./helpers { Guest, Lodge, arrive, march, open_lodge }
+import ./helpers { Guest, Lodge, arrive, book, march, open_lodge }
 import ./lessons
 import ./lineage
 import ./lodge
@@ -284,7 +284,7 @@ test "each guest's plan and the drawing agree with a plain model" (
     arrivals = [("Ann", 4), ("Bo", 3), ("Cy", 3), ("Di", 5), ("Ed", 5)]
     var guests = arrivals.map(it => arrive(it.0, it.1))
     var model = Model { guests: arrivals.map(it => Modeled { name: it.0, leaves: it.1 }) }
-    guests.push(helpers.book("Sam", 3, noor))
+    guests.push(book("Sam", 3, noor))
     model.guests.push(Modeled { name: "Sam", leaves: 3, needs_check_in: true, is_stranger: true })
     opening: List<Action> = [
       :mark(0), :confirm(1, 0), :wish(2), :pass_over(2, 0), :confirm(2, 1), :wish(3), :wish(4),

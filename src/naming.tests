@@ -7,7 +7,8 @@ import ../share/sky { Details }
 import ./account { signed_in }
 import ./check_ins
 import ./helpers {
-  Guest, Lodge, arrive, book, lesson_cells, lines, march, name_of, open_lodge, pass_along, rename,
+  Evening, Lodge, arrive, book, lesson_cells, lines, march, name_of, open_lodge, rename,
+  usual_evening,
 }
 import ./lessons
 import ./lodge
@@ -19,25 +20,6 @@ import ./stays
 import ./wishes
 
 with scenarios
-
-data Scene {
-  noor: TestClient,
-  noor_id: Text,
-  vega: Text,
-  ann: Guest,
-  bne: Guest,
-  cy: Guest,
-  sam: Guest,
-}
-
-// Noor has shown Vega to Ann, who has shown Bne. Cy is paired with Ann, and Sam is expected.
-fn scene() -> Scene {
-  Lodge { noor, noor_id, vega } = open_lodge()
-  (ann, bne, cy) = (arrive("Ann", 3), arrive("Bne", 5), arrive("Cy", 6))
-  pass_along(noor, vega, [ann, bne])
-  cy.client.send(Server.wishes.make(vega))
-  Scene { noor, noor_id, vega, ann, bne, cy, sam: book("Sam", 7, noor) }
-}
 
 fn rename_by_form(tab: BrowserTab, name: Str) {
   tab.type("Your name", name)
@@ -61,50 +43,51 @@ const fixed_name = "This name is in a drawing from a stay that's over, so it can
 test "a guest corrects his name, and open screens show it, as they do after a restart"
     with test_tabs {
   play(() => {
-    Scene { noor, vega, bne, cy, .. } = scene()
+    Evening { noor, vega, ben, cy, .. } = usual_evening()
+    _ = book("Sam", 7, noor)
     (desk, sky) = (
       noor.open_tab("/guests", browser: "desk"),
       cy.client.open_tab("/sights/{vega}", browser: "sky"),
     )
-    phone = bne.client.open_tab("/account", browser: "phone")
-    expect phone.value("Your name") == "Bne"
-    rename_by_form(phone, "Ben")
+    phone = ben.client.open_tab("/account", browser: "phone")
+    expect phone.value("Your name") == "Ben"
+    rename_by_form(phone, "Benjamin")
     expect phone.is_visible("Your name is saved.")
     wait(3s)
-    expect desk.texts(css("tbody strong")) == ["Ann", "Ben", "Cy", "Sam"]
-    expect sky.texts(css(".star .label")) == ["Noor", "Ann", "Ben"]
+    expect desk.texts(css("tbody strong")) == ["Ann", "Benjamin", "Cy", "Sam"]
+    expect sky.texts(css(".star .label")) == ["Noor", "Ann", "Benjamin"]
     expect lesson_cells(sky)
-      == ["Ann", "Noor", "Mar 1, 2027", "1", "Ben", "Ann", "Mar 1, 2027", "2"]
+      == ["Ann", "Noor", "Mar 1, 2027", "1", "Benjamin", "Ann", "Mar 1, 2027", "2"]
 
     restart()
-    expect name_of(bne.client) == "Ben" and name_of(signed_in("Bne")) == "Ben"
+    expect name_of(ben.client) == "Benjamin" and name_of(signed_in("Ben")) == "Benjamin"
   })
 }
 
 test "the first admin corrects her name, and teaches under it" with test_tabs {
   play(() => {
-    (Scene { vega, cy, .. }, admin) = (scene(), signed_in("admin"))
+    (Evening { vega, cy, .. }, admin) = (usual_evening(), signed_in("admin"))
     tab = admin.open_tab("/account")
     expect tab.value("Your name") == "Admin" and tab.texts(css("header .avatar")) == ["A"]
     rename_by_form(tab, "Rosa")
     expect tab.texts(css("header .avatar")) == ["R"]
     admin.send(Server.lessons.mark_taught(vega, cy.id))
     restart()
-    expect lines(admin, vega) == ["Noor > Ann 1", "Rosa > Cy 1", "Ann > Bne 2"]
+    expect lines(admin, vega) == ["Noor > Ann 1", "Rosa > Cy 1", "Ann > Ben 2"]
   })
 }
 
 test "a guide who has already taught corrects her name, and heads her line under it" {
   play(() => {
-    Scene { noor, vega, .. } = scene()
+    Evening { noor, vega, .. } = usual_evening()
     rename(noor, "Noor Haddad")
-    expect lines(noor, vega) == ["Noor Haddad > Ann 1", "Ann > Bne 2"]
+    expect lines(noor, vega) == ["Noor Haddad > Ann 1", "Ann > Ben 2"]
   })
 }
 
 test "a name has to be one that they could have joined with, and may be another's" with test_tabs {
   play(() => {
-    Scene { ann, cy, .. } = scene()
+    Evening { ann, cy, .. } = usual_evening()
     tab = cy.client.open_tab("/account")
     rename_by_form(tab, each("", "   ", "a".repeat(101)))
     expect tab.is_visible("Enter a name of up to 100 characters.") and name_of(cy.client) == "Cy"
@@ -121,9 +104,9 @@ test "a name has to be one that they could have joined with, and may be another'
 
 test "a new name moves nobody in the queue" with test_tabs {
   play(() => {
-    Scene { noor, vega, ann, bne, cy, .. } = scene()
+    Evening { noor, vega, ann, ben, cy, .. } = usual_evening()
     ann.change_stay(stay => { stay.lesson_limit = 2 })
-    bne.change_stay(stay => { stay.will_teach = false })
+    ben.change_stay(stay => { stay.will_teach = false })
     (di, ed) = (arrive("Di", 6), arrive("Ed", 6))
     for guest in [di, ed] { guest.client.send(Server.wishes.make(vega)) }
     desk = noor.open_tab("/")
@@ -138,20 +121,20 @@ test "a new name moves nobody in the queue" with test_tabs {
 test "a guest who has left keeps their name if it's in a drawing, until they're checked in again"
     with test_tabs {
   play(() => {
-    Scene { noor, vega, bne, cy, .. } = scene()
+    Evening { noor, vega, ben, cy, .. } = usual_evening()
     move_clock(24h * 5)
     rename(cy.client, "Cyrus")
 
-    tab = bne.client.open_tab("/account")
-    rename_by_form(tab, "Ben")
+    tab = ben.client.open_tab("/account")
+    rename_by_form(tab, "Benjamin")
     expect tab.is_visible(fixed_name)
-    bne.change_stay(stay => { stay.leaves_on = march(9) })
-    expect rename(bne.client, "Ben") fails e and e.message == fixed_name
-    expect lines(noor, vega) == ["Noor > Ann 1", "Ann > Bne 2"]
-
-    noor.send(Server.check_ins.check_in(bne.id))
-    tab.click("Change name")
+    ben.change_stay(stay => { stay.leaves_on = march(9) })
+    expect rename(ben.client, "Benjamin") fails e and e.message == fixed_name
     expect lines(noor, vega) == ["Noor > Ann 1", "Ann > Ben 2"]
+
+    noor.send(Server.check_ins.check_in(ben.id))
+    tab.click("Change name")
+    expect lines(noor, vega) == ["Noor > Ann 1", "Ann > Benjamin 2"]
   })
 }
 
@@ -159,7 +142,7 @@ test "a guest who has left keeps their name if it's in a drawing, until they're 
 
 test "the guide changes a teacher's name, and her learner's open screen shows it" with test_tabs {
   play(() => {
-    Scene { noor, vega, ann, cy, .. } = scene()
+    Evening { noor, vega, ann, cy, .. } = usual_evening()
     phone = cy.client.open_tab("/", browser: "phone")
     hers = ann.client.open_tab("/account", browser: "hers")
     desk = noor.open_tab("/guests", browser: "desk")
@@ -176,7 +159,7 @@ test "the guide changes a teacher's name, and her learner's open screen shows it
 
     desk.visit("/sights/{vega}")
     expect lesson_cells(desk)
-      == ["Ann Okafor", "Noor", "Mar 1, 2027", "1", "Bne", "Ann Okafor", "Mar 1, 2027", "2"]
+      == ["Ann Okafor", "Noor", "Mar 1, 2027", "1", "Ben", "Ann Okafor", "Mar 1, 2027", "2"]
     hers.visit("/")
     expect hers.is_visible("1 of 4 lessons given tonight")
   })
@@ -185,7 +168,8 @@ test "the guide changes a teacher's name, and her learner's open screen shows it
 test "an expected guest is renamed by himself and by the guide, and is still expected"
     with test_tabs {
   play(() => {
-    Scene { noor, vega, sam, .. } = scene()
+    Evening { noor, vega, .. } = usual_evening()
+    sam = book("Sam", 7, noor)
     (tonight, list) = (noor.open_tab("/"), noor.open_tab("/guests"))
     rename(sam.client, "Samir")
     wait(3s)
@@ -200,7 +184,7 @@ test "an expected guest is renamed by himself and by the guide, and is still exp
 
 test "only a guide changes another's name, and never a guide's or an admin's" {
   play(() => {
-    (Scene { noor, ann, cy, .. }, admin) = (scene(), signed_in("admin"))
+    (Evening { noor, ann, cy, .. }, admin) = (usual_evening(), signed_in("admin"))
     (_, lea_id) = people.invited("Lea", :guide)
     admin_id = people.id_of(admin, "admin")
     before = all_names(admin)
@@ -227,13 +211,14 @@ test "only a guide changes another's name, and never a guide's or an admin's" {
 test "the guide's form says why it can't rename a new guide, or a leaver who is drawn"
     with test_tabs {
   play(() => {
-    (Scene { noor, bne, cy, sam, .. }, admin) = (scene(), signed_in("admin"))
+    (Evening { noor, ben, cy, .. }, admin) = (usual_evening(), signed_in("admin"))
+    sam = book("Sam", 7, noor)
     admin.send(Server.people.set_role(cy.id, :guide))
-    for guest in [bne, sam] { admin.send(Server.people.set_disabled(guest.id, true)) }
+    for guest in [ben, sam] { admin.send(Server.people.set_disabled(guest.id, true)) }
     desk = noor.open_tab("/guests")
     for (name, reason) in [
       ("Cy", "Guides and admins change their own names, under Your account."),
-      ("Bne", fixed_name),
+      ("Ben", fixed_name),
     ] {
       rename_in_list(desk, name, "Zed")
       expect desk.is_visible(reason)
@@ -241,24 +226,24 @@ test "the guide's form says why it can't rename a new guide, or a leaver who is 
     }
 
     rename_in_list(desk, "Sam", "Samir")
-    expect all_names(admin) == ["Admin", "Ann", "Bne", "Cy", "Noor", "Samir"]
+    expect all_names(admin) == ["Admin", "Ann", "Ben", "Cy", "Noor", "Samir"]
   })
 }
 
 test "a guide who has taught, and is now a guest, is still the only one who changes her name" {
   play(() => {
-    (Scene { noor, noor_id, vega, .. }, admin) = (scene(), signed_in("admin"))
+    (Evening { noor, noor_id, vega, .. }, admin) = (usual_evening(), signed_in("admin"))
     admin.send(Server.people.set_role(noor_id, :guest))
     expect admin.send(Server.lodge.set_name(noor_id, Edit.of("Noor", "Zed"))) fails e
       and e.message.contains("only they can change their name")
     rename(noor, "Nour")
-    expect lines(admin, vega) == ["Nour > Ann 1", "Ann > Bne 2"]
+    expect lines(admin, vega) == ["Nour > Ann 1", "Ann > Ben 2"]
   })
 }
 
 test "the server refuses a bad name that no form has checked" {
   play(() => {
-    Scene { noor, cy, .. } = scene()
+    Evening { noor, cy, .. } = usual_evening()
     is_by_guide = each(false, true)
     for name in ["", "   ", "a".repeat(101), "Cyrus"] {
       change = "\"name\":\{\"was\":\"Cy\",\"now\":\"{name}\"\}"
@@ -276,16 +261,16 @@ test "the server refuses a bad name that no form has checked" {
 
 test "if a guest and the guide change his name at the same time, just one of them is saved" {
   play(() => {
-    Scene { noor, bne, .. } = scene()
-    (clients, names) = ([bne.client, noor], ["Ben", "Benji"])
+    Evening { noor, ben, .. } = usual_evening()
+    (clients, names) = ([ben.client, noor], ["Benjamin", "Benji"])
     calls = [
-      Server.account.set_name(Edit.of("Bne", "Ben")),
-      Server.lodge.set_name(bne.id, Edit.of("Bne", "Benji")),
+      Server.account.set_name(Edit.of("Ben", "Benjamin")),
+      Server.lodge.set_name(ben.id, Edit.of("Ben", "Benji")),
     ]
     replies = simulate(only: [], () => tasks.map_index(2, i => clients[i].post_call(calls[i])))
     expect replies.map(it => it.status()).sorted() == [200, 400]
     expect replies.any(it => it.contains("changed since you saw it"))
-    expect name_of(bne.client) == names[if replies[0].status() == 200 { 0 } else { 1 }]
+    expect name_of(ben.client) == names[if replies[0].status() == 200 { 0 } else { 1 }]
   })
 }
 

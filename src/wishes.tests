@@ -52,20 +52,20 @@ test "a wish needs a guest who is here, and a sight that's listed and in season"
 
 test "undoing a lesson brings back the wish that it ended, with the same teachers passed over" {
   play(() => {
-    Evening { noor, noor_id, vega, ann, ben, di } = usual_evening()
-    di.client.send(Server.wishes.pass_over(vega, ann.id))
-    expect di.teacher() == "Ben"
+    Evening { noor, noor_id, vega, ann, ben, cy } = usual_evening()
+    cy.client.send(Server.wishes.pass_over(vega, ann.id))
+    expect cy.teacher() == "Ben"
     (client, recording, teacher_id) = each(
-      (noor, Server.lessons.mark_taught(vega, di.id), noor_id),
-      (di.client, Server.lessons.confirm(vega, ben.id), ben.id),
+      (noor, Server.lessons.mark_taught(vega, cy.id), noor_id),
+      (cy.client, Server.lessons.confirm(vega, ben.id), ben.id),
     )
     client.send(recording)
-    expect di.teacher() is none
+    expect cy.teacher() is none
     restart()
 
-    client.send(Server.lessons.undo(vega, di.id, teacher_id))
-    expect di.client.send(Server.sights.one(vega)).progress is :wished
-    expect di.teacher() == "Ben"
+    client.send(Server.lessons.undo(vega, cy.id, teacher_id))
+    expect cy.client.send(Server.sights.one(vega)).progress is :wished
+    expect cy.teacher() == "Ben"
   })
 }
 
