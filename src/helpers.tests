@@ -82,6 +82,12 @@ pub fn lesson_cells(tab: BrowserTab) -> List<Text> {
   tab.texts(css("tbody td")).filter(it => it != "")
 }
 
+// Returns the texts of what's on one line, in the order that the browser has laid them out.
+pub fn left_to_right(tab: BrowserTab, selector: Str) -> List<Text> {
+  (texts, boxes) = (tab.texts(css(selector)), tab.bounding_boxes(css(selector)))
+  List.filled_by(texts.size, i => (boxes[i].x, texts[i])).sorted_by(it => it.0).map(it => it.1)
+}
+
 // ## The two stock evenings
 
 pub data Evening { noor: TestClient, noor_id: Text, vega: Text, ann: Guest, ben: Guest, cy: Guest }

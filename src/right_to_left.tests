@@ -1,20 +1,15 @@
 // Names that are written from right to left, on a page that isn't.
 import test_tabs { BrowserTab, css }
-import server/scenarios { TestClient }
+import server/scenarios
 import ../share/sky { Details }
-import ./helpers { Lodge, arrive, book, march, open_lodge, pass_along, rename }
+import ./every_screen { Tour, Words }
+import ./helpers { Lodge, arrive, left_to_right, open_lodge, pass_along, rename }
 import ./lessons
 import ./main { play }
 import ./sights
 import ./wishes
 
 with scenarios, test_tabs
-
-// Returns the texts of what's on one line, in the order that the browser has laid them out.
-pub fn left_to_right(tab: BrowserTab, selector: Str) -> List<Text> {
-  (texts, boxes) = (tab.texts(css(selector)), tab.bounding_boxes(css(selector)))
-  List.filled_by(texts.size, i => (boxes[i].x, texts[i])).sorted_by(it => it.0).map(it => it.1)
-}
 
 test "an arrow points from teacher to learner, whichever way their names are written" {
   set_time_limit(120s)
@@ -57,88 +52,54 @@ const set_apart = "body :not(span, strong, :has(*)), td strong"
 // that their element holds.
 fn loose(tab: BrowserTab, names: [Text]) -> List<Text> {
   shown = outside_isolates(tab.texts(css("body")).join(" "))
-  names
-    .filter(name => shown.split_text(name).size - 1 > tab.count(css(set_apart, text: name)))
-    .map(name => "{name} at {tab.address()}")
+  names.filter(name => shown.split_text(name).size - 1 > tab.count(css(set_apart, text: name)))
 }
 
-// The guide has shown two sights to the teacher, who leaves first and has passed one on to the
-// leaver. The learner is paired for one, queued for the other, and waits for a third.
+fn arabic() -> Words {
+  Words {
+    guide: "نور",
+    teacher: "ليلى",
+    learner: "عمر",
+    leaver: "سلمى",
+    newcomer: "هدى",
+    sights: ["الشعرى", "سهيل", "الثريا"],
+    spot: "خيمة 4",
+  }
+}
+
+fn hebrew() -> Words {
+  Words {
+    guide: "נועה",
+    teacher: "שרה!",
+    learner: "2 דוד",
+    leaver: "רות (Ruth)",
+    newcomer: "תמר",
+    sights: ["כימה", "כסיל", "עיש"],
+    spot: "אוהל 4",
+  }
+}
+
 test "no name or spot can rearrange the words around it, on any screen" {
   set_time_limit(120s)
   play(() => {
-    names: List<Text> = each(
-      ["نور", "ليلى", "عمر", "سلمى", "هدى", "الشعرى", "سهيل", "الثريا", "خيمة 4"],
-      ["נועה", "שרה!", "2 דוד", "רות (Ruth)", "תמר", "כימה", "כסיל", "עיש", "אוהל 4"],
-    )
-    [guide, teacher, learner, leaver, newcomer, first, second, third, spot] =
-      names else panic("there are nine")
-    (Lodge { noor, .. }, ann, ben, cy) =
-      (open_lodge(), arrive("Ann", 2), arrive("Ben", 5), arrive("Cy", 5))
-    sam = book("Sam", 5, noor)
-    ids = [first, second, third].map(name => noor.send(Server.sights.add(Details { name })))
-    rename(noor, guide)
-    for (guest, name) in [(ann, teacher), (ben, learner), (cy, leaver), (sam, newcomer)] {
-      rename(guest.client, name)
-      guest.change_stay(stay => {
-        stay.spot = spot
-        stay.lesson_limit = 2
-      })
-    }
-
-    pass_along(noor, ids[0], [ann, cy])
-    pass_along(noor, ids[1], [ann])
-    cy.change_stay(stay => {
-      stay.leaves_on = march(1)
-      stay.will_teach = false
-    })
-
-    for id in ids { ben.client.send(Server.wishes.make(id)) }
-
-    // Each visit is to an address, and presses some buttons there.
-    sight: Text = "/sights/{ids[0]}"
-    visits: List<(TestClient, Text, List<Text>)> = [
-      (noor, "/", []),
-      (noor, "/sights", []),
-      (noor, "/people", []),
-      (noor, "/guests", ["Change {learner}'s name", "Cancel", "Change {learner}'s departure"]),
-      (noor, sight, ["Change", "Remove"]),
-      (noor, sight, ["Guest"]),
-      (noor, "/sights/{ids[1]}", ["Undo {teacher}'s lesson"]),
-      (ann.client, "/", []),
-      (cy.client, sight, []),
-      (sam.client, "/", []),
-      (ben.client, sight, ["Who showed you"]),
-      (ben.client, "/", ["Confirm lesson: {first}", "Yes, I can find it"]),
-      (noor, "/", ["Mark taught: {learner}, {third}", "Check in {newcomer}, Sam@example.com"]),
-    ]
-    var found = List<Text>()
-    for (client, address, buttons) in visits {
-      tab = client.open_tab(address)
-      found += loose(tab, names)
-      for button in buttons {
-        tab.click(button)
-        found += loose(tab, names)
-      }
-
-      tab.close()
-    }
-
-    expect found == []
+    tour = Tour(each(arabic(), hebrew()))
+    Tour { words, guide, teacher, sight_ids, .. } = tour
+    expect tour.faults(tab => loose(tab, words.all())) == []
 
     // These refusals name someone or something.
-    noor.send(Server.sights.set_in_season(ids[2], false))
+    guide.send(Server.sights.set_in_season(sight_ids[2], false))
     for (client, call, name) in [
-      (noor, Server.lessons.mark_taught(ids[0], ann.id), teacher),
-      (ann.client, Server.wishes.make(ids[2]), third),
+      (guide, Server.lessons.mark_taught(sight_ids[0], teacher.id), words.teacher),
+      (teacher.client, Server.wishes.make(sight_ids[2]), words.sights[2]),
     ] {
       expect client.send(call) fails e
         and e.message.contains(name)
         and not outside_isolates(e.message).contains(name)
     }
 
-    expect noor.send(Server.sights.add(Details { name: first })) fails e
-      and e.message.contains(first)
-      and not outside_isolates(e.message).contains(first)
+    taken = words.sights[0]
+    expect guide.send(Server.sights.add(Details { name: taken })) fails e
+      and e.message.contains(taken)
+      and not outside_isolates(e.message).contains(taken)
   })
 }

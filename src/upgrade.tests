@@ -4,13 +4,12 @@ import test_tabs { css }
 import server/scenarios { TestClient, anonymous, as_user, start, write_file }
 import ../share/sky { Details }
 import ./account
-import ./helpers { name_of }
+import ./helpers { left_to_right, name_of }
 import ./lineage
 import ./lodge
 import ./main { play }
 import ./people { id_of }
 import ./plans
-import ./right_to_left { left_to_right }
 import ./sights
 import ./stays
 
