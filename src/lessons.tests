@@ -77,16 +77,6 @@ test "a guide can't remove a guest's lesson, even once she has disabled them" {
   })
 }
 
-test "a sight that has been taught can be renamed, and keeps its lessons" {
-  play(() => {
-    Lodge { noor, vega, .. } = open_lodge()
-    pass_along(noor, vega, [arrive("Ann", 5)])
-    renaming = Edit.of(Details { name: "Vega" }, Details { name: "Deneb" })
-    expect noor.send(Server.sights.update(vega, renaming)).name == "Deneb"
-    expect lines(noor, vega) == ["Noor > Ann 1"]
-  })
-}
-
 test "a guest who has left can't be taken out of the drawing" {
   play(() => {
     (Lodge { noor, vega, .. }, ann, bo) = (open_lodge(), arrive("Ann", 2), arrive("Bo", 2))

@@ -79,3 +79,22 @@ test "whatever is done to a guide's account, before or after her lesson, it bear
     expect ann.client.send(Server.lineage.of(vega))[0].teacher == "Noor"
   })
 }
+
+test "a guest who becomes a guide is two stars, each with her own line" with test_tabs {
+  play(() => {
+    (Lodge { noor, vega, .. }, ann, ben, cy) =
+      (open_lodge(), arrive("Ann", 3), arrive("Ben", 5), arrive("Cy", 5))
+    pass_along(noor, vega, [ann, ben])
+    signed_in("admin").send(Server.people.set_role(ann.id, :guide))
+    pass_along(ann.client, vega, [cy])
+    expect cy.client.open_tab("/sights/{vega}").is_visible("Your line: Ann → Cy")
+
+    tab = ben.client.open_tab("/sights/{vega}")
+    expect tab.is_visible("Your line: Noor → Ann → Ben")
+    expect tab.texts(css(".star .label")) == ["Noor", "Ann", "Ann", "Cy", "Ben"]
+    expect tab.texts(css(".star:has(.core[cx='90']) .label")) == ["Noor", "Ann"]  // The guides.
+    expect tab.texts(css(".star.left .label")) == ["Ann"]
+    expect drawn_lines(tab) == ["Noor > Ann", "Ann > Cy", "Ann > Ben"]
+    expect tab.texts(css("tbody td:first-child")) == ["Ann (has left)", "Cy", "Ben"]
+  })
+}

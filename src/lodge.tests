@@ -1,10 +1,14 @@
 // The guide's list of guests, and the lodge's time zone.
 import test_tabs { css }
 import server/scenarios { wait }
+import ../share/sky { Details }
 import ./account { signed_in }
+import ./check_ins
 import ./helpers { Lodge, arrive, march, open_lodge, pass_along }
 import ./main { play }
+import ./people { invited }
 import ./plans
+import ./sights
 import ./stays
 import ./wishes
 
@@ -26,6 +30,46 @@ test "the guide sees who leaves soonest, and checks out someone who left early" 
     tab.click("Save")
     expect tab.texts(css("tbody strong")) == ["Bo", "Ann", "Cy"]
     expect tab.texts(css("tbody .badge")) == ["Final night", "5 nights left", "Has left"]
+  })
+}
+
+test "a guest's row has their spot, nights, limit and sights, and says if they won't teach"
+    with test_tabs {
+  play(() => {
+    (Lodge { noor, vega, .. }, ann) = (open_lodge(), arrive("Ann", 3))
+    mars = noor.send(Server.sights.add(Details { name: "Mars" }))
+    for sight_id in [mars, vega] { pass_along(noor, sight_id, [ann]) }
+    ann.change_stay(stay => { stay.will_teach = false })
+    tab = noor.open_tab("/guests")
+    expect tab.texts(css("tbody :is(.muted, .badge, td:nth-child(3), td:nth-child(4))"))
+      == ["Not teaching. Ann's tent", "2 nights left", "4", "Vega, Mars"]
+  })
+}
+
+test "the guide can move a departure up to 180 days ahead, and its guest is still here"
+    with test_tabs {
+  play(() => {
+    (Lodge { noor, .. }, ann) = (open_lodge(), arrive("Ann", 3))
+    tab = noor.open_tab("/guests")
+    tab.click("Change Ann's departure")
+    tab.type("Departure date", "2027-08-29")
+    tab.click("Save")
+    expect tab.is_visible("Choose a date within 180 days.")
+    expect ann.client.send(Server.stays.mine())?.leaves_on == march(3)
+    tab.type("Departure date", "2027-08-28")
+    tab.click("Save")
+    expect tab.texts(css("tbody .badge")) == ["180 nights left"]
+    expect ann.client.send(Server.stays.standing()) is some(:here)
+  })
+}
+
+test "someone who has entered no stay can't be given a date, or checked in" {
+  play(() => {
+    (Lodge { noor, .. }, (_, ivy_id)) = (open_lodge(), invited("Ivy"))
+    refusal = "That guest hasn't entered a stay."
+    expect noor.send(Server.lodge.set_departure(ivy_id, Edit.of(march(3), march(5)))) fails e
+      and e.message == refusal
+    expect noor.send(Server.check_ins.check_in(ivy_id)) fails e and e.message == refusal
   })
 }
 

@@ -1,11 +1,16 @@
 // Who gets the places on a busy evening, as the guests and the guide change things.
 import tasks
 import server/scenarios { TestClient, move_clock }
-import ./helpers { BusyEvening, Guest, busy_evening, march }
+import ../share/sky { Details }
+import ./account { signed_in }
+import ./check_ins
+import ./helpers { BusyEvening, Guest, Lodge, arrive, busy_evening, march, open_lodge, pass_along }
 import ./lessons
 import ./main { play, restart }
+import ./people { invited }
 import ./plans { Meeting }
 import ./sights
+import ./stays { StayDetails }
 import ./wishes
 
 with scenarios
@@ -103,6 +108,25 @@ test "a wish keeps its age when its guest asks for another teacher, or starts ov
     expect night(noor) == "Ann > Cy, Ann > Di, Ben > Flo, guide > Ed"
     ed.client.send(Server.wishes.start_over(vega))
     expect night(noor) == at_first
+  })
+}
+
+test "a lesson that a guest gave tonight as a guide counts against her limit" {
+  play(() => {
+    (Lodge { noor, vega, .. }, ben, cy) = (open_lodge(), arrive("Ben", 5), arrive("Cy", 5))
+    mars = noor.send(Server.sights.add(Details { name: "Mars" }))
+    (client, id) = invited("Lea", :guide)
+    lea = Guest { client, id }
+    pass_along(lea.client, vega, [ben])
+
+    signed_in("admin").send(Server.people.set_role(lea.id, :guest))
+    lea.client.send(Server.stays.begin(StayDetails { leaves_on: march(3), lesson_limit: 1 }))
+    noor.send(Server.check_ins.check_in(lea.id))
+    pass_along(noor, mars, [lea])
+    cy.client.send(Server.wishes.make(mars))
+    expect given_by(lea) == 1 and night(noor) == "queue > Cy"
+    lea.change_stay(stay => { stay.lesson_limit = 2 })
+    expect night(noor) == "Lea > Cy"
   })
 }
 

@@ -119,3 +119,20 @@ test "a limit is kept when the guide moves a date, and when its guest returns" {
     expect ann.client.send(Server.stays.mine())?.lesson_limit == 7
   })
 }
+
+const spot_field = css("dialog input[placeholder]")
+
+test "a spot may have 120 characters" with test_tabs {
+  play(() => {
+    ann = arrive("Ann", 3).client
+    tab = ann.open_tab("/")
+    tab.click("Change my stay")
+    tab.type(spot_field, "é".repeat(121))
+    tab.click("Save")
+    expect tab.is_visible("Keep this to 120 characters.")
+    expect ann.send(Server.stays.mine())?.spot == "Ann's tent"
+    tab.type(spot_field, "é".repeat(120))
+    tab.click("Save")
+    expect ann.send(Server.stays.mine())?.spot == "é".repeat(120)
+  })
+}
