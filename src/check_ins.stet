@@ -5,6 +5,7 @@ import server/backend { Now, Staff, Tx }
 import ./access
 import ./account { name_of }
 import ./state { database, State }
+import ./stay_life
 
 // Anyone can choose any name, so the guide also sees the address that they've shown is theirs.
 pub data ExpectedGuest { key id: Text, name: Text, email: Text, leaves_on: Date }
@@ -29,11 +30,7 @@ export mutation check_in(_: Staff, edit db: State, edit tx: Tx, id: Text) {
       and access.has_guest_account(tx, id))
   claim if succeeds { db.is_here(id, db.tonight(tx.now)) }
 
-  var stay = db.stays.get(id) else fail calls.not_found("That guest hasn't entered a stay.")
-  if not access.has_guest_account(tx, id) {
-    fail calls.invalid("They no longer have a guest's account.")
-  }
-
+  var stay = stay_life.find(db, tx, id)
   tonight = db.tonight(tx.now)
   if stay.leaves_on <= tonight { fail calls.invalid("Their departure date has come.") }
   if stay.arrival is :checked_in { fail calls.invalid("They've already been checked in.") }

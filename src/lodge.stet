@@ -5,9 +5,8 @@ import tzdata
 import server/backend { Now, Staff, Tx }
 import ./access
 import ./account { UserName, name_of }
-import ./rows { Stay }
 import ./state { State }
-import ./stays { Standing }
+import ./stay_life { Standing, Stay }
 
 // A guide may only get round to marking a lesson once its guest has gone.
 const days_listed_after_leaving = 7
@@ -60,14 +59,10 @@ export mutation set_departure(
   id: Text,
   leaves_on: Edit<Date>,
 ) -> Date {
-  var stay = db.stays.get(id) else fail calls.not_found("That guest hasn't entered a stay.")
-  if not access.has_guest_account(tx, id) {
-    fail calls.invalid("They no longer have a guest's account.")
-  }
-
+  var stay = stay_life.find(db, tx, id)
   tonight = db.tonight(tx.now)
   stay.move_departure(leaves_on.over(stay.leaves_on), tonight)
-  stays.check_departure(stay.leaves_on, tonight)
+  stay_life.check_departure(stay.leaves_on, tonight)
   db.stays.put(id, stay)
   stay.leaves_on
 }
@@ -99,27 +94,5 @@ export mutation set_time_zone(_: Staff, edit db: State, edit tx: Tx, name: Text)
   }
 
   db.time_zone = name
-
-  // It may now be a night earlier, which mustn't bring back someone who has checked out, or who is
-  // no longer a guest.
-  tonight = db.tonight(tx.now)
-  booked = db.guests_booked(tonight)
-  spec saved = db.stays
-  for done, id in booked {
-    invariant db.tonight(tx.now) == tonight
-    invariant every other in booked[..done] {
-      not (db.is_booked(other, tonight) and db.is_checked_out(other))
-    }
-
-    invariant every other: Text {
-      identical(db.stays.row(other), saved.row(other))
-        or (saved.row(other) is some(stay)
-          and tonight < stay.leaves_on
-          and db.stays.row(other) == Stay { ..stay, leaves_on: tonight, is_checked_out: true })
-    }
-
-    if db.is_checked_out(id) or not access.has_guest_account(tx, id) {
-      stays.end(edit db, id, tx.now)
-    }
-  }
+  stay_life.keep_leavers_away(edit db, tx)
 }

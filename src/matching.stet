@@ -2,8 +2,9 @@
 // asked for, so none can outlast a guest's stay.
 import time { Date }
 import ../share/sky { furthest_teacher }
-import ./rows { Stay, Wish }
+import ./rows { Wish }
 import ./state { State }
+import ./stay_life { Stay }
 
 // A wish that could be granted tonight. If it has no teacher and isn't queued, it's for the guide.
 pub data Pair { sight_id: Text, learner_id: Text, teacher_id: Text?, is_queued: Bool }

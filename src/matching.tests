@@ -9,7 +9,7 @@ import ./lessons
 import ./main { play }
 import ./plans { meetings }
 import ./roles { Role }
-import ./rows { Lesson, Sight, Stay }
+import ./rows { Lesson, Sight }
 import ./wishes
 
 const sight_ids = ["mars", "vega"]

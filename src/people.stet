@@ -8,7 +8,6 @@ import calls
 import server/backend { After, Staff, Tx }
 import server/members
 import server/password_reset
-import ./access
 import ./account
 import ./account { UserName }
 import ./account_mail
@@ -16,7 +15,7 @@ import ./naming
 import ./roles
 import ./roles { Role }
 import ./state { database, State }
-import ./stays
+import ./stay_life
 
 // If the role went to whoever joined first, a stranger could take over a new server. If no admin
 // can sign in, a new ADMIN_EMAIL adds another, who can then disable the old ones.
@@ -89,22 +88,22 @@ export mutation withdraw(staff: Staff, edit db: State, edit tx: Tx, id: Text) {
 // library knows who has accepted, so the proof that a drawing keeps its names rests on this test.
 fn check_is_not_drawn(db: State, id: Str) {
   if db.is_drawn(id) or db.is_drawn_as_guide(id) {
-    fail calls.invalid("They're in a drawing, so their name stays.")
+    fail calls.invalid("They're in a drawing, so their name stay_life.")
   }
 }
 
-// This and the next also end the stay of someone who becomes a guest again, since an earlier
-// release may not have checked them out.
+// A guide has no stay, so a guest who becomes one is checked out.
 export mutation set_role(staff: Staff, edit db: State, edit tx: Tx, id: Text, role: Role) {
-  claim if succeeds and role is not :guest { stays.is_over(db, id, tx.now) }
+  claim if succeeds and role is not :guest { stay_life.is_over(db, id, tx.now) }
 
   roles.check_at_least(staff.role, :admin)
-  was_guest = access.has_guest_account(tx, id)
+  stay_life.mend_missed_check_out(edit db, tx, id)
   members.set_role(edit tx, id, role.rank(), members.as_staff(staff), database)
-  if role is not :guest or not was_guest { stays.end(edit db, id, tx.now) }
+  if role is not :guest { stay_life.end(edit db, id, tx.now) }
 }
 
-// Someone who is disabled is signed out and can't sign in. They stay in the drawings.
+// Someone who is disabled is checked out and signed out, and can't sign in. They stay in the
+// drawings.
 export mutation set_disabled(
   staff: Staff,
   edit db: State,
@@ -112,14 +111,13 @@ export mutation set_disabled(
   id: Text,
   is_disabled: Bool,
 ) {
-  claim if succeeds and is_disabled { stays.is_over(db, id, tx.now) }
+  claim if succeeds and is_disabled { stay_life.is_over(db, id, tx.now) }
 
-  was_guest = access.has_guest_account(tx, id)
+  stay_life.mend_missed_check_out(edit db, tx, id)
   if is_disabled {
     members.disable(edit tx, id, members.as_staff(staff), database)
+    stay_life.end(edit db, id, tx.now)
   } else {
     members.enable(edit tx, id, members.as_staff(staff), database)
   }
-
-  if is_disabled or not was_guest { stays.end(edit db, id, tx.now) }
 }

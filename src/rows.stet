@@ -1,7 +1,8 @@
-// The rows that the server saves, and their indexes. state.stet has the tables.
+// The rows that the server saves, and their indexes. state.stet has the tables, and a stay is in
+// stay_life.stet.
 import time { Date }
 import server/store
-import ../share/sky { Details, LessonLimit, first_lesson_limit }
+import ../share/sky { Details }
 import ./naming
 
 // A sight's id, and then a guest's.
@@ -15,48 +16,6 @@ pub SightIndexes is store.Indexes<Text, Sight> {
   fn add_keys(edit self, _id: Text, sight: Sight) {
     // This isn't unique, since an earlier release may have saved two sights with one key.
     @name_key.add(naming.key(sight.details.name))
-  }
-}
-
-// Anyone can enter a date from anywhere, so a guest is only expected until a guide checks them in.
-// One who is expected again was checked in for an earlier stay.
-pub type Arrival = first_expected | expected_again | checked_in
-
-pub data Stay {
-  leaves_on: Date,
-  will_teach: Bool = true,
-
-  // Someone said that they had gone. Any other guest has left only if the lodge's clock is right.
-  is_checked_out: Bool = false,
-
-  // The latest night on which they were checked in again. A new time zone can't lower it.
-  returned_on: Date? = none,
-
-  // The default is for the stays that were saved before guests were checked in.
-  arrival: Arrival = :checked_in,
-
-  lesson_limit: LessonLimit = first_lesson_limit,
-}
-
-pub fn Stay.move_departure(edit self, leaves_on: Date, tonight: Date) {
-  if leaves_on == @leaves_on { return }
-  if @leaves_on <= tonight and @arrival is :checked_in { @arrival = :expected_again }
-  @leaves_on = leaves_on
-  @is_checked_out = leaves_on <= tonight
-}
-
-pub fn Stay.check_in(edit self, tonight: Date) {
-  if @arrival is :expected_again { @returned_on = max(@returned_on else tonight, tonight) }
-  @arrival = :checked_in
-}
-
-// Both are by day number.
-pub data StayIndexes { departure: store.Index<Int>, checked_in_departure: store.Index<Int> }
-
-pub StayIndexes is store.Indexes<Text, Stay> {
-  fn add_keys(edit self, _guest_id: Text, stay: Stay) {
-    @departure.add(stay.leaves_on.day_number())
-    if stay.arrival is :checked_in { @checked_in_departure.add(stay.leaves_on.day_number()) }
   }
 }
 

@@ -4,7 +4,8 @@ import server/private_rows { Private }
 import ../share/sky { Details }
 import ./helpers { march }
 import ./roles { Role }
-import ./rows { Arrival, Lesson, Sight, Stay, Wish }
+import ./rows { Lesson, Sight, Wish }
+import ./stay_life { Arrival, Stay }
 
 fn teach(edit db: State, teacher_id: Str, learner_id: Str, steps: Size) {
   key = ("vega", learner_id)

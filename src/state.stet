@@ -7,10 +7,9 @@ import server/saved_state
 import server/store
 import ./calendar
 import ./roles { Role }
-import ./rows {
-  Lesson, LessonIndexes, Sight, SightAndGuest, SightIndexes, Spot, Stay, StayIndexes, Wish,
-}
+import ./rows { Lesson, LessonIndexes, Sight, SightAndGuest, SightIndexes, Spot, Wish }
 import ./rules
+import ./stay_life { Stay, StayIndexes }
 
 // A form shows the message that follows each `where`.
 pub type UserName = Text

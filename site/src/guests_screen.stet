@@ -8,7 +8,8 @@ import widgets/dialog
 import ../../share/direction { isolated }
 import ../../src/account { UserName }
 import ../../src/lodge { ListedGuest }
-import ../../src/stays { Standing }
+import ../../src/stay_life { Standing }
+import ../../src/stays
 import ./layout { Field, Shell }
 import ./name { Name }
 import ./nights { CheckOutHint, StayBadge, short_date }

@@ -1,7 +1,7 @@
 // Departure dates in words. Each is counted from the lodge's night, and not the device's date.
 import locale
 import time { Date }
-import ../../src/stays { Standing }
+import ../../src/stay_life { Standing }
 
 pub fn nights_left(leaves_on: Date, tonight: Date) -> Text {
   nights = time.days_between(tonight, leaves_on)
