@@ -3,55 +3,18 @@ import calls { Edit }
 import server/backend { Password, Session, Tx, User }
 import ../share/joining { anyone_may_join }
 import ./account_mail
-import ./naming
+import ./naming { UserName, name_of }
 import ./roles { Role }
-import ./state { database, State }
-
-pub type UserName = state.UserName
-
-pub fn name_of(db: State, user_id: Str) -> Text { db.names.get(user_id) else "" }
+import ./state { State, database }
 
 export query my_name(user: User, db: State) -> Text { name_of(db, user.id) }
 
 export mutation set_name(edit db: State, edit tx: Tx, name: Edit<UserName>) -> UserName {
-  claim is_same_but_for_name(old db, db, tx.user_id)
-  claim succeeds == could_rename(old db, tx.user_id, name, tx.now)
-  claim if succeeds { is_renamed(old db, db, tx.user_id, name) }
+  claim naming.is_same_but_for_name(old db, db, tx.user_id)
+  claim succeeds == naming.could_rename(old db, tx.user_id, name, tx.now)
+  claim if succeeds { naming.is_renamed(old db, db, tx.user_id, name) }
 
-  rename(edit db, tx.user_id, name, tx.now)
-}
-
-pub spec fn is_same_but_for_name(before: State, after: State, id: Str) -> Bool {
-  identical(after, State { ..before, names: after.names }) and every other: Text {
-    other == id or after.names.row(other) == before.names.row(other)
-  }
-}
-
-// `over` fails if the name has changed since the form showed it.
-pub spec fn could_rename(db: State, id: Str, change: Edit<UserName>, now: Moment) -> Bool {
-  db.names.row(id) is some(saved)
-    and change.over(saved) returns name
-    and (name == saved or naming.is_fit(name))
-    and (db.is_here(id, db.tonight(now)) or not db.is_drawn(id))
-}
-
-pub spec fn is_renamed(before: State, after: State, id: Str, change: Edit<UserName>) -> Bool {
-  before.names.row(id) is some(saved)
-    and change.over(saved) returns name
-    and after.names.row(id) == name
-}
-
-// Everything else is saved under a person's id, so this is all that has to change.
-pub fn rename(edit db: State, id: Str, change: Edit<UserName>, now: Moment) -> UserName {
-  saved = db.names.get(id) else fail calls.not_found("There's no such account.")
-  if db.is_drawn(id) and not db.is_here(id, db.tonight(now)) {
-    fail calls.invalid("This name is in a drawing from a stay that's over, so it can't be changed.")
-  }
-
-  name = change.over(saved)
-  if name != saved { naming.check_is_fit(name) }
-  db.names.put(id, name)
-  name
+  naming.rename(edit db, tx.user_id, name, tx.now)
 }
 
 export query is_guide(user: User) -> Bool { user.role >= Role.guide.rank() }

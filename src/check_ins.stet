@@ -3,8 +3,8 @@ import calls
 import time { Date }
 import server/backend { Now, Staff, Tx }
 import ./access
-import ./account { name_of }
-import ./state { database, State }
+import ./naming { name_of }
+import ./state { State, database }
 import ./stay_life
 
 // Anyone can choose any name, so the guide also sees the address that they've shown is theirs.

@@ -3,7 +3,7 @@
 import test_tabs { BrowserTab }
 import server/scenarios { TestClient }
 import ../share/sky { Details }
-import ./helpers { Guest, Lodge, arrive, book, march, open_lodge, pass_along, rename }
+import ./helpers { Guest, Lodge, arrive, book, march, open_lodge, pass_along, take_name }
 import ./sights
 import ./wishes
 
@@ -39,14 +39,14 @@ pub fn Tour.new(words: Words) -> Tour {
   (teacher, learner, leaver) = (arrive("Ann", 2), arrive("Ben", 5), arrive("Cy", 5))
   newcomer = book("Sam", 5, noor)
   sight_ids = words.sights.map(name => noor.send(Server.sights.add(Details { name })))
-  rename(noor, words.guide)
+  take_name(noor, words.guide)
   for (guest, name) in [
     (teacher, words.teacher),
     (learner, words.learner),
     (leaver, words.leaver),
     (newcomer, words.newcomer),
   ] {
-    rename(guest.client, name)
+    take_name(guest.client, name)
     guest.change_stay(stay => {
       stay.spot = words.spot
       stay.lesson_limit = 2

@@ -4,10 +4,11 @@ import test_tabs { BrowserTab, css }
 import time { Date }
 import server/scenarios { TestClient }
 import ../share/sky { Details }
-import ./account { UserName, joined, signed_in }
+import ./account { joined, signed_in }
 import ./check_ins
 import ./lessons
 import ./lineage
+import ./naming { UserName }
 import ./people { id_of, invited }
 import ./plans
 import ./sights
@@ -44,10 +45,10 @@ pub fn Guest.change_stay(self, change: fn(edit StayDetails)) {
   _ = @client.send(Server.stays.update(Edit.of(saved, changed)))
 }
 
-pub fn name_of(client: TestClient) -> Text { client.send(Server.account.my_name()) }
+pub fn own_name(client: TestClient) -> Text { client.send(Server.account.my_name()) }
 
-pub fn rename(client: TestClient, name: UserName) {
-  saved = client.send(Server.account.set_name(Edit.of(name_of(client), name)))
+pub fn take_name(client: TestClient, name: UserName) {
+  saved = client.send(Server.account.set_name(Edit.of(own_name(client), name)))
   expect saved == name
 }
 

@@ -3,7 +3,7 @@ import calls
 import server/backend { Staff, Tx }
 import ../share/direction { isolated }
 import ./access
-import ./account { name_of }
+import ./naming { name_of }
 import ./rows { Lesson, SightAndGuest }
 import ./sights
 import ./state { State }

@@ -2,7 +2,7 @@
 import time { Date }
 import server/backend { Now, User }
 import ./access
-import ./account { name_of }
+import ./naming { name_of }
 import ./sights
 import ./state { State }
 

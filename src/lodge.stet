@@ -4,7 +4,7 @@ import time { Date }
 import tzdata
 import server/backend { Now, Staff, Tx }
 import ./access
-import ./account { UserName, name_of }
+import ./naming { UserName, name_of }
 import ./state { State }
 import ./stay_life { Standing, Stay }
 
@@ -74,16 +74,16 @@ export mutation set_name(
   id: Text,
   name: Edit<UserName>,
 ) -> UserName {
-  claim account.is_same_but_for_name(old db, db, id)
+  claim naming.is_same_but_for_name(old db, db, id)
   claim succeeds
     == (tx.members.get(id) is some(member)
       and not access.is_guide(member.role)
       and not (old db).is_drawn_as_guide(id)
-      and account.could_rename(old db, id, name, tx.now))
-  claim if succeeds { account.is_renamed(old db, db, id, name) }
+      and naming.could_rename(old db, id, name, tx.now))
+  claim if succeeds { naming.is_renamed(old db, db, id, name) }
 
   access.check_may_rename(db, tx, id)
-  account.rename(edit db, id, name, tx.now)
+  naming.rename(edit db, id, name, tx.now)
 }
 
 export query time_zone(_: Staff, db: State) -> Text? { db.time_zone }

@@ -2,13 +2,14 @@
 // no code with the server.
 import calls { Edit }
 import server/scenarios { TestClient, move_clock }
-import ./account { UserName, signed_in }
+import ./account { signed_in }
 import ./check_ins
 import ./helpers { Guest, Lodge, arrive, book, march, open_lodge }
 import ./lessons
 import ./lineage
 import ./lodge
 import ./main { play, restart }
+import ./naming { UserName }
 import ./people
 import ./plans { GuestPlan, GuidePlan }
 import ./roles { Role }

@@ -1,8 +1,53 @@
-// What a new name may be, a person's or a sight's. This isn't in their types, since the names that
-// were saved earlier have to go on working.
-import calls
+// Names: what a person is called, how that's changed, and what a new name may be, a sight's too.
+// access.stet says who may change another's.
+import calls { Edit }
 import unicode
+import ./state { State }
 
+// A form shows the message that follows each `where`.
+pub type UserName = Text
+  where not it.is_blank() and it.char_count() <= 100, "Enter a name of up to 100 characters."
+
+pub fn name_of(db: State, user_id: Str) -> Text { db.names.get(user_id) else "" }
+
+// ## Changing a name
+
+// Everything else is saved under a person's id, so this is all that has to change.
+pub fn rename(edit db: State, id: Str, change: Edit<UserName>, now: Moment) -> UserName {
+  saved = db.names.get(id) else fail calls.not_found("There's no such account.")
+  if db.is_drawn(id) and not db.is_here(id, db.tonight(now)) {
+    fail calls.invalid("This name is in a drawing from a stay that's over, so it can't be changed.")
+  }
+
+  name = change.over(saved)
+  if name != saved { check_is_fit(name) }
+  db.names.put(id, name)
+  name
+}
+
+pub spec fn is_same_but_for_name(before: State, after: State, id: Str) -> Bool {
+  identical(after, State { ..before, names: after.names }) and every other: Text {
+    other == id or after.names.row(other) == before.names.row(other)
+  }
+}
+
+// `over` fails if the name has changed since the form showed it.
+pub spec fn could_rename(db: State, id: Str, change: Edit<UserName>, now: Moment) -> Bool {
+  db.names.row(id) is some(saved)
+    and change.over(saved) returns name
+    and (name == saved or is_fit(name))
+    and (db.is_here(id, db.tonight(now)) or not db.is_drawn(id))
+}
+
+pub spec fn is_renamed(before: State, after: State, id: Str, change: Edit<UserName>) -> Bool {
+  before.names.row(id) is some(saved)
+    and change.over(saved) returns name
+    and after.names.row(id) == name
+}
+
+// ## What a new name may be
+
+// This isn't in a name's type, since those that were saved earlier have to go on working.
 pub fn is_fit(name: Str) -> Bool { not has_control(name) and not key(name).is_empty() }
 
 pub fn check_is_fit(name: Str) {

@@ -7,7 +7,7 @@ import ../share/sky { Details }
 import ./account { signed_in }
 import ./check_ins
 import ./helpers {
-  Evening, Lodge, arrive, book, lesson_cells, lines, march, name_of, open_lodge, rename,
+  Evening, Lodge, arrive, book, lesson_cells, lines, march, open_lodge, own_name, take_name,
   usual_evening,
 }
 import ./lessons
@@ -60,7 +60,7 @@ test "a guest corrects his name, and open screens show it, as they do after a re
       == ["Ann", "Noor", "Mar 1, 2027", "1", "Benjamin", "Ann", "Mar 1, 2027", "2"]
 
     restart()
-    expect name_of(ben.client) == "Benjamin" and name_of(signed_in("Ben")) == "Benjamin"
+    expect own_name(ben.client) == "Benjamin" and own_name(signed_in("Ben")) == "Benjamin"
   })
 }
 
@@ -80,7 +80,7 @@ test "the first admin corrects her name, and teaches under it" with test_tabs {
 test "a guide who has already taught corrects her name, and heads her line under it" {
   play(() => {
     Evening { noor, vega, .. } = usual_evening()
-    rename(noor, "Noor Haddad")
+    take_name(noor, "Noor Haddad")
     expect lines(noor, vega) == ["Noor Haddad > Ann 1", "Ann > Ben 2"]
   })
 }
@@ -90,11 +90,11 @@ test "a name has to be one that they could have joined with, and may be another'
     Evening { ann, cy, .. } = usual_evening()
     tab = cy.client.open_tab("/account")
     rename_by_form(tab, each("", "   ", "a".repeat(101)))
-    expect tab.is_visible("Enter a name of up to 100 characters.") and name_of(cy.client) == "Cy"
+    expect tab.is_visible("Enter a name of up to 100 characters.") and own_name(cy.client) == "Cy"
 
     for name in ["a".repeat(100), "é".repeat(100), "Ann"] {
       rename_by_form(tab, name)
-      expect name_of(cy.client) == name
+      expect own_name(cy.client) == name
     }
 
     [meeting] = cy.client.send(Server.plans.for_guest()).learning else panic("he has one wish")
@@ -111,7 +111,7 @@ test "a new name moves nobody in the queue" with test_tabs {
     for guest in [di, ed] { guest.client.send(Server.wishes.make(vega)) }
     desk = noor.open_tab("/")
     expect desk.texts(css(".queued strong")) == ["Di: Vega", "Ed: Vega"]
-    rename(ed.client, "Abe")
+    take_name(ed.client, "Abe")
     wait(3s)
     expect desk.texts(css(".queued strong")) == ["Di: Vega", "Abe: Vega"]
     expect desk.texts(css(".paired strong")) == ["Ann → Cy"] and cy.teacher() == "Ann"
@@ -123,13 +123,13 @@ test "a guest who has left keeps their name if it's in a drawing, until they're 
   play(() => {
     Evening { noor, vega, ben, cy, .. } = usual_evening()
     move_clock(24h * 5)
-    rename(cy.client, "Cyrus")
+    take_name(cy.client, "Cyrus")
 
     tab = ben.client.open_tab("/account")
     rename_by_form(tab, "Benjamin")
     expect tab.is_visible(fixed_name)
     ben.change_stay(stay => { stay.leaves_on = march(9) })
-    expect rename(ben.client, "Benjamin") fails e and e.message == fixed_name
+    expect take_name(ben.client, "Benjamin") fails e and e.message == fixed_name
     expect lines(noor, vega) == ["Noor > Ann 1", "Ann > Ben 2"]
 
     noor.send(Server.check_ins.check_in(ben.id))
@@ -171,7 +171,7 @@ test "an expected guest is renamed by himself and by the guide, and is still exp
     Evening { noor, vega, .. } = usual_evening()
     sam = book("Sam", 7, noor)
     (tonight, list) = (noor.open_tab("/"), noor.open_tab("/guests"))
-    rename(sam.client, "Samir")
+    take_name(sam.client, "Samir")
     wait(3s)
     expect tonight.texts(css(".expected strong")) == ["Samir"]
     rename_in_list(list, "Samir", "Samir Aziz")
@@ -236,7 +236,7 @@ test "a guide who has taught, and is now a guest, is still the only one who chan
     admin.send(Server.people.set_role(noor_id, :guest))
     expect admin.send(Server.lodge.set_name(noor_id, Edit.of("Noor", "Zed"))) fails e
       and e.message.contains("only they can change their name")
-    rename(noor, "Nour")
+    take_name(noor, "Nour")
     expect lines(admin, vega) == ["Nour > Ann 1", "Ann > Ben 2"]
   })
 }
@@ -253,7 +253,7 @@ test "the server refuses a bad name that no form has checked" {
         cy.client.post("/_calls/account/set_name", "\{{change}\}")
       }
 
-      expect (reply.status(), name_of(cy.client))
+      expect (reply.status(), own_name(cy.client))
         == if name == "Cyrus" { (200, "Cyrus") } else { (400, "Cy") }
     }
   })
@@ -270,7 +270,7 @@ test "if a guest and the guide change his name at the same time, just one of the
     replies = simulate(only: [], () => tasks.map_index(2, i => clients[i].post_call(calls[i])))
     expect replies.map(it => it.status()).sorted() == [200, 400]
     expect replies.any(it => it.contains("changed since you saw it"))
-    expect name_of(ben.client) == names[if replies[0].status() == 200 { 0 } else { 1 }]
+    expect own_name(ben.client) == names[if replies[0].status() == 200 { 0 } else { 1 }]
   })
 }
 
@@ -309,7 +309,7 @@ test "a name with a control character or nothing visible is refused, however it'
       ("\u{200e}", unseen_refusal),
       ("\u{3164}", unseen_refusal),
     )
-    expect rename(ann.client, name) fails e and e.message == reason
+    expect take_name(ann.client, name) fails e and e.message == reason
     expect noor.send(Server.lodge.set_name(ann.id, Edit.of("Ann", name))) fails e
       and e.message == reason
     expect anonymous().send(Server.account.join(name, "bo@example.com", "a-password", none)) fails e
@@ -328,8 +328,8 @@ test "the joiners in a Persian name and in an emoji are allowed" {
   play(() => {
     (Lodge { noor, .. }, ann) = (open_lodge(), arrive("Ann", 5))
     name = each("علی\u{200c}رضا", "👩\u{200d}🚀", "❤\u{fe0f}\u{200d}🔥")
-    rename(ann.client, name)
-    expect name_of(ann.client) == name
+    take_name(ann.client, name)
+    expect own_name(ann.client) == name
     _ = noor.send(Server.sights.add(Details { name }))
   })
 }

@@ -8,13 +8,10 @@ import calls
 import server/backend { After, Staff, Tx }
 import server/members
 import server/password_reset
-import ./account
-import ./account { UserName }
 import ./account_mail
-import ./naming
-import ./roles
+import ./naming { UserName, name_of }
 import ./roles { Role }
-import ./state { database, State }
+import ./state { State, database }
 import ./stay_life
 
 // If the role went to whoever joined first, a stranger could take over a new server. If no admin
@@ -46,7 +43,7 @@ pub data Person {
 export query list(staff: Staff) -> List<Person> {
   database.members().list().items.map(member => Person {
     id: member.id,
-    name: account.name_of(database.state(), member.id),
+    name: name_of(database.state(), member.id),
     email: member.name,
     role: roles.with_rank(member.role),
     is_invited: member.invited,

@@ -2,8 +2,8 @@
 import time { Date }
 import server/backend { Now, Staff, User }
 import ./access
-import ./account { name_of }
 import ./matching { Pair, is_suggestion, is_waiting }
+import ./naming { name_of }
 import ./sights { ListedSight }
 import ./state { State }
 

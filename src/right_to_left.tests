@@ -3,7 +3,7 @@ import test_tabs { BrowserTab, css }
 import server/scenarios
 import ../share/sky { Details }
 import ./every_screen { Tour, Words }
-import ./helpers { Lodge, arrive, left_to_right, open_lodge, pass_along, rename }
+import ./helpers { Lodge, arrive, left_to_right, open_lodge, pass_along, take_name }
 import ./lessons
 import ./main { play }
 import ./sights
@@ -17,9 +17,9 @@ test "an arrow points from teacher to learner, whichever way their names are wri
     (Lodge { noor, vega, .. }, layla, omar) = (open_lodge(), arrive("Layla", 3), arrive("Omar", 5))
     (guide, teacher, learner) =
       each(("Noor", "ليلى", "عمر"), ("Noor", "שרה", "דוד"), ("نور", "ليلى", "عمر"))
-    rename(noor, guide)
-    rename(layla.client, teacher)
-    rename(omar.client, learner)
+    take_name(noor, guide)
+    take_name(layla.client, teacher)
+    take_name(omar.client, learner)
     pass_along(noor, vega, [layla])
     omar.client.send(Server.wishes.make(vega))
     expect left_to_right(noor.open_tab("/"), ".paired strong > *") == [teacher, learner]

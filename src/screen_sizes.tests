@@ -4,7 +4,7 @@ import server/scenarios { TestClient, wait }
 import ../share/sky { Details }
 import ./account { signed_in }
 import ./every_screen { Tour, Words }
-import ./helpers { Lodge, arrive, open_lodge, pass_along, rename }
+import ./helpers { Lodge, arrive, open_lodge, pass_along, take_name }
 import ./lessons
 import ./main { play }
 import ./sights
@@ -129,8 +129,8 @@ test "full names in a drawing don't touch, and are whole in the list of lessons"
     line = ["Hassan", "Margaret", "Will"].map(it => arrive(it, 5))
     (guide, names) =
       ("Mohammed Al-Mansouri", ["Mohammed Hassan", "Margaret Thompson", "W".repeat(100)])
-    rename(noor, guide)
-    for i, guest in line { rename(guest.client, names[i]) }
+    take_name(noor, guide)
+    for i, guest in line { take_name(guest.client, names[i]) }
     pass_along(noor, vega, line)
 
     tab = noor.open_tab("/sights/{vega}")
@@ -154,7 +154,7 @@ test "no label touches another or leaves the drawing, however wide or tall its l
     tab = guests[3].client.open_tab("/sights/{vega}")
     for letter in ["i", "W", "m ", "星", "🌌", "ش", "﷽", "Ẳ\u{30a}\u{30a}\u{30a}"] {
       for client in [noor, admin] + guests.map(it => it.client) {
-        rename(client, letter.repeat(25))
+        take_name(client, letter.repeat(25))
       }
 
       wait(3s)

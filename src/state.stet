@@ -6,14 +6,11 @@ import server/private_rows { Private }
 import server/saved_state
 import server/store
 import ./calendar
+import ./naming { UserName }
 import ./roles { Role }
 import ./rows { Lesson, LessonIndexes, Sight, SightAndGuest, SightIndexes, Spot, Wish }
 import ./rules
 import ./stay_life { Stay, StayIndexes }
-
-// A form shows the message that follows each `where`.
-pub type UserName = Text
-  where not it.is_blank() and it.char_count() <= 100, "Enter a name of up to 100 characters."
 
 pub type State {
   // An IANA name, such as Africa/Windhoek. It's none until a guide has chosen one.

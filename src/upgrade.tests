@@ -4,7 +4,7 @@ import test_tabs { css }
 import server/scenarios { TestClient, anonymous, as_user, start, write_file }
 import ../share/sky { Details }
 import ./account
-import ./helpers { left_to_right, name_of }
+import ./helpers { left_to_right, own_name }
 import ./lineage
 import ./lodge
 import ./main { play }
@@ -80,7 +80,7 @@ test "a guest whose name is now refused is paired as before, and can change it" 
   set_time_limit(120s)
   play_on_old_data(() => {
     ann = returning("Ann")
-    expect name_of(ann) == "A\nnn"
+    expect own_name(ann) == "A\nnn"
     expect ann.send(Server.plans.for_guest()).learning[0].teacher?.name == "\u{2069}\u{202e}Ben"
 
     // His name tries to end its isolation, and then to reverse what follows.
@@ -93,6 +93,6 @@ test "a guest whose name is now refused is paired as before, and can change it" 
     expect tab.has_text(css("main"), "A name can't have a line break")
     tab.type("Your name", "Ann")
     tab.click("Change name")
-    expect name_of(ann) == "Ann"
+    expect own_name(ann) == "Ann"
   })
 }

@@ -6,8 +6,8 @@ import time { Date }
 import extra/data_table { DataTable }
 import widgets/dialog
 import ../../share/direction { isolated }
-import ../../src/account { UserName }
 import ../../src/lodge { ListedGuest }
+import ../../src/naming { UserName }
 import ../../src/stay_life { Standing }
 import ../../src/stays
 import ./layout { Field, Shell }
