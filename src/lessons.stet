@@ -1,7 +1,7 @@
 // Recording who taught whom, and undoing a mistake.
 import calls
 import server/backend { Staff, Tx }
-import ../share/direction { isolated }
+import ../share/isolation { isolated }
 import ./access
 import ./naming { name_of }
 import ./rows { Lesson, SightAndGuest }

@@ -2,7 +2,7 @@
 import calls { Edit, Seen }
 import time { Date }
 import server/backend { Now, Staff, Tx, User }
-import ../share/direction { isolated }
+import ../share/isolation { isolated }
 import ../share/sky { Details }
 import ./naming
 import ./rows { Sight }

@@ -1,7 +1,7 @@
 // What each guest would like to learn.
 import calls
 import server/backend { Tx }
-import ../share/direction { isolated }
+import ../share/isolation { isolated }
 import ./access
 import ./rows { Wish }
 import ./sights

@@ -3,7 +3,7 @@ import extra/zoomable { Zoomable }
 import ../../share/sky { furthest_teacher }
 import ../../src/lineage { Link }
 import ./chart { Chart, Star }
-import ./name { Name }
+import ./isolated_text { Isolated }
 
 const column_width = 180.0
 const row_height = 64.0
@@ -23,7 +23,7 @@ pub view Drawing(sight_name: Str, links: List<Link>) {
       "Your line: "
       for i, at in @own_line key i {
         if i > 0 { " → " }
-        <Name text={@chart.stars[at].name}/>
+        <Isolated text={@chart.stars[at].name}/>
       }
     </p>
   }

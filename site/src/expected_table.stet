@@ -3,7 +3,7 @@ import fields
 import time { Date }
 import extra/data_table { DataTable }
 import widgets/toasts
-import ../../share/direction { isolated }
+import ../../share/isolation { isolated }
 import ../../src/check_ins { ExpectedGuest }
 import ./nights { short_date }
 

@@ -3,13 +3,13 @@ import avatar { Avatar }
 import time { Date }
 import widgets/dialog
 import widgets/toasts
-import ../../share/direction { isolated }
+import ../../share/isolation { isolated }
 import ../../src/lessons
 import ../../src/plans { GuestPlan, Meeting, Partner }
 import ../../src/sights { ListedSight, Summary }
 import ../../src/stays { StayDetails }
 import ../../src/wishes
-import ./name { Name }
+import ./isolated_text { Isolated }
 import ./nights { NightsLeft }
 import ./sight_parts { KindLine }
 
@@ -63,7 +63,7 @@ view TeachingCard(sight: ListedSight, learners: List<Partner>, tonight: Date) {
       <Person verb="Show" partner={learner} tonight={tonight}/>
     }
     <p class="directions">{sight.details.directions}</p>
-    <small class="muted">"Afterward, "<Name text={@confirmer}/>" confirms the lesson."</small>
+    <small class="muted">"Afterward, "<Isolated text={@confirmer}/>" confirms the lesson."</small>
   </li>
 }
 
@@ -152,7 +152,7 @@ view Heading(sight: ListedSight) {
 view Person(verb: Str, partner: Partner, tonight: Date) {
   <div class="partner">
     <Avatar name={partner.name}/>
-    <div><strong>"{verb} "<Name text={partner.name}/></strong><small>{partner.spot}</small></div>
+    <div><strong>"{verb} "<Isolated text={partner.name}/></strong><small>{partner.spot}</small></div>
     <NightsLeft leaves_on={partner.leaves_on} tonight={tonight}/>
   </div>
 }

@@ -5,13 +5,13 @@ import icons { Icon }
 import time { Date }
 import extra/data_table { DataTable }
 import widgets/dialog
-import ../../share/direction { isolated }
+import ../../share/isolation { isolated }
 import ../../src/lodge { ListedGuest }
 import ../../src/naming { UserName }
 import ../../src/stay_life { Standing }
 import ../../src/stays
+import ./isolated_text { Isolated }
 import ./layout { Field, Shell }
-import ./name { Name }
 import ./nights { CheckOutHint, StayBadge, short_date }
 import ./time_zone_form { TimeZoneForm }
 
@@ -114,7 +114,7 @@ view NameEditor(id: Text, name: UserName, on.close) {
         await on.close()
       }
     >
-      <h2>"Change "<Name text={name}/>"'s name"</h2>
+      <h2>"Change "<Isolated text={name}/>"'s name"</h2>
       <Field label="Name" value={edit @draft} autocomplete="off"/>
       <footer>
         <button type="button" on.click={on.close()}>"Cancel"</button>
@@ -136,7 +136,7 @@ view DepartureEditor(guest: ListedGuest, tonight: Date, on.close) {
         await on.close()
       }
     >
-      <h2>"When does "<Name text={guest.name}/>" leave?"</h2>
+      <h2>"When does "<Isolated text={guest.name}/>" leave?"</h2>
       <Field label="Departure date" type="date" value={edit @draft} required/>
       <CheckOutHint condition="If they've already gone" tonight={tonight}/>
       <footer>

@@ -2,12 +2,12 @@
 import locale
 import time { Date }
 import widgets/toasts
-import ../../share/direction { isolated }
+import ../../share/isolation { isolated }
 import ../../src/check_ins
 import ../../src/lessons
 import ../../src/plans { Meeting }
 import ./expected_table { ExpectedGuests }
-import ./name { Name }
+import ./isolated_text { Isolated }
 import ./nights { NightsLeft, nights_left }
 
 pub view GuideNight(tonight: Date) {
@@ -86,8 +86,8 @@ view WaitingRow(meeting: Meeting, tonight: Date) {
 
   <li>
     <div>
-      <strong><Name text={@learner.name}/>": "<Name text={@sight_name}/></strong>
-      <small>"{nights_left(@learner.leaves_on, tonight)}. "<Name text={@learner.spot}/></small>
+      <strong><Isolated text={@learner.name}/>": "<Isolated text={@sight_name}/></strong>
+      <small>"{nights_left(@learner.leaves_on, tonight)}. "<Isolated text={@learner.spot}/></small>
     </div>
     <button
       aria-label="Mark taught: {@learner.name}, {@sight_name}"
@@ -108,7 +108,7 @@ view PairedRow(meeting: Meeting, tonight: Date) {
 
   <li>
     <div>
-      <strong><Name text={teacher.name}/>" → "<Name text={meeting.learner.name}/></strong>
+      <strong><Isolated text={teacher.name}/>" → "<Isolated text={meeting.learner.name}/></strong>
       <small>{meeting.sight.details.name}</small>
     </div>
     <NightsLeft leaves_on={min(teacher.leaves_on, meeting.learner.leaves_on)} tonight={tonight}/>

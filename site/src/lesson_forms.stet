@@ -1,7 +1,7 @@
 // Recording a lesson that the app didn't suggest.
 import text_search
 import widgets/combobox { Option, SearchableSelect }
-import ../../share/direction { isolated }
+import ../../share/isolation { isolated }
 import ../../src/lessons
 import ../../src/lineage { Link }
 import ../../src/lodge

@@ -5,7 +5,7 @@ import locale
 import time { Date }
 import extra/data_table { DataTable }
 import widgets/dialog
-import ../../share/direction { isolated }
+import ../../share/isolation { isolated }
 import ../../src/lessons
 import ../../src/lineage { Link }
 

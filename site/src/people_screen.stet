@@ -2,8 +2,8 @@
 import ../../src/account
 import ../../src/people { Person }
 import ../../src/roles { Role }
+import ./isolated_text { Isolated }
 import ./layout { Field, Shell }
-import ./name { Name }
 
 view PeopleScreen() at "/people" in Shell {
   live everyone = await Server.people.list()
@@ -43,7 +43,7 @@ view PeopleScreen() at "/people" in Shell {
 view PersonRow(person: Person, is_admin: Bool) {
   <li tabindex="-1">
     <div>
-      <Name text={person.name}/>" ({person.email})"
+      <Isolated text={person.name}/>" ({person.email})"
       <small>
         {person.role.name}
         if person.is_invited { ", invited" }

@@ -5,7 +5,7 @@ import icons { Icon }
 import router
 import widgets/dialog
 import widgets/menus
-import ../../share/direction { isolated }
+import ../../share/isolation { isolated }
 import ../../share/sky { Details, Kind }
 import ../../src/sights { ListedSight }
 import ./almanac
