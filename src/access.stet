@@ -1,8 +1,8 @@
 // Who may see and do what. An export that takes `Staff` is only for guides and admins, and every
-// other test of who is calling is here.
+// other test of a role is here. The store also checks each change against rules.stet.
 import calls { CallError }
 import time { Date }
-import server/backend { Tx }
+import server/backend { Staff, Tx }
 import server/members { Member }
 import server/private_rows
 import ./matching { Pair }
@@ -10,12 +10,20 @@ import ./roles { Role }
 import ./rows { Lesson, SightAndGuest, Spot }
 import ./state { State }
 
+// ## Roles
+
 // An admin can do all that a guide can.
 pub fn is_guide(rank: Int) -> Bool {
   // The rules and the claims call this too, so only this claim would notice a mistake in it.
   claim result == (roles.with_rank(rank) is :guide | :admin)
 
   rank >= Role.guide.rank()
+}
+
+pub fn is_admin(rank: Int) -> Bool { rank >= Role.admin.rank() }
+
+pub fn check_is_admin(rank: Int) {
+  if not is_admin(rank) { fail calls.forbidden("You aren't allowed to do that.") }
 }
 
 pub fn check_is_guest(rank: Int) {
@@ -35,6 +43,26 @@ pub fn check_may_stay(tx: Tx) {
   if not has_guest_account(tx, tx.user_id) { fail only_for_guests() }
 }
 
+fn only_for_guests() -> CallError { calls.forbidden("That's only for guests.") }
+
+pub fn needs_stay() -> CallError {
+  calls.invalid("Enter your departure date first, under Tonight.")
+}
+
+// ## Other people's accounts
+
+// A guide may invite guests, but only an admin gives any other role.
+pub fn check_may_invite(rank: Int, role: Role) {
+  if role is not :guest { check_is_admin(rank) }
+}
+
+// Staff can change those of a lower rank, and admins each other too. Nobody can change their own
+// account, so an admin is always left. The page asks this, and server/members enforces it.
+pub fn may_change_account(staff: Staff, member: Member) -> Bool {
+  member.role < staff.role
+    or (member.role == staff.role and is_admin(staff.role) and member.id != staff.id)
+}
+
 // For a guide who would change a guest's name. A guest who once taught as a guide is still drawn as
 // one, so that name is hers to change too.
 pub fn check_may_rename(db: State, tx: Tx, id: Str) {
@@ -48,11 +76,7 @@ pub fn check_may_rename(db: State, tx: Tx, id: Str) {
   }
 }
 
-fn only_for_guests() -> CallError { calls.forbidden("That's only for guests.") }
-
-pub fn needs_stay() -> CallError {
-  calls.invalid("Enter your departure date first, under Tonight.")
-}
+// ## Drawings, pairs and lessons
 
 // A drawing names guests and says who is here, so it isn't for someone who has only joined.
 pub fn may_see_drawings(db: State, user_id: Str, rank: Int) -> Bool {

@@ -2,9 +2,9 @@
 import calls { Edit }
 import server/backend { Password, Session, Tx, User }
 import ../share/joining { anyone_may_join }
+import ./access
 import ./account_mail
 import ./naming { UserName, name_of }
-import ./roles { Role }
 import ./state { State, database }
 
 export query my_name(user: User, db: State) -> Text { name_of(db, user.id) }
@@ -17,8 +17,8 @@ export mutation set_name(edit db: State, edit tx: Tx, name: Edit<UserName>) -> U
   naming.rename(edit db, tx.user_id, name, tx.now)
 }
 
-export query is_guide(user: User) -> Bool { user.role >= Role.guide.rank() }
-export query is_admin(user: User) -> Bool { user.role >= Role.admin.rank() }
+export query is_guide(user: User) -> Bool { access.is_guide(user.role) }
+export query is_admin(user: User) -> Bool { access.is_admin(user.role) }
 
 // The page calls this twice: the first call mails a code, and the second brings it. Without that, a
 // stranger could take someone's address, and be given their records by staff who go by it. The

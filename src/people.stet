@@ -1,6 +1,4 @@
-// What staff and admins do to other people's accounts. Each can change those of a lower rank, and
-// admins can also demote or disable each other. Nobody can change their own, so an admin is always
-// left.
+// What staff and admins do to other people's accounts. access.stet says who may change whose.
 //
 // Nothing here sets a password or an address, since whoever can do that can sign in as anyone, and
 // read what's private to them. People choose their own passwords, by a link that's mailed to them.
@@ -8,6 +6,7 @@ import calls
 import server/backend { After, Staff, Tx }
 import server/members
 import server/password_reset
+import ./access
 import ./account_mail
 import ./naming { UserName, name_of }
 import ./roles { Role }
@@ -48,8 +47,7 @@ export query list(staff: Staff) -> List<Person> {
     role: roles.with_rank(member.role),
     is_invited: member.invited,
     is_disabled: member.disabled,
-    may_change: member.role < staff.role
-      or (member.role == staff.role and staff.role >= Role.admin.rank() and member.id != staff.id),
+    may_change: access.may_change_account(staff, member),
   })
 }
 
@@ -65,7 +63,7 @@ data Invitation { name: UserName, email: Text, role: Role }
 
 Invitation is backend.Change {
   fn save(self, staff: Staff, edit db: State, edit tx: Tx) {
-    if @role is not :guest { roles.check_at_least(staff.role, :admin) }
+    access.check_may_invite(staff.role, @role)
     naming.check_is_fit(@name)
     member = password_reset.invite(edit tx, @email, members.as_staff(staff), database)
     members.set_role(edit tx, member.id, @role.rank(), members.as_staff(staff), database)
@@ -93,7 +91,7 @@ fn check_is_not_drawn(db: State, id: Str) {
 export mutation set_role(staff: Staff, edit db: State, edit tx: Tx, id: Text, role: Role) {
   claim if succeeds and role is not :guest { stay_life.is_over(db, id, tx.now) }
 
-  roles.check_at_least(staff.role, :admin)
+  access.check_is_admin(staff.role)
   stay_life.mend_missed_check_out(edit db, tx, id)
   members.set_role(edit tx, id, role.rank(), members.as_staff(staff), database)
   if role is not :guest { stay_life.end(edit db, id, tx.now) }
