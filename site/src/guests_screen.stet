@@ -4,12 +4,12 @@ import fields
 import icons { Icon }
 import time { Date }
 import extra/data_table { DataTable }
-import widgets/dialog
 import ../../share/isolation { isolated }
 import ../../src/lodge { ListedGuest }
 import ../../src/naming { UserName }
 import ../../src/stay_life { Standing }
 import ../../src/stays
+import ./editor_dialog { EditorDialog }
 import ./isolated_text { Isolated }
 import ./layout { Field, Shell }
 import ./nights { CheckOutHint, StayBadge, short_date }
@@ -105,44 +105,36 @@ view GuestsScreen() at "/guests" in Shell {
 view NameEditor(id: Text, name: UserName, on.close) {
   var draft = Draft.of(name)
 
-  <dialog.Dialog aria-label="Change a name" on.close={on.close()}>
-    <form
-      edits={edit @draft}
-      key={id}
-      on.submit={
-        await Server.lodge.set_name(id, form)
-        await on.close()
-      }
-    >
-      <h2>"Change "<Isolated text={name}/>"'s name"</h2>
-      <Field label="Name" value={edit @draft} autocomplete="off"/>
-      <footer>
-        <button type="button" on.click={on.close()}>"Cancel"</button>
-        <button class="primary">"Save"</button>
-      </footer>
-    </form>
-  </dialog.Dialog>
+  <EditorDialog
+    label="Change a name"
+    edits={edit @draft}
+    key={id}
+    on.submit={
+      await Server.lodge.set_name(id, form)
+      await on.close()
+    }
+    on.close={on.close()}
+  >
+    <h2>"Change "<Isolated text={name}/>"'s name"</h2>
+    <Field label="Name" value={edit @draft} autocomplete="off"/>
+  </EditorDialog>
 }
 
 view DepartureEditor(guest: ListedGuest, tonight: Date, on.close) {
   var draft = Draft.of(guest.leaves_on)
 
-  <dialog.Dialog aria-label="Change a departure" on.close={on.close()}>
-    <form
-      edits={edit @draft}
-      key={guest.id}
-      on.submit={
-        await Server.lodge.set_departure(guest.id, form)
-        await on.close()
-      }
-    >
-      <h2>"When does "<Isolated text={guest.name}/>" leave?"</h2>
-      <Field label="Departure date" type="date" value={edit @draft} required/>
-      <CheckOutHint condition="If they've already gone" tonight={tonight}/>
-      <footer>
-        <button type="button" on.click={on.close()}>"Cancel"</button>
-        <button class="primary">"Save"</button>
-      </footer>
-    </form>
-  </dialog.Dialog>
+  <EditorDialog
+    label="Change a departure"
+    edits={edit @draft}
+    key={guest.id}
+    on.submit={
+      await Server.lodge.set_departure(guest.id, form)
+      await on.close()
+    }
+    on.close={on.close()}
+  >
+    <h2>"When does "<Isolated text={guest.name}/>" leave?"</h2>
+    <Field label="Departure date" type="date" value={edit @draft} required/>
+    <CheckOutHint condition="If they've already gone" tonight={tonight}/>
+  </EditorDialog>
 }

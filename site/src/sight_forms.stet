@@ -9,6 +9,7 @@ import ../../share/isolation { isolated }
 import ../../share/sky { Details, Kind }
 import ../../src/sights { ListedSight }
 import ./almanac
+import ./editor_dialog { EditorDialog }
 import ./layout { Field }
 
 pub view NewSightDialog(listed_names: List<Text>, on.close) {
@@ -79,23 +80,19 @@ pub view SightMenu(sight: ListedSight) {
 view SightEditor(sight: ListedSight, on.close) {
   var draft = Draft.of(sight.details)
 
-  <dialog.Dialog aria-label="Edit this sight" on.close={on.close()}>
-    <form
-      edits={edit @draft}
-      key={sight.id}
-      on.submit={
-        await Server.sights.update(sight.id, form)
-        await on.close()
-      }
-    >
-      <h2>"Edit this sight"</h2>
-      <SightFields draft={edit @draft}/>
-      <footer>
-        <button type="button" on.click={on.close()}>"Cancel"</button>
-        <button class="primary">"Save"</button>
-      </footer>
-    </form>
-  </dialog.Dialog>
+  <EditorDialog
+    label="Edit this sight"
+    edits={edit @draft}
+    key={sight.id}
+    on.submit={
+      await Server.sights.update(sight.id, form)
+      await on.close()
+    }
+    on.close={on.close()}
+  >
+    <h2>"Edit this sight"</h2>
+    <SightFields draft={edit @draft}/>
+  </EditorDialog>
 }
 
 view SightFields(edit draft: Draft<Details>) {

@@ -1,8 +1,8 @@
 // How a guest enters their stay, and changes it.
 import editing { Draft }
 import time { Date }
-import widgets/dialog
 import ../../src/stays { StayDetails }
+import ./editor_dialog { EditorDialog }
 import ./layout { Field }
 import ./nights { CheckOutHint }
 
@@ -27,26 +27,22 @@ pub view ArrivalForm() {
 pub view StayEditor(stay: StayDetails, tonight: Date, on.close) {
   var draft = Draft.of(stay)
 
-  <dialog.Dialog aria-label="Your stay" on.close={on.close()}>
-    <form
-      edits={edit @draft}
-      key={1}
-      on.submit={
-        await Server.stays.update(form)
-        await on.close()
-      }
-    >
-      <h2>"Your stay"</h2>
-      if tonight < stay.leaves_on {
-        <CheckOutHint condition="If you're leaving now" tonight={tonight}/>
-      }
-      <StayFields draft={edit @draft}/>
-      <footer>
-        <button type="button" on.click={on.close()}>"Cancel"</button>
-        <button class="primary">"Save"</button>
-      </footer>
-    </form>
-  </dialog.Dialog>
+  <EditorDialog
+    label="Your stay"
+    edits={edit @draft}
+    key={1}
+    on.submit={
+      await Server.stays.update(form)
+      await on.close()
+    }
+    on.close={on.close()}
+  >
+    <h2>"Your stay"</h2>
+    if tonight < stay.leaves_on {
+      <CheckOutHint condition="If you're leaving now" tonight={tonight}/>
+    }
+    <StayFields draft={edit @draft}/>
+  </EditorDialog>
 }
 
 view StayFields(edit draft: Draft<StayDetails>) {
