@@ -7,7 +7,8 @@ import ./helpers { Guest, Lodge, arrive, book, march, open_lodge, pass_along, ta
 import ./sights
 import ./wishes
 
-// What people have typed. The names have to differ, since the tour finds buttons by them.
+// What people have typed. The names have to differ, since the tour finds buttons by them, and no
+// sight can be Vega, which a new lodge already has.
 pub data Words {
   guide: Text,
   teacher: Text,

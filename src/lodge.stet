@@ -43,12 +43,16 @@ fn listed(db: State, guide: Staff, id: Str, stay: Stay, tonight: Date) -> Listed
     spot: access.spot(db, guide.id, guide.role, id),
     will_teach: stay.will_teach,
     lesson_limit: stay.lesson_limit,
-    knows: sight_names(db, sight_id => db.lessons.has((sight_id, id))),
+    knows: sights_known_by(db, id),
   }
 }
 
-fn sight_names(db: State, is_wanted: fn(Text) -> Bool) -> List<Text> {
-  db.sights.all().to_list().filter(row => is_wanted(row.0)).map(row => Text(row.1.details.name))
+// Returns their names, in the order that they were listed.
+fn sights_known_by(db: State, guest_id: Str) -> List<Text> {
+  db.sights.all()
+    .to_list()
+    .filter(((sight_id, _)) => db.lessons.has((sight_id, guest_id)))
+    .map(((_, sight)) => Text(sight.details.name))
 }
 
 // For a guest who has changed their plans without telling the app.
