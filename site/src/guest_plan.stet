@@ -152,7 +152,9 @@ view Heading(sight: ListedSight) {
 view Person(verb: Str, partner: Partner, tonight: Date) {
   <div class="partner">
     <Avatar name={partner.name}/>
-    <div><strong>"{verb} "<Isolated text={partner.name}/></strong><small>{partner.spot}</small></div>
+    <div>
+      <strong>"{verb} "<Isolated text={partner.name}/></strong><small>{partner.spot}</small>
+    </div>
     <NightsLeft leaves_on={partner.leaves_on} tonight={tonight}/>
   </div>
 }

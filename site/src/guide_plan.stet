@@ -55,23 +55,44 @@ view FadingWarning(sight_names: List<Text>) {
 
 view ThreeLists(plan: GuidePlan, tonight: Date) {
   <div class="columns">
-    <MeetingList class="waiting" heading="Only you can show these" meetings={plan.waiting} tonight={tonight}>
+    <MeetingList
+      class="waiting"
+      heading="Only you can show these"
+      meetings={plan.waiting}
+      tonight={tonight}
+    >
       <span>
         "Nobody is waiting for you. Start a new line from "
         <a href="/sights">"the list of sights"</a>"."
       </span>
     </MeetingList>
-    <MeetingList class="queued" heading="Queued for a guest" meetings={plan.queued} tonight={tonight}>
+    <MeetingList
+      class="queued"
+      heading="Queued for a guest"
+      meetings={plan.queued}
+      tonight={tonight}
+    >
       "Nobody is queued."
     </MeetingList>
-    <MeetingList class="paired" heading="Guests teaching guests" meetings={plan.paired} tonight={tonight}>
+    <MeetingList
+      class="paired"
+      heading="Guests teaching guests"
+      meetings={plan.paired}
+      tonight={tonight}
+    >
       "No guests are paired just now."
     </MeetingList>
   </div>
 }
 
 // Its children are what it says when it's empty.
-view MeetingList(heading: Str, meetings: List<Meeting>, tonight: Date, children: view(), ...section) {
+view MeetingList(
+  heading: Str,
+  meetings: List<Meeting>,
+  tonight: Date,
+  children: view(),
+  ...section,
+) {
   <section ...>
     <h2>{heading}</h2>
     if meetings.is_empty() { <p class="empty">children()</p> }
