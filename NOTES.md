@@ -45,7 +45,7 @@
 
 ### Names
 - A person's name has at most 100 characters. A new name, a person's or a sight's, is refused with a reason if it has nothing visible, or has a line break, a control character (such as a tab) or a direction override (including Unicode's embeddings and isolates). The joiners that Persian names and emoji use are allowed.
-- Two people may have the same name, even a guest and a guide. Two sights can't, and theirs are the same if they differ only in capitals, in invisible characters, or in the kind or number of spaces between words.
+- Two people may have the same name, even a guest and a guide.
 - People change their own name under "Your account". A guide changes a guest's in her list of guests, even one who is expected or disabled, unless that guest once taught as a guide. The new name replaces the old everywhere, including earlier lessons and open screens.
 - Nobody can change the name of someone who has learned a sight and isn't here. That includes a guest who was then made a guide.
 - Until an invitation is accepted, sending it again replaces the name on it, whatever its role.

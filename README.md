@@ -1,14 +1,29 @@
 # Pass the Sky Along
 
-A desert lodge's guide can't stand beside everyone, so guests teach each other to find things in the night sky. The guide lists the sights, and marks the guests she has taught. Guests say when they leave, what they'd like to learn and how many lessons they'll give in a night, and she checks them in as they arrive. The app suggests a teacher for each wish, using those who leave soonest first, and queues the wishes whose teachers are all full. It draws the line of people through whom each sight has been passed down. Its red light keeps a phone from spoiling anyone's night vision.
+A desert lodge's stargazing guide can't stand beside everyone, so guests teach each other. This web app pairs the guests who have just learned to find something in the sky with those who still want to, before the first ones leave.
 
-    ADMIN_EMAIL=you@example.com ADMIN_PASSWORD=choose-one stet run --watch    # http://127.0.0.1:8081
-    stet test
-    stet prove
+The guide lists the sights, checks guests in, and marks those whom she has taught. Guests say when they leave, what they'd like to learn and how many lessons they'll give in a night. The app suggests a teacher for each wish, using those who leave soonest first, and queues a wish whose teachers are all busy. It draws the line of people through whom each sight has been passed down. Its red light keeps a phone from spoiling anyone's night vision.
 
-Sign in as that admin, who is called Admin until you change that under Your account. Under Guests, set the lodge's time zone, and invite the guide by her own name, since the drawings show it. Guests create their own accounts, and `stet run` prints the mail that it would send. Once one has entered a stay, check them in under Tonight. An admin can demote or disable any other admin. The tests and `--watch` need Node 22.15 or later.
+## Try a night
+Start the server from this folder. It saves what you do in data/.
 
-NOTES.md has the rules. In the code, start with src/matching.stet, which suggests teachers, src/rules.stet, which every change has to pass, and src/access.stet, which says who sees what. The page starts in site/src/app.stet.
+    ADMIN_EMAIL=you@example.com ADMIN_PASSWORD=choose-one stet run
+
+Once it prints `ready 8080`, open http://127.0.0.1:8080. You'll play three people, and a browser keeps only one of them signed in. So use three browsers or profiles, or sign out and in again, from the round button at the top right.
+
+1. **Be the guide.** Sign in as you@example.com, with the password choose-one. You're called Admin, so open Your account from the round button, type Noor as your name, and press Change name. Under Sights, press Add a sight, choose Polaris from the classics, and press Close.
+2. **Join as Ann.** Press Create an account, enter ann@example.com, Ann and the password choose-one, and press Join. The page asks for a code. No mail is sent, so look in the server's terminal for lines like these:
+
+       mail: not sent, to "ann@example.com": "Your code to join"
+       mail:   3uy2-6es8-j9yg
+
+   Type your own code, and press Join again. Choose a departure date a few days from now, and press Start stargazing. Ann is told to ask the guide to check her in.
+3. **Join as Ben** in the same way, with ben@example.com. Then go to Sights, and press "I'd like to learn" on Polaris.
+4. **Give the first lesson.** Noor's Tonight screen lists both under Expected guests. Press Check in for each, and "Ben: Polaris" appears under "Only you can show these". She shows Ann first. Open Polaris under Sights, pick Ann in the Guest field, and press "Mark as taught by me".
+5. **See the suggested pair.** Noor's Tonight now has "Ann → Ben" under "Guests teaching guests". Ann's says "Show Ben", and Ben's says "Ask Ann".
+6. **Confirm the lesson as Ben.** Press Confirm lesson, and then "Yes, I can find it". Open Polaris, under "You can find". Its drawing has three joined stars, and above them is "Your line: Noor → Ann → Ben".
+
+At a real lodge, also set the time zone under Guests, since a guest counts as gone at 6 in the morning by that clock. There may be several guides, and any of them can invite or disable guests under Accounts. An admin is a guide who also gives out roles, and can demote or disable any other admin. Invite each guide by her own name, since the drawings show it.
 
 ## Limits that a guide should know
 - Set the time zone in the daytime. Changing it during a night can upset two nights' limits.
@@ -23,77 +38,26 @@ NOTES.md has the rules. In the code, start with src/matching.stet, which suggest
 - On a phone, a notice covers the links at the bottom until it's dismissed.
 
 ## What's proved
-The proofs trust the store and the sign-in code, and say nothing of a call that panics. They take tonight's date as given. A guest is *here* from their check-in until they leave, and "a guide" includes an admin.
+`stet prove` checks these for every input. The proofs trust the store and the sign-in code, take tonight's date as given, and say nothing of a call that panics. They don't cover data that another release saved. A guest is *here* from their check-in until they leave, and "a guide" includes an admin.
 
-Every change to the saved data keeps these rules, including any kind of change that's added later (src/rules.stet):
-- Only a guide checks a guest in, and only before their departure date has come. A first stay needs a check-in, and so does a new date for a guest who has left. Extending a stay before it ends doesn't.
-- No lesson is recorded for someone who has never been checked in.
-- Only the learner confirms or undoes a lesson from another guest. Only a guide marks or undoes a guide's lesson, and she marks only in her own name.
-- Every line leads back to a guide's lesson, one step at a time, with no gap or loop.
-- No lesson is rewritten. It can't be undone once it has been passed on, while its learner isn't here, or after they've left and come back on a later night.
-- A sight that anyone has learned stays on the list.
-- Nobody in a drawing has their name removed. A learner's can be changed only while they're here, and that of someone who taught as a guide only by her. Inviting someone and withdrawing an invitation keep this rule by checking it on every call.
-- A guest whose departure date is moved to one that has already come is checked out. A check-out lasts until they're given a later date, and no change of time zone brings them back.
-- A new name, a person's or a sight's, has passed the check for control characters and for having nothing visible. A sight's new name isn't the same as another's, as the app compares them. Which characters those two go by is only tested.
-- Only a guide changes the sights or the time zone. A guest can't change another's name, stay or wishes, and nobody makes a wish for someone else.
-- Nobody but the guest changes their limit, not even a guide.
-- A wish keeps its age while it's open, and a new one is newer than any made before it.
-- Undoing a lesson brings back the wish that it ended, exactly as it was, and no other.
-- Nobody has a wish for a sight that they've learned.
+**The suggestions are right** (src/matching.stet and src/plans.stet). Only guests who are here are paired. A suggested teacher knows the sight, is at most three lessons from the guide, is willing, hasn't been passed over, and isn't sent more lessons than their limit leaves. Wishes are served by departure and then by age, and a teacher with room is never overlooked for one who leaves later, for the queue or for the guide. If a guest is here, each of their wishes for a sight in season is in exactly one of the guide's three lists.
 
-That doesn't cover data that another release saved, though the server checks its lines, sights and wishes on starting. A stay from before there were check-ins counts as checked in, and one from before there were limits has a limit of 4.
+**Every change to the saved data keeps the rules in src/rules.stet.** Only the learner confirms or undoes a lesson from another guest, and only a guide marks or undoes a guide's lesson, checks a guest in, or changes the sights or the time zone. Every line leads back to a guide, and no lesson is rewritten. A learner who has left keeps their place and their name in the drawing. A guest can't change another's name, stay or wishes, and nobody else changes their limit. No change of time zone brings back a guest who was checked out. Inviting someone and withdrawing an invitation keep the rule on names by checking it on every call.
 
-For the pairs that the server sends to Tonight (src/plans.stet and src/matching.stet):
-- Nobody is paired, as teacher or learner, unless they're here.
-- A suggested teacher is one who *could teach* the wish: they're here, know the sight, are at most three lessons from the guide, have teaching turned on, and haven't been passed over for it.
-- Nobody is suggested for more lessons than their limit leaves, after those that they've given tonight. That goes by each lesson's date, and giving a lesson the right date is only tested.
-- Wishes are served one at a time: first those of the learners who leave soonest, and then the older wish. A guest who could teach a wish, and has room when it's served, is never overlooked for one who leaves later, for the queue, or for the guide. Which of those who leave on the same day is chosen isn't proved.
-- A wish with no teacher is queued if some guest could teach it and it isn't its learner's final night. Otherwise it goes to the guide.
-- If a guest is here and wishes for a sight in season, that wish is sent to them, to its teacher if it has one, and in exactly one of the guide's three lists.
-- A guest is sent only their own wishes and those that they're to teach, with the saved names and dates. They aren't told whether another learner has passed someone over.
+**The main actions work.** Marking, confirming, undoing, wishing and checking in succeed whenever they're allowed. Disabling a guest or making them a guide checks them out. Changing a name under Your account or Guests changes no stay, lesson, wish or pair. Whoever may see a drawing is sent every lesson in it, and the page's layout has a star for each learner.
 
-For a drawing (src/lineage.stet and site/src/chart.stet):
-- A guide, or anyone who has ever been checked in, is sent every lesson of the sight and no other. Each has its saved teacher, names and night, and says whether its learner is here.
-- The page's layout has a star for the learner of each lesson that it's sent.
-
-For secrets (src/privacy.stet):
-- A guest who has never been checked in is sent no pairs, and nothing of any drawing.
-- Where to find a guest isn't given away by the pairs that another guest is sent, unless the two are paired. Nor is it by a drawing, the list of sights or another's stay. Only one function can read it.
-- A drawing gives away nothing about a wish that's still open.
-
-For changing a name under Your account, or in the guide's list of guests (src/account.stet, src/lodge.stet and src/matching.stet):
-- It changes that one name, and no stay, lesson, wish or sight. Tonight's pairs, which wishes are queued, and the order that they're served in don't depend on anyone's name.
-- You can change your own to any valid name, unless it has changed since the form showed it, or you've learned a sight and aren't here. That shuts out a guide who learned one as a guest, since a guide has no stay.
-- A guide can change a guest's on the same terms, unless they once taught as a guide. She can't change a guide's. This doesn't cover invitations: sending one again, before it's accepted, replaces even a guide's name.
-
-Disabling a guest or making them a guide checks them out, even if their date has already come (src/people.stet). So by the rules above, only a new date and a new check-in bring them back, so long as the server's own clock isn't set back.
-
-Marking, confirming, undoing, wishing and checking in succeed whenever they're allowed, and do what was asked. Deciding whose account may be checked in is only tested.
-
-The check on a departure date accepts just those from tonight's date to 180 days ahead. That each new date goes through it is only tested.
-
-Nothing is proved about what a screen shows, including the drawing's lines, its guides and its labels.
+**Some secrets are kept** (src/privacy.stet). Someone who has never been checked in is sent no pair and nothing of a drawing. A guest is sent only the pairs that they're in, and those give away nobody's spot but a partner's. A drawing gives away no other guest's spot, and no open wish.
 
 ## What's only tested
-- Working out the night's date from the clock and the time zone.
-- How the matcher breaks ties, the order of each list on a screen, and that nothing is twice in one list. Equal teachers are tested to take turns at one sight's wishes, though turns can be uneven.
-- That confirming a suggested lesson changes nobody else's pair, except by making its learner a teacher. It's tried on generated nights.
-- The count of lessons given that a teacher is shown, that a sight's count includes the queued, and that the warning about a sight's last teachers counts full ones.
-- That the other mutations do what they're asked. Generated nights compare changing a name, a stay, a limit, a role or the time zone, dropping a wish and passing a teacher over with a plain model.
-- That a plan's work grows in step with the number of guests. The test goes by memory, and no wish in it has passed anyone over. The work grows faster than that if hundreds of teachers leave on one day.
-- The guide's list of expected guests, and that no count of those here or waiting includes them.
-- That someone who is disabled or is a guide can't be given a date or checked in, that a disabled account is refused, and that a guest whom an earlier release left disabled or a guide stays away.
-- Which characters count as invisible, as spaces or as controls (src/naming.stet), and that names which an earlier release saved go on working.
-- That a blank or overlong name is refused, that open screens show a new name, and that its owner stays signed in and signs in as before.
-- That a guide keeps her name until she has taught, and that the page draws it.
-- That no other route gives a guest's name, date or spot to someone who has never been checked in.
-- That no count, order or refusal gives away a departure date, a limit, a wish, even one that's queued or that a lesson ended, whom a learner passed over or an email address, and that no mutation gives away a spot. Each is tried in one scene against every route, except that a queued wish's teachers don't change their stays, since raising a limit pairs them with it. NOTES.md says what a checked-in guest can still work out.
-- That arrows point from teacher to learner with Arabic and Hebrew names, as Chromium lays them out, and that each screen sets a name apart from the words around it.
-- That the longest names and spots are whole, outside a drawing, at widths of 390 and 1,200 pixels.
-- At the same widths, that a drawing's labels are apart and inside it, and that a sight's forms, "Your line" and the form for inviting don't sink as guests come. Only Chromium has been tried.
-- Signing in, and which routes are only for guides or admins.
-- Races and crashes.
-- The rest of the page, including the drawing's lines and where its stars go.
+`stet test` runs the tests, which need Node 22.15 or later. Some use Chromium, and no other browser has been tried. Take anything that isn't named above as only tested. These matter most:
+- Nothing is proved about what a screen shows, including a drawing's lines and labels, long names and right-to-left names. The night above is tested step by step.
+- Working out tonight's date is only tested. So are giving a lesson that date, which limits go by, and holding each new departure date to 180 days.
+- The choice among teachers who leave on the same day is only tested, and so is that confirming a lesson moves nobody else's pair. The test that the work grows in step with the number of guests goes by memory. It grows faster if hundreds of teachers leave on one day.
+- Signing in, which routes are for guides or admins, and whose account may be checked in are only tested. So is that no count, order or refusal gives away a date, a limit, a wish or an email address.
+- Which characters a name may have, and which make two sights' names the same, are only tested.
+- The other changes, races, crashes and older data are only tested. Generated nights compare many of those changes with a plain model.
+
+NOTES.md has the rules in full, and AGENTS.md says where things are in the code.
 
 ## Parts
 The page uses Stet's look, data_table, zoomable, combobox, dialog, menus, toasts, tooltips, avatar and icons. The drawing is its own SVG and not extra/tree_view, which is an outline whose branches fold, where this should show everyone at once. widgets/tabs isn't used, since each screen has its own address.
